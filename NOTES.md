@@ -1,0 +1,30 @@
+# Notes
+
+## Open questions about the spec
+- **When is a deal blocked, and when is it conditional?** We call it conditional when the leases
+  themselves give a way forward (ask for consent, or make an offer first), and blocked when a tenant
+  would have to give up a promise (an exclusive or an expansion option), or the space is taken or too
+  small. A blocked report still names the waivers that would lift the block.
+- **Which tenant does a waiver name,** the one who gives it or the one moving in? We require both. It
+  names one clause, which has one holder, and it names the incoming tenant.
+- **Is a deal still the same deal after its terms change?** We say no. A waiver names the deal's id,
+  businesses and dates, and stops counting if any of them changes, even to a shorter term.
+- **What makes a right senior?** We use the day it was granted, and not the day it takes effect.
+  Rights granted on the same day keep the order of the building's records, and the report points out
+  the tie.
+- **Is "once each" per right or per tenant?** We list one offer per right, however many of the
+  proposed suites it covers. A tenant with two rights appears twice, since merging them could move its
+  junior right ahead of another tenant's.
+- **Is "area" a size or a place?** A proposal gives both: the suites on offer, and the square feet
+  that the tenant needs.
+- **Does a conditional suite "pass"?** We say no. Only suites that would be clear are suggested.
+
+## Rules that must always hold
+1. We're never told that a deal is clear while it would break a promise to a current tenant, and every
+   promise in its way is named.
+2. A right that begins partway through the proposed lease still counts, even for one day.
+3. A waiver clears only the tenant, space and deal that it names.
+4. Every required offer is listed once, and nobody is listed ahead of a more senior right.
+5. No suite is let to two tenants on the same day.
+6. A suite that's suggested instead really would be clear, and none that would be is left out.
+7. A misspelled suite, business, lease, clause or field is refused. It never makes a promise vanish.
