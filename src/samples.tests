@@ -1,7 +1,40 @@
 // Values that several modules' tests share.
+import json
 import time { Date }
+import ./building { Records }
 import ./term { Term }
 
 pub fn day(text: Str) -> Date { Date.read(text) else panic("not a date: {text}") }
 
 pub fn days(from: Str, through: Str) -> Term { Term { from: day(from), through: day(through) } }
+
+// Acme leases 301, and Birch leases 401. The other suites are vacant.
+//
+//     floor 4   401 Birch | 402
+//     floor 3   301 Acme  | 302 | 303
+//     floor 2   201
+pub fn records() -> Records {
+  source = `
+    {
+      "suites": {
+        "201": {"floor": 2, "area": 3000},
+        "301": {"floor": 3, "area": 2000, "adjoins": ["302"]},
+        "302": {"floor": 3, "area": 2000},
+        "303": {"floor": 3, "area": 1000, "adjoins": ["302"]},
+        "401": {"floor": 4, "area": 2000},
+        "402": {"floor": 4, "area": 2500, "adjoins": ["401"]}
+      },
+      "leases": {
+        "acme": {
+          "tenant": "Acme", "suites": ["301"], "signed": "2019-11-01",
+          "term": {"from": "2020-01-01", "through": "2034-12-31"}
+        },
+        "birch": {
+          "tenant": "Birch", "suites": ["401"], "signed": "2022-03-01",
+          "term": {"from": "2022-06-01", "through": "2032-05-31"}
+        }
+      }
+    }
+    `
+  json.decode_strict<Records>(source)
+}

@@ -1,0 +1,26 @@
+// How input is read, and why it may be refused.
+import json { Json }
+import ./names { SuiteId }
+
+// `place` says where the fault is, as in "leases.acme.suites". It's empty for a whole document.
+pub data Invalid { place: Text, problem: Problem }
+
+pub type Problem = malformed(Text) | unknown_suite(SuiteId)
+
+Invalid is Shown {
+  fn text(self) -> Text {
+    reason: Text = match @problem {
+      :malformed(why) => why
+      :unknown_suite(id) => "the building has no suite \"{id}\""
+    }
+
+    if @place.is_empty() { reason } else { "{@place}: {reason}" }
+  }
+}
+
+// Unknown fields are refused, since a misspelled one would otherwise be left at its default.
+pub fn decode<T: Json + Owned>(source: [u8]) -> T fails Invalid {
+  json.decode_strict<T>(source) catch e {
+    fail Invalid { place: e.path, problem: :malformed("{e.reason}") }
+  }
+}

@@ -1,0 +1,8 @@
+// The names by which records refer to each other. They're compared exactly as they're written.
+// Each is a type of its own, so that one kind can't be compared with another by mistake.
+
+pub type SuiteId = distinct Text where not it.is_blank(), "can't be blank"
+pub type LeaseId = distinct Text where not it.is_blank(), "can't be blank"
+pub type Tenant = distinct Text where not it.is_blank(), "can't be blank"
+
+pub type SuiteIds = Set<SuiteId> where it.size > 0, "must name at least one suite"
