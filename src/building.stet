@@ -4,10 +4,17 @@ import json { Json }
 import ./input { Invalid }
 import ./layout { Layout }
 import ./lease { Lease }
-import ./names { LeaseId, SuiteId }
+import ./names { Business, LeaseId, SuiteId }
+import ./proposal { Proposal }
 
 // What the leasing team keeps on file. Nothing has checked it yet.
-pub data Records is Json { suites: Layout, leases: Map<LeaseId, Lease> }
+pub data Records is Json {
+  // Every kind of business that a clause or a proposal may name. With one list, a proposal for
+  // "legal" is refused, and can't slip past a clause about "law".
+  businesses: Set<Business>,
+  suites: Layout,
+  leases: Map<LeaseId, Lease>,
+}
 
 pub type Building { pub readonly records: Records }
 
@@ -21,8 +28,20 @@ pub fn Building.from_json(source: [u8]) -> Building fails Invalid {
   Building.new(input.decode<Records>(source))
 }
 
+// Refuses a proposal that names a suite or a business that this building doesn't know.
+pub fn Building.verify(self, proposal: Proposal) fails Invalid {
+  @records.verify_suites("suites", proposal.suites)
+  @records.verify_businesses("businesses", proposal.businesses)
+}
+
 fn Records.verify_suites(self, place: Str, suites: Set<SuiteId>) fails Invalid {
   for id in suites {
     if not @suites.has(id) { fail Invalid { place, problem: :unknown_suite(id) } }
+  }
+}
+
+fn Records.verify_businesses(self, place: Str, businesses: Set<Business>) fails Invalid {
+  for name in businesses {
+    if not @businesses.has(name) { fail Invalid { place, problem: :unknown_business(name) } }
   }
 }

@@ -1,17 +1,18 @@
 // How input is read, and why it may be refused.
 import json { Json }
-import ./names { SuiteId }
+import ./names { Business, SuiteId }
 
 // `place` says where the fault is, as in "leases.acme.suites". It's empty for a whole document.
 pub data Invalid { place: Text, problem: Problem }
 
-pub type Problem = malformed(Text) | unknown_suite(SuiteId)
+pub type Problem = malformed(Text) | unknown_suite(SuiteId) | unknown_business(Business)
 
 Invalid is Shown {
   fn text(self) -> Text {
     reason: Text = match @problem {
       :malformed(why) => why
       :unknown_suite(id) => "the building has no suite \"{id}\""
+      :unknown_business(name) => "\"{name}\" isn't in the building's list of businesses"
     }
 
     if @place.is_empty() { reason } else { "{@place}: {reason}" }

@@ -2,6 +2,8 @@
 import json
 import time { Date }
 import ./building { Records }
+import ./names { SuiteId }
+import ./proposal { Proposal }
 import ./term { Term }
 
 pub fn day(text: Str) -> Date { Date.read(text) else panic("not a date: {text}") }
@@ -16,6 +18,7 @@ pub fn days(from: Str, through: Str) -> Term { Term { from: day(from), through: 
 pub fn records() -> Records {
   source = `
     {
+      "businesses": ["law", "dental", "software"],
       "suites": {
         "201": {"floor": 2, "area": 3000},
         "301": {"floor": 3, "area": 2000, "adjoins": ["302"]},
@@ -37,4 +40,16 @@ pub fn records() -> Records {
     }
     `
   json.decode_strict<Records>(source)
+}
+
+// Dunn, a law firm, wants at least 1,000 square feet for the years 2027 to 2031.
+pub fn proposal(suites: [Str]) -> Proposal {
+  Proposal {
+    deal: "D-1",
+    tenant: "Dunn",
+    businesses: Set.of(["law"]),
+    area: 1000,
+    suites: Set.of(suites.map(id => SuiteId(id))),
+    term: days("2027-01-01", "2031-12-31"),
+  }
 }

@@ -1,0 +1,17 @@
+// The lease that the leasing team would like to sign.
+import json { Json }
+import ./input { Invalid }
+import ./layout { SquareFeet }
+import ./names { Businesses, DealId, SuiteIds, Tenant }
+import ./term { Term }
+
+pub data Proposal is Json {
+  deal: DealId,
+  tenant: Tenant,
+  businesses: Businesses,  // Everything that the tenant will do there.
+  area: SquareFeet,        // The least that the tenant needs.
+  suites: SuiteIds,
+  term: Term,
+}
+
+pub fn Proposal.from_json(source: [u8]) -> Proposal fails Invalid { input.decode<Proposal>(source) }
