@@ -1,0 +1,40 @@
+// Words a report for the leasing team.
+import printf
+import ./names { SuiteId }
+import ./proposal { Proposal }
+import ./report { Report }
+
+pub fn describe(proposal: Proposal, report: Report) -> Text {
+  var text = ""
+  deal = "deal {proposal.deal} for {proposal.tenant}"
+  space = suite_list(proposal.suites.keys())
+  add_line(edit text, "{report.verdict.name.upper_ascii()}: {deal}, {space}, {proposal.term}")
+  add_section(edit text, "The space isn't available", space_lines(report))
+  text
+}
+
+fn space_lines(report: Report) -> List<Text> {
+  var lines = report.occupied.map(
+    held => "{held.tenant} has {suite_list(held.suites)} under lease {held.lease}, {held.term}"
+  )
+  if report.missing_area > 0 {
+    lines.push("It's {report.missing_area.with_commas()} sq ft too small")
+  }
+
+  lines
+}
+
+fn suite_list(suites: [SuiteId]) -> Text {
+  noun = if suites.size == 1 { "suite" } else { "suites" }
+  "{noun} {suites.map(id => Text(id)).join(", ")}"
+}
+
+// A section with no lines is left out.
+fn add_section(edit text: Text, title: Str, lines: [Text]) {
+  if lines.is_empty() { return }
+  text.add("\n{title}:\n")
+  for line in lines { add_line(edit text, "  {line}") }
+}
+
+// Control characters are replaced, so that a name can't add a line of its own to the report.
+fn add_line(edit text: Text, line: Str) { text.add("{printf.replace_control_chars(line)}\n") }
