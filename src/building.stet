@@ -1,10 +1,11 @@
 // A building's records, checked so that every name in them refers to something. A misspelled name
 // would otherwise match nothing, and a promise would silently go unchecked.
 import json { Json }
+import ./clause { Clause }
 import ./input { Invalid }
 import ./layout { Layout }
 import ./lease { Lease }
-import ./names { Business, LeaseId, SuiteId }
+import ./names { Business, ClauseId, LeaseId, SuiteId }
 import ./proposal { Proposal }
 
 // What the leasing team keeps on file. Nothing has checked it yet.
@@ -14,6 +15,7 @@ pub data Records is Json {
   businesses: Set<Business>,
   suites: Layout,
   leases: Map<LeaseId, Lease>,
+  clauses: Map<ClauseId, Clause>,
 }
 
 pub type Building { pub readonly records: Records }
@@ -21,6 +23,7 @@ pub type Building { pub readonly records: Records }
 pub fn Building.new(take records: Records) -> Building fails Invalid {
   for id, suite in records.suites { records.verify_suites("suites.{id}.adjoins", suite.adjoins) }
   for id, lease in records.leases { records.verify_suites("leases.{id}.suites", lease.suites) }
+  for id, clause in records.clauses { records.verify_clause("clauses.{id}", clause) }
   Building { records }
 }
 
@@ -32,6 +35,34 @@ pub fn Building.from_json(source: [u8]) -> Building fails Invalid {
 pub fn Building.verify(self, proposal: Proposal) fails Invalid {
   @records.verify_suites("suites", proposal.suites)
   @records.verify_businesses("businesses", proposal.businesses)
+}
+
+fn Records.verify_clause(self, place: Str, clause: Clause) fails Invalid {
+  lease = @leases.get(clause.lease)
+    else fail Invalid { place: "{place}.lease", problem: :unknown_lease(clause.lease) }
+  if clause.first_day(lease) > clause.last_day(lease) {
+    fail Invalid { place, problem: :never_in_force }
+  }
+
+  if clause.businesses is some(businesses) {
+    @verify_businesses("{place}.businesses", businesses)
+  } else if clause.right is :exclusive {
+    fail Invalid { place, problem: :exclusive_without_businesses }
+  }
+
+  match clause.space {
+    :floors(floors) => @verify_floors("{place}.space", floors)
+    :suites(suites) => @verify_suites("{place}.space", suites)
+    :building | :same_floor | :adjoining => {}
+  }
+}
+
+fn Records.verify_floors(self, place: Str, floors: Set<Int>) fails Invalid {
+  for floor in floors {
+    if not @suites.any((_, suite) => suite.floor == floor) {
+      fail Invalid { place, problem: :unknown_floor(floor) }
+    }
+  }
 }
 
 fn Records.verify_suites(self, place: Str, suites: Set<SuiteId>) fails Invalid {

@@ -1,5 +1,5 @@
 import json
-import ./samples
+import ./samples { day, no_law_firms, records_with }
 
 // Reads the sample building's JSON with one piece of it changed, and returns why it's refused.
 fn refusal(right: Str, wrong: Str) -> Text {
@@ -30,4 +30,31 @@ test "a misspelled field, a repeated id, a blank name and an empty suite are ref
     == "leases.acme.suites: must name at least one suite"
   expect refusal(`"suites":["301"]`, `"suites":["301","301"]`)
     == "leases.acme.suites[1]: appears twice"
+}
+
+fn clause_refusal(clause: Clause) -> Text {
+  _ = Building.new(records_with([clause])) catch e { return "{e}" }
+  "accepted"
+}
+
+test "a clause that names something unknown is refused" {
+  expect clause_refusal(Clause { ..no_law_firms(), lease: "acne" })
+    == `clauses.C1.lease: the building has no lease "acne"`
+  expect clause_refusal(Clause { ..no_law_firms(), businesses: Set.of(["legal"]) })
+    == `clauses.C1.businesses: "legal" isn't in the building's list of businesses`
+  expect clause_refusal(Clause { ..no_law_firms(), space: :suites(Set.of(["310"])) })
+    == `clauses.C1.space: the building has no suite "310"`
+  expect clause_refusal(Clause { ..no_law_firms(), space: :floors(Set.of([3, 13])) })
+    == "clauses.C1.space: the building has no suite on floor 13"
+}
+
+test "an exclusive has to say whom it bars" {
+  expect clause_refusal(Clause { ..no_law_firms(), businesses: none })
+    == "clauses.C1: an exclusive has to name the businesses that it bars"
+}
+
+test "a right that would begin after its lease ends needs an end of its own" {
+  late = Clause { ..no_law_firms(), from: day("2035-01-01") }
+  expect clause_refusal(late) == "clauses.C1: the right would end before it begins"
+  expect clause_refusal(Clause { ..late, through: day("2035-01-01") }) == "accepted"
 }

@@ -1,18 +1,29 @@
 // How input is read, and why it may be refused.
 import json { Json }
-import ./names { Business, SuiteId }
+import ./names { Business, LeaseId, SuiteId }
 
 // `place` says where the fault is, as in "leases.acme.suites". It's empty for a whole document.
 pub data Invalid { place: Text, problem: Problem }
 
-pub type Problem = malformed(Text) | unknown_suite(SuiteId) | unknown_business(Business)
+pub type Problem =
+  | malformed(Text)
+  | unknown_suite(SuiteId)
+  | unknown_floor(Int)
+  | unknown_business(Business)
+  | unknown_lease(LeaseId)
+  | exclusive_without_businesses
+  | never_in_force
 
 Invalid is Shown {
   fn text(self) -> Text {
     reason: Text = match @problem {
       :malformed(why) => why
       :unknown_suite(id) => "the building has no suite \"{id}\""
+      :unknown_floor(floor) => "the building has no suite on floor {floor}"
       :unknown_business(name) => "\"{name}\" isn't in the building's list of businesses"
+      :unknown_lease(id) => "the building has no lease \"{id}\""
+      :exclusive_without_businesses => "an exclusive has to name the businesses that it bars"
+      :never_in_force => "the right would end before it begins"
     }
 
     if @place.is_empty() { reason } else { "{@place}: {reason}" }

@@ -1,6 +1,8 @@
 // What a check finds.
 import json { Json }
-import ./names { LeaseId, SuiteId, Tenant }
+import time { Date }
+import ./clause { Right }
+import ./names { ClauseId, LeaseId, SuiteId, Tenant }
 import ./term { Term }
 
 pub type Verdict = clear | conditional | blocked
@@ -9,7 +11,19 @@ pub data Report is Json {
   verdict: Verdict,
   missing_area: Int,  // How many square feet the suites fall short by, or 0.
   occupied: List<Occupancy>,
+  waivers_needed: List<Finding>,
+  consents_needed: List<Finding>,
 }
 
 // A lease that has some of the proposed suites for part of the proposed term.
 pub data Occupancy { lease: LeaseId, tenant: Tenant, suites: List<SuiteId>, term: Term }
+
+// A clause that stands in the way of some of the proposed suites.
+pub data Finding {
+  clause: ClauseId,
+  holder: Tenant,
+  right: Right,
+  suites: List<SuiteId>,
+  granted: Date,
+  term: Term,  // When the right is in force.
+}

@@ -1,8 +1,10 @@
 // Tests a proposed lease against a building's records. This is the library's entry point.
 import ./building { Building, Records }
+import ./clause { Clause }
 import ./input { Invalid }
+import ./names { ClauseId }
 import ./proposal { Proposal }
-import ./report { Occupancy, Report, Verdict }
+import ./report { Finding, Occupancy, Report, Verdict }
 
 // Fails only if the proposal names a suite or a business that the building doesn't know.
 pub fn check(building: Building, proposal: Proposal) -> Report fails Invalid {
@@ -10,8 +12,35 @@ pub fn check(building: Building, proposal: Proposal) -> Report fails Invalid {
   records = building.records
   missing_area = find_missing_area(records, proposal)
   occupied = find_occupied(records, proposal)
-  verdict: Verdict = if missing_area > 0 or not occupied.is_empty() { :blocked } else { :clear }
-  Report { verdict, missing_area, occupied }
+  findings = records.clauses.filter_map((id, clause) => examine(records, proposal, id, clause))
+  waivers_needed = findings.filter(finding => finding.right.need == :waiver)
+  consents_needed = findings.filter(finding => finding.right.need == :consent)
+  is_blocked = missing_area > 0 or not occupied.is_empty() or not waivers_needed.is_empty()
+  verdict: Verdict = if is_blocked {
+    :blocked
+  } else if findings.is_empty() {
+    :clear
+  } else {
+    :conditional
+  }
+
+  Report { verdict, missing_area, occupied, waivers_needed, consents_needed }
+}
+
+// Returns none if the clause isn't in the way of any of the proposed suites.
+fn examine(records: Records, proposal: Proposal, id: ClauseId, clause: Clause) -> Finding? {
+  lease = records.leases[clause.lease]
+  if not clause.binds(lease, proposal) { return none }
+  suites = proposal.suites.keys().filter(suite => clause.covers(lease, records.suites, suite))
+  if suites.is_empty() { return none }
+  Finding {
+    clause: id,
+    holder: lease.tenant,
+    right: clause.right,
+    suites,
+    granted: clause.granted_on(lease),
+    term: clause.term(lease),
+  }
 }
 
 fn find_missing_area(records: Records, proposal: Proposal) -> Int {

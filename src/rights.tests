@@ -1,4 +1,6 @@
-import ./samples { days, proposal, records }
+import ./clause { Space }
+import ./names { LeaseId }
+import ./samples { day, days, no_law_firms, proposal, records, records_with }
 
 fn report_for(take on_file: Records, proposed: Proposal) -> Report {
   check(Building.new(on_file), proposed)
@@ -50,4 +52,87 @@ test "a proposal with an unknown suite or business is refused" {
     ..proposal(["302"]),
     businesses: Set.of(["Law"]),
   }) fails Invalid { place: "businesses", problem: :unknown_business("Law") }
+}
+
+test "an exclusive blocks a competitor, and the report names the clause" {
+  report = report_for(records_with([no_law_firms()]), proposal(["303", "402"]))
+  expect report.verdict == :blocked
+  expect report.waivers_needed == [
+    Finding {
+      clause: "C1",
+      holder: "Acme",
+      right: :exclusive,
+      suites: ["303"],
+      granted: day("2019-11-01"),
+      term: days("2019-11-01", "2034-12-31"),
+    },
+  ]
+}
+
+test "an exclusive lets other businesses in, but not a competitor's sideline" {
+  on_file = records_with([no_law_firms()])
+  dentist = Proposal { ..proposal(["302"]), businesses: Set.of(["dental"]) }
+  expect report_for(on_file, dentist).verdict == :clear
+  both = Proposal { ..dentist, businesses: Set.of(["dental", "law"]) }
+  expect report_for(on_file, both).verdict == :blocked
+}
+
+test "a tenant's own clause doesn't stop it from expanding" {
+  expansion = Proposal { ..proposal(["302"]), tenant: "Acme" }
+  expect report_for(records_with([no_law_firms()]), expansion).verdict == :clear
+}
+
+test "a consent right makes a deal conditional, unless something else blocks it" {
+  consent = Clause { lease: "birch", right: :consent, space: :building }
+  on_file = records_with([consent, no_law_firms()])
+  expect report_for(on_file, proposal(["201"])).verdict == :conditional
+  report = report_for(on_file, proposal(["302"]))
+  expect report.verdict == :blocked
+  expect report.consents_needed.map(finding => finding.holder) == ["Birch"]
+}
+
+fn verdict_with_option(from: Str, through: Str) -> Verdict {
+  option = Clause {
+    lease: "acme",
+    right: :expansion,
+    space: :adjoining,
+    from: day(from),
+    through: day(through),
+  }
+
+  report_for(records_with([option]), proposal(["302"])).verdict
+}
+
+test "a right that begins partway through the proposed lease counts, even on its last day" {
+  expect verdict_with_option("2029-07-01", "2029-12-31") == :blocked
+  expect verdict_with_option("2031-12-31", "9999-12-31") == :blocked
+  expect verdict_with_option("2032-01-01", "9999-12-31") == :clear
+}
+
+test "a right counts until its own last day" {
+  expect verdict_with_option("2020-01-01", "2027-01-01") == :blocked
+  expect verdict_with_option("2020-01-01", "2026-12-31") == :clear
+}
+
+test "a right with no dates of its own ends with its lease" {
+  later = Proposal { ..proposal(["302"]), term: days("2035-01-01", "2039-12-31") }
+  expect report_for(records_with([no_law_firms()]), later).verdict == :clear
+}
+
+fn vacant_suites_covered(lease: Str, space: Space) -> Text {
+  on_file = records_with([Clause { lease: LeaseId(lease), right: :consent, space }])
+  report = report_for(on_file, proposal(["201", "302", "303", "402"]))
+  report.consents_needed[0].suites.map(id => Text(id)).join(" ")
+}
+
+test "each kind of space covers the suites that it should" {
+  expect vacant_suites_covered("acme", :building) == "201 302 303 402"
+  expect vacant_suites_covered("acme", :same_floor) == "302 303"
+  expect vacant_suites_covered("acme", :floors(Set.of([2, 4]))) == "201 402"
+  expect vacant_suites_covered("acme", :suites(Set.of(["303", "401"]))) == "303"
+}
+
+test "suites adjoin whichever of them lists the other, and only if they touch" {
+  expect vacant_suites_covered("acme", :adjoining) == "302"
+  expect vacant_suites_covered("birch", :adjoining) == "402"
 }

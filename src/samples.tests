@@ -2,7 +2,8 @@
 import json
 import time { Date }
 import ./building { Records }
-import ./names { SuiteId }
+import ./clause { Clause }
+import ./names { ClauseId, SuiteId }
 import ./proposal { Proposal }
 import ./term { Term }
 
@@ -36,10 +37,23 @@ pub fn records() -> Records {
           "tenant": "Birch", "suites": ["401"], "signed": "2022-03-01",
           "term": {"from": "2022-06-01", "through": "2032-05-31"}
         }
-      }
+      },
+      "clauses": {}
     }
     `
   json.decode_strict<Records>(source)
+}
+
+// The same building with these clauses, whose ids are C1, C2 and so on.
+pub fn records_with(clauses: [Clause]) -> Records {
+  var on_file = records()
+  for index, clause in clauses { on_file.clauses[ClauseId("C{index + 1}")] = clause }
+  on_file
+}
+
+// Acme bars other law firms from its floor.
+pub fn no_law_firms() -> Clause {
+  Clause { lease: "acme", right: :exclusive, space: :same_floor, businesses: Set.of(["law"]) }
 }
 
 // Dunn, a law firm, wants at least 1,000 square feet for the years 2027 to 2031.

@@ -2,7 +2,7 @@
 import printf
 import ./names { SuiteId }
 import ./proposal { Proposal }
-import ./report { Report }
+import ./report { Finding, Report }
 
 pub fn describe(proposal: Proposal, report: Report) -> Text {
   var text = ""
@@ -10,6 +10,8 @@ pub fn describe(proposal: Proposal, report: Report) -> Text {
   space = suite_list(proposal.suites.keys())
   add_line(edit text, "{report.verdict.name.upper_ascii()}: {deal}, {space}, {proposal.term}")
   add_section(edit text, "The space isn't available", space_lines(report))
+  add_section(edit text, "Waivers needed", report.waivers_needed.map(finding_line))
+  add_section(edit text, "Consents needed", report.consents_needed.map(finding_line))
   text
 }
 
@@ -22,6 +24,11 @@ fn space_lines(report: Report) -> List<Text> {
   }
 
   lines
+}
+
+fn finding_line(finding: Finding) -> Text {
+  right = "{finding.right.title} on {suite_list(finding.suites)}"
+  "{finding.holder}: {right} (clause {finding.clause}, in force {finding.term})"
 }
 
 fn suite_list(suites: [SuiteId]) -> Text {

@@ -22,7 +22,8 @@ cat > building.json <<'END'
 {
   "businesses": ["law"],
   "suites": {"301": {"floor": 3, "area": 2000}},
-  "leases": {}
+  "leases": {},
+  "clauses": {}
 }
 END
 cat > deal.json <<'END'

@@ -1,0 +1,67 @@
+// The promises in current tenants' leases, and when and where each one applies.
+import json { Json }
+import time { Date }
+import ./layout { Layout }
+import ./lease { Lease }
+import ./names { Businesses, LeaseId, SuiteId, SuiteIds }
+import ./proposal { Proposal }
+import ./term { Term }
+
+// What the landlord needs from a right's holder, or owes it, before signing with someone else.
+pub type Need = waiver | consent
+
+pub table Right | need: Need | title: Str {
+  exclusive     | :waiver    | "exclusive"
+  expansion     | :waiver    | "expansion option"
+  consent       | :consent   | "consent right"
+}
+
+// `same_floor` and `adjoining` are measured from the suites of the lease that has the clause.
+pub type Space = building | same_floor | adjoining | floors(Floors) | suites(SuiteIds)
+
+pub type Floors = Set<Int> where it.size > 0, "must name at least one floor"
+
+pub data Clause is Json {
+  lease: LeaseId,
+  right: Right,
+  space: Space,
+  businesses: Businesses? = none,  // If this is none, the clause is about every business.
+  granted: Date? = none,           // For a right that was added after its lease was signed.
+  from: Date? = none,
+  through: Date? = none,
+}
+
+pub fn Clause.granted_on(self, lease: Lease) -> Date { @granted else lease.signed }
+
+// Unless it says otherwise, a right runs from the day it's granted to the end of its lease.
+pub fn Clause.first_day(self, lease: Lease) -> Date { @from else @granted_on(lease) }
+pub fn Clause.last_day(self, lease: Lease) -> Date { @through else lease.term.through }
+
+// A Building has no clause that ends before it begins.
+pub fn Clause.term(self, lease: Lease) -> Term {
+  Term { from: @first_day(lease), through: @last_day(lease) }
+}
+
+// Says whether the clause has a say in this deal, wherever in the building the deal may be.
+pub fn Clause.binds(self, lease: Lease, proposal: Proposal) -> Bool {
+  // A promise to a tenant doesn't stand in that tenant's own way.
+  lease.tenant != proposal.tenant
+    and @is_about(proposal.businesses)
+    and @term(lease).overlaps(proposal.term)
+}
+
+fn Clause.is_about(self, businesses: Businesses) -> Bool {
+  named = @businesses else return true
+  businesses.any(business => named.has(business))
+}
+
+pub fn Clause.covers(self, lease: Lease, layout: Layout, suite: SuiteId) -> Bool {
+  match @space {
+    :building => true
+    :same_floor => lease.suites.any(held => layout[held].floor == layout[suite].floor)
+    :adjoining =>
+      lease.suites.any(held => layout[held].adjoins.has(suite) or layout[suite].adjoins.has(held))
+    :floors(floors) => floors.has(layout[suite].floor)
+    :suites(suites) => suites.has(suite)
+  }
+}
