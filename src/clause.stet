@@ -8,12 +8,14 @@ import ./proposal { Proposal }
 import ./term { Term }
 
 // What the landlord needs from a right's holder, or owes it, before signing with someone else.
-pub type Need = waiver | consent
+pub type Need = waiver | consent | offer
 
 pub table Right | need: Need | title: Str {
   exclusive     | :waiver    | "exclusive"
   expansion     | :waiver    | "expansion option"
   consent       | :consent   | "consent right"
+  first_offer   | :offer     | "right of first offer"
+  first_refusal | :offer     | "right of first refusal"
 }
 
 // `same_floor` and `adjoining` are measured from the suites of the lease that has the clause.

@@ -1,7 +1,8 @@
 // These tests run the real main on a simulated machine.
 import server/scenarios { CommandResult, run_command, start_command, write_file }
 import ./building { Records }
-import ./samples { proposal, records }
+import ./clause { Clause }
+import ./samples { first_refusal, proposal, records, records_with }
 
 // Runs a test's commands on a machine that has the files "building" and "deal".
 fn with_files(on_file: Records, proposed: Proposal, scene: fn()) {
@@ -33,6 +34,30 @@ test "a blocked deal exits with 4, and says what's wrong with the space" with sc
     """
   with_files(records(), Proposal { ..proposal(["301", "302"]), area: 5500 }, () => {
     expect run_command("building deal") == CommandResult { exit_code: 4, stdout }
+  })
+}
+
+test "a conditional deal exits with 3, and lists its steps, pointing out a tie" with scenarios {
+  stdout = """
+    CONDITIONAL: deal D-1 for Dunn, suite 302, 2027-01-01 to 2031-12-31
+
+    Consents needed:
+      Acme: consent right on suite 302 (clause C3, in force 2019-11-01 to 2034-12-31)
+
+    Offers to make first, in this order:
+      1. Birch: right of first refusal on suite 302 (clause C1, in force 2023-01-01 to 2032-05-31)
+         granted 2023-01-01
+      2. Acme: right of first refusal on suite 302 (clause C2, in force 2023-01-01 to 2034-12-31)
+         granted 2023-01-01, the same day as the one above, so confirm their order
+
+    """
+  on_file = records_with([
+    first_refusal("birch", "2023-01-01"),
+    first_refusal("acme", "2023-01-01"),
+    Clause { lease: "acme", right: :consent, space: :adjoining },
+  ])
+  with_files(on_file, proposal(["302"]), () => {
+    expect run_command("building deal") == CommandResult { exit_code: 3, stdout }
   })
 }
 

@@ -13,6 +13,7 @@ pub data Report is Json {
   occupied: List<Occupancy>,
   waivers_needed: List<Finding>,
   consents_needed: List<Finding>,
+  offers: List<Finding>,  // In the order that they have to be made.
 }
 
 // A lease that has some of the proposed suites for part of the proposed term.

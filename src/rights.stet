@@ -15,6 +15,7 @@ pub fn check(building: Building, proposal: Proposal) -> Report fails Invalid {
   findings = records.clauses.filter_map((id, clause) => examine(records, proposal, id, clause))
   waivers_needed = findings.filter(finding => finding.right.need == :waiver)
   consents_needed = findings.filter(finding => finding.right.need == :consent)
+  offers = by_seniority(findings.filter(finding => finding.right.need == :offer))
   is_blocked = missing_area > 0 or not occupied.is_empty() or not waivers_needed.is_empty()
   verdict: Verdict = if is_blocked {
     :blocked
@@ -24,7 +25,7 @@ pub fn check(building: Building, proposal: Proposal) -> Report fails Invalid {
     :conditional
   }
 
-  Report { verdict, missing_area, occupied, waivers_needed, consents_needed }
+  Report { verdict, missing_area, occupied, waivers_needed, consents_needed, offers }
 }
 
 // Returns none if the clause isn't in the way of any of the proposed suites.
@@ -41,6 +42,11 @@ fn examine(records: Records, proposal: Proposal, id: ClauseId, clause: Clause) -
     granted: clause.granted_on(lease),
     term: clause.term(lease),
   }
+}
+
+// The sort is stable, so rights that were granted on the same day stay in the records' order.
+fn by_seniority(offers: [Finding]) -> List<Finding> {
+  offers.sorted_by(offer => offer.granted.day_number())
 }
 
 fn find_missing_area(records: Records, proposal: Proposal) -> Int {

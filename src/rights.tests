@@ -1,6 +1,6 @@
 import ./clause { Space }
 import ./names { LeaseId }
-import ./samples { day, days, no_law_firms, proposal, records, records_with }
+import ./samples { day, days, first_refusal, no_law_firms, proposal, records, records_with }
 
 fn report_for(take on_file: Records, proposed: Proposal) -> Report {
   check(Building.new(on_file), proposed)
@@ -135,4 +135,38 @@ test "each kind of space covers the suites that it should" {
 test "suites adjoin whichever of them lists the other, and only if they touch" {
   expect vacant_suites_covered("acme", :adjoining) == "302"
   expect vacant_suites_covered("birch", :adjoining) == "402"
+}
+
+fn offer_order(clauses: [Clause]) -> Text {
+  report = report_for(records_with(clauses), proposal(["302", "402"]))
+  report.offers.map(offer => Text(offer.clause)).join(" ")
+}
+
+test "a right over several of the suites is one offer, which makes the deal conditional" {
+  on_file = records_with([first_refusal("acme", "2021-01-01")])
+  report = report_for(on_file, proposal(["302", "402"]))
+  expect report.verdict == :conditional
+  expect report.offers.size == 1 and report.offers[0].suites == ["302", "402"]
+}
+
+test "offers go by the day that each right was granted, whatever its kind or holder" {
+  first_offer = Clause { ..first_refusal("birch", "2023-01-01"), right: :first_offer }
+  clauses = [first_refusal("acme", "2024-01-01"), first_offer, first_refusal("acme", "2021-01-01")]
+  expect offer_order(clauses) == "C3 C2 C1"
+}
+
+test "a right with no date of its own ranks from when its lease was signed" {
+  original = Clause { lease: "birch", right: :first_refusal, space: :adjoining }
+  expect offer_order([original, first_refusal("acme", "2022-02-28")]) == "C2 C1"
+  expect offer_order([first_refusal("acme", "2022-03-02"), original]) == "C2 C1"
+}
+
+test "a senior right stays ahead even if it takes effect later" {
+  senior = Clause { ..first_refusal("acme", "2021-01-01"), from: day("2030-01-01") }
+  expect offer_order([first_refusal("birch", "2023-01-01"), senior]) == "C2 C1"
+}
+
+test "rights that were granted on the same day keep the records' order" {
+  tied = [first_refusal("birch", "2023-01-01"), first_refusal("acme", "2023-01-01")]
+  expect offer_order(tied) == "C1 C2" and offer_order(tied.reversed()) == "C1 C2"
 }

@@ -3,7 +3,7 @@ import json
 import time { Date }
 import ./building { Records }
 import ./clause { Clause }
-import ./names { ClauseId, SuiteId }
+import ./names { ClauseId, LeaseId, SuiteId }
 import ./proposal { Proposal }
 import ./term { Term }
 
@@ -66,4 +66,9 @@ pub fn proposal(suites: [Str]) -> Proposal {
     suites: Set.of(suites.map(id => SuiteId(id))),
     term: days("2027-01-01", "2031-12-31"),
   }
+}
+
+// A right of first refusal on the whole building.
+pub fn first_refusal(lease: Str, granted: Str) -> Clause {
+  Clause { lease: LeaseId(lease), right: :first_refusal, space: :building, granted: day(granted) }
 }

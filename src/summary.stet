@@ -12,6 +12,7 @@ pub fn describe(proposal: Proposal, report: Report) -> Text {
   add_section(edit text, "The space isn't available", space_lines(report))
   add_section(edit text, "Waivers needed", report.waivers_needed.map(finding_line))
   add_section(edit text, "Consents needed", report.consents_needed.map(finding_line))
+  add_section(edit text, "Offers to make first, in this order", offer_lines(report.offers))
   text
 }
 
@@ -21,6 +22,18 @@ fn space_lines(report: Report) -> List<Text> {
   )
   if report.missing_area > 0 {
     lines.push("It's {report.missing_area.with_commas()} sq ft too small")
+  }
+
+  lines
+}
+
+fn offer_lines(offers: [Finding]) -> List<Text> {
+  var lines = List<Text>()
+  for index, offer in offers {
+    is_tied = index > 0 and offers[index - 1].granted == offer.granted
+    tie = if is_tied { ", the same day as the one above, so confirm their order" } else { "" }
+    lines.push("{index + 1}. {finding_line(offer)}")
+    lines.push("   granted {offer.granted}{tie}")
   }
 
   lines
