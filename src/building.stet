@@ -5,8 +5,9 @@ import ./clause { Clause }
 import ./input { Invalid }
 import ./layout { Layout }
 import ./lease { Lease }
-import ./names { Business, ClauseId, LeaseId, SuiteId }
+import ./names { Business, ClauseId, LeaseId, SuiteId, WaiverId }
 import ./proposal { Proposal }
+import ./waiver { Waiver }
 
 // What the leasing team keeps on file. Nothing has checked it yet.
 pub data Records is Json {
@@ -16,6 +17,7 @@ pub data Records is Json {
   suites: Layout,
   leases: Map<LeaseId, Lease>,
   clauses: Map<ClauseId, Clause>,
+  waivers: Map<WaiverId, Waiver> = Map(),
 }
 
 pub type Building { pub readonly records: Records }
@@ -24,6 +26,7 @@ pub fn Building.new(take records: Records) -> Building fails Invalid {
   for id, suite in records.suites { records.verify_suites("suites.{id}.adjoins", suite.adjoins) }
   for id, lease in records.leases { records.verify_suites("leases.{id}.suites", lease.suites) }
   for id, clause in records.clauses { records.verify_clause("clauses.{id}", clause) }
+  for id, waiver in records.waivers { records.verify_waiver("waivers.{id}", waiver) }
   Building { records }
 }
 
@@ -55,6 +58,15 @@ fn Records.verify_clause(self, place: Str, clause: Clause) fails Invalid {
     :suites(suites) => @verify_suites("{place}.space", suites)
     :building | :same_floor | :adjoining => {}
   }
+}
+
+fn Records.verify_waiver(self, place: Str, waiver: Waiver) fails Invalid {
+  if not @clauses.has(waiver.clause) {
+    fail Invalid { place: "{place}.clause", problem: :unknown_clause(waiver.clause) }
+  }
+
+  @verify_suites("{place}.suites", waiver.suites)
+  @verify_businesses("{place}.businesses", waiver.businesses)
 }
 
 fn Records.verify_floors(self, place: Str, floors: Set<Int>) fails Invalid {

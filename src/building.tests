@@ -1,5 +1,5 @@
 import json
-import ./samples { day, no_law_firms, records_with }
+import ./samples { day, no_law_firms, proposal, records_with, waiver_of }
 
 // Reads the sample building's JSON with one piece of it changed, and returns why it's refused.
 fn refusal(right: Str, wrong: Str) -> Text {
@@ -57,4 +57,22 @@ test "a right that would begin after its lease ends needs an end of its own" {
   late = Clause { ..no_law_firms(), from: day("2035-01-01") }
   expect clause_refusal(late) == "clauses.C1: the right would end before it begins"
   expect clause_refusal(Clause { ..late, through: day("2035-01-01") }) == "accepted"
+}
+
+fn waiver_refusal(waiver: Waiver) -> Text {
+  var on_file = records_with([no_law_firms()])
+  on_file.waivers["W1"] = waiver
+  _ = Building.new(on_file) catch e { return "{e}" }
+  "accepted"
+}
+
+test "a waiver that names something unknown is refused" {
+  expect waiver_refusal(waiver_of("C2", proposal(["302"])))
+    == `waivers.W1.clause: the building has no clause "C2"`
+  expect waiver_refusal(waiver_of("C1", proposal(["320"])))
+    == `waivers.W1.suites: the building has no suite "320"`
+  expect waiver_refusal(Waiver {
+    ..waiver_of("C1", proposal(["302"])),
+    businesses: Set.of(["legal"]),
+  }) == `waivers.W1.businesses: "legal" isn't in the building's list of businesses`
 }

@@ -1,6 +1,6 @@
 // How input is read, and why it may be refused.
 import json { Json }
-import ./names { Business, LeaseId, SuiteId }
+import ./names { Business, ClauseId, LeaseId, SuiteId }
 
 // `place` says where the fault is, as in "leases.acme.suites". It's empty for a whole document.
 pub data Invalid { place: Text, problem: Problem }
@@ -11,6 +11,7 @@ pub type Problem =
   | unknown_floor(Int)
   | unknown_business(Business)
   | unknown_lease(LeaseId)
+  | unknown_clause(ClauseId)
   | exclusive_without_businesses
   | never_in_force
 
@@ -22,6 +23,7 @@ Invalid is Shown {
       :unknown_floor(floor) => "the building has no suite on floor {floor}"
       :unknown_business(name) => "\"{name}\" isn't in the building's list of businesses"
       :unknown_lease(id) => "the building has no lease \"{id}\""
+      :unknown_clause(id) => "the building has no clause \"{id}\""
       :exclusive_without_businesses => "an exclusive has to name the businesses that it bars"
       :never_in_force => "the right would end before it begins"
     }

@@ -2,7 +2,7 @@
 import server/scenarios { CommandResult, run_command, start_command, write_file }
 import ./building { Records }
 import ./clause { Clause }
-import ./samples { first_refusal, proposal, records, records_with }
+import ./samples { days, first_refusal, no_law_firms, proposal, records, records_with, waiver_of }
 
 // Runs a test's commands on a machine that has the files "building" and "deal".
 fn with_files(on_file: Records, proposed: Proposal, scene: fn()) {
@@ -58,6 +58,29 @@ test "a conditional deal exits with 3, and lists its steps, pointing out a tie" 
   ])
   with_files(on_file, proposal(["302"]), () => {
     expect run_command("building deal") == CommandResult { exit_code: 3, stdout }
+  })
+}
+
+test "the report tells waivers that are needed, used and outdated apart" with scenarios {
+  stdout = """
+    BLOCKED: deal D-1 for Dunn, suites 302, 303, 2027-01-01 to 2031-12-31
+
+    Waivers needed:
+      Acme: exclusive on suite 303 (clause C1, in force 2019-11-01 to 2034-12-31)
+
+    Already waived:
+      Acme: clause C1 on suite 302 (waiver W1)
+
+    Waivers that don't count, as this deal's tenant, business or dates differ:
+      W2
+
+    """
+  var on_file = records_with([no_law_firms()])
+  on_file.waivers["W1"] = waiver_of("C1", proposal(["302"]))
+  shorter = Proposal { ..proposal(["303"]), term: days("2027-01-01", "2029-12-31") }
+  on_file.waivers["W2"] = waiver_of("C1", shorter)
+  with_files(on_file, proposal(["302", "303"]), () => {
+    expect run_command("building deal") == CommandResult { exit_code: 4, stdout }
   })
 }
 

@@ -4,6 +4,7 @@
 pub type SuiteId = distinct Text where not it.is_blank(), "can't be blank"
 pub type LeaseId = distinct Text where not it.is_blank(), "can't be blank"
 pub type ClauseId = distinct Text where not it.is_blank(), "can't be blank"
+pub type WaiverId = distinct Text where not it.is_blank(), "can't be blank"
 pub type DealId = distinct Text where not it.is_blank(), "can't be blank"
 pub type Business = distinct Text where not it.is_blank(), "can't be blank"
 pub type Tenant = distinct Text where not it.is_blank(), "can't be blank"

@@ -2,7 +2,7 @@
 import json { Json }
 import time { Date }
 import ./clause { Right }
-import ./names { ClauseId, LeaseId, SuiteId, Tenant }
+import ./names { ClauseId, LeaseId, SuiteId, Tenant, WaiverId }
 import ./term { Term }
 
 pub type Verdict = clear | conditional | blocked
@@ -14,6 +14,9 @@ pub data Report is Json {
   waivers_needed: List<Finding>,
   consents_needed: List<Finding>,
   offers: List<Finding>,  // In the order that they have to be made.
+  waivers_used: List<WaiverUse>,
+  // Waivers that have this deal's id, but another tenant, other businesses or other dates.
+  outdated_waivers: List<WaiverId>,
 }
 
 // A lease that has some of the proposed suites for part of the proposed term.
@@ -28,3 +31,6 @@ pub data Finding {
   granted: Date,
   term: Term,  // When the right is in force.
 }
+
+// A waiver that clears these suites of a clause that applies to them.
+pub data WaiverUse { waiver: WaiverId, clause: ClauseId, holder: Tenant, suites: List<SuiteId> }

@@ -2,9 +2,10 @@
 import ./building { Building, Records }
 import ./clause { Clause }
 import ./input { Invalid }
-import ./names { ClauseId }
+import ./names { ClauseId, SuiteId, WaiverId }
 import ./proposal { Proposal }
-import ./report { Finding, Occupancy, Report, Verdict }
+import ./report { Finding, Occupancy, Report, Verdict, WaiverUse }
+import ./waiver { Waiver }
 
 // Fails only if the proposal names a suite or a business that the building doesn't know.
 pub fn check(building: Building, proposal: Proposal) -> Report fails Invalid {
@@ -25,15 +26,43 @@ pub fn check(building: Building, proposal: Proposal) -> Report fails Invalid {
     :conditional
   }
 
-  Report { verdict, missing_area, occupied, waivers_needed, consents_needed, offers }
+  Report {
+    verdict,
+    missing_area,
+    occupied,
+    waivers_needed,
+    consents_needed,
+    offers,
+    waivers_used: records.waivers.filter_map(
+      (id, waiver) => find_use(records, proposal, id, waiver)
+    ),
+    outdated_waivers: find_outdated_waivers(records, proposal),
+  }
+}
+
+// Says whether the clause applies to this deal in this suite, before any waiver is counted.
+fn reaches(records: Records, proposal: Proposal, clause: Clause, suite: SuiteId) -> Bool {
+  lease = records.leases[clause.lease]
+  clause.binds(lease, proposal) and clause.covers(lease, records.suites, suite)
+}
+
+fn is_in_the_way(
+  records: Records,
+  proposal: Proposal,
+  id: ClauseId,
+  clause: Clause,
+  suite: SuiteId,
+) -> Bool {
+  reaches(records, proposal, clause, suite)
+    and not records.waivers.any((_, waiver) => waiver.clears(id, proposal, suite))
 }
 
 // Returns none if the clause isn't in the way of any of the proposed suites.
 fn examine(records: Records, proposal: Proposal, id: ClauseId, clause: Clause) -> Finding? {
-  lease = records.leases[clause.lease]
-  if not clause.binds(lease, proposal) { return none }
-  suites = proposal.suites.keys().filter(suite => clause.covers(lease, records.suites, suite))
+  suites =
+    proposal.suites.keys().filter(suite => is_in_the_way(records, proposal, id, clause, suite))
   if suites.is_empty() { return none }
+  lease = records.leases[clause.lease]
   Finding {
     clause: id,
     holder: lease.tenant,
@@ -63,4 +92,26 @@ fn find_occupied(records: Records, proposal: Proposal) -> List<Occupancy> {
     if suites.is_empty() { return none }
     Occupancy { lease: id, tenant: lease.tenant, suites, term: lease.term }
   })
+}
+
+// Returns none if the waiver does nothing for this proposal.
+fn find_use(records: Records, proposal: Proposal, id: WaiverId, waiver: Waiver) -> WaiverUse? {
+  clause = records.clauses[waiver.clause]
+  suites = proposal.suites.keys().filter(
+    suite => waiver.clears(waiver.clause, proposal, suite)
+      and reaches(records, proposal, clause, suite)
+  )
+  if suites.is_empty() { return none }
+  WaiverUse {
+    waiver: id,
+    clause: waiver.clause,
+    holder: records.leases[clause.lease].tenant,
+    suites,
+  }
+}
+
+fn find_outdated_waivers(records: Records, proposal: Proposal) -> List<WaiverId> {
+  records.waivers
+    .filter((_, waiver) => waiver.deal == proposal.deal and not waiver.is_for(proposal))
+    .keys()
 }

@@ -1,6 +1,8 @@
-import ./clause { Space }
+import ./clause { Right, Space }
 import ./names { LeaseId }
-import ./samples { day, days, first_refusal, no_law_firms, proposal, records, records_with }
+import ./samples {
+  day, days, first_refusal, no_law_firms, proposal, records, records_with, waiver_of,
+}
 
 fn report_for(take on_file: Records, proposed: Proposal) -> Report {
   check(Building.new(on_file), proposed)
@@ -169,4 +171,61 @@ test "a senior right stays ahead even if it takes effect later" {
 test "rights that were granted on the same day keep the records' order" {
   tied = [first_refusal("birch", "2023-01-01"), first_refusal("acme", "2023-01-01")]
   expect offer_order(tied) == "C1 C2" and offer_order(tied.reversed()) == "C1 C2"
+}
+
+// The first of these clauses is waived for Dunn's deal in suite 302.
+fn with_waiver(clauses: [Clause]) -> Records {
+  var on_file = records_with(clauses)
+  on_file.waivers["W1"] = waiver_of("C1", proposal(["302"]))
+  on_file
+}
+
+test "a waiver clears any kind of right, and the report says that it was used" {
+  on_file = with_waiver([Clause { ..no_law_firms(), right: each(Right.all) }])
+  report = report_for(on_file, proposal(["302"]))
+  expect report.verdict == :clear
+  expect report.waivers_used
+    == [WaiverUse { waiver: "W1", clause: "C1", holder: "Acme", suites: ["302"] }]
+}
+
+test "a waiver doesn't clear another tenant or another deal" {
+  other = each(
+    Proposal { ..proposal(["302"]), tenant: "Ellis" },
+    Proposal { ..proposal(["302"]), deal: "D-2" },
+  )
+  report = report_for(with_waiver([no_law_firms()]), other)
+  expect report.verdict == :blocked and report.waivers_used.is_empty()
+}
+
+test "a waiver is outdated once its deal's businesses or dates change" {
+  changed = each(
+    Proposal { ..proposal(["302"]), businesses: Set.of(["law", "dental"]) },
+    Proposal { ..proposal(["302"]), term: days("2027-01-01", "2032-01-01") },
+    Proposal { ..proposal(["302"]), term: days("2027-01-02", "2031-12-31") },
+  )
+  report = report_for(with_waiver([no_law_firms()]), changed)
+  expect report.verdict == :blocked and report.outdated_waivers == ["W1"]
+}
+
+test "a waiver for one suite leaves the deal's other suites blocked" {
+  report = report_for(with_waiver([no_law_firms()]), proposal(["302", "303"]))
+  expect report.verdict == :blocked and report.waivers_needed[0].suites == ["303"]
+  expect report.waivers_used[0].suites == ["302"]
+}
+
+test "a waiver of one clause doesn't clear its holder's other clauses" {
+  on_file = with_waiver([no_law_firms(), first_refusal("acme", "2021-01-01")])
+  report = report_for(on_file, proposal(["302"]))
+  expect report.verdict == :conditional and report.offers[0].clause == "C2"
+}
+
+test "when the senior holder declines, the next one is still owed its offer" {
+  on_file = with_waiver([first_refusal("acme", "2021-01-01"), first_refusal("birch", "2023-01-01")])
+  expect report_for(on_file, proposal(["302"])).offers.map(offer => offer.holder) == ["Birch"]
+}
+
+test "a waiver doesn't free a suite that's leased" {
+  var on_file = records_with([no_law_firms()])
+  on_file.waivers["W1"] = waiver_of("C1", proposal(["301"]))
+  expect report_for(on_file, proposal(["301"])).verdict == :blocked
 }

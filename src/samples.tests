@@ -6,6 +6,7 @@ import ./clause { Clause }
 import ./names { ClauseId, LeaseId, SuiteId }
 import ./proposal { Proposal }
 import ./term { Term }
+import ./waiver { Waiver }
 
 pub fn day(text: Str) -> Date { Date.read(text) else panic("not a date: {text}") }
 
@@ -71,4 +72,16 @@ pub fn proposal(suites: [Str]) -> Proposal {
 // A right of first refusal on the whole building.
 pub fn first_refusal(lease: Str, granted: Str) -> Clause {
   Clause { lease: LeaseId(lease), right: :first_refusal, space: :building, granted: day(granted) }
+}
+
+// A waiver of one clause for exactly this proposal.
+pub fn waiver_of(clause: Str, proposed: Proposal) -> Waiver {
+  Waiver {
+    clause: ClauseId(clause),
+    tenant: proposed.tenant,
+    suites: proposed.suites,
+    deal: proposed.deal,
+    businesses: proposed.businesses,
+    term: proposed.term,
+  }
 }

@@ -2,7 +2,7 @@
 import printf
 import ./names { SuiteId }
 import ./proposal { Proposal }
-import ./report { Finding, Report }
+import ./report { Finding, Report, WaiverUse }
 
 pub fn describe(proposal: Proposal, report: Report) -> Text {
   var text = ""
@@ -13,6 +13,12 @@ pub fn describe(proposal: Proposal, report: Report) -> Text {
   add_section(edit text, "Waivers needed", report.waivers_needed.map(finding_line))
   add_section(edit text, "Consents needed", report.consents_needed.map(finding_line))
   add_section(edit text, "Offers to make first, in this order", offer_lines(report.offers))
+  add_section(edit text, "Already waived", report.waivers_used.map(waiver_line))
+  add_section(
+    edit text,
+    "Waivers that don't count, as this deal's tenant, business or dates differ",
+    report.outdated_waivers.map(id => Text(id)),
+  )
   text
 }
 
@@ -42,6 +48,10 @@ fn offer_lines(offers: [Finding]) -> List<Text> {
 fn finding_line(finding: Finding) -> Text {
   right = "{finding.right.title} on {suite_list(finding.suites)}"
   "{finding.holder}: {right} (clause {finding.clause}, in force {finding.term})"
+}
+
+fn waiver_line(used: WaiverUse) -> Text {
+  "{used.holder}: clause {used.clause} on {suite_list(used.suites)} (waiver {used.waiver})"
 }
 
 fn suite_list(suites: [SuiteId]) -> Text {
