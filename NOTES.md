@@ -15,6 +15,8 @@
 - **Is "once each" per right or per tenant?** We list one offer per right, however many of the
   proposed suites it covers. A tenant with two rights appears twice, since merging them could move its
   junior right ahead of another tenant's.
+- **Does a right count if it lapses between the signing and the first day of the lease?** A consent or
+  offer right does, if the proposal gives its `signing` day. An exclusive or an expansion option doesn't.
 - **Is "area" a size or a place?** A proposal gives both: the suites on offer, and the square feet
   that the tenant needs.
 - **Does a conditional suite "pass"?** We say no. Only suites that would be clear are suggested.

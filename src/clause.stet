@@ -49,7 +49,15 @@ pub fn Clause.binds(self, lease: Lease, proposal: Proposal) -> Bool {
   // A promise to a tenant doesn't stand in that tenant's own way.
   lease.tenant != proposal.tenant
     and @is_about(proposal.businesses)
-    and @term(lease).overlaps(proposal.term)
+    and @is_in_force_for(lease, proposal)
+}
+
+// Any right counts if it's in force during the term. A right to be asked first is also triggered by
+// the signing itself, so it counts even if it lapses before the new tenant moves in.
+fn Clause.is_in_force_for(self, lease: Lease, proposal: Proposal) -> Bool {
+  term = @term(lease)
+  if term.overlaps(proposal.term) { return true }
+  @right.need != :waiver and proposal.signing is some(day) and term.includes(day)
 }
 
 fn Clause.is_about(self, businesses: Businesses) -> Bool {

@@ -1,5 +1,6 @@
 // The lease that the leasing team would like to sign.
 import json { Json }
+import time { Date }
 import ./input { Invalid }
 import ./layout { SquareFeet }
 import ./names { Businesses, DealId, SuiteIds, Tenant }
@@ -12,6 +13,7 @@ pub data Proposal is Json {
   area: SquareFeet,        // The least that the tenant needs.
   suites: SuiteIds,
   term: Term,
+  signing: Date? = none,  // When it will be signed, if that isn't the first day of the term.
 }
 
 pub fn Proposal.from_json(source: [u8]) -> Proposal fails Invalid { input.decode<Proposal>(source) }

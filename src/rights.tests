@@ -229,3 +229,14 @@ test "a waiver doesn't free a suite that's leased" {
   on_file.waivers["W1"] = waiver_of("C1", proposal(["301"]))
   expect report_for(on_file, proposal(["301"])).verdict == :blocked
 }
+
+test "a right to be asked counts on the signing day, even if it lapses before the term" {
+  lapsing = Clause { ..no_law_firms(), through: day("2026-10-01") }
+  asked = records_with([Clause { ..lapsing, right: each(:consent, :first_offer, :first_refusal) }])
+  in_time = Proposal { ..proposal(["302"]), signing: day("2026-10-01") }
+  expect report_for(asked, in_time).verdict == :conditional
+  expect report_for(asked, Proposal { ..in_time, signing: day("2026-10-02") }).verdict == :clear
+
+  // An exclusive is about who occupies the space, and this one is over by then.
+  expect report_for(records_with([lapsing]), in_time).verdict == :clear
+}
