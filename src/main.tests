@@ -17,9 +17,17 @@ fn refusal(message: Str) -> CommandResult {
 }
 
 test "a clear deal exits with 0" with scenarios {
+  stdout = """
+    CLEAR: deal D-1 for Dunn, suite 302, 2027-01-01 to 2031-12-31
+
+    Other suites that would be clear:
+      303: floor 3, 1,000 sq ft
+      402: floor 4, 2,500 sq ft
+      201: floor 2, 3,000 sq ft
+
+    """
   with_files(records(), proposal(["302"]), () => {
-    expect run_command("building deal")
-      == CommandResult { stdout: "CLEAR: deal D-1 for Dunn, suite 302, 2027-01-01 to 2031-12-31\n" }
+    expect run_command("building deal") == CommandResult { stdout }
   })
 }
 
@@ -30,6 +38,8 @@ test "a blocked deal exits with 4, and says what's wrong with the space" with sc
     The space isn't available:
       Acme has suite 301 under lease acme, 2020-01-01 to 2034-12-31
       It's 1,500 sq ft too small
+
+    No other suite would be clear by itself.
 
     """
   with_files(records(), Proposal { ..proposal(["301", "302"]), area: 5500 }, () => {
@@ -49,6 +59,8 @@ test "a conditional deal exits with 3, and lists its steps, pointing out a tie" 
          granted 2023-01-01
       2. Acme: right of first refusal on suite 302 (clause C2, in force 2023-01-01 to 2034-12-31)
          granted 2023-01-01, the same day as the one above, so confirm their order
+
+    No other suite would be clear by itself.
 
     """
   on_file = records_with([
@@ -73,6 +85,10 @@ test "the report tells waivers that are needed, used and outdated apart" with sc
 
     Waivers that don't count, as this deal's tenant, business or dates differ:
       W2
+
+    Other suites that would be clear:
+      402: floor 4, 2,500 sq ft
+      201: floor 2, 3,000 sq ft
 
     """
   var on_file = records_with([no_law_firms()])
@@ -106,7 +122,8 @@ test "bad input exits with 2, and names the file at fault" with scenarios {
 
 test "a name can't add a line to the report" with scenarios {
   with_files(records(), Proposal { ..proposal(["302"]), tenant: "Dunn\nCLEAR" }, () => {
-    expect run_command("building deal").stdout.lines().size == 1
+    expect run_command("building deal").stdout.lines()[0]
+      == "CLEAR: deal D-1 for Dunn\u{fffd}CLEAR, suite 302, 2027-01-01 to 2031-12-31"
   })
 }
 

@@ -2,6 +2,7 @@
 import json { Json }
 import time { Date }
 import ./clause { Right }
+import ./layout { SquareFeet }
 import ./names { ClauseId, LeaseId, SuiteId, Tenant, WaiverId }
 import ./term { Term }
 
@@ -17,6 +18,7 @@ pub data Report is Json {
   waivers_used: List<WaiverUse>,
   // Waivers that have this deal's id, but another tenant, other businesses or other dates.
   outdated_waivers: List<WaiverId>,
+  alternatives: List<Alternative>,  // Smallest first.
 }
 
 // A lease that has some of the proposed suites for part of the proposed term.
@@ -34,3 +36,6 @@ pub data Finding {
 
 // A waiver that clears these suites of a clause that applies to them.
 pub data WaiverUse { waiver: WaiverId, clause: ClauseId, holder: Tenant, suites: List<SuiteId> }
+
+// A suite outside the proposal in which, by itself, the same deal would be clear.
+pub data Alternative { suite: SuiteId, floor: Int, area: SquareFeet }

@@ -4,7 +4,7 @@ import ./clause { Clause }
 import ./input { Invalid }
 import ./names { ClauseId, SuiteId, WaiverId }
 import ./proposal { Proposal }
-import ./report { Finding, Occupancy, Report, Verdict, WaiverUse }
+import ./report { Alternative, Finding, Occupancy, Report, Verdict, WaiverUse }
 import ./waiver { Waiver }
 
 // Fails only if the proposal names a suite or a business that the building doesn't know.
@@ -37,6 +37,7 @@ pub fn check(building: Building, proposal: Proposal) -> Report fails Invalid {
       (id, waiver) => find_use(records, proposal, id, waiver)
     ),
     outdated_waivers: find_outdated_waivers(records, proposal),
+    alternatives: find_alternatives(records, proposal),
   }
 }
 
@@ -114,4 +115,19 @@ fn find_outdated_waivers(records: Records, proposal: Proposal) -> List<WaiverId>
   records.waivers
     .filter((_, waiver) => waiver.deal == proposal.deal and not waiver.is_for(proposal))
     .keys()
+}
+
+fn find_alternatives(records: Records, proposal: Proposal) -> List<Alternative> {
+  passing = records.suites.filter_map((id, suite) => {
+    if proposal.suites.has(id) or not would_pass(records, proposal, id) { return none }
+    Alternative { suite: id, floor: suite.floor, area: suite.area }
+  })
+
+  passing.sorted_by(alternative => alternative.area)
+}
+
+fn would_pass(records: Records, proposal: Proposal, suite: SuiteId) -> Bool {
+  records.suites[suite].area >= proposal.area
+    and not records.leases.any((_, lease) => lease.occupies(suite, proposal.term))
+    and not records.clauses.any((id, clause) => is_in_the_way(records, proposal, id, clause, suite))
 }

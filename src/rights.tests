@@ -240,3 +240,22 @@ test "a right to be asked counts on the signing day, even if it lapses before th
   // An exclusive is about who occupies the space, and this one is over by then.
   expect report_for(records_with([lapsing]), in_time).verdict == :clear
 }
+
+fn suggested(take on_file: Records, proposed: Proposal) -> Text {
+  report_for(on_file, proposed).alternatives.map(other => Text(other.suite)).join(" ")
+}
+
+test "the other suites that are vacant and large enough are suggested, smallest first" {
+  expect suggested(records(), proposal(["301"])) == "303 302 402 201"
+  expect suggested(records(), Proposal { ..proposal(["302"]), area: 2500 }) == "402 201"
+}
+
+test "a suite that would be blocked or conditional isn't suggested" {
+  next_door = Clause { lease: "birch", right: :first_refusal, space: :adjoining }
+  expect suggested(records_with([no_law_firms(), next_door]), proposal(["302"])) == "201"
+}
+
+test "a waiver carries over only to the other suites that it names" {
+  expect suggested(with_waiver([no_law_firms()]), proposal(["302"])) == "402 201"
+  expect suggested(with_waiver([no_law_firms()]), proposal(["303"])) == "302 402 201"
+}

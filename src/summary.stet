@@ -2,7 +2,7 @@
 import printf
 import ./names { SuiteId }
 import ./proposal { Proposal }
-import ./report { Finding, Report, WaiverUse }
+import ./report { Alternative, Finding, Report, WaiverUse }
 
 pub fn describe(proposal: Proposal, report: Report) -> Text {
   var text = ""
@@ -19,6 +19,12 @@ pub fn describe(proposal: Proposal, report: Report) -> Text {
     "Waivers that don't count, as this deal's tenant, business or dates differ",
     report.outdated_waivers.map(id => Text(id)),
   )
+  add_section(
+    edit text,
+    "Other suites that would be clear",
+    report.alternatives.map(alternative_line),
+  )
+  if report.alternatives.is_empty() { text.add("\nNo other suite would be clear by itself.\n") }
   text
 }
 
@@ -52,6 +58,10 @@ fn finding_line(finding: Finding) -> Text {
 
 fn waiver_line(used: WaiverUse) -> Text {
   "{used.holder}: clause {used.clause} on {suite_list(used.suites)} (waiver {used.waiver})"
+}
+
+fn alternative_line(other: Alternative) -> Text {
+  "{other.suite}: floor {other.floor}, {other.area.with_commas()} sq ft"
 }
 
 fn suite_list(suites: [SuiteId]) -> Text {
