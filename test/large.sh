@@ -1,0 +1,48 @@
+#!/bin/sh
+# Checks a deal in a tower far larger than any real one: 100 floors of 30 suites, with 1,500 leases,
+# 4,500 clauses and 1,500 waivers. Most vacant suites pass, so the search for others can't stop early.
+set -eu
+
+awk 'BEGIN {
+  term = "\"term\": {\"from\": \"2020-01-01\", \"through\": \"2035-12-31\"}"
+  printf "{\"businesses\": [\"law\", \"dental\"], \"suites\": {"
+  for (n = 0; n < 3000; n++) {
+    adjoins = n % 30 == 29 ? "" : "\"" n + 1 "\""
+    printf "%s\"%d\": {\"floor\": %d, \"area\": 1000, \"adjoins\": [%s]}\n", n ? "," : "", n, n / 30, adjoins
+  }
+
+  # The lower half of the tower is leased, and each lease has three clauses.
+  printf "}, \"leases\": {"
+  for (n = 0; n < 1500; n++)
+    printf "%s\"L%d\": {\"tenant\": \"T%d\", \"suites\": [\"%d\"], \"signed\": \"%d-01-01\", %s}\n",
+      n ? "," : "", n, n, n, 2019 - n % 20, term
+  printf "}, \"clauses\": {"
+  for (n = 0; n < 1500; n++) {
+    printf "%s\"E%d\": {\"lease\": \"L%d\", \"right\": \"exclusive\", \"space\": \"same_floor\", \"businesses\": [\"law\"]}\n", n ? "," : "", n, n
+    printf ",\"A%d\": {\"lease\": \"L%d\", \"right\": \"first_offer\", \"space\": \"adjoining\"}\n", n, n
+    printf ",\"R%d\": {\"lease\": \"L%d\", \"right\": \"first_refusal\", \"space\": {\"floors\": [99]}}\n", n, n
+  }
+
+  # Every other holder has turned down suite 2999 for this deal, and the rest did for an earlier one.
+  printf "}, \"waivers\": {"
+  for (n = 0; n < 1500; n++)
+    printf "%s\"W%d\": {\"clause\": \"R%d\", \"tenant\": \"Dunn\", \"suites\": [\"2999\"], \"deal\": \"D-%d\", \"businesses\": [\"law\"], %s}\n",
+      n ? "," : "", n, n, n % 2, term
+  print "}}"
+}' > building.json
+
+cat > deal.json <<'END'
+{
+  "deal": "D-1", "tenant": "Dunn", "businesses": ["law"], "area": 1000, "suites": ["2999"],
+  "term": {"from": "2020-01-01", "through": "2035-12-31"}
+}
+END
+
+code=0
+"$PROGRAM" building.json deal.json > out || code=$?
+test "$code" = 3
+test "$(grep -c 'right of first refusal' out)" = 750
+test "$(grep -c '(waiver W' out)" = 750
+test "$(grep -c ' sq ft$' out)" = 1470
+grep -q '^  1\. T18: ' out
+sed -n 's/^ *granted \([0-9-]*\).*/\1/p' out | sort -c
