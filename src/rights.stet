@@ -1,6 +1,10 @@
 // Tests a proposed lease against a building's records. This is the library's entry point.
 import ./building { Building, Records }
-import ./clause { Clause }
+import ./clause { Clause, Need }
+import ./definitions {
+  are_the_alternatives, is_accurate, is_blocked, is_broken, is_by_seniority, is_clear, is_needed,
+  is_taken_by, is_vacant, lists_exactly, total_area, would_break,
+}
 import ./input { Invalid }
 import ./names { ClauseId, SuiteId, WaiverId }
 import ./proposal { Proposal }
@@ -9,18 +13,39 @@ import ./waiver { Waiver }
 
 // Fails only if the proposal names a suite or a business that the building doesn't know.
 pub fn check(building: Building, proposal: Proposal) -> Report fails Invalid {
+  spec on_file = building.records
+  spec wanted = proposal.suites.keys()
+  claim if succeeds {
+    (result.verdict == :clear) == is_clear(on_file, proposal, wanted)
+  }
+
+  claim if succeeds {
+    (result.verdict == :blocked) == is_blocked(on_file, proposal, wanted)
+  }
+
+  claim if succeeds {
+    lists_exactly(result.waivers_needed, on_file, proposal, :waiver)
+  }
+
+  claim if succeeds {
+    lists_exactly(result.consents_needed, on_file, proposal, :consent)
+  }
+
+  claim if succeeds { lists_exactly(result.offers, on_file, proposal, :offer) }
+  claim if succeeds { is_by_seniority(result.offers) }
+  claim if succeeds { are_the_alternatives(result.alternatives, on_file, proposal) }
+
   building.verify(proposal)
   records = building.records
   missing_area = find_missing_area(records, proposal)
   occupied = find_occupied(records, proposal)
-  findings = records.clauses.filter_map((id, clause) => examine(records, proposal, id, clause))
-  waivers_needed = findings.filter(finding => finding.right.need == :waiver)
-  consents_needed = findings.filter(finding => finding.right.need == :consent)
-  offers = by_seniority(findings.filter(finding => finding.right.need == :offer))
-  is_blocked = missing_area > 0 or not occupied.is_empty() or not waivers_needed.is_empty()
-  verdict: Verdict = if is_blocked {
+  waivers_needed = find_clauses(records, proposal, :waiver)
+  consents_needed = find_clauses(records, proposal, :consent)
+  offers = find_offers(records, proposal)
+  is_barred = missing_area > 0 or not occupied.is_empty() or not waivers_needed.is_empty()
+  verdict: Verdict = if is_barred {
     :blocked
-  } else if findings.is_empty() {
+  } else if consents_needed.is_empty() and offers.is_empty() {
     :clear
   } else {
     :conditional
@@ -54,12 +79,20 @@ fn is_in_the_way(
   clause: Clause,
   suite: SuiteId,
 ) -> Bool {
+  claim result == would_break(records, proposal, id, clause, suite)
+
   reaches(records, proposal, clause, suite)
     and not records.waivers.any((_, waiver) => waiver.clears(id, proposal, suite))
 }
 
 // Returns none if the clause isn't in the way of any of the proposed suites.
 fn examine(records: Records, proposal: Proposal, id: ClauseId, clause: Clause) -> Finding? {
+  proved require records.clauses.get(id) is some(stored) and identical(stored, clause)
+  claim (result is not none) == is_broken(records, proposal, id, clause)
+  claim if result is some(finding) {
+    finding.clause == id and is_accurate(records, proposal, finding)
+  }
+
   suites =
     proposal.suites.keys().filter(suite => is_in_the_way(records, proposal, id, clause, suite))
   if suites.is_empty() { return none }
@@ -74,12 +107,36 @@ fn examine(records: Records, proposal: Proposal, id: ClauseId, clause: Clause) -
   }
 }
 
+fn find_clauses(records: Records, proposal: Proposal, need: Need) -> List<Finding> {
+  claim lists_exactly(result, records, proposal, need)
+  claim result.is_empty() == not is_needed(records, proposal, proposal.suites.keys(), need)
+
+  var findings = List<Finding>()
+  for id, clause in records.clauses {
+    invariant every finding in findings { not _rest.has(finding.clause) }
+    invariant findings.all_distinct(finding => finding.clause)
+
+    if clause.right.need != need { continue }
+    if examine(records, proposal, id, clause) is some(finding) { findings.push(finding) }
+  }
+
+  findings
+}
+
 // The sort is stable, so rights that were granted on the same day stay in the records' order.
-fn by_seniority(offers: [Finding]) -> List<Finding> {
-  offers.sorted_by(offer => offer.granted.day_number())
+fn find_offers(records: Records, proposal: Proposal) -> List<Finding> {
+  claim lists_exactly(result, records, proposal, :offer)
+  claim result.is_empty() == not is_needed(records, proposal, proposal.suites.keys(), :offer)
+  claim every i in 0..result.size {
+    every j in 0..i { result[j].granted <= result[i].granted }
+  }
+
+  find_clauses(records, proposal, :offer).sorted_by(offer => offer.granted)
 }
 
 fn find_missing_area(records: Records, proposal: Proposal) -> Int {
+  claim result == max(0, proposal.area - total_area(records, proposal.suites.keys()))
+
   // This counts down, because the sum of the areas could overflow.
   var missing: Int = proposal.area
   for id in proposal.suites.keys() { missing -= min(missing, records.suites[id].area) }
@@ -87,12 +144,19 @@ fn find_missing_area(records: Records, proposal: Proposal) -> Int {
 }
 
 fn find_occupied(records: Records, proposal: Proposal) -> List<Occupancy> {
-  wanted = proposal.suites.keys()
-  records.leases.filter_map((id, lease) => {
-    suites = wanted.filter(suite => lease.occupies(suite, proposal.term))
-    if suites.is_empty() { return none }
-    Occupancy { lease: id, tenant: lease.tenant, suites, term: lease.term }
-  })
+  claim result.is_empty() == every suite in proposal.suites { is_vacant(records, proposal, suite) }
+
+  var occupied = List<Occupancy>()
+  for id, lease in records.leases {
+    suites = proposal.suites.keys().filter(suite => lease.occupies(suite, proposal.term))
+    if suites.is_empty() { continue }
+    prove is_taken_by(lease, proposal, suites[0])
+      and not is_vacant(records, proposal, suites[0])
+      and proposal.suites.has(suites[0])
+    occupied.push(Occupancy { lease: id, tenant: lease.tenant, suites, term: lease.term })
+  }
+
+  occupied
 }
 
 // Returns none if the waiver does nothing for this proposal.
@@ -118,6 +182,8 @@ fn find_outdated_waivers(records: Records, proposal: Proposal) -> List<WaiverId>
 }
 
 fn find_alternatives(records: Records, proposal: Proposal) -> List<Alternative> {
+  claim are_the_alternatives(result, records, proposal)
+
   passing = records.suites.filter_map((id, suite) => {
     if proposal.suites.has(id) or not would_pass(records, proposal, id) { return none }
     Alternative { suite: id, floor: suite.floor, area: suite.area }
@@ -127,6 +193,8 @@ fn find_alternatives(records: Records, proposal: Proposal) -> List<Alternative> 
 }
 
 fn would_pass(records: Records, proposal: Proposal, suite: SuiteId) -> Bool {
+  claim result == is_clear(records, proposal, [suite])
+
   records.suites[suite].area >= proposal.area
     and not records.leases.any((_, lease) => lease.occupies(suite, proposal.term))
     and not records.clauses.any((id, clause) => is_in_the_way(records, proposal, id, clause, suite))

@@ -1,0 +1,197 @@
+// The terms in which the library's claims are stated. They're written from the rules in NOTES.md,
+// and deliberately call none of the code that they judge.
+import time { Date }
+import ./building { Records }
+import ./clause { Clause, Need }
+import ./lease { Lease }
+import ./names { ClauseId, SuiteId }
+import ./proposal { Proposal }
+import ./report { Alternative, Finding }
+import ./term { Term }
+
+spec fn is_during(term: Term, day: Date) -> Bool { term.from <= day <= term.through }
+
+// The lease has this suite on some day of the proposed term.
+pub spec fn is_taken_by(lease: Lease, proposal: Proposal, suite: SuiteId) -> Bool {
+  lease.suites.has(suite)
+    and any day: Date { is_during(lease.term, day) and is_during(proposal.term, day) }
+}
+
+pub spec fn grant_day(clause: Clause, lease: Lease) -> Date { clause.granted else lease.signed }
+
+spec fn is_in_force(clause: Clause, lease: Lease, day: Date) -> Bool {
+  (clause.from else grant_day(clause, lease)) <= day <= (clause.through else lease.term.through)
+}
+
+pub spec fn need_of(clause: Clause) -> Need {
+  match clause.right {
+    :exclusive | :expansion => :waiver
+    :consent => :consent
+    :first_offer | :first_refusal => :offer
+  }
+}
+
+// The right is in force on some day that matters to the deal.
+pub spec fn is_timely(clause: Clause, lease: Lease, proposal: Proposal) -> Bool {
+  (any day: Date {
+    is_during(proposal.term, day) and is_in_force(clause, lease, day)
+  })
+    or (need_of(clause) != :waiver
+      and proposal.signing is some(day)
+      and is_in_force(clause, lease, day))
+}
+
+spec fn is_on_floor(records: Records, id: SuiteId, floor: Int) -> Bool {
+  records.suites.get(id) is some(suite) and suite.floor == floor
+}
+
+spec fn lists_as_adjoining(records: Records, id: SuiteId, other: SuiteId) -> Bool {
+  records.suites.get(id) is some(suite) and suite.adjoins.has(other)
+}
+
+pub spec fn is_covered(records: Records, clause: Clause, lease: Lease, id: SuiteId) -> Bool {
+  match clause.space {
+    :building => true
+    :same_floor => records.suites.get(id) is some(suite)
+      and any held in lease.suites { is_on_floor(records, held, suite.floor) }
+    :adjoining => any held in lease.suites {
+      lists_as_adjoining(records, held, id) or lists_as_adjoining(records, id, held)
+    }
+    :floors(floors) => records.suites.get(id) is some(suite) and floors.has(suite.floor)
+    :suites(suites) => suites.has(id)
+  }
+}
+
+spec fn is_about_the_business(clause: Clause, proposal: Proposal) -> Bool {
+  if clause.businesses is some(named) {
+    any business in proposal.businesses { named.has(business) }
+  } else {
+    true
+  }
+}
+
+// Some waiver names this very clause, tenant, suite and deal.
+pub spec fn is_waived(records: Records, proposal: Proposal, id: ClauseId, suite: SuiteId) -> Bool {
+  any _, waiver in records.waivers {
+    waiver.clause == id
+      and waiver.tenant == proposal.tenant
+      and waiver.suites.has(suite)
+      and waiver.deal == proposal.deal
+      and waiver.businesses == proposal.businesses
+      and waiver.term == proposal.term
+  }
+}
+
+// Signing this deal for this suite, with nothing more done, would break the clause.
+pub spec fn would_break(
+  records: Records,
+  proposal: Proposal,
+  id: ClauseId,
+  clause: Clause,
+  suite: SuiteId,
+) -> Bool {
+  opaque
+
+  records.leases.get(clause.lease) is some(lease)
+    and lease.tenant != proposal.tenant
+    and is_about_the_business(clause, proposal)
+    and is_timely(clause, lease, proposal)
+    and is_covered(records, clause, lease, suite)
+    and not is_waived(records, proposal, id, suite)
+}
+
+pub spec fn total_area(records: Records, suites: [SuiteId]) -> Int {
+  suites.sum(id => if records.suites.get(id) is some(suite) { suite.area } else { 0 })
+}
+
+pub spec fn is_vacant(records: Records, proposal: Proposal, suite: SuiteId) -> Bool {
+  every _, lease in records.leases { not is_taken_by(lease, proposal, suite) }
+}
+
+pub spec fn breaks_nothing(records: Records, proposal: Proposal, suite: SuiteId) -> Bool {
+  every id, clause in records.clauses { not would_break(records, proposal, id, clause, suite) }
+}
+
+// The deal could be signed in these suites as things stand.
+pub spec fn is_clear(records: Records, proposal: Proposal, suites: [SuiteId]) -> Bool {
+  total_area(records, suites) >= proposal.area and every suite in suites {
+    is_vacant(records, proposal, suite) and breaks_nothing(records, proposal, suite)
+  }
+}
+
+pub spec fn is_needed(records: Records, proposal: Proposal, suites: [SuiteId], need: Need) -> Bool {
+  any id, clause in records.clauses {
+    need_of(clause) == need
+      and any suite in suites { would_break(records, proposal, id, clause, suite) }
+  }
+}
+
+// No consent or offer would be enough.
+pub spec fn is_blocked(records: Records, proposal: Proposal, suites: [SuiteId]) -> Bool {
+  total_area(records, suites) < proposal.area
+    or (any suite in suites { not is_vacant(records, proposal, suite) })
+    or is_needed(records, proposal, suites, :waiver)
+}
+
+// The finding is true of its clause, and names just the proposed suites that would break it.
+pub spec fn is_accurate(records: Records, proposal: Proposal, finding: Finding) -> Bool {
+  records.clauses.get(finding.clause) is some(clause)
+    and records.leases.get(clause.lease) is some(lease)
+    and finding.holder == lease.tenant
+    and finding.right == clause.right
+    and finding.granted == grant_day(clause, lease)
+    and finding.suites.size > 0
+    and every suite: SuiteId {
+      finding.suites.has(suite)
+        == (proposal.suites.has(suite)
+          and would_break(records, proposal, finding.clause, clause, suite))
+    }
+}
+
+pub spec fn is_broken(records: Records, proposal: Proposal, id: ClauseId, clause: Clause) -> Bool {
+  any suite in proposal.suites { would_break(records, proposal, id, clause, suite) }
+}
+
+// The findings name each clause with this need that the deal would break, once, and no others.
+pub spec fn lists_exactly(
+  findings: [Finding],
+  records: Records,
+  proposal: Proposal,
+  need: Need,
+) -> Bool {
+  (every finding in findings {
+    is_accurate(records, proposal, finding)
+      and records.clauses.get(finding.clause) is some(clause)
+      and need_of(clause) == need
+  })
+    and (every id, clause in records.clauses {
+      if need_of(clause) == need and is_broken(records, proposal, id, clause) {
+        any finding in findings { finding.clause == id }
+      }
+    })
+    and findings.all_distinct(finding => finding.clause)
+}
+
+pub spec fn is_by_seniority(offers: [Finding]) -> Bool {
+  every i in 0..offers.size {
+    every j in 0..i { offers[j].granted <= offers[i].granted }
+  }
+}
+
+// These are all the suites outside the proposal in which the deal would be clear, and no others.
+pub spec fn are_the_alternatives(
+  others: [Alternative],
+  records: Records,
+  proposal: Proposal,
+) -> Bool {
+  (every other in others {
+    records.suites.has(other.suite)
+      and not proposal.suites.has(other.suite)
+      and is_clear(records, proposal, [other.suite])
+  })
+    and every id, _ in records.suites {
+      if not proposal.suites.has(id) and is_clear(records, proposal, [id]) {
+        any other in others { other.suite == id }
+      }
+    }
+}
