@@ -2,6 +2,9 @@
 // would otherwise match nothing, and a promise would silently go unchecked.
 import json { Json }
 import ./clause { Clause }
+import ./definitions {
+  has_businesses, has_floors, has_suites, is_sound, is_sound_clause, is_sound_waiver,
+}
 import ./input { Invalid }
 import ./layout { Layout }
 import ./lease { Lease }
@@ -21,8 +24,12 @@ pub data Records is Json {
 }
 
 pub type Building { pub readonly records: Records }
+  claim is_sound(@records)
 
 pub fn Building.new(take records: Records) -> Building fails Invalid {
+  claim succeeds == is_sound(old records)
+  claim if succeeds { identical(result.records, old records) }
+
   for id, suite in records.suites { records.verify_suites("suites.{id}.adjoins", suite.adjoins) }
   for id, lease in records.leases { records.verify_suites("leases.{id}.suites", lease.suites) }
   for id, clause in records.clauses { records.verify_clause("clauses.{id}", clause) }
@@ -41,6 +48,8 @@ pub fn Building.verify(self, proposal: Proposal) fails Invalid {
 }
 
 fn Records.verify_clause(self, place: Str, clause: Clause) fails Invalid {
+  claim succeeds == is_sound_clause(self, clause)
+
   lease = @leases.get(clause.lease)
     else fail Invalid { place: "{place}.lease", problem: :unknown_lease(clause.lease) }
   if clause.first_day(lease) > clause.last_day(lease) {
@@ -61,6 +70,8 @@ fn Records.verify_clause(self, place: Str, clause: Clause) fails Invalid {
 }
 
 fn Records.verify_waiver(self, place: Str, waiver: Waiver) fails Invalid {
+  claim succeeds == is_sound_waiver(self, waiver)
+
   if not @clauses.has(waiver.clause) {
     fail Invalid { place: "{place}.clause", problem: :unknown_clause(waiver.clause) }
   }
@@ -70,6 +81,8 @@ fn Records.verify_waiver(self, place: Str, waiver: Waiver) fails Invalid {
 }
 
 fn Records.verify_floors(self, place: Str, floors: Set<Int>) fails Invalid {
+  claim succeeds == has_floors(self, floors)
+
   for floor in floors {
     if not @suites.any((_, suite) => suite.floor == floor) {
       fail Invalid { place, problem: :unknown_floor(floor) }
@@ -78,12 +91,16 @@ fn Records.verify_floors(self, place: Str, floors: Set<Int>) fails Invalid {
 }
 
 fn Records.verify_suites(self, place: Str, suites: Set<SuiteId>) fails Invalid {
+  claim succeeds == has_suites(self, suites)
+
   for id in suites {
     if not @suites.has(id) { fail Invalid { place, problem: :unknown_suite(id) } }
   }
 }
 
 fn Records.verify_businesses(self, place: Str, businesses: Set<Business>) fails Invalid {
+  claim succeeds == has_businesses(self, businesses)
+
   for name in businesses {
     if not @businesses.has(name) { fail Invalid { place, problem: :unknown_business(name) } }
   }

@@ -4,10 +4,11 @@ import time { Date }
 import ./building { Records }
 import ./clause { Clause, Need }
 import ./lease { Lease }
-import ./names { ClauseId, SuiteId }
+import ./names { Business, ClauseId, SuiteId }
 import ./proposal { Proposal }
 import ./report { Alternative, Finding }
 import ./term { Term }
+import ./waiver { Waiver }
 
 spec fn is_during(term: Term, day: Date) -> Bool { term.from <= day <= term.through }
 
@@ -194,4 +195,47 @@ pub spec fn are_the_alternatives(
         any other in others { other.suite == id }
       }
     }
+}
+
+pub spec fn has_suites(records: Records, suites: Set<SuiteId>) -> Bool {
+  every id in suites { records.suites.has(id) }
+}
+
+pub spec fn has_businesses(records: Records, businesses: Set<Business>) -> Bool {
+  every name in businesses { records.businesses.has(name) }
+}
+
+pub spec fn has_floors(records: Records, floors: Set<Int>) -> Bool {
+  every floor in floors {
+    any _, suite in records.suites { suite.floor == floor }
+  }
+}
+
+pub spec fn is_sound_clause(records: Records, clause: Clause) -> Bool {
+  records.leases.get(clause.lease) is some(lease)
+    and (clause.from else grant_day(clause, lease)) <= (clause.through else lease.term.through)
+    and (if clause.businesses is some(named) {
+      has_businesses(records, named)
+    } else {
+      clause.right != :exclusive
+    })
+    and match clause.space {
+      :floors(floors) => has_floors(records, floors)
+      :suites(suites) => has_suites(records, suites)
+      :building | :same_floor | :adjoining => true
+    }
+}
+
+pub spec fn is_sound_waiver(records: Records, waiver: Waiver) -> Bool {
+  records.clauses.has(waiver.clause)
+    and has_suites(records, waiver.suites)
+    and has_businesses(records, waiver.businesses)
+}
+
+// Every name in the records refers to something, and no clause is incomplete or backward.
+pub spec fn is_sound(records: Records) -> Bool {
+  (every _, suite in records.suites { has_suites(records, suite.adjoins) })
+    and (every _, lease in records.leases { has_suites(records, lease.suites) })
+    and (every _, clause in records.clauses { is_sound_clause(records, clause) })
+    and every _, waiver in records.waivers { is_sound_waiver(records, waiver) }
 }

@@ -2,8 +2,9 @@
 import ./building { Building, Records }
 import ./clause { Clause, Need }
 import ./definitions {
-  are_the_alternatives, is_accurate, is_blocked, is_broken, is_by_seniority, is_clear, is_needed,
-  is_taken_by, is_vacant, lists_exactly, total_area, would_break,
+  are_the_alternatives, has_businesses, has_suites, is_accurate, is_blocked, is_broken,
+  is_by_seniority, is_clear, is_needed, is_taken_by, is_vacant, lists_exactly, total_area,
+  would_break,
 }
 import ./input { Invalid }
 import ./names { ClauseId, SuiteId, WaiverId }
@@ -15,6 +16,8 @@ import ./waiver { Waiver }
 pub fn check(building: Building, proposal: Proposal) -> Report fails Invalid {
   spec on_file = building.records
   spec wanted = proposal.suites.keys()
+  claim succeeds
+    == (has_suites(on_file, proposal.suites) and has_businesses(on_file, proposal.businesses))
   claim if succeeds {
     (result.verdict == :clear) == is_clear(on_file, proposal, wanted)
   }
@@ -127,9 +130,7 @@ fn find_clauses(records: Records, proposal: Proposal, need: Need) -> List<Findin
 fn find_offers(records: Records, proposal: Proposal) -> List<Finding> {
   claim lists_exactly(result, records, proposal, :offer)
   claim result.is_empty() == not is_needed(records, proposal, proposal.suites.keys(), :offer)
-  claim every i in 0..result.size {
-    every j in 0..i { result[j].granted <= result[i].granted }
-  }
+  claim is_by_seniority(result)
 
   find_clauses(records, proposal, :offer).sorted_by(offer => offer.granted)
 }
