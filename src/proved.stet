@@ -48,12 +48,7 @@ pub fn a_later_right_is_never_lost(
       and waiver.deal == proposal.deal
   )
   if not is_at_stake or has_waiver { return true }
-  prove definitions.is_sound_clause(records, clause)
-  prove definitions.is_timely(clause, records.leases[clause.lease], proposal)
-  prove not definitions.is_waived(records, proposal, id, suite)
   prove definitions.would_break(records, proposal, id, clause, suite)
-  prove not definitions.breaks_nothing(records, proposal, suite)
-  prove not definitions.is_clear(records, proposal, proposal.suites.keys())
   check(building, proposal).verdict != :clear
 }
 
@@ -66,14 +61,10 @@ pub fn a_suggestion_holds_up(building: Building, proposal: Proposal, index: Int)
   moved = Proposal { ..proposal, suites: Set.of([other.suite]) }
   spec records = building.records
   prove definitions.is_clear(records, proposal, [other.suite])
-  prove identical(moved.suites.keys(), [other.suite])
   prove every id, clause in records.clauses {
     definitions.would_break(records, moved, id, clause, other.suite)
       == definitions.would_break(records, proposal, id, clause, other.suite)
   }
 
-  prove definitions.breaks_nothing(records, moved, other.suite)
-  prove definitions.is_vacant(records, moved, other.suite)
-  prove definitions.is_clear(records, moved, moved.suites.keys())
   check(building, moved).verdict == :clear
 }

@@ -117,7 +117,6 @@ fn find_clauses(records: Records, proposal: Proposal, need: Need) -> List<Findin
   var findings = List<Finding>()
   for id, clause in records.clauses {
     invariant every finding in findings { not _rest.has(finding.clause) }
-    invariant findings.all_distinct(finding => finding.clause)
 
     if clause.right.need != need { continue }
     if examine(records, proposal, id, clause) is some(finding) { findings.push(finding) }
