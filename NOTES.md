@@ -30,3 +30,16 @@
 5. No suite is let to two tenants on the same day.
 6. A suite that's suggested instead really would be clear, and none that would be is left out.
 7. A misspelled suite, business, lease, clause or field is refused. It never makes a promise vanish.
+
+## Other rules that a user would notice
+- Names are compared exactly, so "Acme" and "ACME" are different tenants. A tenant that's spelled
+  differently in a proposal loses the use of its waivers, and is held to its own clauses.
+- Businesses have no hierarchy. A patent firm has to list "law" too, if a clause bars that.
+- A tenant's own clauses don't stand in the way of its own deal, but its own lease still occupies its
+  suites. It still owes other holders their offers, even those junior to it.
+- `same_floor` and `adjoining` are measured from the suites of the lease that has the clause, and not
+  from its tenant's other leases. A right may begin before its lease does, or outlast it.
+- A suite is let whole. Current leases may overlap each other, as a sublease does.
+- A blocked report still lists the consents and offers that would be owed.
+- Suggestions are single suites, smallest first. Combinations of suites aren't searched.
+- Today's date plays no part, so a deal can be checked for any dates.
