@@ -20,7 +20,12 @@ pub fn no_suite_is_let_twice(
   lease = building.records.leases.get(id) else return true
   is_held = lease.suites.has(suite) and lease.term.from <= day <= lease.term.through
   is_wanted = proposal.suites.has(suite) and proposal.term.from <= day <= proposal.term.through
-  not (is_held and is_wanted) or check(building, proposal).verdict == :blocked
+  if not (is_held and is_wanted) { return true }
+
+  // The proof can be found without these steps, but only by a long search.
+  prove definitions.is_taken_by(lease, proposal, suite)
+  prove not definitions.is_vacant(building.records, proposal, suite)
+  check(building, proposal).verdict == :blocked
 }
 
 // A right over the building that begins on any day of the proposed term is never passed over,
