@@ -1,4 +1,5 @@
 import ./clause { Right, Space }
+import ./lease { Lease }
 import ./names { LeaseId }
 import ./samples {
   day, days, first_refusal, no_law_firms, proposal, records, records_with, waiver_of,
@@ -18,6 +19,14 @@ test "a suite that's leased for any day of the term is blocked" {
   expect report.verdict == :blocked
   term = days("2022-06-01", "2032-05-31")
   expect report.occupied == [Occupancy { lease: "birch", tenant: "Birch", suites: ["401"], term }]
+}
+
+test "every lease in the way is listed, even a sublease of the same suite" {
+  var on_file = records()
+  on_file.leases["sublet"] = Lease { ..on_file.leases["acme"], tenant: "Cole" }
+  report = report_for(on_file, proposal(["401", "302", "301"]))
+  expect report.occupied.map(held => (held.lease, held.tenant, held.suites))
+    == [("acme", "Acme", ["301"]), ("birch", "Birch", ["401"]), ("sublet", "Cole", ["301"])]
 }
 
 test "a suite can be let from the day after its lease ends" {
@@ -205,6 +214,41 @@ test "a waiver is outdated once its deal's businesses or dates change" {
   )
   report = report_for(with_waiver([no_law_firms()]), changed)
   expect report.verdict == :blocked and report.outdated_waivers == ["W1"]
+}
+
+test "a waiver is outdated if it has this deal's id, and never if it has another's" {
+  on_file = with_waiver([no_law_firms()])
+  renamed = Proposal { ..proposal(["302"]), tenant: "Ellis" }
+  expect report_for(on_file, renamed).outdated_waivers == ["W1"]
+  other = Proposal { ..each(proposal(["302"]), renamed), deal: "D-2" }
+  expect report_for(on_file, other).outdated_waivers.is_empty()
+}
+
+test "a waiver isn't reported if its clause doesn't reach the deal" {
+  out_of_reach = each(
+    Clause { ..no_law_firms(), space: :floors(Set.of([4])) },
+    Clause { ..no_law_firms(), businesses: Set.of(["dental"]) },
+    Clause { ..no_law_firms(), through: day("2026-12-31") },
+  )
+  report = report_for(with_waiver([out_of_reach]), proposal(["302"]))
+  expect report.verdict == :clear
+  expect report.waivers_used.is_empty() and report.outdated_waivers.is_empty()
+}
+
+test "a waiver is reported for just the suites that its clause covers" {
+  var on_file = records_with([no_law_firms()])
+  on_file.waivers["W1"] = waiver_of("C1", proposal(["302", "402"]))
+  expect report_for(on_file, proposal(["302", "402"])).waivers_used
+    == [WaiverUse { waiver: "W1", clause: "C1", holder: "Acme", suites: ["302"] }]
+}
+
+test "two waivers of one clause clear their suites together" {
+  var on_file = with_waiver([no_law_firms()])
+  on_file.waivers["W2"] = waiver_of("C1", proposal(["303"]))
+  report = report_for(on_file, proposal(["302", "303"]))
+  expect report.verdict == :clear
+  expect report.waivers_used.map(used => (used.waiver, used.suites))
+    == [("W1", ["302"]), ("W2", ["303"])]
 }
 
 test "a waiver for one suite leaves the deal's other suites blocked" {
