@@ -2,7 +2,10 @@
 import server/scenarios { CommandResult, run_command, start_command, write_file }
 import ./building { Records }
 import ./clause { Clause }
-import ./samples { days, first_refusal, no_law_firms, proposal, records, records_with, waiver_of }
+import ./layout { Suite }
+import ./samples {
+  day, days, first_refusal, no_law_firms, proposal, records, records_with, waiver_of,
+}
 
 // Runs a test's commands on a machine that has the files "building" and "deal".
 fn with_files(on_file: Records, proposed: Proposal, scene: fn()) {
@@ -100,12 +103,100 @@ test "the report tells waivers that are needed, used and outdated apart" with sc
   })
 }
 
+// A deal for suites 301, 302 and 401 has something under every heading of its report.
+fn crowded_records() -> Records {
+  var on_file = records_with([
+    no_law_firms(),
+    Clause { lease: "birch", right: :expansion, space: :suites(Set.of(["302"])) },
+    Clause { lease: "acme", right: :consent, space: :adjoining },
+    Clause { lease: "birch", right: :consent, space: :floors(Set.of([3])) },
+    Clause { lease: "birch", right: :first_offer, space: :floors(Set.of([3])) },
+    Clause { lease: "acme", right: :first_refusal, space: :adjoining },
+  ])
+  on_file.suites["501"] = Suite { floor: 5, area: 9000 }
+  on_file.suites["601"] = Suite { floor: 6, area: 8000 }
+  on_file.waivers["W1"] = waiver_of("C1", proposal(["301"]))
+  on_file.waivers["W2"] = waiver_of("C4", proposal(["301"]))
+  on_file.waivers["W3"] = waiver_of("C2", Proposal { ..proposal(["302"]), tenant: "Ellis" })
+  on_file.waivers["W4"] = waiver_of("C3", Proposal { ..proposal(["302"]), tenant: "Ellis" })
+  on_file
+}
+
+fn crowded_deal() -> Proposal { Proposal { ..proposal(["301", "302", "401"]), area: 6001 } }
+
+test "a blocked deal's report has all that's in its way, with consents and offers" with scenarios {
+  stdout = """
+    BLOCKED: deal D-1 for Dunn, suites 301, 302, 401, 2027-01-01 to 2031-12-31
+
+    The space isn't available:
+      Acme has suite 301 under lease acme, 2020-01-01 to 2034-12-31
+      Birch has suite 401 under lease birch, 2022-06-01 to 2032-05-31
+      It's 1 sq ft too small
+
+    Waivers needed:
+      Acme: exclusive on suite 302 (clause C1, in force 2019-11-01 to 2034-12-31)
+      Birch: expansion option on suite 302 (clause C2, in force 2022-03-01 to 2032-05-31)
+
+    Consents needed:
+      Acme: consent right on suite 302 (clause C3, in force 2019-11-01 to 2034-12-31)
+      Birch: consent right on suite 302 (clause C4, in force 2022-03-01 to 2032-05-31)
+
+    Offers to make first, in this order:
+      1. Acme: right of first refusal on suite 302 (clause C6, in force 2019-11-01 to 2034-12-31)
+         granted 2019-11-01
+      2. Birch: right of first offer on suites 301, 302 (clause C5, in force 2022-03-01 to 2032-05-31)
+         granted 2022-03-01
+
+    Already waived:
+      Acme: clause C1 on suite 301 (waiver W1)
+      Birch: clause C4 on suite 301 (waiver W2)
+
+    Waivers that don't count, as this deal's tenant, business or dates differ:
+      W3
+      W4
+
+    Other suites that would be clear:
+      601: floor 6, 8,000 sq ft
+      501: floor 5, 9,000 sq ft
+
+    """
+  with_files(crowded_records(), crowded_deal(), () => {
+    expect run_command("building deal") == CommandResult { exit_code: 4, stdout }
+  })
+}
+
+test "a tie is judged by the day granted, against the offer just above" with scenarios {
+  // C2 and C3 tie. C4 takes effect on the same day as C3, but was granted later.
+  on_file = records_with([
+    first_refusal("acme", "2021-01-01"),
+    first_refusal("birch", "2023-01-01"),
+    Clause { ..first_refusal("acme", "2023-01-01"), from: day("2024-01-01") },
+    first_refusal("birch", "2024-01-01"),
+  ])
+  with_files(on_file, proposal(["302"]), () => {
+    lines = run_command("building deal").stdout.lines().map(line => Text(line.trim()))
+    expect lines.filter(line => line.starts_with("granted")) == [
+      "granted 2021-01-01",
+      "granted 2023-01-01",
+      "granted 2023-01-01, the same day as the one above, so confirm their order",
+      "granted 2024-01-01",
+    ]
+  })
+}
+
 test "--json prints the same report that the library returns" with scenarios {
   with_files(records(), proposal(["301"]), () => {
     result = run_command("building deal --json")
     expect result.exit_code == 4
     expect json.decode_strict<Report>(result.stdout)
       == rights.check(Building.new(records()), proposal(["301"]))
+  })
+}
+
+test "--json keeps every part of a full report" with scenarios {
+  with_files(crowded_records(), crowded_deal(), () => {
+    expect json.decode_strict<Report>(run_command("building deal --json").stdout)
+      == rights.check(Building.new(crowded_records()), crowded_deal())
   })
 }
 
@@ -124,6 +215,15 @@ test "a name can't add a line to the report" with scenarios {
   with_files(records(), Proposal { ..proposal(["302"]), tenant: "Dunn\nCLEAR" }, () => {
     expect run_command("building deal").stdout.lines()[0]
       == "CLEAR: deal D-1 for Dunn\u{fffd}CLEAR, suite 302, 2027-01-01 to 2031-12-31"
+  })
+}
+
+test "a name in the records can't add a line to the report" with scenarios {
+  var on_file = records()
+  on_file.leases["acme"].tenant = "Acme\nCLEAR"
+  with_files(on_file, proposal(["301"]), () => {
+    expect run_command("building deal").stdout.lines()[3]
+      == "  Acme\u{fffd}CLEAR has suite 301 under lease acme, 2020-01-01 to 2034-12-31"
   })
 }
 
