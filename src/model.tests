@@ -3,11 +3,12 @@
 import time { Date }
 import ./building { Building, Records }
 import ./clause { Clause, Right, Space }
+import ./input { Invalid }
 import ./layout { Suite }
 import ./lease { Lease }
 import ./names { Business, ClauseId, DealId, LeaseId, SuiteId, Tenant, WaiverId }
 import ./proposal { Proposal }
-import ./report { Report, Verdict }
+import ./report { Alternative, Finding, Occupancy, Report, Verdict, WaiverUse }
 import ./rights
 import ./term { Term }
 import ./waiver { Waiver }
@@ -16,101 +17,127 @@ import ./waiver { Waiver }
 type Room = Int where 0 <= it <= 5
 type Day = Int where 0 <= it <= 5
 type Party = Int where 0 <= it <= 3
-type Trade = Int where 0 <= it <= 1
-type Wanted = Int where 1 <= it <= 3
-type Reach = building | same_floor | adjoining | floor_of(Room) | room(Room)
+type Trade = Int where 0 <= it <= 2
+type Wanted = Int where 1 <= it <= 5
+type Reach = building | same_floor | adjoining | floors_of(Rooms) | rooms(Rooms)
+
+// These may repeat, so there are one to three rooms, and one or two trades.
+data Rooms { first: Room, second: Room?, third: Room? }
+data Trades { first: Trade, second: Trade }
 
 data Span { one_end: Day, other_end: Day }
+data Deal { tenant: Party, trades: Trades, area: Wanted, rooms: Rooms, span: Span, signing: Day? }
+data Tenancy { holder: Party, rooms: Rooms, signed: Day, span: Span }
 
-data Deal {
-  tenant: Party,
-  trades: (Trade, Trade),
-  area: Wanted,
-  rooms: (Room, Room),
-  span: Span,
-  signing: Day?,
-}
-
-// Each promise is in a lease of its own, and may have been waived.
 data Promise {
-  holder: Party,
-  room: Room,
-  leased: Span,
+  lease: u8,  // This counts around the leases, so one lease may have many promises, or none.
   right: Right,
   reach: Reach,
-  trade: Trade?,
-  granted: Day,
-  in_force: Span,
-  release: Release?,
+  trades: Trades?,
+  granted: Day?,
+  from: Day?,
+  through: Day?,
+  releases: List<Release>,
 }
 
 // A waiver for some rooms, which is for the deal under test unless it has a flaw.
-data Release { rooms: List<Room>, flaw: Flaw? }
-type Flaw = tenant | deal | trade | dates
+data Release { rooms: Rooms, flaw: Flaw? }
+type Flaw = tenant | deal | deal_and_tenant | more_trades | other_trades | first_day | last_day
+
+data World { tenancies: List<Tenancy>, promises: List<Promise>, deal: Deal }
 
 fn Span.first(self) -> Int { min(@one_end, @other_end) }
 fn Span.last(self) -> Int { max(@one_end, @other_end) }
 fn Span.has(self, day: Int) -> Bool { @first() <= day <= @last() }
 
-fn Deal.room_list(self) -> List<Int> {
-  if @rooms.0 == @rooms.1 { [@rooms.0] } else { [@rooms.0, @rooms.1] }
+fn Rooms.list(self) -> List<Int> {
+  var rooms: List<Int> = [@first]
+  if @second is some(room) { rooms.push_unique(room) }
+  if @third is some(room) { rooms.push_unique(room) }
+  rooms
 }
+
+fn Trades.list(self) -> List<Int> { [@first, @second] }
 
 fn area_of(room: Int) -> Int { room % 4 + 1 }
 
 // An exclusive has to name a business.
-fn Promise.named_trade(self) -> Int? {
-  if @right == :exclusive { @trade else 0 } else { @trade }
+fn Promise.named_trades(self) -> Trades? {
+  if @right == :exclusive { @trades else Trades { first: 0, second: 0 } } else { @trades }
 }
+
+fn World.lease_index(self, promise: Promise) -> Int { Int(promise.lease) % @tenancies.size }
+fn World.tenancy_of(self, promise: Promise) -> Tenancy { @tenancies[@lease_index(promise)] }
 
 // The model.
 
 fn Promise.is_ask(self) -> Bool { @right is :consent | :first_offer | :first_refusal }
 fn Promise.is_offer(self) -> Bool { @right is :first_offer | :first_refusal }
 
-fn Promise.is_living_in(self, deal: Deal, room: Int) -> Bool {
+fn World.day_granted(self, promise: Promise) -> Int {
+  promise.granted else @tenancy_of(promise).signed
+}
+
+fn World.days_in_force(self, promise: Promise) -> List<Int> {
+  var days = List<Int>()
   for day in 0..6 {
-    if @room == room and @leased.has(day) and deal.span.has(day) { return true }
+    has_begun = if promise.from is some(from) { day >= from } else { day >= @day_granted(promise) }
+    if has_begun and day <= (promise.through else @tenancy_of(promise).span.last()) {
+      days.push(day)
+    }
+  }
+
+  days
+}
+
+fn World.is_lived_in(self, tenancy: Tenancy, room: Int) -> Bool {
+  for day in 0..6 {
+    if tenancy.rooms.list().has(room) and tenancy.span.has(day) and @deal.span.has(day) {
+      return true
+    }
   }
 
   false
 }
 
-fn Promise.is_broken(self, deal: Deal, room: Int) -> Bool {
-  if @holder == deal.tenant { return false }
-  if @named_trade() is some(trade) and trade != deal.trades.0 and trade != deal.trades.1 {
+// Says whether the deal would break the promise in this room if nothing had been waived.
+fn World.is_at_stake(self, promise: Promise, room: Int) -> Bool {
+  tenancy = @tenancy_of(promise)
+  if tenancy.holder == @deal.tenant { return false }
+  if promise.named_trades() is some(named)
+      and not named.list().any(trade => @deal.trades.list().has(trade)) {
     return false
   }
 
-  if @release is some(release)
-      and release.flaw is none
-      and release.rooms.any(each => each == room) {
-    return false
-  }
-
-  is_covered = match @reach {
+  held = tenancy.rooms.list()
+  is_covered = match promise.reach {
     :building => true
-    :same_floor => room / 3 == @room / 3
-    :adjoining => room / 3 == @room / 3 and (room - @room).abs() == 1
-    :floor_of(other) => room / 3 == other / 3
-    :room(other) => room == other
+    :same_floor => held.any(other => room / 3 == other / 3)
+    :adjoining => held.any(other => room / 3 == other / 3 and (room - other).abs() == 1)
+    :floors_of(others) => others.list().any(other => room / 3 == other / 3)
+    :rooms(others) => others.list().has(room)
   }
 
-  for day in 0..6 {
-    matters = deal.span.has(day) or (@is_ask() and deal.signing is some(signing) and signing == day)
-    if is_covered and matters and @in_force.has(day) { return true }
-  }
-
-  false
+  is_covered
+    and @days_in_force(promise).any(
+      day => @deal.span.has(day)
+        or (promise.is_ask() and @deal.signing is some(signing) and signing == day)
+    )
 }
 
-fn model_verdict(promises: [Promise], deal: Deal, rooms: [Int]) -> Verdict {
-  if rooms.sum(room => area_of(room)) < deal.area { return :blocked }
+fn Release.frees(self, room: Int) -> Bool { @flaw is none and @rooms.list().has(room) }
+
+fn World.is_broken(self, promise: Promise, room: Int) -> Bool {
+  @is_at_stake(promise, room) and not promise.releases.any(release => release.frees(room))
+}
+
+fn World.verdict(self, rooms: [Int]) -> Verdict {
+  if rooms.sum(room => area_of(room)) < @deal.area { return :blocked }
   var verdict = Verdict.clear
-  for promise in promises {
-    for room in rooms {
-      if promise.is_living_in(deal, room) { return :blocked }
-      if not promise.is_broken(deal, room) { continue }
+  for room in rooms {
+    if @tenancies.any(tenancy => @is_lived_in(tenancy, room)) { return :blocked }
+    for promise in @promises {
+      if not @is_broken(promise, room) { continue }
       if not promise.is_ask() { return :blocked }
       verdict = :conditional
     }
@@ -119,33 +146,131 @@ fn model_verdict(promises: [Promise], deal: Deal, rooms: [Int]) -> Verdict {
   verdict
 }
 
+fn World.occupied(self) -> List<Occupancy> {
+  var occupied = List<Occupancy>()
+  for index, tenancy in @tenancies {
+    rooms = @deal.rooms.list().filter(room => @is_lived_in(tenancy, room))
+    if rooms.is_empty() { continue }
+    occupied.push(Occupancy {
+      lease: LeaseId("{index}"),
+      tenant: Tenant("{tenancy.holder}"),
+      suites: suite_ids(rooms),
+      term: tenancy.span.term(),
+    })
+  }
+
+  occupied
+}
+
 // Lists the chosen promises that the deal would break, each with the rooms that break it.
-fn model_findings(promises: [Promise], deal: Deal, is_chosen: fn(Promise) -> Bool) -> List<Text> {
-  var lines = List<Text>()
-  for index, promise in promises {
-    rooms = deal.room_list().filter(room => promise.is_broken(deal, room))
-    if is_chosen(promise) and rooms.size > 0 {
-      lines.push("{index} of {promise.holder} on {rooms.map(room => "{room}").join(" ")}")
+fn World.findings(self, is_chosen: fn(Promise) -> Bool) -> List<Finding> {
+  var findings = List<Finding>()
+  for index, promise in @promises {
+    rooms = @deal.rooms.list().filter(room => @is_broken(promise, room))
+    if rooms.is_empty() or not is_chosen(promise) { continue }
+    days = @days_in_force(promise)
+    findings.push(Finding {
+      clause: ClauseId("{index}"),
+      holder: Tenant("{@tenancy_of(promise).holder}"),
+      right: promise.right,
+      suites: suite_ids(rooms),
+      granted: date(@day_granted(promise)),
+      term: Term { from: date(days[0]), through: date(days[days.size - 1]) },
+    })
+  }
+
+  findings
+}
+
+fn World.offers(self) -> List<Finding> {
+  var offers = List<Finding>()
+  for day in 0..6 {
+    offers += @findings(promise => promise.is_offer() and @day_granted(promise) == day)
+  }
+
+  offers
+}
+
+fn World.waivers_used(self) -> List<WaiverUse> {
+  var used = List<WaiverUse>()
+  for index, promise in @promises {
+    for number, release in promise.releases {
+      rooms = @deal.rooms.list().filter(room => release.frees(room) and @is_at_stake(promise, room))
+      if rooms.is_empty() { continue }
+      used.push(WaiverUse {
+        waiver: waiver_id(index, number),
+        clause: ClauseId("{index}"),
+        holder: Tenant("{@tenancy_of(promise).holder}"),
+        suites: suite_ids(rooms),
+      })
     }
   }
 
-  lines
+  used
+}
+
+fn World.outdated_waivers(self) -> List<WaiverId> {
+  var outdated = List<WaiverId>()
+  for index, promise in @promises {
+    for number, release in promise.releases {
+      if release.flaw is some(flaw) and flaw is not (:deal | :deal_and_tenant) {
+        outdated.push(waiver_id(index, number))
+      }
+    }
+  }
+
+  outdated
+}
+
+fn World.alternatives(self) -> List<Alternative> {
+  var others = List<Alternative>()
+  for area in 1..=4 {
+    for room in 0..6 {
+      if area_of(room) != area or @deal.rooms.list().has(room) { continue }
+      if @verdict([room]) == :clear {
+        others.push(Alternative { suite: SuiteId("{room}"), floor: room / 3, area })
+      }
+    }
+  }
+
+  others
+}
+
+fn World.report(self) -> Report {
+  rooms = @deal.rooms.list()
+  Report {
+    verdict: @verdict(rooms),
+    missing_area: max(0, @deal.area - rooms.sum(room => area_of(room))),
+    occupied: @occupied(),
+    waivers_needed: @findings(promise => not promise.is_ask()),
+    consents_needed: @findings(promise => promise.right == :consent),
+    offers: @offers(),
+    waivers_used: @waivers_used(),
+    outdated_waivers: @outdated_waivers(),
+    alternatives: @alternatives(),
+  }
 }
 
 // The same world, as the library takes it.
 
-fn date(day: Int) -> Date { Date.of(2027, 1, day + 1) else panic("a day in January") }
+// The days run across a new year, so that they can't be compared by their day or month alone.
+fn date(day: Int) -> Date {
+  Date.of(2026, 12, 29)?.plus_days(day) else panic("a day near the new year")
+}
+
 fn Span.term(self) -> Term { Term { from: date(@first()), through: date(@last()) } }
-fn suite_ids(rooms: [Int]) -> Set<SuiteId> { Set.of(rooms.map(room => SuiteId("{room}"))) }
+fn suite_ids(rooms: [Int]) -> List<SuiteId> { rooms.map(room => SuiteId("{room}")) }
+fn Rooms.suites(self) -> Set<SuiteId> { Set.of(suite_ids(@list())) }
 fn businesses(trades: [Int]) -> Set<Business> { Set.of(trades.map(trade => Business("{trade}"))) }
+fn waiver_id(promise: Int, number: Int) -> WaiverId { WaiverId("{promise}.{number}") }
 
 fn Deal.proposal(self) -> Proposal {
   Proposal {
     deal: "deal",
     tenant: Tenant("{@tenant}"),
-    businesses: businesses([@trades.0, @trades.1]),
+    businesses: businesses(@trades.list()),
     area: @area,
-    suites: suite_ids(@room_list()),
+    suites: @rooms.suites(),
     term: @span.term(),
     signing: @signing.map(day => date(day)),
   }
@@ -156,97 +281,101 @@ fn Promise.clause(self, lease: LeaseId) -> Clause {
     :building => :building
     :same_floor => :same_floor
     :adjoining => :adjoining
-    :floor_of(room) => :floors(Set.of([room / 3]))
-    :room(room) => :suites(suite_ids([room]))
+    :floors_of(rooms) => :floors(Set.of(rooms.list().map(room => room / 3)))
+    :rooms(rooms) => :suites(rooms.suites())
   }
 
   var clause = Clause {
     lease,
     right: @right,
     space,
-    from: date(@in_force.first()),
-    through: date(@in_force.last()),
+    granted: @granted.map(day => date(day)),
+    from: @from.map(day => date(day)),
+    through: @through.map(day => date(day)),
   }
 
-  if @named_trade() is some(trade) { clause.businesses = businesses([trade]) }
+  if @named_trades() is some(trades) { clause.businesses = businesses(trades.list()) }
   clause
 }
 
 fn Release.waiver(self, clause: ClauseId, deal: Deal) -> Waiver {
-  proposal = deal.proposal()
-  Waiver {
+  var waiver = Waiver {
     clause,
-    suites: suite_ids(@rooms.map(room => Int(room))),
-    tenant: if @flaw == :tenant { Tenant("other") } else { proposal.tenant },
-    deal: if @flaw == :deal { DealId("other") } else { proposal.deal },
-    businesses: if @flaw == :trade { businesses([0, 1, 2]) } else { proposal.businesses },
-    term: if @flaw == :dates { Term { from: date(0), through: date(9) } } else { proposal.term },
+    tenant: Tenant("{deal.tenant}"),
+    suites: @rooms.suites(),
+    deal: "deal",
+    businesses: businesses(deal.trades.list().reversed()),  // Their order mustn't matter.
+    term: deal.span.term(),
   }
+
+  flaw = @flaw else return waiver
+  match flaw {
+    :tenant => waiver.tenant = "other"
+    :deal => waiver.deal = "other"
+    :deal_and_tenant => waiver = Waiver { ..waiver, deal: "other", tenant: "other" }
+    :more_trades => waiver.businesses = businesses(deal.trades.list() + [3])
+    :other_trades => waiver.businesses = businesses([3])
+    :first_day => waiver.term = Term { ..waiver.term, from: date(-1) }
+    :last_day => waiver.term = Term { ..waiver.term, through: date(6) }
+  }
+
+  waiver
 }
 
-fn building_with(promises: [Promise], deal: Deal) -> Building {
+fn World.records(self) -> Records {
   var records = Records {
-    businesses: businesses([0, 1, 2]),
+    businesses: businesses([0, 1, 2, 3]),
     suites: Map(),
     leases: Map(),
     clauses: Map(),
   }
 
   for room in 0..6 {
-    adjoins = if room % 3 == 2 { Set<SuiteId>() } else { suite_ids([room + 1]) }
+    adjoins = if room % 3 == 2 { Set<SuiteId>() } else { Set.of(suite_ids([room + 1])) }
     records.suites[SuiteId("{room}")] = Suite { floor: room / 3, area: area_of(room), adjoins }
   }
 
-  for index, promise in promises {
-    id = "{index}"
-    records.leases[LeaseId(id)] = Lease {
-      tenant: Tenant("{promise.holder}"),
-      suites: suite_ids([promise.room]),
-      signed: date(promise.granted),
-      term: promise.leased.term(),
-    }
-
-    records.clauses[ClauseId(id)] = promise.clause(LeaseId(id))
-    if promise.release is some(release) and release.rooms.size > 0 {
-      records.waivers[WaiverId(id)] = release.waiver(ClauseId(id), deal)
+  for index, tenancy in @tenancies {
+    records.leases[LeaseId("{index}")] = Lease {
+      tenant: Tenant("{tenancy.holder}"),
+      suites: tenancy.rooms.suites(),
+      signed: date(tenancy.signed),
+      term: tenancy.span.term(),
     }
   }
 
-  Building.new(records)
+  for index, promise in @promises {
+    id = ClauseId("{index}")
+    records.clauses[id] = promise.clause(LeaseId("{@lease_index(promise)}"))
+    for number, release in promise.releases {
+      records.waivers[waiver_id(index, number)] = release.waiver(id, @deal)
+    }
+  }
+
+  records
 }
 
-fn lines_of(findings: [report.Finding]) -> List<Text> {
-  findings.map(
-    each => "{each.clause} of {each.holder} on {each.suites.map(id => Text(id)).join(" ")}"
-  )
+fn expect_to_match(drawn: World) {
+  var world = copy drawn
+  if world.tenancies.is_empty() { world.promises.clear() }
+
+  // A right that's never in force has to be refused. The rest of the world is then checked.
+  if world.promises.any(promise => drawn.days_in_force(promise).is_empty()) {
+    expect Building.new(world.records()) fails Invalid { problem: :never_in_force, .. }
+    world.promises.retain(promise => not drawn.days_in_force(promise).is_empty())
+  }
+
+  expect rights.check(Building.new(world.records()), world.deal.proposal()) == world.report()
 }
 
-test "a report matches the model" (promises: List<Promise>, deal: Deal) {
-  found = rights.check(building_with(promises, deal), deal.proposal())
-  expect found.verdict == model_verdict(promises, deal, deal.room_list())
-  expect lines_of(found.waivers_needed)
-    == model_findings(promises, deal, promise => not promise.is_ask())
-  expect lines_of(found.consents_needed)
-    == model_findings(promises, deal, promise => promise.right == :consent)
+test "a report matches the model" (world: World) { expect_to_match(world) }
 
-  var offers = List<Text>()
-  for day in 0..6 {
-    offers += model_findings(
-      promises,
-      deal,
-      promise => promise.is_offer() and promise.granted == day,
-    )
-  }
-
-  expect lines_of(found.offers) == offers
-
-  var others = List<Text>()
-  for area in 1..=4 {
-    for room in 0..6 {
-      if area_of(room) != area or deal.room_list().has(room) { continue }
-      if model_verdict(promises, deal, [room]) == :clear { others.push("{room}") }
-    }
-  }
-
-  expect found.alternatives.map(other => Text(other.suite)) == others
+// With many leases, the space is nearly always taken. Here the clauses more often decide.
+test "a report matches the model in a building with two leases" (
+  first: Tenancy,
+  second: Tenancy,
+  promises: List<Promise>,
+  deal: Deal,
+) {
+  expect_to_match(World { tenancies: [first, second], promises, deal })
 }
