@@ -1,0 +1,106 @@
+// Reads the printed text back, for reports of any shape. main.tests has the exact wording.
+import ./samples
+
+// Returns the indented lines below a heading, or none of them if it isn't printed.
+fn lines_under(heading: Str, text: Str) -> List<Text> {
+  var lines = List<Text>(), is_inside = false
+  for line in text.lines() {
+    if line.strip_prefix("  ") is some(item) {
+      if is_inside { lines.push(item) }
+    } else {
+      is_inside = line.starts_with(heading)
+    }
+  }
+
+  lines
+}
+
+// Expects one line for each item, in order, which mentions all of that item's facts.
+fn expect_lines<T>(lines: [Text], items: [T], facts_of: fn(T) -> List<Text>) {
+  expect lines.size == items.size
+  for index, item in items {
+    for fact in facts_of(item) {
+      expect lines[index].contains(printf.replace_control_chars(fact))
+    }
+  }
+}
+
+fn names(suites: [SuiteId]) -> Text { suites.map(id => Text(id)).join(", ") }
+
+fn finding_facts(finding: Finding) -> List<Text> {
+  [
+    "{finding.holder}: {finding.right.title}",
+    names(finding.suites),
+    "clause {finding.clause}",
+    "{finding.term.from} to {finding.term.through}",
+  ]
+}
+
+test "whatever the verdict, all that's in the way is printed under its heading" (
+  proposal: Proposal,
+  report: Report,
+) {
+  text = describe(proposal, report)
+  expect text.starts_with("{report.verdict.name.upper_ascii()}: ")
+
+  var space = lines_under("The space isn't available", text)
+  if report.missing_area > 0 {
+    expect space.pop() == "It's {report.missing_area.with_commas()} sq ft too small"
+  }
+
+  expect_lines(space, report.occupied, held => [
+    "{held.tenant} has",
+    names(held.suites),
+    "lease {held.lease}",
+    "{held.term}",
+  ])
+  expect_lines(lines_under("Waivers needed", text), report.waivers_needed, finding_facts)
+  expect_lines(lines_under("Consents needed", text), report.consents_needed, finding_facts)
+
+  offers = lines_under("Offers to make first", text)
+  expect offers.size == 2 * report.offers.size
+  for index, offer in report.offers {
+    expect offers[2 * index].starts_with("{index + 1}. ")
+    expect_lines([offers[2 * index]], [offer], finding_facts)
+    expect offers[2 * index + 1].starts_with("   granted {offer.granted}")
+  }
+}
+
+test "whatever the verdict, every waiver and suggestion is printed under its heading" (
+  proposal: Proposal,
+  report: Report,
+) {
+  text = describe(proposal, report)
+  expect_lines(lines_under("Already waived", text), report.waivers_used, used => [
+    "{used.holder}: clause {used.clause}",
+    names(used.suites),
+    "waiver {used.waiver}",
+  ])
+  expect_lines(lines_under("Waivers that don't count", text), report.outdated_waivers, id => [
+    "{id}",
+  ])
+  expect_lines(
+    lines_under("Other suites that would be clear", text),
+    report.alternatives,
+    other => ["{other.suite}: floor {other.floor}, {other.area.with_commas()} sq ft"],
+  )
+  expect text.ends_with("\nNo other suite would be clear by itself.\n")
+    == report.alternatives.is_empty()
+}
+
+test "each run of offers with one grant day is marked as a tie, from its second offer on" (
+  finding: Finding,
+) {
+  // These are the numbers of offers that were granted in three successive years.
+  runs = [each(0..=3), each(0..=3), each(0..=3)]
+  var offers = List<Finding>(), expected = List<Bool>()
+  for year, count in runs {
+    for place in 0..count {
+      offers.push(Finding { ..finding, granted: samples.day("{2020 + year}-06-01") })
+      expected.push(place > 0)
+    }
+  }
+
+  grant_lines = offer_lines(offers).filter(line => line.starts_with("   granted"))
+  expect grant_lines.map(line => line.ends_with("so confirm their order")) == expected
+}
