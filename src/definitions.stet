@@ -6,7 +6,7 @@ import ./clause { Clause, Need }
 import ./lease { Lease }
 import ./names { Business, ClauseId, SuiteId }
 import ./proposal { Proposal }
-import ./report { Alternative, Finding }
+import ./report { Alternative, Finding, Occupancy }
 import ./term { Term }
 import ./waiver { Waiver }
 
@@ -171,6 +171,33 @@ pub spec fn lists_exactly(
       }
     })
     and findings.all_distinct(finding => finding.clause)
+}
+
+// The entry is true of its lease, and names just the proposed suites that the lease has.
+pub spec fn is_true_occupancy(proposal: Proposal, lease: Lease, held: Occupancy) -> Bool {
+  held.tenant == lease.tenant
+    and held.term == lease.term
+    and held.suites.size > 0
+    and every suite: SuiteId {
+      held.suites.has(suite) == (proposal.suites.has(suite) and is_taken_by(lease, proposal, suite))
+    }
+}
+
+pub spec fn takes_space(lease: Lease, proposal: Proposal) -> Bool {
+  any suite in proposal.suites { is_taken_by(lease, proposal, suite) }
+}
+
+// These name each lease that has a proposed suite during the term, once, and no others.
+pub spec fn are_the_occupants(occupied: [Occupancy], records: Records, proposal: Proposal) -> Bool {
+  (every held in occupied {
+    records.leases.get(held.lease) is some(lease) and is_true_occupancy(proposal, lease, held)
+  })
+    and (every id, lease in records.leases {
+      if takes_space(lease, proposal) {
+        any held in occupied { held.lease == id }
+      }
+    })
+    and occupied.all_distinct(held => held.lease)
 }
 
 pub spec fn is_by_seniority(offers: [Finding]) -> Bool {

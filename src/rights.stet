@@ -2,12 +2,13 @@
 import ./building { Building, Records }
 import ./clause { Clause, Need }
 import ./definitions {
-  are_the_alternatives, has_businesses, has_suites, is_accurate, is_blocked, is_broken,
-  is_by_seniority, is_clear, is_needed, is_taken_by, is_vacant, lists_exactly, total_area,
-  would_break,
+  are_the_alternatives, are_the_occupants, is_true_occupancy, takes_space, has_businesses,
+  has_suites, is_accurate, is_blocked, is_broken, is_by_seniority, is_clear, is_needed, is_vacant,
+  lists_exactly, total_area, would_break,
 }
 import ./input { Invalid }
-import ./names { ClauseId, SuiteId, WaiverId }
+import ./lease { Lease }
+import ./names { ClauseId, LeaseId, SuiteId, WaiverId }
 import ./proposal { Proposal }
 import ./report { Alternative, Finding, Occupancy, Report, Verdict, WaiverUse }
 import ./waiver { Waiver }
@@ -26,6 +27,11 @@ pub fn check(building: Building, proposal: Proposal) -> Report fails Invalid {
     (result.verdict == :blocked) == is_blocked(on_file, proposal, wanted)
   }
 
+  claim if succeeds {
+    result.missing_area == max(0, proposal.area - total_area(on_file, wanted))
+  }
+
+  claim if succeeds { are_the_occupants(result.occupied, on_file, proposal) }
   claim if succeeds {
     lists_exactly(result.waivers_needed, on_file, proposal, :waiver)
   }
@@ -143,17 +149,27 @@ fn find_missing_area(records: Records, proposal: Proposal) -> Int {
   missing
 }
 
+// Returns none if the lease has none of the proposed suites during the term.
+fn find_occupancy(proposal: Proposal, id: LeaseId, lease: Lease) -> Occupancy? {
+  claim (result is not none) == takes_space(lease, proposal)
+  claim if result is some(held) {
+    held.lease == id and is_true_occupancy(proposal, lease, held)
+  }
+
+  suites = proposal.suites.keys().filter(suite => lease.occupies(suite, proposal.term))
+  if suites.is_empty() { return none }
+  Occupancy { lease: id, tenant: lease.tenant, suites, term: lease.term }
+}
+
 fn find_occupied(records: Records, proposal: Proposal) -> List<Occupancy> {
+  claim are_the_occupants(result, records, proposal)
   claim result.is_empty() == every suite in proposal.suites { is_vacant(records, proposal, suite) }
 
   var occupied = List<Occupancy>()
   for id, lease in records.leases {
-    suites = proposal.suites.keys().filter(suite => lease.occupies(suite, proposal.term))
-    if suites.is_empty() { continue }
-    prove is_taken_by(lease, proposal, suites[0])
-      and not is_vacant(records, proposal, suites[0])
-      and proposal.suites.has(suites[0])
-    occupied.push(Occupancy { lease: id, tenant: lease.tenant, suites, term: lease.term })
+    invariant every held in occupied { not _rest.has(held.lease) }
+
+    if find_occupancy(proposal, id, lease) is some(held) { occupied.push(held) }
   }
 
   occupied
