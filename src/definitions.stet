@@ -4,9 +4,9 @@ import time { Date }
 import ./building { Records }
 import ./clause { Clause, Need }
 import ./lease { Lease }
-import ./names { Business, ClauseId, SuiteId }
+import ./names { Business, ClauseId, SuiteId, WaiverId }
 import ./proposal { Proposal }
-import ./report { Alternative, Finding, Occupancy }
+import ./report { Alternative, Finding, Occupancy, WaiverUse }
 import ./term { Term }
 import ./waiver { Waiver }
 
@@ -71,16 +71,30 @@ spec fn is_about_the_business(clause: Clause, proposal: Proposal) -> Bool {
   }
 }
 
+// The waiver names this very tenant and deal, with the deal's businesses and dates as they now are.
+pub spec fn names_the_deal(waiver: Waiver, proposal: Proposal) -> Bool {
+  waiver.tenant == proposal.tenant
+    and waiver.deal == proposal.deal
+    and waiver.businesses == proposal.businesses
+    and waiver.term == proposal.term
+}
+
 // Some waiver names this very clause, tenant, suite and deal.
 pub spec fn is_waived(records: Records, proposal: Proposal, id: ClauseId, suite: SuiteId) -> Bool {
   any _, waiver in records.waivers {
-    waiver.clause == id
-      and waiver.tenant == proposal.tenant
-      and waiver.suites.has(suite)
-      and waiver.deal == proposal.deal
-      and waiver.businesses == proposal.businesses
-      and waiver.term == proposal.term
+    waiver.clause == id and waiver.suites.has(suite) and names_the_deal(waiver, proposal)
   }
+}
+
+// The clause has a say in this deal in this suite, whether or not it has been waived.
+pub spec fn applies(records: Records, proposal: Proposal, clause: Clause, suite: SuiteId) -> Bool {
+  opaque
+
+  records.leases.get(clause.lease) is some(lease)
+    and lease.tenant != proposal.tenant
+    and is_about_the_business(clause, proposal)
+    and is_timely(clause, lease, proposal)
+    and is_covered(records, clause, lease, suite)
 }
 
 // Signing this deal for this suite, with nothing more done, would break the clause.
@@ -93,12 +107,7 @@ pub spec fn would_break(
 ) -> Bool {
   opaque
 
-  records.leases.get(clause.lease) is some(lease)
-    and lease.tenant != proposal.tenant
-    and is_about_the_business(clause, proposal)
-    and is_timely(clause, lease, proposal)
-    and is_covered(records, clause, lease, suite)
-    and not is_waived(records, proposal, id, suite)
+  applies(records, proposal, clause, suite) and not is_waived(records, proposal, id, suite)
 }
 
 pub spec fn total_area(records: Records, suites: [SuiteId]) -> Int {
@@ -198,6 +207,76 @@ pub spec fn are_the_occupants(occupied: [Occupancy], records: Records, proposal:
       }
     })
     and occupied.all_distinct(held => held.lease)
+}
+
+// The waiver frees this suite of a clause that applies to the deal there.
+pub spec fn frees(records: Records, proposal: Proposal, waiver: Waiver, suite: SuiteId) -> Bool {
+  opaque
+
+  names_the_deal(waiver, proposal)
+    and waiver.suites.has(suite)
+    and records.clauses.get(waiver.clause) is some(clause)
+    and applies(records, proposal, clause, suite)
+}
+
+pub spec fn is_used(records: Records, proposal: Proposal, waiver: Waiver) -> Bool {
+  any suite in proposal.suites { frees(records, proposal, waiver, suite) }
+}
+
+// The entry is true of its waiver, and names just the proposed suites that the waiver frees.
+pub spec fn is_true_use(
+  records: Records,
+  proposal: Proposal,
+  waiver: Waiver,
+  used: WaiverUse,
+) -> Bool {
+  used.clause == waiver.clause
+    and records.clauses.get(waiver.clause) is some(clause)
+    and records.leases.get(clause.lease) is some(lease)
+    and used.holder == lease.tenant
+    and used.suites.size > 0
+    and every suite: SuiteId {
+      used.suites.has(suite)
+        == (proposal.suites.has(suite) and frees(records, proposal, waiver, suite))
+    }
+}
+
+// These name each waiver that frees a proposed suite, once, and no others.
+pub spec fn are_the_waivers_used(
+  entries: [WaiverUse],
+  records: Records,
+  proposal: Proposal,
+) -> Bool {
+  (every used in entries {
+    records.waivers.get(used.waiver) is some(waiver)
+      and is_true_use(records, proposal, waiver, used)
+  })
+    and (every id, waiver in records.waivers {
+      if is_used(records, proposal, waiver) {
+        any used in entries { used.waiver == id }
+      }
+    })
+    and entries.all_distinct(used => used.waiver)
+}
+
+// The waiver has this deal's id, but doesn't fit the deal as it now is.
+spec fn is_outdated(waiver: Waiver, proposal: Proposal) -> Bool {
+  waiver.deal == proposal.deal and not names_the_deal(waiver, proposal)
+}
+
+// These name each outdated waiver, once, and no others.
+pub spec fn are_the_outdated_waivers(
+  ids: [WaiverId],
+  records: Records,
+  proposal: Proposal,
+) -> Bool {
+  (every id in ids {
+    records.waivers.get(id) is some(waiver) and is_outdated(waiver, proposal)
+  })
+    and (every id, waiver in records.waivers {
+      if is_outdated(waiver, proposal) { ids.has(id) }
+    })
+    and ids.all_distinct(id => id)
 }
 
 pub spec fn is_by_seniority(offers: [Finding]) -> Bool {

@@ -2,8 +2,9 @@
 import ./building { Building, Records }
 import ./clause { Clause, Need }
 import ./definitions {
-  are_the_alternatives, are_the_occupants, is_true_occupancy, takes_space, has_businesses,
-  has_suites, is_accurate, is_blocked, is_broken, is_by_seniority, is_clear, is_needed, is_vacant,
+  applies, are_the_alternatives, are_the_outdated_waivers, are_the_waivers_used, frees, is_true_use,
+  is_used, are_the_occupants, is_true_occupancy, takes_space, has_businesses, has_suites,
+  is_accurate, is_blocked, is_broken, is_by_seniority, is_clear, is_needed, is_vacant,
   lists_exactly, total_area, would_break,
 }
 import ./input { Invalid }
@@ -42,6 +43,11 @@ pub fn check(building: Building, proposal: Proposal) -> Report fails Invalid {
 
   claim if succeeds { lists_exactly(result.offers, on_file, proposal, :offer) }
   claim if succeeds { is_by_seniority(result.offers) }
+  claim if succeeds { are_the_waivers_used(result.waivers_used, on_file, proposal) }
+  claim if succeeds {
+    are_the_outdated_waivers(result.outdated_waivers, on_file, proposal)
+  }
+
   claim if succeeds { are_the_alternatives(result.alternatives, on_file, proposal) }
 
   building.verify(proposal)
@@ -67,9 +73,7 @@ pub fn check(building: Building, proposal: Proposal) -> Report fails Invalid {
     waivers_needed,
     consents_needed,
     offers,
-    waivers_used: records.waivers.filter_map(
-      (id, waiver) => find_use(records, proposal, id, waiver)
-    ),
+    waivers_used: find_waivers_used(records, proposal),
     outdated_waivers: find_outdated_waivers(records, proposal),
     alternatives: find_alternatives(records, proposal),
   }
@@ -77,6 +81,8 @@ pub fn check(building: Building, proposal: Proposal) -> Report fails Invalid {
 
 // Says whether the clause applies to this deal in this suite, before any waiver is counted.
 fn reaches(records: Records, proposal: Proposal, clause: Clause, suite: SuiteId) -> Bool {
+  claim result == applies(records, proposal, clause, suite)
+
   lease = records.leases[clause.lease]
   clause.binds(lease, proposal) and clause.covers(lease, records.suites, suite)
 }
@@ -177,6 +183,11 @@ fn find_occupied(records: Records, proposal: Proposal) -> List<Occupancy> {
 
 // Returns none if the waiver does nothing for this proposal.
 fn find_use(records: Records, proposal: Proposal, id: WaiverId, waiver: Waiver) -> WaiverUse? {
+  claim (result is not none) == is_used(records, proposal, waiver)
+  claim if result is some(used) {
+    used.waiver == id and is_true_use(records, proposal, waiver, used)
+  }
+
   clause = records.clauses[waiver.clause]
   suites = proposal.suites.keys().filter(
     suite => waiver.clears(waiver.clause, proposal, suite)
@@ -191,7 +202,22 @@ fn find_use(records: Records, proposal: Proposal, id: WaiverId, waiver: Waiver) 
   }
 }
 
+fn find_waivers_used(records: Records, proposal: Proposal) -> List<WaiverUse> {
+  claim are_the_waivers_used(result, records, proposal)
+
+  var entries = List<WaiverUse>()
+  for id, waiver in records.waivers {
+    invariant every used in entries { not _rest.has(used.waiver) }
+
+    if find_use(records, proposal, id, waiver) is some(used) { entries.push(used) }
+  }
+
+  entries
+}
+
 fn find_outdated_waivers(records: Records, proposal: Proposal) -> List<WaiverId> {
+  claim are_the_outdated_waivers(result, records, proposal)
+
   records.waivers
     .filter((_, waiver) => waiver.deal == proposal.deal and not waiver.is_for(proposal))
     .keys()
