@@ -27,6 +27,8 @@ pub type Building { pub readonly records: Records }
   claim is_sound(@records)
 
 pub fn Building.new(take records: Records) -> Building fails Invalid {
+  claim never panics
+  claim terminates
   claim succeeds == is_sound(old records)
   claim if succeeds { identical(result.records, old records) }
 
@@ -38,6 +40,8 @@ pub fn Building.new(take records: Records) -> Building fails Invalid {
 }
 
 pub fn Building.from_json(source: [u8]) -> Building fails Invalid {
+  claim never panics
+
   Building.new(input.decode<Records>(source))
 }
 

@@ -16,4 +16,8 @@ pub data Proposal is Json {
   signing: Date? = none,  // When it will be signed, if that isn't the first day of the term.
 }
 
-pub fn Proposal.from_json(source: [u8]) -> Proposal fails Invalid { input.decode<Proposal>(source) }
+pub fn Proposal.from_json(source: [u8]) -> Proposal fails Invalid {
+  claim never panics
+
+  input.decode<Proposal>(source)
+}

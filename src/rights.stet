@@ -2,10 +2,10 @@
 import ./building { Building, Records }
 import ./clause { Clause, Need }
 import ./definitions {
-  applies, are_the_alternatives, are_the_outdated_waivers, are_the_waivers_used, frees, is_true_use,
-  is_used, are_the_occupants, is_true_occupancy, takes_space, has_businesses, has_suites,
-  is_accurate, is_blocked, is_broken, is_by_seniority, is_clear, is_needed, is_vacant,
-  lists_exactly, total_area, would_break,
+  applies, is_sound, is_sound_clause, is_sound_waiver, are_the_alternatives,
+  are_the_outdated_waivers, are_the_waivers_used, frees, is_true_use, is_used, are_the_occupants,
+  is_true_occupancy, takes_space, has_businesses, has_suites, is_accurate, is_blocked, is_broken,
+  is_by_seniority, is_clear, is_needed, is_vacant, lists_exactly, total_area, would_break,
 }
 import ./input { Invalid }
 import ./lease { Lease }
@@ -18,8 +18,13 @@ import ./waiver { Waiver }
 pub fn check(building: Building, proposal: Proposal) -> Report fails Invalid {
   spec on_file = building.records
   spec wanted = proposal.suites.keys()
+
+  // Every other proposal gets a report, so the claims below leave no case out.
+  claim never panics
+  claim terminates
   claim succeeds
     == (has_suites(on_file, proposal.suites) and has_businesses(on_file, proposal.businesses))
+
   claim if succeeds {
     (result.verdict == :clear) == is_clear(on_file, proposal, wanted)
   }
@@ -79,6 +84,11 @@ pub fn check(building: Building, proposal: Proposal) -> Report fails Invalid {
   }
 }
 
+// Each step of a check says which names it needs to be known, and proves by itself that it can't
+// panic, which keeps those proofs small. The tests of one suite (`reaches`, `is_in_the_way` and
+// `would_pass`) don't, since a `proved require` hides their claims from the closures that call
+// them.
+
 // Says whether the clause applies to this deal in this suite, before any waiver is counted.
 fn reaches(records: Records, proposal: Proposal, clause: Clause, suite: SuiteId) -> Bool {
   claim result == applies(records, proposal, clause, suite)
@@ -103,11 +113,15 @@ fn is_in_the_way(
 // Returns none if the clause isn't in the way of any of the proposed suites.
 fn examine(records: Records, proposal: Proposal, id: ClauseId, clause: Clause) -> Finding? {
   proved require records.clauses.get(id) is some(stored) and identical(stored, clause)
+  proved require is_sound(records), has_suites(records, proposal.suites)
+  claim never panics
   claim (result is not none) == is_broken(records, proposal, id, clause)
   claim if result is some(finding) {
     finding.clause == id and is_accurate(records, proposal, finding)
   }
 
+  prove is_sound_clause(records, clause)
+  prove every suite in proposal.suites.keys() { records.suites.has(suite) }
   suites =
     proposal.suites.keys().filter(suite => is_in_the_way(records, proposal, id, clause, suite))
   if suites.is_empty() { return none }
@@ -123,6 +137,8 @@ fn examine(records: Records, proposal: Proposal, id: ClauseId, clause: Clause) -
 }
 
 fn find_clauses(records: Records, proposal: Proposal, need: Need) -> List<Finding> {
+  proved require is_sound(records), has_suites(records, proposal.suites)
+  claim never panics
   claim lists_exactly(result, records, proposal, need)
   claim result.is_empty() == not is_needed(records, proposal, proposal.suites.keys(), need)
 
@@ -139,6 +155,8 @@ fn find_clauses(records: Records, proposal: Proposal, need: Need) -> List<Findin
 
 // The sort is stable, so rights that were granted on the same day stay in the records' order.
 fn find_offers(records: Records, proposal: Proposal) -> List<Finding> {
+  proved require is_sound(records), has_suites(records, proposal.suites)
+  claim never panics
   claim lists_exactly(result, records, proposal, :offer)
   claim result.is_empty() == not is_needed(records, proposal, proposal.suites.keys(), :offer)
   claim is_by_seniority(result)
@@ -147,6 +165,8 @@ fn find_offers(records: Records, proposal: Proposal) -> List<Finding> {
 }
 
 fn find_missing_area(records: Records, proposal: Proposal) -> Int {
+  proved require has_suites(records, proposal.suites)
+  claim never panics
   claim result == max(0, proposal.area - total_area(records, proposal.suites.keys()))
 
   // This counts down, because the sum of the areas could overflow.
@@ -183,12 +203,17 @@ fn find_occupied(records: Records, proposal: Proposal) -> List<Occupancy> {
 
 // Returns none if the waiver does nothing for this proposal.
 fn find_use(records: Records, proposal: Proposal, id: WaiverId, waiver: Waiver) -> WaiverUse? {
+  proved require is_sound(records), has_suites(records, proposal.suites)
+  proved require is_sound_waiver(records, waiver)
+  claim never panics
   claim (result is not none) == is_used(records, proposal, waiver)
   claim if result is some(used) {
     used.waiver == id and is_true_use(records, proposal, waiver, used)
   }
 
   clause = records.clauses[waiver.clause]
+  prove is_sound_clause(records, clause)
+  prove every suite in proposal.suites.keys() { records.suites.has(suite) }
   suites = proposal.suites.keys().filter(
     suite => waiver.clears(waiver.clause, proposal, suite)
       and reaches(records, proposal, clause, suite)
@@ -203,6 +228,8 @@ fn find_use(records: Records, proposal: Proposal, id: WaiverId, waiver: Waiver) 
 }
 
 fn find_waivers_used(records: Records, proposal: Proposal) -> List<WaiverUse> {
+  proved require is_sound(records), has_suites(records, proposal.suites)
+  claim never panics
   claim are_the_waivers_used(result, records, proposal)
 
   var entries = List<WaiverUse>()
@@ -224,6 +251,8 @@ fn find_outdated_waivers(records: Records, proposal: Proposal) -> List<WaiverId>
 }
 
 fn find_alternatives(records: Records, proposal: Proposal) -> List<Alternative> {
+  proved require is_sound(records)
+  claim never panics
   claim are_the_alternatives(result, records, proposal)
 
   passing = records.suites.filter_map((id, suite) => {

@@ -5,6 +5,8 @@ import ./proposal { Proposal }
 import ./report { Alternative, Finding, Report, WaiverUse }
 
 pub fn describe(proposal: Proposal, report: Report) -> Text {
+  claim never panics
+
   var text = ""
   deal = "deal {proposal.deal} for {proposal.tenant}"
   space = suite_list(proposal.suites.keys())
