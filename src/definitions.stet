@@ -150,6 +150,8 @@ pub spec fn is_accurate(records: Records, proposal: Proposal, finding: Finding) 
     and finding.holder == lease.tenant
     and finding.right == clause.right
     and finding.granted == grant_day(clause, lease)
+    and finding.term.from == (clause.from else grant_day(clause, lease))
+    and finding.term.through == (clause.through else lease.term.through)
     and finding.suites.size > 0
     and every suite: SuiteId {
       finding.suites.has(suite)
@@ -285,22 +287,32 @@ pub spec fn is_by_seniority(offers: [Finding]) -> Bool {
   }
 }
 
-// These are all the suites outside the proposal in which the deal would be clear, and no others.
+// These are all the suites outside the proposal in which the deal would be clear, once each, and
+// no others.
 pub spec fn are_the_alternatives(
   others: [Alternative],
   records: Records,
   proposal: Proposal,
 ) -> Bool {
   (every other in others {
-    records.suites.has(other.suite)
+    records.suites.get(other.suite) is some(suite)
+      and other.floor == suite.floor
+      and other.area == suite.area
       and not proposal.suites.has(other.suite)
       and is_clear(records, proposal, [other.suite])
   })
-    and every id, _ in records.suites {
+    and (every id, _ in records.suites {
       if not proposal.suites.has(id) and is_clear(records, proposal, [id]) {
         any other in others { other.suite == id }
       }
-    }
+    })
+    and others.all_distinct(other => other.suite)
+}
+
+pub spec fn is_smallest_first(others: [Alternative]) -> Bool {
+  every i in 0..others.size {
+    every j in 0..i { others[j].area <= others[i].area }
+  }
 }
 
 pub spec fn has_suites(records: Records, suites: Set<SuiteId>) -> Bool {

@@ -2,7 +2,7 @@
 import ./building { Building, Records }
 import ./clause { Clause, Need }
 import ./definitions {
-  applies, is_sound, is_sound_clause, is_sound_waiver, are_the_alternatives,
+  applies, is_smallest_first, is_sound, is_sound_clause, is_sound_waiver, are_the_alternatives,
   are_the_outdated_waivers, are_the_waivers_used, frees, is_true_use, is_used, are_the_occupants,
   is_true_occupancy, takes_space, has_businesses, has_suites, is_accurate, is_blocked, is_broken,
   is_by_seniority, is_clear, is_needed, is_vacant, lists_exactly, total_area, would_break,
@@ -54,6 +54,7 @@ pub fn check(building: Building, proposal: Proposal) -> Report fails Invalid {
   }
 
   claim if succeeds { are_the_alternatives(result.alternatives, on_file, proposal) }
+  claim if succeeds { is_smallest_first(result.alternatives) }
 
   building.verify(proposal)
   records = building.records
@@ -254,11 +255,15 @@ fn find_alternatives(records: Records, proposal: Proposal) -> List<Alternative> 
   proved require is_sound(records)
   claim never panics
   claim are_the_alternatives(result, records, proposal)
+  claim is_smallest_first(result)
 
-  passing = records.suites.filter_map((id, suite) => {
-    if proposal.suites.has(id) or not would_pass(records, proposal, id) { return none }
-    Alternative { suite: id, floor: suite.floor, area: suite.area }
-  })
+  var passing = List<Alternative>()
+  for id, suite in records.suites {
+    invariant every other in passing { not _rest.has(other.suite) }
+
+    if proposal.suites.has(id) or not would_pass(records, proposal, id) { continue }
+    passing.push(Alternative { suite: id, floor: suite.floor, area: suite.area })
+  }
 
   passing.sorted_by(alternative => alternative.area)
 }
