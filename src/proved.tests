@@ -1,0 +1,30 @@
+// A claim about a case that never arises would be proved too, so these show that the cases do.
+import ./samples { day, no_law_firms, proposal, records_with }
+
+fn is_at_stake(clause: Clause, suite: Str) -> Bool {
+  is_later_right_at_stake(records_with([clause]), proposal([suite]), clause, SuiteId(suite))
+}
+
+test "the claim about later rights covers an exclusive on a floor" {
+  later = Clause { ..no_law_firms(), from: day("2031-12-31") }
+  expect is_at_stake(later, "303") and not is_at_stake(later, "402")
+  expect is_at_stake(Clause { ..later, space: :floors(Set.of([4])) }, "402")
+}
+
+test "the claim about later rights covers a first refusal on adjoining space" {
+  later = Clause {
+    lease: "acme",
+    right: :first_refusal,
+    space: :adjoining,
+    granted: day("2029-01-01"),
+  }
+
+  expect is_at_stake(later, "302") and not is_at_stake(later, "303")
+  expect is_at_stake(Clause { ..later, lease: "birch" }, "402")
+}
+
+test "the claim about later rights covers the whole building, and named suites" {
+  later = Clause { lease: "acme", right: :consent, space: :building, from: day("2029-01-01") }
+  expect is_at_stake(later, "201")
+  expect is_at_stake(Clause { ..later, space: :suites(Set.of(["201"])) }, "201")
+}
