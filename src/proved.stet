@@ -7,7 +7,7 @@ import ./definitions
 import ./lease { Lease }
 import ./names { ClauseId, LeaseId, SuiteId }
 import ./proposal { Proposal }
-import ./report { Finding }
+import ./report { Finding, Report }
 import ./rights { check }
 
 // A tenant never finds someone else in its suite, whatever has been waived.
@@ -46,24 +46,75 @@ pub fn a_later_right_is_never_lost(
   records = building.records
   clause = records.clauses.get(id) else return true
   if not is_later_right_at_stake(records, proposal, clause, suite) { return true }
-  has_waiver = records.waivers.any(
-    (_, waiver) => waiver.clause == id
-      and waiver.tenant == proposal.tenant
-      and waiver.suites.has(suite)
-      and waiver.deal == proposal.deal
-  )
-  if has_waiver { return true }
+  if has_waiver(records, proposal, id, suite) { return true }
   prove definitions.would_break(records, proposal, id, clause, suite)
-  report = check(building, proposal)
-  match clause.right {
-    :exclusive | :expansion =>
-      report.verdict == :blocked and names(report.waivers_needed, id, suite)
-    :consent => report.verdict != :clear and names(report.consents_needed, id, suite)
-    :first_offer | :first_refusal => report.verdict != :clear and names(report.offers, id, suite)
-  }
+  is_honored(check(building, proposal), id, clause, suite)
 }
 
-// Another tenant's right over this suite, against a business of the deal's, begins during the term.
+// The same goes for a right that's in force on any day of the term, however long ago it began.
+pub fn a_right_in_force_is_never_lost(
+  building: Building,
+  proposal: Proposal,
+  id: ClauseId,
+  suite: SuiteId,
+  day: Date,
+) -> Bool {
+  claim never panics
+  claim if succeeds { result }
+
+  records = building.records
+  clause = records.clauses.get(id) else return true
+  lease = records.leases[clause.lease]
+  is_in_force = begins(clause, lease) <= day <= (clause.through else lease.term.through)
+  is_wanted = proposal.term.from <= day <= proposal.term.through
+  if not (is_in_force and is_wanted and is_against(records, proposal, clause, lease, suite)) {
+    return true
+  }
+
+  if has_waiver(records, proposal, id, suite) { return true }
+  prove definitions.is_timely(clause, lease, proposal)
+  prove definitions.would_break(records, proposal, id, clause, suite)
+  is_honored(check(building, proposal), id, clause, suite)
+}
+
+// No right is offered the space twice, or before one that the records show was granted earlier.
+pub fn nobody_jumps_the_queue(
+  building: Building,
+  proposal: Proposal,
+  ahead: Int,
+  behind: Int,
+) -> Bool {
+  claim if succeeds { result }
+
+  offers = check(building, proposal).offers
+  if not 0 <= ahead < behind < offers.size { return true }
+  records = building.records
+  first = records.clauses.get(offers[ahead].clause) else return false
+  second = records.clauses.get(offers[behind].clause) else return false
+  first_lease = records.leases.get(first.lease) else return false
+  second_lease = records.leases.get(second.lease) else return false
+  offers[ahead].clause != offers[behind].clause
+    and (first.granted else first_lease.signed) <= (second.granted else second_lease.signed)
+}
+
+// A leasing agent who moves the deal to a suggested suite is told that it's clear.
+pub fn a_suggestion_holds_up(building: Building, proposal: Proposal, index: Int) -> Bool {
+  claim if succeeds { result }
+
+  report = check(building, proposal)
+  other = report.alternatives.get(index) else return true
+  moved = Proposal { ..proposal, suites: Set.of([other.suite]) }
+  spec records = building.records
+  prove definitions.is_clear(records, proposal, [other.suite])
+  prove every id, clause in records.clauses {
+    definitions.would_break(records, moved, id, clause, other.suite)
+      == definitions.would_break(records, proposal, id, clause, other.suite)
+  }
+
+  second_report = check(building, moved) catch _ { return false }
+  second_report.verdict == :clear
+}
+
 // proved.tests shows that this is true of the spec's own examples.
 fn is_later_right_at_stake(
   records: Records,
@@ -72,14 +123,28 @@ fn is_later_right_at_stake(
   suite: SuiteId,
 ) -> Bool {
   lease = records.leases.get(clause.lease) else return false
-  begins = clause.from else clause.granted else lease.signed
-  if clause.businesses is some(named) and not proposal.businesses.any(each => named.has(each)) {
+  proposal.term.from <= begins(clause, lease) <= proposal.term.through
+    and is_against(records, proposal, clause, lease, suite)
+}
+
+fn begins(clause: Clause, lease: Lease) -> Date {
+  clause.from else clause.granted else lease.signed
+}
+
+// The clause is another tenant's, and is about this proposed suite and a business of the deal's.
+fn is_against(
+  records: Records,
+  proposal: Proposal,
+  clause: Clause,
+  lease: Lease,
+  suite: SuiteId,
+) -> Bool {
+  if clause.businesses is some(named) and not proposal.businesses.any(name => named.has(name)) {
     return false
   }
 
   lease.tenant != proposal.tenant
     and proposal.suites.has(suite)
-    and proposal.term.from <= begins <= proposal.term.through
     and is_in_promised_space(records, clause, lease, suite)
 }
 
@@ -98,23 +163,25 @@ fn is_in_promised_space(records: Records, clause: Clause, lease: Lease, id: Suit
   }
 }
 
-fn names(findings: [Finding], id: ClauseId, suite: SuiteId) -> Bool {
-  findings.any(finding => finding.clause == id and finding.suites.has(suite))
+fn has_waiver(records: Records, proposal: Proposal, id: ClauseId, suite: SuiteId) -> Bool {
+  records.waivers.any(
+    (_, waiver) => waiver.clause == id
+      and waiver.tenant == proposal.tenant
+      and waiver.suites.has(suite)
+      and waiver.deal == proposal.deal
+  )
 }
 
-// A leasing agent who moves the deal to a suggested suite is told that it's clear.
-pub fn a_suggestion_holds_up(building: Building, proposal: Proposal, index: Int) -> Bool {
-  claim if succeeds { result }
-
-  report = check(building, proposal)
-  other = report.alternatives.get(index) else return true
-  moved = Proposal { ..proposal, suites: Set.of([other.suite]) }
-  spec records = building.records
-  prove definitions.is_clear(records, proposal, [other.suite])
-  prove every id, clause in records.clauses {
-    definitions.would_break(records, moved, id, clause, other.suite)
-      == definitions.would_break(records, proposal, id, clause, other.suite)
+// The deal is held up, and the report names the clause and the suite under what the clause needs.
+fn is_honored(report: Report, id: ClauseId, clause: Clause, suite: SuiteId) -> Bool {
+  match clause.right {
+    :exclusive | :expansion =>
+      report.verdict == :blocked and names(report.waivers_needed, id, suite)
+    :consent => report.verdict != :clear and names(report.consents_needed, id, suite)
+    :first_offer | :first_refusal => report.verdict != :clear and names(report.offers, id, suite)
   }
+}
 
-  check(building, moved).verdict == :clear
+fn names(findings: [Finding], id: ClauseId, suite: SuiteId) -> Bool {
+  findings.any(finding => finding.clause == id and finding.suites.has(suite))
 }
