@@ -1,0 +1,55 @@
+// A misspelled optional field would be left at its default, and could make a promise vanish.
+import ./building { Building }
+import ./clause { Clause }
+import ./proposal { Proposal }
+import ./samples { day, no_law_firms, records_with, waiver_of }
+
+// Returns a copy of the JSON for each place that has this field, with just that one misspelled.
+fn misspellings(source: Str, field: Str) -> List<Text> {
+  key = "\"{field}\":"
+  pieces = source.split_text(key).map(piece => Text(piece))
+  expect pieces.size > 1
+  var copies = List<Text>()
+  for at in 1..pieces.size {
+    copies.push("{pieces[..at].join(key)}\"{field}x\":{pieces[at..].join(key)}")
+  }
+
+  copies
+}
+
+test "any misspelled field of a building is refused" {
+  var on_file = records_with([
+    Clause {
+      ..no_law_firms(),
+      space: :floors(Set.of([3])),
+      granted: day("2021-01-01"),
+      from: day("2022-01-01"),
+      through: day("2040-01-01"),
+    },
+  ])
+  on_file.waivers["W1"] = waiver_of("C1", samples.proposal(["302"]))
+  source = json.encode(on_file)
+  expect Building.from_json(source).records == on_file
+
+  fields = """
+    businesses suites leases clauses waivers floor area adjoins tenant signed term from through
+    lease right space floors granted clause deal
+    """
+  for field in fields.words() {
+    for misspelled in misspellings(source, field) {
+      expect Building.from_json(misspelled) fails Invalid { problem: :malformed(_), .. }
+    }
+  }
+}
+
+test "any misspelled field of a proposal is refused" {
+  signed = Proposal { ..samples.proposal(["302"]), signing: day("2026-10-01") }
+  source = json.encode(signed)
+  expect Proposal.from_json(source) == signed
+
+  for field in "deal tenant businesses area suites term from through signing".words() {
+    for misspelled in misspellings(source, field) {
+      expect Proposal.from_json(misspelled) fails Invalid { problem: :malformed(_), .. }
+    }
+  }
+}
