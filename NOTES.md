@@ -16,7 +16,8 @@
   proposed suites it covers. A tenant with two rights appears twice, since merging them could move its
   junior right ahead of another tenant's.
 - **Does a right count if it lapses between the signing and the first day of the lease?** A consent or
-  offer right does, if the proposal gives its `signing` day. An exclusive or an expansion option doesn't.
+  offer right does, if the proposal gives its `signing` day and the right is in force on that day. An
+  exclusive or an expansion option doesn't.
 - **Is "area" a size or a place?** A proposal gives both: the suites on offer, and the square feet
   that the tenant needs.
 - **Does a conditional suite "pass"?** We say no. Only suites that would be clear are suggested.
@@ -41,5 +42,8 @@
   from its tenant's other leases. A right may begin before its lease does, or outlast it.
 - A suite is let whole. Current leases may overlap each other, as a sublease does.
 - A blocked report still lists the consents and offers that would be owed.
+- A waiver for this deal is shown as used only where its clause applies. One with this deal's id but
+  other terms is always shown as outdated, and another deal's waivers aren't shown at all.
+- The `signing` day isn't compared with the term, so a lease can be signed after it has begun.
 - Suggestions are single suites, smallest first. Combinations of suites aren't searched.
 - Today's date plays no part, so a deal can be checked for any dates.
