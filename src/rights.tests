@@ -102,16 +102,14 @@ test "a consent right makes a deal conditional, unless something else blocks it"
   expect report.consents_needed.map(finding => finding.holder) == ["Birch"]
 }
 
-fn verdict_with_option(from: Str, through: Str) -> Verdict {
-  option = Clause {
-    lease: "acme",
-    right: :expansion,
-    space: :adjoining,
-    from: day(from),
-    through: day(through),
-  }
+// Acme can add suite 302 to its lease on any of these days.
+fn with_option(from: Str, through: Str) -> Records {
+  option = Clause { lease: "acme", right: :expansion, space: :adjoining }
+  records_with([Clause { ..option, from: day(from), through: day(through) }])
+}
 
-  report_for(records_with([option]), proposal(["302"])).verdict
+fn verdict_with_option(from: Str, through: Str) -> Verdict {
+  report_for(with_option(from, through), proposal(["302"])).verdict
 }
 
 test "a right that begins partway through the proposed lease counts, even on its last day" {
@@ -283,6 +281,34 @@ test "a right to be asked counts on the signing day, even if it lapses before th
 
   // An exclusive is about who occupies the space, and this one is over by then.
   expect report_for(records_with([lapsing]), in_time).verdict == :clear
+}
+
+fn signed_early(suite: Str) -> Proposal {
+  Proposal { ..proposal([suite]), signing: day("2026-10-01") }
+}
+
+test "an option that can still be used once the deal is signed blocks it, even before the term" {
+  on_file = each(
+    with_option("2020-01-01", "2026-10-01"),
+    with_option("2020-01-01", "2026-12-31"),
+    with_option("2026-11-01", "2026-11-30"),
+  )
+  report = report_for(on_file, signed_early("302"))
+  expect report.verdict == :blocked
+  expect report.waivers_needed.map(finding => finding.clause) == ["C1"]
+  expect suggested(on_file, signed_early("201")) == "303 402"
+}
+
+test "an option that lapses before the signing doesn't count" {
+  expect report_for(with_option("2020-01-01", "2026-09-30"), signed_early("302")).verdict == :clear
+}
+
+test "an option that lapses before the term counts only if its holder's lease runs into the term" {
+  var on_file = with_option("2020-01-01", "2026-11-30")
+  on_file.leases["acme"].term = days("2020-01-01", "2026-12-31")
+  expect report_for(on_file, signed_early("302")).verdict == :clear
+  on_file.leases["acme"].term = days("2020-01-01", "2027-01-01")
+  expect report_for(on_file, signed_early("302")).verdict == :blocked
 }
 
 fn suggested(take on_file: Records, proposed: Proposal) -> Text {
