@@ -77,6 +77,35 @@ pub fn a_right_in_force_is_never_lost(
   is_honored(check(building, proposal), id, clause, suite)
 }
 
+// Once the deal is signed, its suite can't be claimed by another tenant too. That would happen if
+// an expansion option could be used on some later day, to add the suite to a lease that then shares
+// a day with the deal's term.
+pub fn no_suite_is_promised_twice(
+  building: Building,
+  proposal: Proposal,
+  id: ClauseId,
+  suite: SuiteId,
+  used: Date,
+  shared_day: Date,
+) -> Bool {
+  claim if succeeds { result }
+
+  records = building.records
+  clause = records.clauses.get(id) else return true
+  lease = records.leases[clause.lease]
+  is_usable = clause.right == :expansion
+    and (proposal.signing else proposal.term.from) <= used
+    and begins(clause, lease) <= used <= (clause.through else lease.term.through)
+  is_held = used <= shared_day <= lease.term.through
+  is_wanted = proposal.term.from <= shared_day <= proposal.term.through
+  if not (is_usable and is_held and is_wanted) { return true }
+  if not is_against(records, proposal, clause, lease, suite) { return true }
+  if has_waiver(records, proposal, id, suite) { return true }
+  prove definitions.is_timely(clause, lease, proposal)
+  prove definitions.would_break(records, proposal, id, clause, suite)
+  is_honored(check(building, proposal), id, clause, suite)
+}
+
 // No right is offered the space twice, or before one that the records show was granted earlier.
 pub fn nobody_jumps_the_queue(
   building: Building,
