@@ -15,9 +15,11 @@
 - **Is "once each" per right or per tenant?** We list one offer per right, however many of the
   proposed suites it covers. A tenant with two rights appears twice, since merging them could move its
   junior right ahead of another tenant's.
-- **Does a right count if it lapses between the signing and the first day of the lease?** A consent or
-  offer right does, if the proposal gives its `signing` day and the right is in force on that day. An
-  exclusive or an expansion option doesn't.
+- **Does a right count if it lapses between the signing and the first day of the lease?** That takes a
+  proposal that gives its `signing` day. A consent or offer right counts if it's in force on that day.
+  An expansion option counts if it can be used on that day or later, and its holder's lease runs into
+  the new term, since we take an option to add space for the rest of that lease. An exclusive doesn't
+  count, which is wrong for one that forbids signing with a competitor, and not just housing one.
 - **Is "area" a size or a place?** A proposal gives both: the suites on offer, and the square feet
   that the tenant needs.
 - **Does a conditional suite "pass"?** We say no. Only suites that would be clear are suggested.
@@ -28,7 +30,7 @@
 2. A right that begins partway through the proposed lease still counts, even for one day.
 3. A waiver clears only the tenant, space and deal that it names.
 4. Every required offer is listed once, and nobody is listed ahead of a more senior right.
-5. No suite is let to two tenants on the same day.
+5. No suite is let to two tenants on the same day, or let while an option could give it to another.
 6. A suite that's suggested instead really would be clear, and none that would be is left out.
 7. A misspelled suite, business, lease, clause or field is refused. It never makes a promise vanish.
 

@@ -52,12 +52,20 @@ pub fn Clause.binds(self, lease: Lease, proposal: Proposal) -> Bool {
     and @is_in_force_for(lease, proposal)
 }
 
-// Any right counts if it's in force during the term. A right to be asked first is also triggered by
-// the signing itself, so it counts even if it lapses before the new tenant moves in.
+// Any right counts if it's in force during the term. The landlord is bound from the signing, so
+// some also count if they lapse before the new tenant moves in.
 fn Clause.is_in_force_for(self, lease: Lease, proposal: Proposal) -> Bool {
   term = @term(lease)
   if term.overlaps(proposal.term) { return true }
-  @right.need != :waiver and proposal.signing is some(day) and term.includes(day)
+  signing = proposal.signing else return false
+  match @right {
+    // This is about who occupies the space.
+    :exclusive => false
+    // The holder could still take the space, and would keep it to the end of its lease.
+    :expansion => signing <= term.through < proposal.term.from <= lease.term.through
+    // The signing itself is what these holders have to be asked about.
+    :consent | :first_offer | :first_refusal => term.includes(signing)
+  }
 }
 
 fn Clause.is_about(self, businesses: Businesses) -> Bool {

@@ -40,6 +40,14 @@ pub spec fn is_timely(clause: Clause, lease: Lease, proposal: Proposal) -> Bool 
     or (need_of(clause) != :waiver
       and proposal.signing is some(day)
       and is_in_force(clause, lease, day))
+    or (clause.right == :expansion and can_take_the_space_first(clause, lease, proposal))
+}
+
+// The option can be used between the signing and the term, by a lease that runs into the term.
+spec fn can_take_the_space_first(clause: Clause, lease: Lease, proposal: Proposal) -> Bool {
+  proposal.signing is some(signing) and proposal.term.from <= lease.term.through and any day: Date {
+    signing <= day < proposal.term.from and is_in_force(clause, lease, day)
+  }
 }
 
 spec fn is_on_floor(records: Records, id: SuiteId, floor: Int) -> Bool {

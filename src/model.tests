@@ -122,7 +122,19 @@ fn World.is_at_stake(self, promise: Promise, room: Int) -> Bool {
     and @days_in_force(promise).any(
       day => @deal.span.has(day)
         or (promise.is_ask() and @deal.signing is some(signing) and signing == day)
+        or (promise.right == :expansion and @would_clash(tenancy, day))
     )
+}
+
+// Says whether space that's added to the tenancy on this day would by then be promised to the deal,
+// and still be held on some day of the deal's term.
+fn World.would_clash(self, tenancy: Tenancy, added: Int) -> Bool {
+  if added < (@deal.signing else @deal.span.first()) { return false }
+  for day in added..=tenancy.span.last() {
+    if @deal.span.has(day) { return true }
+  }
+
+  false
 }
 
 fn Release.frees(self, room: Int) -> Bool { @flaw is none and @rooms.list().has(room) }
