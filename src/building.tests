@@ -59,6 +59,19 @@ test "a right that would begin after its lease ends needs an end of its own" {
   expect clause_refusal(Clause { ..late, through: day("2035-01-01") }) == "accepted"
 }
 
+test "a right can't be granted after it has ended" {
+  clause = Clause { ..no_law_firms(), from: day("2029-01-01"), granted: day("2034-12-31") }
+  expect clause_refusal(clause) == "accepted"
+  expect clause_refusal(Clause { ..clause, granted: day(each("2035-01-01", "2091-11-01")) })
+    == "clauses.C1: the right would be granted after it ends (see granted, or its lease's signed)"
+}
+
+test "nor can it come with a lease that's signed after it has ended" {
+  var on_file = records_with([Clause { ..no_law_firms(), from: day("2029-01-01") }])
+  on_file.leases["acme"].signed = day("2091-11-01")
+  expect Building.new(on_file) fails Invalid { place: "clauses.C1", .. }
+}
+
 fn waiver_refusal(waiver: Waiver) -> Text {
   var on_file = records_with([no_law_firms()])
   on_file.waivers["W1"] = waiver

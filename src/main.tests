@@ -211,6 +211,17 @@ test "bad input exits with 2, and names the file at fault" with scenarios {
   })
 }
 
+test "a deal can be signed on its last day, but not after it" with scenarios {
+  on_file =
+    records_with([Clause { ..first_refusal("acme", "2021-01-01"), through: day("2026-12-31") }])
+  with_files(on_file, Proposal { ..proposal(["302"]), signing: day("2031-12-31") }, () => {
+    expect run_command("building deal").exit_code == 0
+    late = Proposal { ..proposal(["302"]), signing: day(each("2032-01-01", "2062-10-01")) }
+    write_file("late", json.encode(late))
+    expect run_command("building late") == refusal("late: signing: can't be after the term ends")
+  })
+}
+
 test "a name can't add a line to the report" with scenarios {
   with_files(records(), Proposal { ..proposal(["302"]), tenant: "Dunn\nCLEAR" }, () => {
     expect run_command("building deal").stdout.lines()[0]
