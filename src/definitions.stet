@@ -340,6 +340,7 @@ pub spec fn has_floors(records: Records, floors: Set<Int>) -> Bool {
 pub spec fn is_sound_clause(records: Records, clause: Clause) -> Bool {
   records.leases.get(clause.lease) is some(lease)
     and (clause.from else grant_day(clause, lease)) <= (clause.through else lease.term.through)
+    and grant_day(clause, lease) <= (clause.through else lease.term.through)
     and (if clause.businesses is some(named) {
       has_businesses(records, named)
     } else {
@@ -356,6 +357,12 @@ pub spec fn is_sound_waiver(records: Records, waiver: Waiver) -> Bool {
   records.clauses.has(waiver.clause)
     and has_suites(records, waiver.suites)
     and has_businesses(records, waiver.businesses)
+}
+
+pub spec fn is_sound_proposal(records: Records, proposal: Proposal) -> Bool {
+  has_suites(records, proposal.suites)
+    and has_businesses(records, proposal.businesses)
+    and (proposal.signing else proposal.term.from) <= proposal.term.through
 }
 
 // Every name in the records refers to something, and no clause is incomplete or backward.

@@ -4,7 +4,7 @@ import ./clause { Clause, Need }
 import ./definitions {
   applies, is_smallest_first, is_sound, is_sound_clause, is_sound_waiver, are_the_alternatives,
   are_the_outdated_waivers, are_the_waivers_used, frees, is_true_use, is_used, are_the_occupants,
-  is_true_occupancy, takes_space, has_businesses, has_suites, is_accurate, is_blocked, is_broken,
+  is_true_occupancy, takes_space, is_sound_proposal, has_suites, is_accurate, is_blocked, is_broken,
   is_by_seniority, is_clear, is_needed, is_vacant, lists_exactly, total_area, would_break,
 }
 import ./input { Invalid }
@@ -22,8 +22,7 @@ pub fn check(building: Building, proposal: Proposal) -> Report fails Invalid {
   // Every other proposal gets a report, so the claims below leave no case out.
   claim never panics
   claim terminates
-  claim succeeds
-    == (has_suites(on_file, proposal.suites) and has_businesses(on_file, proposal.businesses))
+  claim succeeds == is_sound_proposal(on_file, proposal)
 
   claim if succeeds {
     (result.verdict == :clear) == is_clear(on_file, proposal, wanted)
