@@ -46,6 +46,6 @@
 - A blocked report still lists the consents and offers that would be owed.
 - A waiver for this deal is shown as used only where its clause applies. One with this deal's id but
   other terms is always shown as outdated, and another deal's waivers aren't shown at all.
-- The `signing` day isn't compared with the term, so a lease can be signed after it has begun.
+- A deal can be signed, or a right granted, after it has begun, but not after it has ended.
 - Suggestions are single suites, smallest first. Combinations of suites aren't searched.
 - Today's date plays no part, so a deal can be checked for any dates.

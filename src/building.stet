@@ -45,10 +45,14 @@ pub fn Building.from_json(source: [u8]) -> Building fails Invalid {
   Building.new(input.decode<Records>(source))
 }
 
-// Refuses a proposal that names a suite or a business that this building doesn't know.
+// Refuses a proposal that names a suite or a business that this building doesn't know, or that
+// would be signed after its term ends.
 pub fn Building.verify(self, proposal: Proposal) fails Invalid {
   @records.verify_suites("suites", proposal.suites)
   @records.verify_businesses("businesses", proposal.businesses)
+  if proposal.signing is some(day) and day > proposal.term.through {
+    fail Invalid { place: "signing", problem: :signed_after_it_ends }
+  }
 }
 
 fn Records.verify_clause(self, place: Str, clause: Clause) fails Invalid {
@@ -58,6 +62,10 @@ fn Records.verify_clause(self, place: Str, clause: Clause) fails Invalid {
     else fail Invalid { place: "{place}.lease", problem: :unknown_lease(clause.lease) }
   if clause.first_day(lease) > clause.last_day(lease) {
     fail Invalid { place, problem: :never_in_force }
+  }
+
+  if clause.granted_on(lease) > clause.last_day(lease) {
+    fail Invalid { place, problem: :granted_after_it_ends }
   }
 
   if clause.businesses is some(businesses) {

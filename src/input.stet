@@ -14,6 +14,8 @@ pub type Problem =
   | unknown_clause(ClauseId)
   | exclusive_without_businesses
   | never_in_force
+  | granted_after_it_ends
+  | signed_after_it_ends
 
 Invalid is Shown {
   fn text(self) -> Text {
@@ -26,6 +28,9 @@ Invalid is Shown {
       :unknown_clause(id) => "the building has no clause \"{id}\""
       :exclusive_without_businesses => "an exclusive has to name the businesses that it bars"
       :never_in_force => "the right would end before it begins"
+      :granted_after_it_ends =>
+        "the right would be granted after it ends (see granted, or its lease's signed)"
+      :signed_after_it_ends => "can't be after the term ends"
     }
 
     if @place.is_empty() { reason } else { "{@place}: {reason}" }

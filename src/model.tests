@@ -3,7 +3,7 @@
 import time { Date }
 import ./building { Building, Records }
 import ./clause { Clause, Right, Space }
-import ./input { Invalid }
+import ./input { Invalid, Problem }
 import ./layout { Suite }
 import ./lease { Lease }
 import ./names { Business, ClauseId, DealId, LeaseId, SuiteId, Tenant, WaiverId }
@@ -88,6 +88,11 @@ fn World.days_in_force(self, promise: Promise) -> List<Int> {
   }
 
   days
+}
+
+fn World.problem_with(self, promise: Promise) -> Problem? {
+  last = @days_in_force(promise).last() else return :never_in_force
+  if @day_granted(promise) > last { :granted_after_it_ends } else { none }
 }
 
 fn World.is_lived_in(self, tenancy: Tenancy, room: Int) -> Bool {
@@ -367,14 +372,26 @@ fn World.records(self) -> Records {
   records
 }
 
+fn problem_in(take records: Records) -> Problem? {
+  _ = Building.new(records) catch e { return e.problem }
+  none
+}
+
 fn expect_to_match(drawn: World) {
   var world = copy drawn
   if world.tenancies.is_empty() { world.promises.clear() }
 
-  // A right that's never in force has to be refused. The rest of the world is then checked.
-  if world.promises.any(promise => drawn.days_in_force(promise).is_empty()) {
-    expect Building.new(world.records()) fails Invalid { problem: :never_in_force, .. }
-    world.promises.retain(promise => not drawn.days_in_force(promise).is_empty())
+  // Impossible dates have to be refused. The rest of the world is then checked.
+  expect problem_in(world.records())
+    == world.promises.filter_map(promise => drawn.problem_with(promise)).first()
+  world.promises.retain(promise => drawn.problem_with(promise) is none)
+  if world.deal.signing is some(day) and day > world.deal.span.last() {
+    expect rights.check(Building.new(world.records()), world.deal.proposal()) fails Invalid {
+      problem: :signed_after_it_ends,
+      ..,
+    }
+
+    world.deal.signing = none
   }
 
   expect rights.check(Building.new(world.records()), world.deal.proposal()) == world.report()

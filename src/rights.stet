@@ -14,7 +14,8 @@ import ./proposal { Proposal }
 import ./report { Alternative, Finding, Occupancy, Report, Verdict, WaiverUse }
 import ./waiver { Waiver }
 
-// Fails only if the proposal names a suite or a business that the building doesn't know.
+// Fails only if the proposal names a suite or a business that the building doesn't know, or would
+// be signed after its term ends.
 pub fn check(building: Building, proposal: Proposal) -> Report fails Invalid {
   spec on_file = building.records
   spec wanted = proposal.suites.keys()
