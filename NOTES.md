@@ -20,6 +20,18 @@
   An expansion option counts if it can be used on that day or later, and its holder's lease runs into
   the new term, since we take an option to add space for the rest of that lease. An exclusive doesn't
   count, which is wrong for one that forbids signing with a competitor, and not just housing one.
+- **Should `signing` be required, and be printed in the report?** It's neither. If it's left out, a
+  right that lapses before the term isn't counted, and the deal can be called clear with no warning.
+  A mistyped day can do the same, unless it's after the term ends. So can a lease's `signed` day
+  that's typed too late, since that delays its rights.
+- **Does a waiver still count if the deal gains or loses suites?** We say yes, for the suites that it
+  names. So a holder who turned down 302 and 303 together isn't offered 302 alone.
+- **Is an `adjoining` right a mistake if no suite adjoins its lease's?** We accept it, since a tenant
+  may have a whole floor. So if `adjoins` was forgotten, the right covers nothing, with no warning.
+- **Does "its floor" mean every floor that a tenant is on?** We measure `same_floor` and `adjoining`
+  from the suites of the lease that has the clause. A floor that the tenant has under another lease
+  is unprotected, unless the clause lists it in `floors`.
+- **Does a holder who takes the space itself owe offers to junior holders?** We say yes.
 - **Is "area" a size or a place?** A proposal gives both: the suites on offer, and the square feet
   that the tenant needs.
 - **Does a conditional suite "pass"?** We say no. Only suites that would be clear are suggested.
@@ -31,7 +43,8 @@
 3. A waiver clears only the tenant, space and deal that it names.
 4. Every required offer is listed once, and nobody is listed ahead of a more senior right.
 5. No suite is let to two tenants on the same day, or let while an option could give it to another.
-6. A suite that's suggested instead really would be clear, and none that would be is left out.
+6. A suite that's suggested instead really would be clear, and none outside the proposal that would be
+   is left out.
 7. A misspelled suite, business, lease, clause or field is refused. It never makes a promise vanish.
 
 ## Other rules that a user would notice
@@ -39,9 +52,8 @@
   differently in a proposal loses the use of its waivers, and is held to its own clauses.
 - Businesses have no hierarchy. A patent firm has to list "law" too, if a clause bars that.
 - A tenant's own clauses don't stand in the way of its own deal, but its own lease still occupies its
-  suites. It still owes other holders their offers, even those junior to it.
-- `same_floor` and `adjoining` are measured from the suites of the lease that has the clause, and not
-  from its tenant's other leases. A right may begin before its lease does, or outlast it.
+  suites.
+- A right may begin before its lease does, or outlast it.
 - A suite is let whole. Current leases may overlap each other, as a sublease does.
 - A blocked report still lists the consents and offers that would be owed.
 - A waiver for this deal is shown as used only where its clause applies. One with this deal's id but
