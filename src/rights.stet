@@ -219,6 +219,12 @@ fn find_use(records: Records, proposal: Proposal, id: WaiverId, waiver: Waiver) 
     suite => waiver.clears(waiver.clause, proposal, suite)
       and reaches(records, proposal, clause, suite)
   )
+
+  // The proof can be found without this step, but only by a long search.
+  prove every suite: SuiteId {
+    suites.has(suite) == (proposal.suites.has(suite) and frees(records, proposal, waiver, suite))
+  }
+
   if suites.is_empty() { return none }
   WaiverUse {
     waiver: id,
