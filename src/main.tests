@@ -4,7 +4,8 @@ import ./building { Records }
 import ./clause { Clause }
 import ./layout { Suite }
 import ./samples {
-  day, days, first_refusal, no_law_firms, proposal, records, records_with, waiver_of,
+  day, days, example_in, example_with_package, first_refusal, no_law_firms, proposal, records,
+  records_with, waiver_of,
 }
 
 // Runs a test's commands on a machine that has the files "building" and "deal".
@@ -100,6 +101,16 @@ test "the report tells waivers that are needed, used and outdated apart" with sc
   on_file.waivers["W2"] = waiver_of("C1", shorter)
   with_files(on_file, proposal(["302", "303"]), () => {
     expect run_command("building deal") == CommandResult { exit_code: 4, stdout }
+  })
+}
+
+test "waivers of a larger package are listed as not counting, in --json too" with scenarios {
+  with_files(example_with_package(), example_in(["302"]), () => {
+    result = run_command("building deal")
+    heading = "Waivers that don't count, as this deal's tenant, business, space or dates differ"
+    expect result.exit_code == 3 and result.stdout.contains("\n{heading}:\n  W-2\n  W-3\n\n")
+    report = json.decode_strict<Report>(run_command("building deal --json").stdout)
+    expect report.outdated_waivers == ["W-2", "W-3"]
   })
 }
 

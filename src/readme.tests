@@ -2,14 +2,12 @@
 import ./building { Building }
 import ./proposal { Proposal }
 import ./rights
+import ./samples { example_building, example_deal }
 
 fn who_to_ask(building_json: [u8], deal_json: [u8]) -> List<Text> {
   report = rights.check(Building.from_json(building_json), Proposal.from_json(deal_json))
   report.offers.map(offer => Text(offer.holder))
 }
-
-const example_building: [u8] = embed "../examples/building.json"
-const example_deal: [u8] = embed "../examples/deal.json"
 
 test "the example lists the holders in order" {
   expect who_to_ask(example_building, example_deal) == ["Acme Legal", "Birch Software"]

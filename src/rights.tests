@@ -255,6 +255,22 @@ test "a waiver for one suite leaves the deal's other suites blocked" {
   expect report.waivers_used[0].suites == ["302"]
 }
 
+test "when a deal drops a suite, only a waiver of an offer stops counting" {
+  right = each(Right.all)
+  var on_file = records_with([Clause { ..no_law_firms(), right }])
+  on_file.waivers["W1"] = waiver_of("C1", proposal(["302", "303"]))
+  report = report_for(on_file, proposal(["302"]))
+  if right is :first_offer | :first_refusal {
+    expect report.verdict == :conditional
+    expect report.waivers_used.is_empty() and report.outdated_waivers == ["W1"]
+    expect suggested(on_file, proposal(["302"])) == "402 201"
+  } else {
+    expect report.verdict == :clear
+    expect report.waivers_used.size == 1 and report.outdated_waivers.is_empty()
+    expect suggested(on_file, proposal(["302"])) == "303 402 201"
+  }
+}
+
 test "a waiver of one clause doesn't clear its holder's other clauses" {
   on_file = with_waiver([no_law_firms(), first_refusal("acme", "2021-01-01")])
   report = report_for(on_file, proposal(["302"]))

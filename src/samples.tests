@@ -3,7 +3,7 @@ import json
 import time { Date }
 import ./building { Records }
 import ./clause { Clause }
-import ./names { ClauseId, LeaseId, SuiteId }
+import ./names { ClauseId, LeaseId, SuiteId, WaiverId }
 import ./proposal { Proposal }
 import ./term { Term }
 import ./waiver { Waiver }
@@ -84,4 +84,33 @@ pub fn waiver_of(clause: Str, proposed: Proposal) -> Waiver {
     businesses: proposed.businesses,
     term: proposed.term,
   }
+}
+
+pub const example_building: [u8] = embed "../examples/building.json"
+pub const example_deal: [u8] = embed "../examples/deal.json"
+
+pub fn example_records() -> Records { json.decode_strict<Records>(example_building) }
+
+// The example's deal D-41, in these suites. It's signed on 2027-02-01, for a term from 2027-04-01.
+pub fn example_in(suites: [Str]) -> Proposal {
+  Proposal { ..Proposal.from_json(example_deal), suites: Set.of(suites.map(id => SuiteId(id))) }
+}
+
+// The example building, with each of these waivers of a clause in some suites, for deal D-41.
+pub fn example_waiving(waivers: [(Str, Str, Str)]) -> Records {
+  var on_file = example_records()
+  for (id, clause, suites) in waivers {
+    on_file.waivers[WaiverId(id)] = waiver_of(clause, example_in(suites.words().list()))
+  }
+
+  on_file
+}
+
+// The example building, once every holder has let 302 and 303 go to deal D-41 together.
+pub fn example_with_package() -> Records {
+  example_waiving([
+    ("W-1", "acme-12", "302 303"),
+    ("W-2", "acme-14", "302 303"),
+    ("W-3", "birch-7", "302 303"),
+  ])
 }

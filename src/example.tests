@@ -1,0 +1,65 @@
+// Variations on the building and the deal in examples/.
+import ./building { Building, Records }
+import ./report { Report }
+import ./rights
+import ./samples { example_in, example_waiving, example_with_package }
+
+fn report_for(take on_file: Records, suites: [Str]) -> Report {
+  rights.check(Building.new(on_file), example_in(suites))
+}
+
+fn offers(report: Report) -> List<Text> {
+  report.offers.map(offer => "{offer.clause} on {offer.suites.map(id => Text(id)).join(" ")}")
+}
+
+fn used(report: Report) -> Text {
+  report.waivers_used.map(entry => Text(entry.waiver)).join(" ")
+}
+
+fn suggested(report: Report) -> Text {
+  report.alternatives.map(other => Text(other.suite)).join(" ")
+}
+
+test "holders who turned down two suites together are owed an offer of one alone" {
+  report = report_for(example_with_package(), ["302"])
+  expect report.verdict == :conditional
+  expect offers(report) == ["acme-14 on 302", "birch-7 on 302"]
+  expect used(report) == "W-1" and report.outdated_waivers == ["W-2", "W-3"]
+  expect suggested(report) == "201"
+}
+
+test "the two suites that were turned down together are clear together" {
+  report = report_for(example_with_package(), ["302", "303"])
+  expect report.verdict == :clear
+  expect used(report) == "W-1 W-2 W-3" and report.outdated_waivers.is_empty()
+}
+
+test "a suite isn't suggested alone if it was only turned down with another" {
+  report = report_for(example_with_package(), ["201"])
+  expect report.verdict == :clear
+  expect used(report) == "" and report.outdated_waivers.is_empty()
+  expect suggested(report) == ""
+}
+
+// Acme has waived its exclusive in 302 and 303, but only 302 has been offered to anyone.
+fn with_302_turned_down() -> Records {
+  example_waiving([
+    ("W-1", "acme-12", "302 303"),
+    ("W-2", "acme-14", "302"),
+    ("W-3", "birch-7", "302"),
+  ])
+}
+
+test "a suite that was turned down alone is clear alone, and is suggested" {
+  expect report_for(with_302_turned_down(), ["302"]).verdict == :clear
+  elsewhere = report_for(with_302_turned_down(), ["201"])
+  expect elsewhere.verdict == :clear
+  expect used(elsewhere) == "" and elsewhere.outdated_waivers.is_empty()
+  expect suggested(elsewhere) == "302"
+}
+
+test "a deal that gains a suite keeps its waivers for the suites that they name" {
+  report = report_for(with_302_turned_down(), ["302", "303"])
+  expect report.verdict == :conditional and offers(report) == ["birch-7 on 303"]
+  expect used(report) == "W-1 W-2 W-3" and report.outdated_waivers.is_empty()
+}
