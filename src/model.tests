@@ -142,13 +142,22 @@ fn World.would_clash(self, tenancy: Tenancy, added: Int) -> Bool {
   false
 }
 
-fn Release.frees(self, room: Int) -> Bool { @flaw is none and @rooms.list().has(room) }
-
-fn World.is_broken(self, promise: Promise, room: Int) -> Bool {
-  @is_at_stake(promise, room) and not promise.releases.any(release => release.frees(room))
+// Says whether the holder turned down a room that the deal doesn't have.
+fn World.has_shrunk(self, promise: Promise, release: Release) -> Bool {
+  promise.is_offer() and release.rooms.list().any(room => not @deal.rooms.list().has(room))
 }
 
-fn World.verdict(self, rooms: [Int]) -> Verdict {
+fn World.frees(self, promise: Promise, release: Release, room: Int) -> Bool {
+  release.flaw is none and release.rooms.list().has(room) and not @has_shrunk(promise, release)
+}
+
+fn World.is_broken(self, promise: Promise, room: Int) -> Bool {
+  @is_at_stake(promise, room)
+    and not promise.releases.any(release => @frees(promise, release, room))
+}
+
+fn World.verdict(self) -> Verdict {
+  rooms = @deal.rooms.list()
   if rooms.sum(room => area_of(room)) < @deal.area { return :blocked }
   var verdict = Verdict.clear
   for room in rooms {
@@ -212,7 +221,8 @@ fn World.waivers_used(self) -> List<WaiverUse> {
   var used = List<WaiverUse>()
   for index, promise in @promises {
     for number, release in promise.releases {
-      rooms = @deal.rooms.list().filter(room => release.frees(room) and @is_at_stake(promise, room))
+      rooms = @deal.rooms.list()
+        .filter(room => @frees(promise, release, room) and @is_at_stake(promise, room))
       if rooms.is_empty() { continue }
       used.push(WaiverUse {
         waiver: waiver_id(index, number),
@@ -230,7 +240,9 @@ fn World.outdated_waivers(self) -> List<WaiverId> {
   var outdated = List<WaiverId>()
   for index, promise in @promises {
     for number, release in promise.releases {
-      if release.flaw is some(flaw) and flaw is not (:deal | :deal_and_tenant) {
+      if release.flaw is some(:deal | :deal_and_tenant) { continue }
+      has_a_room = release.rooms.list().any(room => @deal.rooms.list().has(room))
+      if release.flaw is not none or (has_a_room and @has_shrunk(promise, release)) {
         outdated.push(waiver_id(index, number))
       }
     }
@@ -244,7 +256,9 @@ fn World.alternatives(self) -> List<Alternative> {
   for area in 1..=4 {
     for room in 0..6 {
       if area_of(room) != area or @deal.rooms.list().has(room) { continue }
-      if @verdict([room]) == :clear {
+      var moved = copy self
+      moved.deal.rooms = Rooms { first: room, second: none, third: none }
+      if moved.verdict() == :clear {
         others.push(Alternative { suite: SuiteId("{room}"), floor: room / 3, area })
       }
     }
@@ -256,7 +270,7 @@ fn World.alternatives(self) -> List<Alternative> {
 fn World.report(self) -> Report {
   rooms = @deal.rooms.list()
   Report {
-    verdict: @verdict(rooms),
+    verdict: @verdict(),
     missing_area: max(0, @deal.area - rooms.sum(room => area_of(room))),
     occupied: @occupied(),
     waivers_needed: @findings(promise => not promise.is_ask()),

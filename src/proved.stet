@@ -106,6 +106,33 @@ pub fn no_suite_is_promised_twice(
   is_honored(check(building, proposal), id, clause, suite)
 }
 
+// A holder may want a suite that it turned down as part of something larger. So it's owed an offer
+// if, each time that it turned the suite down, that was along with one that the deal doesn't have.
+pub fn a_smaller_deal_is_offered_again(
+  building: Building,
+  proposal: Proposal,
+  id: ClauseId,
+  suite: SuiteId,
+  day: Date,
+) -> Bool {
+  claim if succeeds { result }
+
+  records = building.records
+  clause = records.clauses.get(id) else return true
+  lease = records.leases[clause.lease]
+  if clause.right is not (:first_offer | :first_refusal) { return true }
+  is_in_force = begins(clause, lease) <= day <= (clause.through else lease.term.through)
+  is_wanted = proposal.term.from <= day <= proposal.term.through
+  if not (is_in_force and is_wanted and is_against(records, proposal, clause, lease, suite)) {
+    return true
+  }
+
+  if not was_only_offered_with_more(records, proposal, id, suite) { return true }
+  prove definitions.is_timely(clause, lease, proposal)
+  prove definitions.would_break(records, proposal, id, clause, suite)
+  is_honored(check(building, proposal), id, clause, suite)
+}
+
 // No right is offered the space twice, or before one that the records show was granted earlier.
 pub fn nobody_jumps_the_queue(
   building: Building,
@@ -198,6 +225,18 @@ fn has_waiver(records: Records, proposal: Proposal, id: ClauseId, suite: SuiteId
       and waiver.tenant == proposal.tenant
       and waiver.suites.has(suite)
       and waiver.deal == proposal.deal
+  )
+}
+
+fn was_only_offered_with_more(
+  records: Records,
+  proposal: Proposal,
+  id: ClauseId,
+  suite: SuiteId,
+) -> Bool {
+  records.waivers.all(
+    (_, waiver) => not (waiver.clause == id and waiver.suites.has(suite))
+      or waiver.suites.any(other => not proposal.suites.has(other))
   )
 }
 

@@ -1,5 +1,5 @@
 // A claim about a case that never arises would be proved too, so these show that the cases do.
-import ./samples { day, no_law_firms, proposal, records_with }
+import ./samples { day, example_in, example_with_package, no_law_firms, proposal, records_with }
 
 fn is_at_stake(clause: Clause, suite: Str) -> Bool {
   is_later_right_at_stake(records_with([clause]), proposal([suite]), clause, SuiteId(suite))
@@ -27,4 +27,10 @@ test "the claim about later rights covers the whole building, and named suites" 
   later = Clause { lease: "acme", right: :consent, space: :building, from: day("2029-01-01") }
   expect is_at_stake(later, "201")
   expect is_at_stake(Clause { ..later, space: :suites(Set.of(["201"])) }, "201")
+}
+
+test "the claim about smaller deals covers a package that has lost a suite, and not a whole one" {
+  on_file = example_with_package()
+  expect was_only_offered_with_more(on_file, example_in(["302"]), "acme-14", "302")
+  expect not was_only_offered_with_more(on_file, example_in(["302", "303"]), "acme-14", "302")
 }
