@@ -24,8 +24,6 @@
   right that lapses before the term isn't counted, and the deal can be called clear with no warning.
   A mistyped day can do the same, unless it's after the term ends. So can a lease's `signed` day
   that's typed too late, since that delays its rights.
-- **Does a waiver still count if the deal gains or loses suites?** We say yes, for the suites that it
-  names. So a holder who turned down 302 and 303 together isn't offered 302 alone.
 - **Is an `adjoining` right a mistake if no suite adjoins its lease's?** We accept it, since a tenant
   may have a whole floor. So if `adjoins` was forgotten, the right covers nothing, with no warning.
 - **Does "its floor" mean every floor that a tenant is on?** We measure `same_floor` and `adjoining`
@@ -40,7 +38,8 @@
 1. We're never told that a deal is clear while it would break a promise to a current tenant, and every
    promise in its way is named.
 2. A right that begins partway through the proposed lease still counts, even for one day.
-3. A waiver clears only the tenant, space and deal that it names.
+3. A waiver clears only the tenant, space and deal that it names. A holder who turned down several
+   suites together is still owed an offer when the deal drops any of them.
 4. Every required offer is listed once, and nobody is listed ahead of a more senior right.
 5. No suite is let to two tenants on the same day, or let while an option could give it to another.
 6. A suite that's suggested instead really would be clear, and none outside the proposal that would be
@@ -57,7 +56,8 @@
 - A suite is let whole. Current leases may overlap each other, as a sublease does.
 - A blocked report still lists the consents and offers that would be owed.
 - A waiver for this deal is shown as used only where its clause applies. One with this deal's id but
-  other terms is always shown as outdated, and another deal's waivers aren't shown at all.
+  other terms is always shown as outdated, as is a waiver of an offer that names suites both in and
+  outside the deal. Another deal's waivers aren't shown at all.
 - A deal can be signed, or a right granted, after it has begun, but not after it has ended.
 - Suggestions are single suites, smallest first. Combinations of suites aren't searched.
 - Today's date plays no part, so a deal can be checked for any dates.

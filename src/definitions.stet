@@ -87,10 +87,26 @@ pub spec fn names_the_deal(waiver: Waiver, proposal: Proposal) -> Bool {
     and waiver.term == proposal.term
 }
 
-// Some waiver names this very clause, tenant, suite and deal.
-pub spec fn is_waived(records: Records, proposal: Proposal, id: ClauseId, suite: SuiteId) -> Bool {
+// The waiver turned down an offer that had some suite besides these.
+pub spec fn turned_down_more(waiver: Waiver, clause: Clause, suites: [SuiteId]) -> Bool {
+  need_of(clause) == :offer and any suite in waiver.suites { not suites.has(suite) }
+}
+
+// Some waiver names this very clause, tenant, suite and deal, and counts if the deal is in
+// `suites`.
+pub spec fn is_waived(
+  records: Records,
+  proposal: Proposal,
+  suites: [SuiteId],
+  id: ClauseId,
+  clause: Clause,
+  suite: SuiteId,
+) -> Bool {
   any _, waiver in records.waivers {
-    waiver.clause == id and waiver.suites.has(suite) and names_the_deal(waiver, proposal)
+    waiver.clause == id
+      and waiver.suites.has(suite)
+      and names_the_deal(waiver, proposal)
+      and not turned_down_more(waiver, clause, suites)
   }
 }
 
@@ -105,17 +121,19 @@ pub spec fn applies(records: Records, proposal: Proposal, clause: Clause, suite:
     and is_covered(records, clause, lease, suite)
 }
 
-// Signing this deal for this suite, with nothing more done, would break the clause.
+// Signing this deal for `suites`, with nothing more done, would break the clause in this suite.
 pub spec fn would_break(
   records: Records,
   proposal: Proposal,
+  suites: [SuiteId],
   id: ClauseId,
   clause: Clause,
   suite: SuiteId,
 ) -> Bool {
   opaque
 
-  applies(records, proposal, clause, suite) and not is_waived(records, proposal, id, suite)
+  applies(records, proposal, clause, suite)
+    and not is_waived(records, proposal, suites, id, clause, suite)
 }
 
 pub spec fn total_area(records: Records, suites: [SuiteId]) -> Int {
@@ -126,21 +144,28 @@ pub spec fn is_vacant(records: Records, proposal: Proposal, suite: SuiteId) -> B
   every _, lease in records.leases { not is_taken_by(lease, proposal, suite) }
 }
 
-pub spec fn breaks_nothing(records: Records, proposal: Proposal, suite: SuiteId) -> Bool {
-  every id, clause in records.clauses { not would_break(records, proposal, id, clause, suite) }
+pub spec fn breaks_nothing(
+  records: Records,
+  proposal: Proposal,
+  suites: [SuiteId],
+  suite: SuiteId,
+) -> Bool {
+  every id, clause in records.clauses {
+    not would_break(records, proposal, suites, id, clause, suite)
+  }
 }
 
 // The deal could be signed in these suites as things stand.
 pub spec fn is_clear(records: Records, proposal: Proposal, suites: [SuiteId]) -> Bool {
   total_area(records, suites) >= proposal.area and every suite in suites {
-    is_vacant(records, proposal, suite) and breaks_nothing(records, proposal, suite)
+    is_vacant(records, proposal, suite) and breaks_nothing(records, proposal, suites, suite)
   }
 }
 
 pub spec fn is_needed(records: Records, proposal: Proposal, suites: [SuiteId], need: Need) -> Bool {
   any id, clause in records.clauses {
     need_of(clause) == need
-      and any suite in suites { would_break(records, proposal, id, clause, suite) }
+      and any suite in suites { would_break(records, proposal, suites, id, clause, suite) }
   }
 }
 
@@ -164,12 +189,14 @@ pub spec fn is_accurate(records: Records, proposal: Proposal, finding: Finding) 
     and every suite: SuiteId {
       finding.suites.has(suite)
         == (proposal.suites.has(suite)
-          and would_break(records, proposal, finding.clause, clause, suite))
+          and would_break(records, proposal, proposal.suites.keys(), finding.clause, clause, suite))
     }
 }
 
 pub spec fn is_broken(records: Records, proposal: Proposal, id: ClauseId, clause: Clause) -> Bool {
-  any suite in proposal.suites { would_break(records, proposal, id, clause, suite) }
+  any suite in proposal.suites {
+    would_break(records, proposal, proposal.suites.keys(), id, clause, suite)
+  }
 }
 
 // The findings name each clause with this need that the deal would break, once, and no others.
@@ -226,6 +253,7 @@ pub spec fn frees(records: Records, proposal: Proposal, waiver: Waiver, suite: S
   names_the_deal(waiver, proposal)
     and waiver.suites.has(suite)
     and records.clauses.get(waiver.clause) is some(clause)
+    and not turned_down_more(waiver, clause, proposal.suites.keys())
     and applies(records, proposal, clause, suite)
 }
 
@@ -269,9 +297,13 @@ pub spec fn are_the_waivers_used(
     and entries.all_distinct(used => used.waiver)
 }
 
-// The waiver has this deal's id, but doesn't fit the deal as it now is.
-spec fn is_outdated(waiver: Waiver, proposal: Proposal) -> Bool {
-  waiver.deal == proposal.deal and not names_the_deal(waiver, proposal)
+// The waiver has this deal's id, but other terms, or is of an offer that the deal has only part of.
+spec fn is_outdated(records: Records, proposal: Proposal, waiver: Waiver) -> Bool {
+  waiver.deal == proposal.deal
+    and (not names_the_deal(waiver, proposal)
+      or (records.clauses.get(waiver.clause) is some(clause)
+        and turned_down_more(waiver, clause, proposal.suites.keys())
+        and any suite in waiver.suites { proposal.suites.has(suite) }))
 }
 
 // These name each outdated waiver, once, and no others.
@@ -281,10 +313,10 @@ pub spec fn are_the_outdated_waivers(
   proposal: Proposal,
 ) -> Bool {
   (every id in ids {
-    records.waivers.get(id) is some(waiver) and is_outdated(waiver, proposal)
+    records.waivers.get(id) is some(waiver) and is_outdated(records, proposal, waiver)
   })
     and (every id, waiver in records.waivers {
-      if is_outdated(waiver, proposal) { ids.has(id) }
+      if is_outdated(records, proposal, waiver) { ids.has(id) }
     })
     and ids.all_distinct(id => id)
 }

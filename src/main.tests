@@ -87,7 +87,7 @@ test "the report tells waivers that are needed, used and outdated apart" with sc
     Already waived:
       Acme: clause C1 on suite 302 (waiver W1)
 
-    Waivers that don't count, as this deal's tenant, business or dates differ:
+    Waivers that don't count, as this deal's tenant, business, space or dates differ:
       W2
 
     Other suites that would be clear:
@@ -162,7 +162,7 @@ test "a blocked deal's report has all that's in its way, with consents and offer
       Acme: clause C1 on suite 301 (waiver W1)
       Birch: clause C4 on suite 301 (waiver W2)
 
-    Waivers that don't count, as this deal's tenant, business or dates differ:
+    Waivers that don't count, as this deal's tenant, business, space or dates differ:
       W3
       W4
 

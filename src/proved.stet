@@ -47,7 +47,7 @@ pub fn a_later_right_is_never_lost(
   clause = records.clauses.get(id) else return true
   if not is_later_right_at_stake(records, proposal, clause, suite) { return true }
   if has_waiver(records, proposal, id, suite) { return true }
-  prove definitions.would_break(records, proposal, id, clause, suite)
+  prove definitions.would_break(records, proposal, proposal.suites.keys(), id, clause, suite)
   is_honored(check(building, proposal), id, clause, suite)
 }
 
@@ -73,7 +73,7 @@ pub fn a_right_in_force_is_never_lost(
 
   if has_waiver(records, proposal, id, suite) { return true }
   prove definitions.is_timely(clause, lease, proposal)
-  prove definitions.would_break(records, proposal, id, clause, suite)
+  prove definitions.would_break(records, proposal, proposal.suites.keys(), id, clause, suite)
   is_honored(check(building, proposal), id, clause, suite)
 }
 
@@ -102,7 +102,7 @@ pub fn no_suite_is_promised_twice(
   if not is_against(records, proposal, clause, lease, suite) { return true }
   if has_waiver(records, proposal, id, suite) { return true }
   prove definitions.is_timely(clause, lease, proposal)
-  prove definitions.would_break(records, proposal, id, clause, suite)
+  prove definitions.would_break(records, proposal, proposal.suites.keys(), id, clause, suite)
   is_honored(check(building, proposal), id, clause, suite)
 }
 
@@ -129,7 +129,7 @@ pub fn a_smaller_deal_is_offered_again(
 
   if not was_only_offered_with_more(records, proposal, id, suite) { return true }
   prove definitions.is_timely(clause, lease, proposal)
-  prove definitions.would_break(records, proposal, id, clause, suite)
+  prove definitions.would_break(records, proposal, proposal.suites.keys(), id, clause, suite)
   is_honored(check(building, proposal), id, clause, suite)
 }
 
@@ -163,8 +163,8 @@ pub fn a_suggestion_holds_up(building: Building, proposal: Proposal, index: Int)
   spec records = building.records
   prove definitions.is_clear(records, proposal, [other.suite])
   prove every id, clause in records.clauses {
-    definitions.would_break(records, moved, id, clause, other.suite)
-      == definitions.would_break(records, proposal, id, clause, other.suite)
+    definitions.would_break(records, moved, moved.suites.keys(), id, clause, other.suite)
+      == definitions.would_break(records, proposal, [other.suite], id, clause, other.suite)
   }
 
   second_report = check(building, moved) catch _ { return false }

@@ -5,7 +5,8 @@ import ./definitions {
   applies, is_smallest_first, is_sound, is_sound_clause, is_sound_waiver, are_the_alternatives,
   are_the_outdated_waivers, are_the_waivers_used, frees, is_true_use, is_used, are_the_occupants,
   is_true_occupancy, takes_space, is_sound_proposal, has_suites, is_accurate, is_blocked, is_broken,
-  is_by_seniority, is_clear, is_needed, is_vacant, lists_exactly, total_area, would_break,
+  is_by_seniority, is_clear, is_needed, is_vacant, is_waived, lists_exactly, total_area,
+  would_break,
 }
 import ./input { Invalid }
 import ./lease { Lease }
@@ -105,10 +106,41 @@ fn is_in_the_way(
   clause: Clause,
   suite: SuiteId,
 ) -> Bool {
-  claim result == would_break(records, proposal, id, clause, suite)
+  claim result == would_break(records, proposal, proposal.suites.keys(), id, clause, suite)
 
   reaches(records, proposal, clause, suite)
-    and not records.waivers.any((_, waiver) => waiver.clears(id, proposal, suite))
+    and not records.waivers.any(
+      (_, waiver) => waiver.clause == id
+        and waiver.suites.has(suite)
+        and waiver.counts_for(proposal, clause)
+    )
+}
+
+// Returns the suites in which the clause isn't waived. Each waiver is judged once here, and not
+// again for each suite, which would be slow for a large deal.
+fn without_waived(
+  records: Records,
+  proposal: Proposal,
+  id: ClauseId,
+  clause: Clause,
+  suites: [SuiteId],
+) -> List<SuiteId> {
+  claim never panics
+  claim every suite: SuiteId {
+    result.has(suite)
+      == (suites.has(suite)
+        and not is_waived(records, proposal, proposal.suites.keys(), id, clause, suite))
+  }
+
+  waivers = records.waivers.filter(
+    (_, waiver) => waiver.clause == id and waiver.counts_for(proposal, clause)
+  )
+  prove every suite: SuiteId {
+    (any _, waiver in waivers { waiver.suites.has(suite) })
+      == is_waived(records, proposal, proposal.suites.keys(), id, clause, suite)
+  }
+
+  suites.filter(suite => not waivers.any((_, waiver) => waiver.suites.has(suite)))
 }
 
 // Returns none if the clause isn't in the way of any of the proposed suites.
@@ -123,9 +155,20 @@ fn examine(records: Records, proposal: Proposal, id: ClauseId, clause: Clause) -
 
   prove is_sound_clause(records, clause)
   prove every suite in proposal.suites.keys() { records.suites.has(suite) }
-  suites =
-    proposal.suites.keys().filter(suite => is_in_the_way(records, proposal, id, clause, suite))
+  reached = proposal.suites.keys().filter(suite => reaches(records, proposal, clause, suite))
+  prove every suite: SuiteId {
+    reached.has(suite) == (proposal.suites.has(suite) and applies(records, proposal, clause, suite))
+  }
+
+  suites = without_waived(records, proposal, id, clause, reached)
+  prove every suite: SuiteId {
+    suites.has(suite)
+      == (proposal.suites.has(suite)
+        and would_break(records, proposal, proposal.suites.keys(), id, clause, suite))
+  }
+
   if suites.is_empty() { return none }
+  prove suites.has(suites[0])
   lease = records.leases[clause.lease]
   Finding {
     clause: id,
@@ -213,12 +256,11 @@ fn find_use(records: Records, proposal: Proposal, id: WaiverId, waiver: Waiver) 
   }
 
   clause = records.clauses[waiver.clause]
+  if not waiver.counts_for(proposal, clause) { return none }
   prove is_sound_clause(records, clause)
   prove every suite in proposal.suites.keys() { records.suites.has(suite) }
-  suites = proposal.suites.keys().filter(
-    suite => waiver.clears(waiver.clause, proposal, suite)
-      and reaches(records, proposal, clause, suite)
-  )
+  suites = proposal.suites.keys()
+    .filter(suite => waiver.suites.has(suite) and reaches(records, proposal, clause, suite))
 
   // The proof can be found without this step, but only by a long search.
   prove every suite: SuiteId {
@@ -250,10 +292,12 @@ fn find_waivers_used(records: Records, proposal: Proposal) -> List<WaiverUse> {
 }
 
 fn find_outdated_waivers(records: Records, proposal: Proposal) -> List<WaiverId> {
+  proved require is_sound(records)
+  claim never panics
   claim are_the_outdated_waivers(result, records, proposal)
 
   records.waivers
-    .filter((_, waiver) => waiver.deal == proposal.deal and not waiver.is_for(proposal))
+    .filter((_, waiver) => waiver.is_outdated(proposal, records.clauses[waiver.clause]))
     .keys()
 }
 
@@ -277,7 +321,14 @@ fn find_alternatives(records: Records, proposal: Proposal) -> List<Alternative> 
 fn would_pass(records: Records, proposal: Proposal, suite: SuiteId) -> Bool {
   claim result == is_clear(records, proposal, [suite])
 
-  records.suites[suite].area >= proposal.area
-    and not records.leases.any((_, lease) => lease.occupies(suite, proposal.term))
-    and not records.clauses.any((id, clause) => is_in_the_way(records, proposal, id, clause, suite))
+  moved = Proposal { ..proposal, suites: Set.of([suite]) }
+  prove moved.suites.keys() == [suite]
+  prove every id, clause in records.clauses {
+    would_break(records, moved, moved.suites.keys(), id, clause, suite)
+      == would_break(records, proposal, [suite], id, clause, suite)
+  }
+
+  records.suites[suite].area >= moved.area
+    and not records.leases.any((_, lease) => lease.occupies(suite, moved.term))
+    and not records.clauses.any((id, clause) => is_in_the_way(records, moved, id, clause, suite))
 }

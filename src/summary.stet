@@ -18,7 +18,7 @@ pub fn describe(proposal: Proposal, report: Report) -> Text {
   add_section(edit text, "Already waived", report.waivers_used.map(waiver_line))
   add_section(
     edit text,
-    "Waivers that don't count, as this deal's tenant, business or dates differ",
+    "Waivers that don't count, as this deal's tenant, business, space or dates differ",
     report.outdated_waivers.map(id => Text(id)),
   )
   add_section(

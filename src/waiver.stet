@@ -1,7 +1,9 @@
 // A holder's written release from one clause, for one deal. It's also how a consent that was given,
 // or an offer that was turned down, goes on file.
 import json { Json }
-import ./names { Businesses, ClauseId, DealId, SuiteId, SuiteIds, Tenant }
+import ./clause { Clause }
+import ./definitions { names_the_deal, turned_down_more }
+import ./names { Businesses, ClauseId, DealId, SuiteIds, Tenant }
 import ./proposal { Proposal }
 import ./term { Term }
 
@@ -16,13 +18,25 @@ pub data Waiver is Json {
 }
 
 // The holder agreed to the deal that it was shown, so reusing that deal's id isn't enough.
-pub fn Waiver.is_for(self, proposal: Proposal) -> Bool {
+fn Waiver.is_for(self, proposal: Proposal) -> Bool {
   @deal == proposal.deal
     and @tenant == proposal.tenant
     and @businesses == proposal.businesses
     and @term == proposal.term
 }
 
-pub fn Waiver.clears(self, clause: ClauseId, proposal: Proposal, suite: SuiteId) -> Bool {
-  @clause == clause and @suites.has(suite) and @is_for(proposal)
+// A holder who turned down several suites together may still want some of them, so a waiver of an
+// offer counts only while the deal has them all.
+pub fn Waiver.counts_for(self, proposal: Proposal, clause: Clause) -> Bool {
+  claim result
+    == (names_the_deal(self, proposal)
+      and not turned_down_more(self, clause, proposal.suites.keys()))
+
+  @is_for(proposal) and (clause.right.need != :offer or proposal.suites.has_all(@suites))
+}
+
+// A waiver that's only for other suites isn't outdated, as the deal could still be moved there.
+pub fn Waiver.is_outdated(self, proposal: Proposal, clause: Clause) -> Bool {
+  if not @is_for(proposal) { return @deal == proposal.deal }
+  @suites.has_any(proposal.suites) and not @counts_for(proposal, clause)
 }
