@@ -4,8 +4,8 @@ import ./building { Records }
 import ./clause { Clause }
 import ./layout { Suite }
 import ./samples {
-  day, days, example_in, example_with_package, first_refusal, no_law_firms, proposal, records,
-  records_with, waiver_of,
+  day, days, example_in, example_records, example_with_package, first_refusal, no_law_firms,
+  proposal, records, records_with, waiver_of,
 }
 
 // Runs a test's commands on a machine that has the files "building" and "deal".
@@ -219,6 +219,26 @@ test "bad input exits with 2, and names the file at fault" with scenarios {
     expect run_command("empty deal") == refusal("empty: businesses: is needed")
     expect run_command("building empty") == refusal("empty: deal: is needed")
     expect run_command("building").exit_code == 2
+  })
+}
+
+test "a proposal without its signing day is refused" with scenarios {
+  with_files(example_records(), example_in(["302"]), () => {
+    source = json.encode(example_in(["302"]))
+    write_file("undated", source.replace(`,"signing":"2027-02-01"`, ""))
+    expect run_command("building undated") == refusal("undated: signing: is needed")
+    write_file("null", source.replace(`"2027-02-01"`, "null"))
+    result = run_command("building null")
+    expect result.exit_code == 2 and result.stdout == ""
+    expect result.stderr.starts_with("tenant-rights: null: signing: ")
+  })
+}
+
+test "the report's first line ends with the signing day" with scenarios {
+  with_files(example_records(), example_in(["302"]), () => {
+    deal = "deal D-41 for Dunn & Reyes, suite 302, 2027-04-01 to 2032-03-31"
+    expect run_command("building deal").stdout.lines()[0]
+      == "CONDITIONAL: {deal}, signing 2027-02-01"
   })
 }
 
