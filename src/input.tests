@@ -53,3 +53,19 @@ test "any misspelled field of a proposal is refused" {
     }
   }
 }
+
+// A default would stand in for a fact about the deal. This covers fields that are added later, too.
+test "a proposal that leaves out any field is refused, and the field is named" (whole: Proposal) {
+  document = json.parse(json.encode(whole))
+  fields = document.root().entries().list()
+  for left_out in fields {
+    kept = fields.filter(field => field.name != left_out.name)
+    source = kept.map(field => "\"{field.name}\":{field.value.json()}").join(",")
+    _ = Proposal.from_json("\{{source}}") catch e {
+      expect e.place == left_out.name
+      continue
+    }
+
+    panic("accepted without {left_out.name}")
+  }
+}

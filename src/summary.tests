@@ -1,4 +1,6 @@
 // Reads the printed text back, for reports of any shape. main.tests has the exact wording.
+import json
+import time { Date }
 import ./samples
 
 // Returns the indented lines below a heading, or none of them if it isn't printed.
@@ -103,4 +105,15 @@ test "each run of offers with one grant day is marked as a tie, from its second 
 
   grant_lines = offer_lines(offers).filter(line => line.starts_with("   granted"))
   expect grant_lines.map(line => line.ends_with("so confirm their order")) == expected
+}
+
+// A wrong but possible date can't be refused, so the reader has to be able to see it.
+test "the first line shows every date that the proposal gives" (
+  proposal: Proposal,
+  report: Report,
+) {
+  first_line = Text(describe(proposal, report).lines()[0])
+  for piece in json.encode(proposal).split('"') {
+    if Date.read(piece) is not none { expect first_line.contains(piece) }
+  }
 }
