@@ -15,15 +15,11 @@
 - **Is "once each" per right or per tenant?** We list one offer per right, however many of the
   proposed suites it covers. A tenant with two rights appears twice, since merging them could move its
   junior right ahead of another tenant's.
-- **Does a right count if it lapses between the signing and the first day of the lease?** That takes a
-  proposal that gives its `signing` day. A consent or offer right counts if it's in force on that day.
+- **Does a right count if it lapses between the signing and the first day of the lease?** A consent
+  or offer right counts if it's in force on the `signing` day.
   An expansion option counts if it can be used on that day or later, and its holder's lease runs into
   the new term, since we take an option to add space for the rest of that lease. An exclusive doesn't
   count, which is wrong for one that forbids signing with a competitor, and not just housing one.
-- **Should `signing` be required, and be printed in the report?** It's neither. If it's left out, a
-  right that lapses before the term isn't counted, and the deal can be called clear with no warning.
-  A mistyped day can do the same, unless it's after the term ends. So can a lease's `signed` day
-  that's typed too late, since that delays its rights.
 - **Is an `adjoining` right a mistake if no suite adjoins its lease's?** We accept it, since a tenant
   may have a whole floor. So if `adjoins` was forgotten, the right covers nothing, with no warning.
 - **Does "its floor" mean every floor that a tenant is on?** We measure `same_floor` and `adjoining`
@@ -59,5 +55,6 @@
   other terms is always shown as outdated, as is a waiver of an offer that names suites both in and
   outside the deal. Another deal's waivers aren't shown at all.
 - A deal can be signed, or a right granted, after it has begun, but not after it has ended.
+- A lease's `signed` day that's typed too late delays its rights, and can't be caught if it's possible.
 - Suggestions are single suites, smallest first. Combinations of suites aren't searched.
 - Today's date plays no part, so a deal can be checked for any dates.

@@ -50,7 +50,7 @@ pub fn Building.from_json(source: [u8]) -> Building fails Invalid {
 pub fn Building.verify(self, proposal: Proposal) fails Invalid {
   @records.verify_suites("suites", proposal.suites)
   @records.verify_businesses("businesses", proposal.businesses)
-  if proposal.signing is some(day) and day > proposal.term.through {
+  if proposal.signing > proposal.term.through {
     fail Invalid { place: "signing", problem: :signed_after_it_ends }
   }
 }

@@ -57,7 +57,7 @@ pub fn Clause.binds(self, lease: Lease, proposal: Proposal) -> Bool {
 fn Clause.is_in_force_for(self, lease: Lease, proposal: Proposal) -> Bool {
   term = @term(lease)
   if term.overlaps(proposal.term) { return true }
-  signing = proposal.signing else return false
+  signing = proposal.signing
   match @right {
     // This is about who occupies the space.
     :exclusive => false

@@ -37,16 +37,14 @@ pub spec fn is_timely(clause: Clause, lease: Lease, proposal: Proposal) -> Bool 
   (any day: Date {
     is_during(proposal.term, day) and is_in_force(clause, lease, day)
   })
-    or (need_of(clause) != :waiver
-      and proposal.signing is some(day)
-      and is_in_force(clause, lease, day))
+    or (need_of(clause) != :waiver and is_in_force(clause, lease, proposal.signing))
     or (clause.right == :expansion and can_take_the_space_first(clause, lease, proposal))
 }
 
 // The option can be used between the signing and the term, by a lease that runs into the term.
 spec fn can_take_the_space_first(clause: Clause, lease: Lease, proposal: Proposal) -> Bool {
-  proposal.signing is some(signing) and proposal.term.from <= lease.term.through and any day: Date {
-    signing <= day < proposal.term.from and is_in_force(clause, lease, day)
+  proposal.term.from <= lease.term.through and any day: Date {
+    proposal.signing <= day < proposal.term.from and is_in_force(clause, lease, day)
   }
 }
 
@@ -394,7 +392,7 @@ pub spec fn is_sound_waiver(records: Records, waiver: Waiver) -> Bool {
 pub spec fn is_sound_proposal(records: Records, proposal: Proposal) -> Bool {
   has_suites(records, proposal.suites)
     and has_businesses(records, proposal.businesses)
-    and (proposal.signing else proposal.term.from) <= proposal.term.through
+    and proposal.signing <= proposal.term.through
 }
 
 // Every name in the records refers to something, and no clause is incomplete or backward.

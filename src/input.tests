@@ -43,7 +43,7 @@ test "any misspelled field of a building is refused" {
 }
 
 test "any misspelled field of a proposal is refused" {
-  signed = Proposal { ..samples.proposal(["302"]), signing: day("2026-10-01") }
+  signed = samples.proposal(["302"])
   source = json.encode(signed)
   expect Proposal.from_json(source) == signed
 

@@ -22,7 +22,7 @@ fn refusal(message: Str) -> CommandResult {
 
 test "a clear deal exits with 0" with scenarios {
   stdout = """
-    CLEAR: deal D-1 for Dunn, suite 302, 2027-01-01 to 2031-12-31
+    CLEAR: deal D-1 for Dunn, suite 302, 2027-01-01 to 2031-12-31, signing 2027-01-01
 
     Other suites that would be clear:
       303: floor 3, 1,000 sq ft
@@ -37,7 +37,7 @@ test "a clear deal exits with 0" with scenarios {
 
 test "a blocked deal exits with 4, and says what's wrong with the space" with scenarios {
   stdout = """
-    BLOCKED: deal D-1 for Dunn, suites 301, 302, 2027-01-01 to 2031-12-31
+    BLOCKED: deal D-1 for Dunn, suites 301, 302, 2027-01-01 to 2031-12-31, signing 2027-01-01
 
     The space isn't available:
       Acme has suite 301 under lease acme, 2020-01-01 to 2034-12-31
@@ -53,7 +53,7 @@ test "a blocked deal exits with 4, and says what's wrong with the space" with sc
 
 test "a conditional deal exits with 3, and lists its steps, pointing out a tie" with scenarios {
   stdout = """
-    CONDITIONAL: deal D-1 for Dunn, suite 302, 2027-01-01 to 2031-12-31
+    CONDITIONAL: deal D-1 for Dunn, suite 302, 2027-01-01 to 2031-12-31, signing 2027-01-01
 
     Consents needed:
       Acme: consent right on suite 302 (clause C3, in force 2019-11-01 to 2034-12-31)
@@ -79,7 +79,7 @@ test "a conditional deal exits with 3, and lists its steps, pointing out a tie" 
 
 test "the report tells waivers that are needed, used and outdated apart" with scenarios {
   stdout = """
-    BLOCKED: deal D-1 for Dunn, suites 302, 303, 2027-01-01 to 2031-12-31
+    BLOCKED: deal D-1 for Dunn, suites 302, 303, 2027-01-01 to 2031-12-31, signing 2027-01-01
 
     Waivers needed:
       Acme: exclusive on suite 303 (clause C1, in force 2019-11-01 to 2034-12-31)
@@ -137,7 +137,7 @@ fn crowded_deal() -> Proposal { Proposal { ..proposal(["301", "302", "401"]), ar
 
 test "a blocked deal's report has all that's in its way, with consents and offers" with scenarios {
   stdout = """
-    BLOCKED: deal D-1 for Dunn, suites 301, 302, 401, 2027-01-01 to 2031-12-31
+    BLOCKED: deal D-1 for Dunn, suites 301, 302, 401, 2027-01-01 to 2031-12-31, signing 2027-01-01
 
     The space isn't available:
       Acme has suite 301 under lease acme, 2020-01-01 to 2034-12-31
@@ -256,7 +256,7 @@ test "a deal can be signed on its last day, but not after it" with scenarios {
 test "a name can't add a line to the report" with scenarios {
   with_files(records(), Proposal { ..proposal(["302"]), tenant: "Dunn\nCLEAR" }, () => {
     expect run_command("building deal").stdout.lines()[0]
-      == "CLEAR: deal D-1 for Dunn\u{fffd}CLEAR, suite 302, 2027-01-01 to 2031-12-31"
+      == "CLEAR: deal D-1 for Dunn\u{fffd}CLEAR, suite 302, 2027-01-01 to 2031-12-31, signing 2027-01-01"
   })
 }
 

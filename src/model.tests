@@ -26,7 +26,7 @@ data Rooms { first: Room, second: Room?, third: Room? }
 data Trades { first: Trade, second: Trade }
 
 data Span { one_end: Day, other_end: Day }
-data Deal { tenant: Party, trades: Trades, area: Wanted, rooms: Rooms, span: Span, signing: Day? }
+data Deal { tenant: Party, trades: Trades, area: Wanted, rooms: Rooms, span: Span, signing: Day }
 data Tenancy { holder: Party, rooms: Rooms, signed: Day, span: Span }
 
 data Promise {
@@ -126,7 +126,7 @@ fn World.is_at_stake(self, promise: Promise, room: Int) -> Bool {
   is_covered
     and @days_in_force(promise).any(
       day => @deal.span.has(day)
-        or (promise.is_ask() and @deal.signing is some(signing) and signing == day)
+        or (promise.is_ask() and @deal.signing == day)
         or (promise.right == :expansion and @would_clash(tenancy, day))
     )
 }
@@ -134,7 +134,7 @@ fn World.is_at_stake(self, promise: Promise, room: Int) -> Bool {
 // Says whether space that's added to the tenancy on this day would by then be promised to the deal,
 // and still be held on some day of the deal's term.
 fn World.would_clash(self, tenancy: Tenancy, added: Int) -> Bool {
-  if added < (@deal.signing else @deal.span.first()) { return false }
+  if added < @deal.signing { return false }
   for day in added..=tenancy.span.last() {
     if @deal.span.has(day) { return true }
   }
@@ -303,7 +303,7 @@ fn Deal.proposal(self) -> Proposal {
     area: @area,
     suites: @rooms.suites(),
     term: @span.term(),
-    signing: @signing.map(day => date(day)),
+    signing: date(@signing),
   }
 }
 
@@ -399,13 +399,13 @@ fn expect_to_match(drawn: World) {
   expect problem_in(world.records())
     == world.promises.filter_map(promise => drawn.problem_with(promise)).first()
   world.promises.retain(promise => drawn.problem_with(promise) is none)
-  if world.deal.signing is some(day) and day > world.deal.span.last() {
+  if world.deal.signing > world.deal.span.last() {
     expect rights.check(Building.new(world.records()), world.deal.proposal()) fails Invalid {
       problem: :signed_after_it_ends,
       ..,
     }
 
-    world.deal.signing = none
+    world.deal.signing = world.deal.span.first()
   }
 
   expect rights.check(Building.new(world.records()), world.deal.proposal()) == world.report()

@@ -6,6 +6,7 @@ import ./layout { SquareFeet }
 import ./names { Businesses, DealId, SuiteIds, Tenant }
 import ./term { Term }
 
+// No field has a default, since a wrong guess about the deal could hide a right.
 pub data Proposal is Json {
   deal: DealId,
   tenant: Tenant,
@@ -13,7 +14,7 @@ pub data Proposal is Json {
   area: SquareFeet,        // The least that the tenant needs.
   suites: SuiteIds,
   term: Term,
-  signing: Date? = none,  // When it will be signed, if that isn't the first day of the term.
+  signing: Date,  // When it will be signed.
 }
 
 pub fn Proposal.from_json(source: [u8]) -> Proposal fails Invalid {

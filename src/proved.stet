@@ -94,7 +94,7 @@ pub fn no_suite_is_promised_twice(
   clause = records.clauses.get(id) else return true
   lease = records.leases[clause.lease]
   is_usable = clause.right == :expansion
-    and (proposal.signing else proposal.term.from) <= used
+    and proposal.signing <= used
     and begins(clause, lease) <= used <= (clause.through else lease.term.through)
   is_held = used <= shared_day <= lease.term.through
   is_wanted = proposal.term.from <= shared_day <= proposal.term.through

@@ -35,7 +35,8 @@ test "a suite can be let from the day after its lease ends" {
 }
 
 test "a lease that hasn't begun yet holds its suite too" {
-  early = Proposal { ..proposal(["401"]), term: days("2021-01-01", "2022-06-01") }
+  term = days("2021-01-01", "2022-06-01")
+  early = Proposal { ..proposal(["401"]), term, signing: term.from }
   expect report_for(records(), early).verdict == :blocked
 }
 
@@ -124,7 +125,8 @@ test "a right counts until its own last day" {
 }
 
 test "a right with no dates of its own ends with its lease" {
-  later = Proposal { ..proposal(["302"]), term: days("2035-01-01", "2039-12-31") }
+  term = days("2035-01-01", "2039-12-31")
+  later = Proposal { ..proposal(["302"]), term, signing: term.from }
   expect report_for(records_with([no_law_firms()]), later).verdict == :clear
 }
 

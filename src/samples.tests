@@ -57,7 +57,8 @@ pub fn no_law_firms() -> Clause {
   Clause { lease: "acme", right: :exclusive, space: :same_floor, businesses: Set.of(["law"]) }
 }
 
-// Dunn, a law firm, wants at least 1,000 square feet for the years 2027 to 2031.
+// Dunn, a law firm, wants at least 1,000 square feet for the years 2027 to 2031, and signs on the
+// first day.
 pub fn proposal(suites: [Str]) -> Proposal {
   Proposal {
     deal: "D-1",
@@ -66,6 +67,7 @@ pub fn proposal(suites: [Str]) -> Proposal {
     area: 1000,
     suites: Set.of(suites.map(id => SuiteId(id))),
     term: days("2027-01-01", "2031-12-31"),
+    signing: day("2027-01-01"),
   }
 }
 

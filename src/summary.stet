@@ -10,7 +10,8 @@ pub fn describe(proposal: Proposal, report: Report) -> Text {
   var text = ""
   deal = "deal {proposal.deal} for {proposal.tenant}"
   space = suite_list(proposal.suites.keys())
-  add_line(edit text, "{report.verdict.name.upper_ascii()}: {deal}, {space}, {proposal.term}")
+  dates = "{proposal.term}, signing {proposal.signing}"
+  add_line(edit text, "{report.verdict.name.upper_ascii()}: {deal}, {space}, {dates}")
   add_section(edit text, "The space isn't available", space_lines(report))
   add_section(edit text, "Waivers needed", report.waivers_needed.map(finding_line))
   add_section(edit text, "Consents needed", report.consents_needed.map(finding_line))

@@ -34,7 +34,7 @@ awk 'BEGIN {
 cat > deal.json <<'END'
 {
   "deal": "D-1", "tenant": "Dunn", "businesses": ["law"], "area": 1000, "suites": ["2999"],
-  "term": {"from": "2020-01-01", "through": "2035-12-31"}
+  "term": {"from": "2020-01-01", "through": "2035-12-31"}, "signing": "2020-01-01"
 }
 END
 

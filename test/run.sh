@@ -29,7 +29,7 @@ END
 cat > deal.json <<'END'
 {
   "deal": "D-1", "tenant": "Dunn", "businesses": ["law"], "area": 2000, "suites": ["301"],
-  "term": {"from": "2027-01-01", "through": "2031-12-31"}
+  "term": {"from": "2027-01-01", "through": "2031-12-31"}, "signing": "2026-10-01"
 }
 END
 expect_exit 0 "$PROGRAM" building.json deal.json
