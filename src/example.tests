@@ -1,8 +1,9 @@
 // Variations on the building and the deal in examples/.
 import ./building { Building, Records }
+import ./clause { Clause, Right }
 import ./report { Report }
 import ./rights
-import ./samples { example_in, example_waiving, example_with_package }
+import ./samples { day, days, example_in, example_records, example_waiving, example_with_package }
 
 fn report_for(take on_file: Records, suites: [Str]) -> Report {
   rights.check(Building.new(on_file), example_in(suites))
@@ -62,4 +63,39 @@ test "a deal that gains a suite keeps its waivers for the suites that they name"
   report = report_for(with_302_turned_down(), ["302", "303"])
   expect report.verdict == :conditional and offers(report) == ["birch-7 on 303"]
   expect used(report) == "W-1 W-2 W-3" and report.outdated_waivers.is_empty()
+}
+
+// A right of Birch's on 201, which lapses on this day.
+fn right_on_201(right: Right, through: Str) -> Clause {
+  Clause { lease: "birch", right, space: :suites(Set.of(["201"])), through: day(through) }
+}
+
+fn with_birch_10(clause: Clause) -> Records {
+  var on_file = example_records()
+  on_file.clauses["birch-10"] = clause
+  on_file
+}
+
+test "an exclusive that's in force on the signing day blocks the deal" {
+  exclusive = Clause { ..right_on_201(:exclusive, "2027-02-01"), businesses: Set.of(["law"]) }
+  report = report_for(with_birch_10(exclusive), ["201"])
+  expect report.verdict == :blocked
+  expect report.waivers_needed.map(finding => finding.clause) == ["birch-10"]
+  lapsed = Clause { ..exclusive, through: day("2027-01-31") }
+  expect report_for(with_birch_10(lapsed), ["201"]).verdict == :clear
+}
+
+test "a first refusal that begins and ends between the signing and the term is owed its offer" {
+  refusal = Clause { ..right_on_201(:first_refusal, "2027-03-15"), from: day("2027-02-15") }
+  report = report_for(with_birch_10(refusal), ["201"])
+  expect report.verdict == :conditional and offers(report) == ["birch-10 on 201"]
+  expect suggested(report_for(with_birch_10(refusal), ["302"])) == ""
+}
+
+test "an option that's over before the term blocks the deal only if its lease runs into the term" {
+  var on_file = with_birch_10(right_on_201(:expansion, "2027-03-15"))
+  on_file.leases["birch"].term = days("2022-06-01", "2027-03-31")
+  expect report_for(on_file, ["201"]).verdict == :clear
+  on_file.leases["birch"].term = days("2022-06-01", "2027-04-01")
+  expect report_for(on_file, ["201"]).verdict == :blocked
 }

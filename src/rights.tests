@@ -290,15 +290,26 @@ test "a waiver doesn't free a suite that's leased" {
   expect report_for(on_file, proposal(["301"])).verdict == :blocked
 }
 
-test "a right to be asked counts on the signing day, even if it lapses before the term" {
+test "a right counts on the signing day, even if it lapses before the term" {
   lapsing = Clause { ..no_law_firms(), through: day("2026-10-01") }
   asked = records_with([Clause { ..lapsing, right: each(:consent, :first_offer, :first_refusal) }])
   in_time = Proposal { ..proposal(["302"]), signing: day("2026-10-01") }
   expect report_for(asked, in_time).verdict == :conditional
   expect report_for(asked, Proposal { ..in_time, signing: day("2026-10-02") }).verdict == :clear
+  expect report_for(records_with([lapsing]), in_time).verdict == :blocked
+}
 
-  // An exclusive is about who occupies the space, and this one is over by then.
-  expect report_for(records_with([lapsing]), in_time).verdict == :clear
+test "a deal that's signed late still answers to a right from the first day of its term" {
+  lapsing = Clause { ..no_law_firms(), right: each(Right.all), through: day("2027-01-01") }
+  late = Proposal { ..proposal(["302"]), signing: day("2027-06-01") }
+  expect report_for(records_with([lapsing]), late).verdict != :clear
+  lapsed = Clause { ..lapsing, through: day("2026-12-31") }
+  expect report_for(records_with([lapsed]), late).verdict == :clear
+}
+
+test "a suite can be signed for while it's still occupied" {
+  next = Proposal { ..signed_early("401"), term: days("2032-06-01", "2035-12-31") }
+  expect report_for(records(), next).verdict == :clear
 }
 
 fn signed_early(suite: Str) -> Proposal {
