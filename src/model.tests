@@ -123,23 +123,14 @@ fn World.is_at_stake(self, promise: Promise, room: Int) -> Bool {
     :rooms(others) => others.list().has(room)
   }
 
-  is_covered
-    and @days_in_force(promise).any(
-      day => @deal.span.has(day)
-        or (promise.is_ask() and @deal.signing == day)
-        or (promise.right == :expansion and @would_clash(tenancy, day))
-    )
-}
-
-// Says whether space that's added to the tenancy on this day would by then be promised to the deal,
-// and still be held on some day of the deal's term.
-fn World.would_clash(self, tenancy: Tenancy, added: Int) -> Bool {
-  if added < @deal.signing { return false }
-  for day in added..=tenancy.span.last() {
-    if @deal.span.has(day) { return true }
+  days = @days_in_force(promise)
+  if promise.right == :expansion
+      and days.all(day => day < @deal.span.first())
+      and tenancy.span.last() < @deal.span.first() {
+    return false
   }
 
-  false
+  is_covered and days.any(day => @deal.span.has(day) or @deal.signing <= day < @deal.span.first())
 }
 
 // Says whether the holder turned down a room that the deal doesn't have.

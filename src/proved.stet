@@ -51,7 +51,8 @@ pub fn a_later_right_is_never_lost(
   is_honored(check(building, proposal), id, clause, suite)
 }
 
-// The same goes for a right that's in force on any day of the term, however long ago it began.
+// The same goes for a right that's in force on any day of the term, or between the signing and the
+// term, however long ago it began.
 pub fn a_right_in_force_is_never_lost(
   building: Building,
   proposal: Proposal,
@@ -65,12 +66,8 @@ pub fn a_right_in_force_is_never_lost(
   records = building.records
   clause = records.clauses.get(id) else return true
   lease = records.leases[clause.lease]
-  is_in_force = begins(clause, lease) <= day <= (clause.through else lease.term.through)
-  is_wanted = proposal.term.from <= day <= proposal.term.through
-  if not (is_in_force and is_wanted and is_against(records, proposal, clause, lease, suite)) {
-    return true
-  }
-
+  if not is_at_stake_on(day, proposal, clause, lease) { return true }
+  if not is_against(records, proposal, clause, lease, suite) { return true }
   if has_waiver(records, proposal, id, suite) { return true }
   prove definitions.is_timely(clause, lease, proposal)
   prove definitions.would_break(records, proposal, proposal.suites.keys(), id, clause, suite)
@@ -121,12 +118,8 @@ pub fn a_smaller_deal_is_offered_again(
   clause = records.clauses.get(id) else return true
   lease = records.leases[clause.lease]
   if clause.right is not (:first_offer | :first_refusal) { return true }
-  is_in_force = begins(clause, lease) <= day <= (clause.through else lease.term.through)
-  is_wanted = proposal.term.from <= day <= proposal.term.through
-  if not (is_in_force and is_wanted and is_against(records, proposal, clause, lease, suite)) {
-    return true
-  }
-
+  if not is_at_stake_on(day, proposal, clause, lease) { return true }
+  if not is_against(records, proposal, clause, lease, suite) { return true }
   if not was_only_offered_with_more(records, proposal, id, suite) { return true }
   prove definitions.is_timely(clause, lease, proposal)
   prove definitions.would_break(records, proposal, proposal.suites.keys(), id, clause, suite)
@@ -181,6 +174,16 @@ fn is_later_right_at_stake(
   lease = records.leases.get(clause.lease) else return false
   proposal.term.from <= begins(clause, lease) <= proposal.term.through
     and is_against(records, proposal, clause, lease, suite)
+}
+
+// The right is in force on this day, and the deal has been signed or has begun, and hasn't ended.
+// The one exception is an option that's used before the term, by a tenant who's gone by then.
+fn is_at_stake_on(day: Date, proposal: Proposal, clause: Clause, lease: Lease) -> Bool {
+  is_gone_in_time = day < proposal.term.from and lease.term.through < proposal.term.from
+  begins(clause, lease) <= day <= (clause.through else lease.term.through)
+    and (proposal.signing <= day or proposal.term.from <= day)
+    and day <= proposal.term.through
+    and not (clause.right == :expansion and is_gone_in_time)
 }
 
 fn begins(clause: Clause, lease: Lease) -> Date {

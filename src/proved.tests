@@ -1,4 +1,5 @@
 // A claim about a case that never arises would be proved too, so these show that the cases do.
+import ./clause { Right }
 import ./samples { day, example_in, example_with_package, no_law_firms, proposal, records_with }
 
 fn is_at_stake(clause: Clause, suite: Str) -> Bool {
@@ -27,6 +28,12 @@ test "the claim about later rights covers the whole building, and named suites" 
   later = Clause { lease: "acme", right: :consent, space: :building, from: day("2029-01-01") }
   expect is_at_stake(later, "201")
   expect is_at_stake(Clause { ..later, space: :suites(Set.of(["201"])) }, "201")
+}
+
+test "the claim about rights in force covers any kind of right between the signing and the term" {
+  clause = Clause { ..no_law_firms(), right: each(Right.all), through: day("2027-03-15") }
+  acme = samples.records().leases["acme"]
+  expect is_at_stake_on(day(each("2027-02-01", "2027-03-15")), example_in(["302"]), clause, acme)
 }
 
 test "the claim about smaller deals covers a package that has lost a suite, and not a whole one" {
