@@ -15,11 +15,6 @@
 - **Is "once each" per right or per tenant?** We list one offer per right, however many of the
   proposed suites it covers. A tenant with two rights appears twice, since merging them could move its
   junior right ahead of another tenant's.
-- **Does a right count if it lapses between the signing and the first day of the lease?** A consent
-  or offer right counts if it's in force on the `signing` day.
-  An expansion option counts if it can be used on that day or later, and its holder's lease runs into
-  the new term, since we take an option to add space for the rest of that lease. An exclusive doesn't
-  count, which is wrong for one that forbids signing with a competitor, and not just housing one.
 - **Is an `adjoining` right a mistake if no suite adjoins its lease's?** We accept it, since a tenant
   may have a whole floor. So if `adjoins` was forgotten, the right covers nothing, with no warning.
 - **Does "its floor" mean every floor that a tenant is on?** We measure `same_floor` and `adjoining`
@@ -33,7 +28,9 @@
 ## Rules that must always hold
 1. We're never told that a deal is clear while it would break a promise to a current tenant, and every
    promise in its way is named.
-2. A right that begins partway through the proposed lease still counts, even for one day.
+2. No right is passed over that's in force on any day from the signing, or the term's first day if
+   that's earlier, through the term's last day, even if it begins partway through. The one exception
+   is an expansion option that's over before the term, if its holder's lease doesn't run into the term.
 3. A waiver clears only the tenant, space and deal that it names. A holder who turned down several
    suites together is still owed an offer when the deal drops any of them.
 4. Every required offer is listed once, and nobody is listed ahead of a more senior right.

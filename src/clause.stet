@@ -52,20 +52,18 @@ pub fn Clause.binds(self, lease: Lease, proposal: Proposal) -> Bool {
     and @is_in_force_for(lease, proposal)
 }
 
-// Any right counts if it's in force during the term. The landlord is bound from the signing, so
-// some also count if they lapse before the new tenant moves in.
+// The records can't say whether a clause forbids signing or only moving in, so a right counts from
+// whichever of those comes first.
 fn Clause.is_in_force_for(self, lease: Lease, proposal: Proposal) -> Bool {
   term = @term(lease)
-  if term.overlaps(proposal.term) { return true }
-  signing = proposal.signing
-  match @right {
-    // This is about who occupies the space.
-    :exclusive => false
-    // The holder could still take the space, and would keep it to the end of its lease.
-    :expansion => signing <= term.through < proposal.term.from <= lease.term.through
-    // The signing itself is what these holders have to be asked about.
-    :consent | :first_offer | :first_refusal => term.includes(signing)
+  move_in = proposal.term.from
+
+  // Space that an option adds before the term is given back when its holder's lease ends.
+  if @right == :expansion and term.through < move_in and lease.term.through < move_in {
+    return false
   }
+
+  term.overlaps(Term { ..proposal.term, from: min(proposal.signing, move_in) })
 }
 
 fn Clause.is_about(self, businesses: Businesses) -> Bool {

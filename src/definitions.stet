@@ -32,20 +32,20 @@ pub spec fn need_of(clause: Clause) -> Need {
   }
 }
 
-// The right is in force on some day that matters to the deal.
+// The right is in force on some day from the signing, or the term's first day if that's earlier,
+// through the term's last day.
 pub spec fn is_timely(clause: Clause, lease: Lease, proposal: Proposal) -> Bool {
-  (any day: Date {
-    is_during(proposal.term, day) and is_in_force(clause, lease, day)
-  })
-    or (need_of(clause) != :waiver and is_in_force(clause, lease, proposal.signing))
-    or (clause.right == :expansion and can_take_the_space_first(clause, lease, proposal))
+  not is_spent_option(clause, lease, proposal) and any day: Date {
+    is_in_force(clause, lease, day)
+      and (is_during(proposal.term, day) or proposal.signing <= day < proposal.term.from)
+  }
 }
 
-// The option can be used between the signing and the term, by a lease that runs into the term.
-spec fn can_take_the_space_first(clause: Clause, lease: Lease, proposal: Proposal) -> Bool {
-  proposal.term.from <= lease.term.through and any day: Date {
-    proposal.signing <= day < proposal.term.from and is_in_force(clause, lease, day)
-  }
+// This is an option that's over before the term, and whose holder's lease doesn't run into it.
+spec fn is_spent_option(clause: Clause, lease: Lease, proposal: Proposal) -> Bool {
+  clause.right == :expansion
+    and (clause.through else lease.term.through) < proposal.term.from
+    and lease.term.through < proposal.term.from
 }
 
 spec fn is_on_floor(records: Records, id: SuiteId, floor: Int) -> Bool {
