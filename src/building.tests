@@ -1,4 +1,5 @@
 import json
+import ./clause { Right }
 import ./samples { day, no_law_firms, proposal, records_with, waiver_of }
 
 // Reads the sample building's JSON with one piece of it changed, and returns why it's refused.
@@ -70,6 +71,19 @@ test "nor can it come with a lease that's signed after it has ended" {
   var on_file = records_with([Clause { ..no_law_firms(), from: day("2029-01-01") }])
   on_file.leases["acme"].signed = day("2091-11-01")
   expect Building.new(on_file) fails Invalid { place: "clauses.C1", .. }
+}
+
+test "a suite that lists itself doesn't give a right on adjoining space anything to cover" {
+  var on_file =
+    records_with([Clause { ..no_law_firms(), right: each(Right.all), space: :adjoining }])
+  on_file.suites["301"].adjoins = Set.of(["301"])
+  expect Building.new(on_file) fails Invalid { place: "clauses.C1", .. }
+}
+
+test "a lease that nothing adjoins is accepted if its rights are on other space" {
+  var on_file = records_with([no_law_firms()])
+  on_file.suites["301"].adjoins = Set()
+  expect Building.new(on_file).records == on_file
 }
 
 fn waiver_refusal(waiver: Waiver) -> Text {

@@ -1,6 +1,7 @@
 // Variations on the building and the deal in examples/.
 import ./building { Building, Records }
 import ./clause { Clause, Right }
+import ./input { Invalid }
 import ./report { Report }
 import ./rights
 import ./samples { day, days, example_in, example_records, example_waiving, example_with_package }
@@ -98,4 +99,20 @@ test "an option that's over before the term blocks the deal only if its lease ru
   expect report_for(on_file, ["201"]).verdict == :clear
   on_file.leases["birch"].term = days("2022-06-01", "2027-04-01")
   expect report_for(on_file, ["201"]).verdict == :blocked
+}
+
+test "a right on adjoining space is refused until one suite or the other lists its neighbor" {
+  var on_file = example_waiving([("W-3", "birch-7", "302")])
+  on_file.suites["301"].adjoins = Set()
+  expect report_for(on_file, ["302"]) fails Invalid { place: "clauses.acme-14", .. }
+
+  on_file.suites["302"].adjoins = Set.of(["301", "303"])
+  report = report_for(on_file, ["302"])
+  expect report.verdict == :conditional and offers(report) == ["acme-14 on 302"]
+}
+
+test "a right on adjoining space is refused if its lease's suites adjoin only each other" {
+  var on_file = example_records()
+  on_file.leases["acme"].suites = Set.of(["301", "302", "303"])
+  expect report_for(on_file, ["302"]) fails Invalid { place: "clauses.acme-14", .. }
 }

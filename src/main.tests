@@ -222,6 +222,15 @@ test "bad input exits with 2, and names the file at fault" with scenarios {
   })
 }
 
+test "a forgotten adjoins exits with 2, and names the clause that needs it" with scenarios {
+  var on_file = example_records()
+  on_file.suites["301"].adjoins = Set()
+  with_files(on_file, example_in(["302"]), () => {
+    reason = `nothing adjoins its lease "acme" (see the suites' adjoins)`
+    expect run_command("building deal") == refusal("building: clauses.acme-14: {reason}")
+  })
+}
+
 test "a proposal without its signing day is refused" with scenarios {
   with_files(example_records(), example_in(["302"]), () => {
     source = json.encode(example_in(["302"]))
