@@ -367,6 +367,15 @@ pub spec fn has_floors(records: Records, floors: Set<Int>) -> Bool {
   }
 }
 
+// Some suite outside the lease adjoins one of the lease's suites.
+pub spec fn has_neighbor(records: Records, lease: Lease) -> Bool {
+  any id, _ in records.suites {
+    not lease.suites.has(id) and any held in lease.suites {
+      lists_as_adjoining(records, held, id) or lists_as_adjoining(records, id, held)
+    }
+  }
+}
+
 pub spec fn is_sound_clause(records: Records, clause: Clause) -> Bool {
   records.leases.get(clause.lease) is some(lease)
     and (clause.from else grant_day(clause, lease)) <= (clause.through else lease.term.through)
@@ -379,7 +388,8 @@ pub spec fn is_sound_clause(records: Records, clause: Clause) -> Bool {
     and match clause.space {
       :floors(floors) => has_floors(records, floors)
       :suites(suites) => has_suites(records, suites)
-      :building | :same_floor | :adjoining => true
+      :adjoining => has_neighbor(records, lease)
+      :building | :same_floor => true
     }
 }
 
@@ -395,7 +405,7 @@ pub spec fn is_sound_proposal(records: Records, proposal: Proposal) -> Bool {
     and proposal.signing <= proposal.term.through
 }
 
-// Every name in the records refers to something, and no clause is incomplete or backward.
+// Every name in the records refers to something, and no clause is incomplete, backward or empty.
 pub spec fn is_sound(records: Records) -> Bool {
   (every _, suite in records.suites { has_suites(records, suite.adjoins) })
     and (every _, lease in records.leases { has_suites(records, lease.suites) })

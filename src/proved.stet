@@ -126,6 +126,25 @@ pub fn a_smaller_deal_is_offered_again(
   is_honored(check(building, proposal), id, clause, suite)
 }
 
+// However its space is given, a promise that's on file covers some suite. One about adjoining space
+// covers a suite that its lease doesn't already have.
+pub fn no_right_covers_nothing(building: Building, id: ClauseId) -> Bool {
+  claim result
+
+  records = building.records
+  clause = records.clauses.get(id) else return true
+  lease = records.leases[clause.lease]
+  prove definitions.is_sound_clause(records, clause)
+  prove lease.suites.has(lease.suites.keys()[0])
+  prove records.suites.has(lease.suites.keys()[0])
+  prove if clause.space is :floors(floors) { floors.has(floors.keys()[0]) }
+  prove if clause.space is :suites(suites) { suites.has(suites.keys()[0]) }
+  records.suites.any(
+    (suite, _) => is_in_promised_space(records, clause, lease, suite)
+      and not (clause.space is :adjoining and lease.suites.has(suite))
+  )
+}
+
 // No right is offered the space twice, or before one that the records show was granted earlier.
 pub fn nobody_jumps_the_queue(
   building: Building,
