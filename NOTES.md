@@ -15,8 +15,6 @@
 - **Is "once each" per right or per tenant?** We list one offer per right, however many of the
   proposed suites it covers. A tenant with two rights appears twice, since merging them could move its
   junior right ahead of another tenant's.
-- **Is an `adjoining` right a mistake if no suite adjoins its lease's?** We accept it, since a tenant
-  may have a whole floor. So if `adjoins` was forgotten, the right covers nothing, with no warning.
 - **Does "its floor" mean every floor that a tenant is on?** We measure `same_floor` and `adjoining`
   from the suites of the lease that has the clause. A floor that the tenant has under another lease
   is unprotected, unless the clause lists it in `floors`.
@@ -38,6 +36,7 @@
 6. A suite that's suggested instead really would be clear, and none outside the proposal that would be
    is left out.
 7. A misspelled suite, business, lease, clause or field is refused. It never makes a promise vanish.
+   Nor does an `adjoining` right go on file with no suite outside its lease to cover.
 
 ## Other rules that a user would notice
 - Names are compared exactly, so "Acme" and "ACME" are different tenants. A tenant that's spelled

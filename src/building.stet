@@ -3,7 +3,7 @@
 import json { Json }
 import ./clause { Clause }
 import ./definitions {
-  has_businesses, has_floors, has_suites, is_sound, is_sound_clause, is_sound_waiver,
+  has_businesses, has_floors, has_neighbor, has_suites, is_sound, is_sound_clause, is_sound_waiver,
 }
 import ./input { Invalid }
 import ./layout { Layout }
@@ -77,8 +77,21 @@ fn Records.verify_clause(self, place: Str, clause: Clause) fails Invalid {
   match clause.space {
     :floors(floors) => @verify_floors("{place}.space", floors)
     :suites(suites) => @verify_suites("{place}.space", suites)
-    :building | :same_floor | :adjoining => {}
+    :adjoining => if not @is_adjoined(lease) {
+      fail Invalid { place, problem: :nothing_adjoins(clause.lease) }
+    }
+    :building | :same_floor => {}
   }
+}
+
+// Says whether a suite outside the lease adjoins one of its suites, whichever lists the other.
+fn Records.is_adjoined(self, lease: Lease) -> Bool {
+  claim result == has_neighbor(self, lease)
+
+  lease.suites.any(
+    held => @suites.get(held) is some(suite)
+      and suite.adjoins.any(other => @suites.has(other) and not lease.suites.has(other))
+  ) or @suites.any((id, suite) => suite.adjoins.has_any(lease.suites) and not lease.suites.has(id))
 }
 
 fn Records.verify_waiver(self, place: Str, waiver: Waiver) fails Invalid {

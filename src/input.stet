@@ -13,6 +13,7 @@ pub type Problem =
   | unknown_lease(LeaseId)
   | unknown_clause(ClauseId)
   | exclusive_without_businesses
+  | nothing_adjoins(LeaseId)
   | never_in_force
   | granted_after_it_ends
   | signed_after_it_ends
@@ -27,6 +28,7 @@ Invalid is Shown {
       :unknown_lease(id) => "the building has no lease \"{id}\""
       :unknown_clause(id) => "the building has no clause \"{id}\""
       :exclusive_without_businesses => "an exclusive has to name the businesses that it bars"
+      :nothing_adjoins(id) => "nothing adjoins its lease \"{id}\" (see the suites' adjoins)"
       :never_in_force => "the right would end before it begins"
       :granted_after_it_ends =>
         "the right would be granted after it ends (see granted, or its lease's signed)"

@@ -61,6 +61,10 @@ fn Trades.list(self) -> List<Int> { [@first, @second] }
 
 fn area_of(room: Int) -> Int { room % 4 + 1 }
 
+fn is_next_to(room: Int, others: [Int]) -> Bool {
+  others.any(other => room / 3 == other / 3 and (room - other).abs() == 1)
+}
+
 // An exclusive has to name a business.
 fn Promise.named_trades(self) -> Trades? {
   if @right == :exclusive { @trades else Trades { first: 0, second: 0 } } else { @trades }
@@ -92,7 +96,14 @@ fn World.days_in_force(self, promise: Promise) -> List<Int> {
 
 fn World.problem_with(self, promise: Promise) -> Problem? {
   last = @days_in_force(promise).last() else return :never_in_force
-  if @day_granted(promise) > last { :granted_after_it_ends } else { none }
+  if @day_granted(promise) > last { return :granted_after_it_ends }
+  held = @tenancy_of(promise).rooms.list()
+  has_neighbor = [0, 1, 2, 3, 4, 5].any(room => not held.has(room) and is_next_to(room, held))
+  if promise.reach is :adjoining and not has_neighbor {
+    return :nothing_adjoins(LeaseId("{@lease_index(promise)}"))
+  }
+
+  none
 }
 
 fn World.is_lived_in(self, tenancy: Tenancy, room: Int) -> Bool {
@@ -118,7 +129,7 @@ fn World.is_at_stake(self, promise: Promise, room: Int) -> Bool {
   is_covered = match promise.reach {
     :building => true
     :same_floor => held.any(other => room / 3 == other / 3)
-    :adjoining => held.any(other => room / 3 == other / 3 and (room - other).abs() == 1)
+    :adjoining => is_next_to(room, held)
     :floors_of(others) => others.list().any(other => room / 3 == other / 3)
     :rooms(others) => others.list().has(room)
   }
@@ -386,7 +397,7 @@ fn expect_to_match(drawn: World) {
   var world = copy drawn
   if world.tenancies.is_empty() { world.promises.clear() }
 
-  // Impossible dates have to be refused. The rest of the world is then checked.
+  // Impossible dates and empty rights have to be refused. The rest is then checked.
   expect problem_in(world.records())
     == world.promises.filter_map(promise => drawn.problem_with(promise)).first()
   world.promises.retain(promise => drawn.problem_with(promise) is none)
