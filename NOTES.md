@@ -1,27 +1,7 @@
 # Notes
 
 ## Open questions about the spec
-- **When is a deal blocked, and when is it conditional?** We call it conditional when the leases
-  themselves give a way forward (ask for consent, or make an offer first), and blocked when a tenant
-  would have to give up a promise (an exclusive or an expansion option), or the space is taken or too
-  small. A blocked report still names the waivers that would lift the block.
-- **Which tenant does a waiver name,** the one who gives it or the one moving in? We require both. It
-  names one clause, which has one holder, and it names the incoming tenant.
-- **Is a deal still the same deal after its terms change?** We say no. A waiver names the deal's id,
-  businesses and dates, and stops counting if any of them changes, even to a shorter term.
-- **What makes a right senior?** We use the day it was granted, and not the day it takes effect.
-  Rights granted on the same day keep the order of the building's records, and the report points out
-  the tie.
-- **Is "once each" per right or per tenant?** We list one offer per right, however many of the
-  proposed suites it covers. A tenant with two rights appears twice, since merging them could move its
-  junior right ahead of another tenant's.
-- **Does "its floor" mean every floor that a tenant is on?** We measure `same_floor` and `adjoining`
-  from the suites of the lease that has the clause. A floor that the tenant has under another lease
-  is unprotected, unless the clause lists it in `floors`.
-- **Does a holder who takes the space itself owe offers to junior holders?** We say yes.
-- **Is "area" a size or a place?** A proposal gives both: the suites on offer, and the square feet
-  that the tenant needs.
-- **Does a conditional suite "pass"?** We say no. Only suites that would be clear are suggested.
+None.
 
 ## Rules that must always hold
 1. We're never told that a deal is clear while it would break a promise to a current tenant, and every
@@ -39,6 +19,15 @@
    Nor does an `adjoining` right go on file with no suite outside its lease to cover.
 
 ## Other rules that a user would notice
+- A waiver names one clause, and so one holder, and also the incoming tenant. It stops counting if the
+  deal's id, businesses or dates change, even to a shorter term. It doesn't name the signing day.
+- Seniority goes by the day that a right was granted, and not the day it takes effect. Rights granted
+  on the same day keep the order of the building's records, and the printed report points out the tie.
+- There's one offer per right, however many of the proposed suites it covers. A tenant with two rights
+  appears twice, since merging them could move its junior right ahead of another tenant's.
+- A holder who takes the space itself still owes offers to junior holders.
+- `same_floor` and `adjoining` go by the suites of the clause's own lease. A floor that the tenant has
+  under another lease is unprotected, unless the clause lists it in `floors`.
 - Names are compared exactly, so "Acme" and "ACME" are different tenants. A tenant that's spelled
   differently in a proposal loses the use of its waivers, and is held to its own clauses.
 - Businesses have no hierarchy. A patent firm has to list "law" too, if a clause bars that.
@@ -46,11 +35,14 @@
   suites.
 - A right may begin before its lease does, or outlast it.
 - A suite is let whole. Current leases may overlap each other, as a sublease does.
-- A blocked report still lists the consents and offers that would be owed.
+- A blocked report names the waivers that would lift the block, and still lists the consents and
+  offers that would be owed.
 - A waiver for this deal is shown as used only where its clause applies. One with this deal's id but
   other terms is always shown as outdated, as is a waiver of an offer that names suites both in and
   outside the deal. Another deal's waivers aren't shown at all.
 - A deal can be signed, or a right granted, after it has begun, but not after it has ended.
-- A lease's `signed` day that's typed too late delays its rights, and can't be caught if it's possible.
-- Suggestions are single suites, smallest first. Combinations of suites aren't searched.
+- A date that's wrong but possible can't be caught. A lease's `signed` day that's typed too late
+  delays its rights, for example.
+- Suggestions are single suites, smallest first, and never conditional ones. Combinations of suites
+  aren't searched.
 - Today's date plays no part, so a deal can be checked for any dates.
