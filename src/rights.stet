@@ -318,10 +318,13 @@ fn find_alternatives(records: Records, proposal: Proposal) -> List<Alternative> 
   passing.sorted_by(alternative => alternative.area)
 }
 
+// The deal is judged as if it were moved to the suite, since that changes which waivers count.
 fn would_pass(records: Records, proposal: Proposal, suite: SuiteId) -> Bool {
   claim result == is_clear(records, proposal, [suite])
 
   moved = Proposal { ..proposal, suites: Set.of([suite]) }
+
+  // The definitions can't build a Set, so they take the moved deal's suites as a list.
   prove moved.suites.keys() == [suite]
   prove every id, clause in records.clauses {
     would_break(records, moved, moved.suites.keys(), id, clause, suite)
