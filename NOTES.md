@@ -17,6 +17,9 @@ None.
    is left out.
 7. A misspelled suite, business, lease, clause or field is refused. It never makes a promise vanish.
    Nor does an `adjoining` right go on file with no suite outside its lease to cover.
+8. A deal that's moved to a block that `--find` lists gets the same verdict, consents and offers from
+   the check. It's never blocked.
+9. Every block that qualifies is listed, once. When we're told that no block would do, none would.
 
 ## Other rules that a user would notice
 - A waiver names one clause, and so one holder, and also the incoming tenant. It stops counting if the
@@ -43,6 +46,8 @@ None.
 - A deal can be signed, or a right granted, after it has begun, but not after it has ended.
 - A date that's wrong but possible can't be caught. A lease's `signed` day that's typed too late
   delays its rights, for example.
-- Suggestions are single suites, smallest first, and never conditional ones. Combinations of suites
-  aren't searched.
+- A check's suggestions are single suites, smallest first, and never conditional ones. Only `--find`
+  searches combinations of suites.
+- `--find` doesn't point out offers that were granted on the same day. Checking the block does.
+- With `--find`, `suites` may be left out, but can't be `null` or empty.
 - Today's date plays no part, so a deal can be checked for any dates.
