@@ -3,6 +3,7 @@ import json
 import time { Date }
 import ./building { Records }
 import ./clause { Clause }
+import ./inquiry { Inquiry }
 import ./names { ClauseId, LeaseId, SuiteId, WaiverId }
 import ./proposal { Proposal }
 import ./term { Term }
@@ -97,6 +98,9 @@ pub fn example_records() -> Records { json.decode_strict<Records>(example_buildi
 pub fn example_in(suites: [Str]) -> Proposal {
   Proposal { ..Proposal.from_json(example_deal), suites: Set.of(suites.map(id => SuiteId(id))) }
 }
+
+// The same deal, before any suite is chosen.
+pub fn example_inquiry() -> Inquiry { Inquiry { ..Inquiry.from_json(example_deal), suites: none } }
 
 // The example building, with each of these waivers of a clause in some suites, for deal D-41.
 pub fn example_waiving(waivers: [(Str, Str, Str)]) -> Records {
