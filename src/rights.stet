@@ -99,7 +99,7 @@ fn reaches(records: Records, proposal: Proposal, clause: Clause, suite: SuiteId)
   clause.binds(lease, proposal) and clause.covers(lease, records.suites, suite)
 }
 
-fn is_in_the_way(
+pub fn is_in_the_way(
   records: Records,
   proposal: Proposal,
   id: ClauseId,

@@ -18,7 +18,7 @@ pub data Waiver is Json {
 }
 
 // The holder agreed to the deal that it was shown, so reusing that deal's id isn't enough.
-fn Waiver.is_for(self, proposal: Proposal) -> Bool {
+pub fn Waiver.is_for(self, proposal: Proposal) -> Bool {
   @deal == proposal.deal
     and @tenant == proposal.tenant
     and @businesses == proposal.businesses
