@@ -4,6 +4,7 @@ import time { Date }
 import ./building { Records }
 import ./clause { Clause }
 import ./inquiry { Inquiry }
+import ./layout { Suite }
 import ./names { ClauseId, LeaseId, SuiteId, WaiverId }
 import ./proposal { Proposal }
 import ./term { Term }
@@ -119,4 +120,28 @@ pub fn example_with_package() -> Records {
     ("W-2", "acme-14", "302 303"),
     ("W-3", "birch-7", "302 303"),
   ])
+}
+
+// A building with no leases. Each suite has 1,000 square feet on floor 1, and is given with the
+// suites that it lists as adjoining.
+pub fn empty_building(suites: [(Str, Str)]) -> Records {
+  var on_file = Records {
+    businesses: Set.of(["law"]),
+    suites: Map(),
+    leases: Map(),
+    clauses: Map(),
+  }
+
+  for (id, others) in suites {
+    adjoins = Set.of(others.words().map(other => SuiteId(other)))
+    on_file.suites[SuiteId(id)] = Suite { floor: 1, area: 1000, adjoins }
+  }
+
+  on_file
+}
+
+// The same, with each of these suites adjoining the next.
+pub fn in_a_row(suites: Str) -> Records {
+  ids = suites.words().list()
+  empty_building(List.filled_by(ids.size, at => (ids[at], ids.get(at + 1) else "")))
 }
