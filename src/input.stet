@@ -17,6 +17,7 @@ pub type Problem =
   | never_in_force
   | granted_after_it_ends
   | signed_after_it_ends
+  | above_max_area(i128)
 
 Invalid is Shown {
   fn text(self) -> Text {
@@ -33,6 +34,7 @@ Invalid is Shown {
       :granted_after_it_ends =>
         "the right would be granted after it ends (see granted, or its lease's signed)"
       :signed_after_it_ends => "can't be after the term ends"
+      :above_max_area(most) => "is more than the maximum area of {most.text().with_commas()} sq ft"
     }
 
     if @place.is_empty() { reason } else { "{@place}: {reason}" }

@@ -169,6 +169,11 @@ fn examine(records: Records, proposal: Proposal, id: ClauseId, clause: Clause) -
 
   if suites.is_empty() { return none }
   prove suites.has(suites[0])
+  finding_of(records, id, suites)
+}
+
+pub fn finding_of(records: Records, id: ClauseId, take suites: List<SuiteId>) -> Finding {
+  clause = records.clauses[id]
   lease = records.leases[clause.lease]
   Finding {
     clause: id,

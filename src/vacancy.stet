@@ -68,3 +68,8 @@ pub fn clauses_owed(vacancies: Vacancies, block: [SuiteId]) -> Set<ClauseId> {
 
   owed
 }
+
+// Says whether the block has some of the suites that a holder turned down together, but not all.
+pub fn has_split_package(vacancies: Vacancies, block: [SuiteId]) -> Bool {
+  block.any(suite => vacancies[suite].packages.any(package => not is_within(package, block)))
+}

@@ -1,0 +1,114 @@
+import json
+import ./layout { Suite }
+import ./samples {
+  example_inquiry, example_records, example_waiving, example_with_package, in_a_row,
+}
+
+fn blocks_for(take on_file: Records, area: Int, max_area: i128? = none) -> List<Block> {
+  find(Building.new(on_file), Inquiry { ..example_inquiry(), area }, max_area).blocks
+}
+
+fn names(suites: [SuiteId]) -> Text { suites.map(id => Text(id)).join("+") }
+
+// Returns each block's suites, followed by the clauses of its consents and then of its offers.
+fn outline(blocks: [Block]) -> List<Text> {
+  blocks.map(block => {
+    clauses = (block.consents_needed + block.offers).map(finding => Text(finding.clause))
+    ([names(block.suites)] + clauses).join(" ")
+  })
+}
+
+const only_402 = "402 birch-9 birch-7"
+const only_302 = "302 acme-14 birch-7"
+
+test "the fewest steps come first, and then the smallest area" {
+  blocks = blocks_for(example_records(), 2000)
+  expect outline(blocks) == ["201", only_402, only_302]
+  expect blocks.map(block => block.verdict) == [:clear, :conditional, :conditional]
+}
+
+test "the suites that an inquiry names don't affect the list" {
+  building = Building.new(example_records())
+  named = Inquiry { ..example_inquiry(), suites: Set.of([SuiteId(each("201", "302", "401"))]) }
+  expect find(building, named) == find(building, example_inquiry())
+}
+
+test "adjoining suites make up the area, unless one of them is barred" {
+  expect blocks_for(example_records(), 4000).is_empty()
+  [block] = blocks_for(example_waiving([("W-1", "acme-12", "302 303")]), 4000) else panic("not one")
+  expect block.suites == ["302", "303"] and block.floors == [3] and block.area.square_feet == 4200
+  expect block.offers.map(offer => "{offer.clause} {names(offer.suites)}")
+    == ["acme-14 302", "birch-7 302+303"]
+}
+
+test "a larger block stays if it's clear only as a whole, up to the maximum area" {
+  all: List<Text> = ["201", "302+303", only_402, only_302]
+  expect outline(blocks_for(example_with_package(), 2000)) == all
+  expect outline(blocks_for(example_with_package(), 2000, 4200)) == all
+  expect outline(blocks_for(example_with_package(), 2000, 4199)) == ["201", only_402, only_302]
+  expect outline(blocks_for(example_with_package(), 2000, 2999)) == [only_402, only_302]
+}
+
+test "a clear block is padding if a part of it is clear too" {
+  on_file = example_waiving([
+    ("W-1", "acme-12", "302 303"),
+    ("W-2", "acme-14", "302"),
+    ("W-3", "birch-7", "302"),
+    ("W-4", "birch-7", "303"),
+  ])
+  expect outline(blocks_for(on_file, 2000)) == ["302", "201", only_402]
+}
+
+test "a larger block stays if it saves even one step" {
+  on_file = example_waiving([("W-1", "acme-12", "302 303"), ("W-3", "birch-7", "302 303")])
+  expect outline(blocks_for(on_file, 2000)) == ["201", "302+303 acme-14", only_402, only_302]
+}
+
+test "a block may span floors, but can't be joined through a leased suite" {
+  var on_file = example_records()
+  on_file.suites["402"].adjoins.add("303")
+  on_file.suites["201"].adjoins.add("301")
+  building = Building.new(on_file)
+  firm = Inquiry { ..example_inquiry(), businesses: Set.of(["accounting"]) }
+  expect outline(find(building, Inquiry { ..firm, area: 4000 }).blocks)
+    == ["303+402 birch-9 birch-7", "302+303 acme-14 birch-7"]
+  blocks = find(building, Inquiry { ..firm, area: 5000 }).blocks
+  expect outline(blocks) == ["302+303+402 birch-9 acme-14 birch-7"]
+  expect blocks[0].floors == [3, 4] and blocks[0].area.square_feet == 6400
+  expect find(building, Inquiry { ..firm, area: 6401 }).blocks.is_empty()
+}
+
+test "a block has up to six suites, and ties go by the order of the records" {
+  expect outline(blocks_for(in_a_row("G F E D C B A"), 6000)) == ["G+F+E+D+C+B", "F+E+D+C+B+A"]
+  expect blocks_for(in_a_row("G F E D C B A"), 6001).is_empty()
+}
+
+test "of two blocks with one area, the one with fewer suites comes first" {
+  var on_file = in_a_row("A B")
+  on_file.suites["C"] = Suite { floor: 1, area: 2000 }
+  expect outline(blocks_for(on_file, 2000)) == ["C", "A+B"]
+}
+
+test "the maximum area can't be less than the area that's needed" {
+  expect blocks_for(example_records(), 2200, 2199) fails Invalid {
+    place: "area",
+    problem: :above_max_area(2199),
+  }
+
+  expect outline(blocks_for(example_records(), 2200, 2200)) == [only_402]
+}
+
+test "an inquiry is verified before anything is searched" {
+  misspelled = Inquiry { ..example_inquiry(), suites: Set.of(["320"]) }
+  expect find(Building.new(example_records()), misspelled) fails Invalid { place: "suites", .. }
+}
+
+test "a building with no suites has no blocks" { expect blocks_for(in_a_row(""), 1).is_empty() }
+
+test "huge areas add up exactly, and are numbers in JSON" {
+  var on_file = in_a_row("A B")
+  for _, edit suite in on_file.suites { suite.area = Int.max_value() - 1 }
+  listing = Listing { blocks: blocks_for(on_file, Int.max_value()) }
+  expect json.encode(listing).contains(`"area":18446744073709551612,`)
+  expect json.decode_strict<Listing>(json.encode(listing)) == listing
+}
