@@ -3,9 +3,11 @@ import server/scenarios { CommandResult, run_command, start_command, write_file 
 import ./building { Records }
 import ./clause { Clause }
 import ./layout { Suite }
+import ./listing { Listing }
+import ./report { Report }
 import ./samples {
-  day, days, example_in, example_records, example_with_package, first_refusal, no_law_firms,
-  proposal, records, records_with, waiver_of,
+  day, days, example_in, example_inquiry, example_records, example_waiving, example_with_package,
+  in_a_row, first_refusal, no_law_firms, proposal, records, records_with, waiver_of,
 }
 
 // Runs a test's commands on a machine that has the files "building" and "deal".
@@ -281,6 +283,156 @@ test "a name in the records can't add a line to the report" with scenarios {
 test "a report that can't be written doesn't exit as if the deal were clear" with scenarios {
   with_files(records(), proposal(["302"]), () => {
     process = start_command("building deal")
+    process.close_output()
+    expect process.wait_for_exit(1m) == 1
+  })
+}
+
+// Runs a test's commands on these records, and on the example's deal for this area with no suites.
+fn with_inquiry(on_file: Records, area: Int, scene: fn()) {
+  with_files(on_file, example_in(["302"]), () => {
+    write_file("deal", json.encode(Inquiry { ..example_inquiry(), area }))
+    scene()
+  })
+}
+
+// Returns what --find prints for the example's deal.
+fn space(size: Str, lines: Str) -> Text {
+  dates = "2027-04-01 to 2032-03-31, signing 2027-02-01"
+  "SPACE: deal D-41 for Dunn & Reyes, {size} sq ft, {dates}\n\n{lines}\n"
+}
+
+test "--find lists the example's blocks, whichever suites the proposal names" with scenarios {
+  stdout = """
+    SPACE: deal D-41 for Dunn & Reyes, at least 2,000 sq ft, 2027-04-01 to 2032-03-31, signing 2027-02-01
+
+    1. CLEAR: suite 201, floor 2, 3,000 sq ft
+    2. CONDITIONAL: suite 402, floor 4, 2,200 sq ft
+       Consents: Birch Software (birch-9)
+       Offers: Birch Software (birch-7)
+    3. CONDITIONAL: suite 302, floor 3, 2,400 sq ft
+       Offers: Acme Legal (acme-14), Birch Software (birch-7)
+
+    """
+  with_inquiry(example_records(), 2000, () => {
+    expect run_command("building deal --find") == CommandResult { stdout }
+    write_file("named", json.encode(example_in([each("302", "401")])))
+    expect run_command("building named --find") == CommandResult { stdout }
+  })
+}
+
+test "--find exits with 4 if no block would do" with scenarios {
+  with_inquiry(example_records(), 4000, () => {
+    stdout = space("at least 4,000", "No block of up to 6 adjoining suites would do.")
+    expect run_command("building deal --find") == CommandResult { exit_code: 4, stdout }
+    result = run_command("building deal --find --json")
+    expect result.exit_code == 4 and result.stdout.words().list().join("") == `{"blocks":[]}`
+  })
+}
+
+test "--find exits with 3 if no block is clear, and --json has the check's offers" with scenarios {
+  with_inquiry(example_waiving([("W-1", "acme-12", "302 303")]), 4000, () => {
+    lines = """
+      1. CONDITIONAL: suites 302, 303, floor 3, 4,200 sq ft
+         Offers: Acme Legal (acme-14), Birch Software (birch-7)
+      """
+    expect run_command("building deal --find")
+      == CommandResult { exit_code: 3, stdout: space("at least 4,000", lines) }
+
+    write_file("moved", json.encode(Proposal { ..example_in(["302", "303"]), area: 4000 }))
+    report = json.parse(run_command("building moved --json").stdout)
+    block = `"suites":["302","303"],"floors":[3],"area":4200,"verdict":"conditional"`
+    expected =
+      "\{\"blocks\":[\{{block},\"consents_needed\":[],\"offers\":{report.at("offers").json()}}]}"
+    expect run_command("building deal --find --json")
+      == CommandResult { exit_code: 3, stdout: "{json.pretty(expected)}\n" }
+  })
+}
+
+test "--json prints the same listing that the library returns" with scenarios {
+  with_inquiry(example_with_package(), 2000, () => {
+    expect json.decode_strict<Listing>(run_command("building deal --find --json").stdout)
+      == search.find(Building.new(example_with_package()), example_inquiry())
+  })
+}
+
+test "--max-area leaves out larger blocks, and is shown on the first line" with scenarios {
+  with_inquiry(example_with_package(), 2000, () => {
+    expect run_command("building deal --find --max-area 4200").stdout
+      .contains("\n2. CLEAR: suites 302, 303, floor 3, 4,200 sq ft\n")
+    expect not run_command("building deal --find --max-area 4199").stdout.contains("303")
+    lines = """
+      1. CONDITIONAL: suite 402, floor 4, 2,200 sq ft
+         Consents: Birch Software (birch-9)
+         Offers: Birch Software (birch-7)
+      2. CONDITIONAL: suite 302, floor 3, 2,400 sq ft
+         Offers: Acme Legal (acme-14), Birch Software (birch-7)
+      """
+    expect run_command("building deal --find --max-area 2999")
+      == CommandResult { exit_code: 3, stdout: space("2,000 to 2,999", lines) }
+  })
+}
+
+test "--find names each of a block's floors once, lowest first" with scenarios {
+  var on_file = in_a_row("C B A")
+  on_file.suites["C"].floor = 10
+  on_file.suites["B"].floor = 9
+  on_file.suites["A"].floor = 10
+  with_inquiry(on_file, 3000, () => {
+    stdout = space("at least 3,000", "1. CLEAR: suites C, B, A, floors 9, 10, 3,000 sq ft")
+    expect run_command("building deal --find") == CommandResult { stdout }
+  })
+}
+
+test "--max-area needs --find, and a whole number no less than the area" with scenarios {
+  with_files(example_records(), example_in(["302"]), () => {
+    expect run_command("building deal --find --max-area 1999")
+      == refusal("deal: area: is more than the maximum area of 1,999 sq ft")
+    expect run_command("building deal --find --max-area 2000").exit_code == 4
+    options = each(
+      "--max-area 3000",
+      "--find --max-area 3000.5",
+      "--find --max-area 3,000",
+      "--find --max-area -3000",
+      "--find --max-area",
+    )
+    result = run_command("building deal {options}")
+    expect result.exit_code == 2 and result.stdout == ""
+  })
+}
+
+test "--find refuses a proposal's mistakes as the check does" with scenarios {
+  (before, after) = each(
+    (`"302"`, `"320"`),
+    (`"suites"`, `"suits"`),
+    (`"law"`, `"legal"`),
+    (`,"signing":"2027-02-01"`, ""),
+  )
+  with_files(example_records(), example_in(["302"]), () => {
+    write_file("deal", json.encode(example_in(["302"])).replace(before, after))
+    result = run_command("building deal --find")
+    expect result.exit_code == 2 and result.stdout == "" and result == run_command("building deal")
+  })
+}
+
+test "without --find, the suites are still required" with scenarios {
+  with_inquiry(example_records(), 2000, () => {
+    expect run_command("building deal") == refusal("deal: suites: is needed")
+  })
+}
+
+test "a name can't add a line to the list" with scenarios {
+  var on_file = example_records()
+  on_file.leases["birch"].tenant = "Birch\n4. CLEAR"
+  on_file.suites["501\n5. CLEAR"] = Suite { floor: 5, area: 9000 }
+  with_files(on_file, Proposal { ..example_in(["302"]), tenant: "Dunn\n6. CLEAR" }, () => {
+    expect run_command("building deal --find").stdout.lines().size == 7
+  })
+}
+
+test "a list that can't be written doesn't exit as if a block were clear" with scenarios {
+  with_inquiry(example_records(), 2000, () => {
+    process = start_command(each("building deal --find", "building deal --find --json"))
     process.close_output()
     expect process.wait_for_exit(1m) == 1
   })

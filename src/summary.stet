@@ -1,5 +1,8 @@
-// Words a report for the leasing team.
+// Words a report, or a search's listing, for the leasing team.
 import printf
+import ./growth { max_suites }
+import ./inquiry { Inquiry }
+import ./listing { Block, Listing }
 import ./names { SuiteId }
 import ./proposal { Proposal }
 import ./report { Alternative, Finding, Report, WaiverUse }
@@ -29,6 +32,44 @@ pub fn describe(proposal: Proposal, report: Report) -> Text {
   )
   if report.alternatives.is_empty() { text.add("\nNo other suite would be clear by itself.\n") }
   text
+}
+
+pub fn describe_listing(inquiry: Inquiry, max_area: i128?, listing: Listing) -> Text {
+  var text = ""
+  deal = "deal {inquiry.deal} for {inquiry.tenant}"
+  least = inquiry.area.with_commas()
+  size = if max_area is some(most) {
+    "{least} to {most.text().with_commas()}"
+  } else {
+    "at least {least}"
+  }
+
+  add_line(edit text, "SPACE: {deal}, {size} sq ft, {inquiry.term}, signing {inquiry.signing}")
+  text.add("\n")
+  for index, block in listing.blocks {
+    add_line(edit text, "{index + 1}. {block_line(block)}")
+    add_holders(edit text, "Consents", block.consents_needed)
+    add_holders(edit text, "Offers", block.offers)
+  }
+
+  if listing.blocks.is_empty() {
+    text.add("No block of up to {max_suites} adjoining suites would do.\n")
+  }
+
+  text
+}
+
+fn block_line(block: Block) -> Text {
+  noun = if block.floors.size == 1 { "floor" } else { "floors" }
+  floors = "{noun} {block.floors.map(floor => "{floor}").join(", ")}"
+  area = "{block.area.square_feet.text().with_commas()} sq ft"
+  "{block.verdict.name.upper_ascii()}: {suite_list(block.suites)}, {floors}, {area}"
+}
+
+fn add_holders(edit text: Text, title: Str, findings: [Finding]) {
+  if findings.is_empty() { return }
+  holders = findings.map(finding => "{finding.holder} ({finding.clause})")
+  add_line(edit text, "   {title}: {holders.join(", ")}")
 }
 
 fn space_lines(report: Report) -> List<Text> {
