@@ -40,7 +40,6 @@ fn with_suite(layout: Layout, block: [SuiteId], suite: SuiteId) -> List<SuiteId>
   block[..at] + [suite] + block[at..]
 }
 
-// Says where an entry comes in the building's records.
-pub fn position_of<K: Key, V>(entries: Map<K, V>, id: K) -> Int {
-  entries.position(id) else panic("every id was taken from the records")
+pub fn position_of(layout: Layout, suite: SuiteId) -> Int {
+  layout.position(suite) else panic("a block has only the building's suites")
 }

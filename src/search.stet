@@ -1,13 +1,15 @@
 // Finds the blocks of space where a deal could go. This is the library's second entry point.
 import ./building { Building, Records }
+import ./clause { Need }
 import ./growth { grow, position_of }
 import ./input { Invalid }
 import ./inquiry { Inquiry }
 import ./layout { Layout }
 import ./listing { Block, Listing, TotalArea }
 import ./names { ClauseId, SuiteId }
+import ./report { Finding }
 import ./rights { finding_of }
-import ./vacancy { Vacancies, clauses_owed, has_split_package, survey }
+import ./vacancy { Vacancies, clauses_owed, count_steps, has_split_package, survey }
 
 // Fails for the same mistakes as `rights.check`, or if `max_area` is less than the inquiry's area.
 pub fn find(building: Building, inquiry: Inquiry, max_area: i128? = none) -> Listing fails Invalid {
@@ -37,7 +39,7 @@ fn find_candidates(layout: Layout, vacancies: Vacancies, least: Int, most: i128?
   for block in blocks {
     area = area_of(layout, block)
     if area >= least and is_at_most(area, most) {
-      candidates[block] = clauses_owed(vacancies, block).size
+      candidates[block] = count_steps(vacancies, block)
     }
   }
 
@@ -99,20 +101,23 @@ fn best_first(layout: Layout, candidates: Candidates) -> List<List<SuiteId>> {
 }
 
 fn judge(records: Records, vacancies: Vacancies, suites: [SuiteId]) -> Block {
-  owed = clauses_owed(vacancies, suites).keys().sorted_by(id => position_of(records.clauses, id))
-  findings = owed.map(
-    id => finding_of(records, id, suites.filter(suite => vacancies[suite].owes(id, suites)))
-  )
+  owed = clauses_owed(vacancies, suites)
   var floors = suites.map(suite => records.suites[suite].floor).sorted()
   floors.dedup()
   Block {
     suites,
     floors,
     area: TotalArea { square_feet: area_of(records.suites, suites) },
-    verdict: if findings.is_empty() { :clear } else { :conditional },
-    consents_needed: findings.filter(finding => finding.right.need == :consent),
-    offers: findings
-      .filter(finding => finding.right.need == :offer)
-      .sorted_by(offer => offer.granted),
+    verdict: if owed.is_empty() { :clear } else { :conditional },
+    consents_needed: findings(records, owed, :consent),
+    offers: findings(records, owed, :offer).sorted_by(offer => offer.granted),
   }
+}
+
+// These are in the order of the records, as a check's are.
+fn findings(records: Records, owed: Map<Int, List<SuiteId>>, need: Need) -> List<Finding> {
+  owed.keys()
+    .filter(position => records.clauses.value_at(position).right.need == need)
+    .sorted()
+    .map(position => finding_of(records, records.clauses.key_at(position), owed[position]))
 }

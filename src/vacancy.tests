@@ -1,7 +1,10 @@
 import ./samples { day, days, example_inquiry, example_records, example_waiving }
 
 fn owed_in(on_file: Records, block: [SuiteId]) -> List<ClauseId> {
-  clauses_owed(survey(on_file, example_inquiry()), block).keys()
+  vacancies = survey(on_file, example_inquiry())
+  owed = clauses_owed(vacancies, block)
+  expect count_steps(vacancies, block) == owed.size
+  owed.map((position, _) => copy on_file.clauses.key_at(position))
 }
 
 test "a suite that's leased, or barred by a right that isn't waived, is no vacancy" {
