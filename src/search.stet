@@ -75,19 +75,20 @@ fn is_padded(
   block: [SuiteId],
   steps: Int,
 ) -> Bool {
-  large_parts(layout, least, block)
-    .any(part => part.size < block.size and candidates.get(part) is some(fewer) and fewer <= steps)
-}
-
-// Returns the block, and each choice of its suites that's large enough.
-fn large_parts(layout: Layout, least: Int, block: [SuiteId]) -> List<List<SuiteId>> {
   var parts: List<List<SuiteId>> = [copy block]
   for dropped in block {
-    smaller = parts.map(part => part.filter(suite => suite != dropped))
-    parts += smaller.filter(part => area_of(layout, part) >= least)
+    smaller = parts.filter_map(part => without(layout, least, part, dropped))
+    if smaller.any(part => candidates.get(part) is some(fewer) and fewer <= steps) { return true }
+    parts += smaller
   }
 
-  parts
+  false
+}
+
+// Returns none if the rest would be too small.
+fn without(layout: Layout, least: Int, block: [SuiteId], dropped: SuiteId) -> List<SuiteId>? {
+  if area_of(layout, block) - layout[dropped].area < least { return none }
+  block.filter(suite => suite != dropped)
 }
 
 fn best_first(layout: Layout, candidates: Candidates) -> List<List<SuiteId>> {
@@ -104,13 +105,15 @@ fn judge(records: Records, vacancies: Vacancies, suites: [SuiteId]) -> Block {
   owed = clauses_owed(vacancies, suites)
   var floors = suites.map(suite => records.suites[suite].floor).sorted()
   floors.dedup()
+  var offers = findings(records, owed, :offer)
+  offers.sort_by(offer => offer.granted)
   Block {
     suites,
     floors,
     area: TotalArea { square_feet: area_of(records.suites, suites) },
     verdict: if owed.is_empty() { :clear } else { :conditional },
     consents_needed: findings(records, owed, :consent),
-    offers: findings(records, owed, :offer).sorted_by(offer => offer.granted),
+    offers,
   }
 }
 
