@@ -5,8 +5,21 @@ import ./report { Finding, Verdict }
 
 pub data Listing is Json { blocks: List<Block> }  // Best first.
 
+// Each block has a line of its own. Indenting them as a report is would double the size and the
+// time, and a large building can have hundreds of thousands.
+pub fn Listing.to_json(self) -> Text {
+  var text = "\{\"blocks\": ["
+  for index, block in @blocks {
+    text.add(if index == 0 { "\n  " } else { ",\n  " })
+    json.encode_to(block, edit text)
+  }
+
+  text.add(if @blocks.is_empty() { "]}\n" } else { "\n]}\n" })
+  text
+}
+
 // Adjoining suites where the deal could go, with what a check of the deal there would report.
-pub data Block {
+pub data Block is Json {
   suites: List<SuiteId>,  // In the order of the building's records.
   floors: List<Int>,      // Each once, lowest first.
   area: TotalArea,

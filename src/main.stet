@@ -3,12 +3,12 @@
 // A small command that drives the library. It's the only module that reads or writes anything.
 import cli
 import io
-import json { Json }
+import json
 import system
 import ./building { Building }
 import ./inquiry { Inquiry }
 import ./proposal { Proposal }
-import ./report { Verdict }
+import ./report { Report, Verdict }
 import ./rights
 import ./search
 import ./summary
@@ -47,7 +47,13 @@ fn refused(file: cli.File, reason: Str) -> Failure {
   Failure { code: bad_input, message: "{file.text()}: {reason}" }
 }
 
-fn as_json<T: Json>(answer: T) -> Text { "{json.pretty(json.encode(answer))}\n" }
+fn render(options: Options, proposal: Proposal, report: Report) -> Text {
+  if options.json {
+    "{json.pretty(json.encode(report))}\n"
+  } else {
+    summary.describe(proposal, report)
+  }
+}
 
 fn print(text: Str) {
   io.write_stdout(text) catch e {
@@ -58,7 +64,7 @@ fn print(text: Str) {
 fn check_deal(options: Options, building: Building, proposal_json: [u8]) -> Verdict {
   proposal = Proposal.from_json(proposal_json) catch e { fail refused(options.proposal, "{e}") }
   report = rights.check(building, proposal) catch e { fail refused(options.proposal, "{e}") }
-  print(if options.json { as_json(report) } else { summary.describe(proposal, report) })
+  print(render(options, proposal, report))
   report.verdict
 }
 
@@ -69,7 +75,7 @@ fn find_space(options: Options, building: Building, proposal_json: [u8]) -> Verd
   }
 
   if options.json {
-    print(as_json(listing))
+    print(listing.to_json())
   } else {
     print(summary.describe_listing(inquiry, options.max_area, listing))
   }

@@ -4,7 +4,6 @@ import ./building { Records }
 import ./clause { Clause }
 import ./layout { Suite }
 import ./listing { Listing }
-import ./report { Report }
 import ./samples {
   day, days, example_in, example_inquiry, example_records, example_waiving, example_with_package,
   in_a_row, first_refusal, no_law_firms, proposal, records, records_with, waiver_of,
@@ -325,8 +324,8 @@ test "--find exits with 4 if no block would do" with scenarios {
   with_inquiry(example_records(), 4000, () => {
     stdout = space("at least 4,000", "No block of up to 6 adjoining suites would do.")
     expect run_command("building deal --find") == CommandResult { exit_code: 4, stdout }
-    result = run_command("building deal --find --json")
-    expect result.exit_code == 4 and result.stdout.words().list().join("") == `{"blocks":[]}`
+    expect run_command("building deal --find --json")
+      == CommandResult { exit_code: 4, stdout: "\{\"blocks\": []}\n" }
   })
 }
 
@@ -342,10 +341,9 @@ test "--find exits with 3 if no block is clear, and --json has the check's offer
     write_file("moved", json.encode(Proposal { ..example_in(["302", "303"]), area: 4000 }))
     report = json.parse(run_command("building moved --json").stdout)
     block = `"suites":["302","303"],"floors":[3],"area":4200,"verdict":"conditional"`
-    expected =
-      "\{\"blocks\":[\{{block},\"consents_needed\":[],\"offers\":{report.at("offers").json()}}]}"
-    expect run_command("building deal --find --json")
-      == CommandResult { exit_code: 3, stdout: "{json.pretty(expected)}\n" }
+    findings = "\"consents_needed\":[],\"offers\":{report.at("offers").json()}"
+    stdout = "\{\"blocks\": [\n  \{{block},{findings}}\n]}\n"
+    expect run_command("building deal --find --json") == CommandResult { exit_code: 3, stdout }
   })
 }
 
