@@ -3,8 +3,10 @@
 import time { Date }
 import ./building { Records }
 import ./clause { Clause, Need }
+import ./inquiry { Inquiry }
 import ./lease { Lease }
-import ./names { Business, ClauseId, SuiteId, WaiverId }
+import ./listing { Block }
+import ./names { Business, ClauseId, SuiteId, SuiteIds, WaiverId }
 import ./proposal { Proposal }
 import ./report { Alternative, Finding, Occupancy, WaiverUse }
 import ./term { Term }
@@ -411,4 +413,119 @@ pub spec fn is_sound(records: Records) -> Bool {
     and (every _, lease in records.leases { has_suites(records, lease.suites) })
     and (every _, clause in records.clauses { is_sound_clause(records, clause) })
     and every _, waiver in records.waivers { is_sound_waiver(records, waiver) }
+}
+
+// The rest is about a search for space.
+
+const no_suite_yet: SuiteIds = Set.of(["?"])
+
+// This is for the definitions that are given a list of suites, and so ignore the proposal's own.
+pub spec fn deal_of(inquiry: Inquiry) -> Proposal {
+  Proposal {
+    deal: inquiry.deal,
+    tenant: inquiry.tenant,
+    businesses: inquiry.businesses,
+    area: inquiry.area,
+    suites: no_suite_yet,
+    term: inquiry.term,
+    signing: inquiry.signing,
+  }
+}
+
+// The two differ in nothing but their suites.
+pub spec fn is_same_deal(one: Proposal, other: Proposal) -> Bool {
+  identical(one, Proposal { ..other, suites: one.suites })
+}
+
+pub spec fn are_adjoining(records: Records, one: SuiteId, other: SuiteId) -> Bool {
+  lists_as_adjoining(records, one, other) or lists_as_adjoining(records, other, one)
+}
+
+// The suite is vacant, and no right would block the deal there.
+pub spec fn is_available(records: Records, deal: Proposal, suite: SuiteId) -> Bool {
+  records.suites.has(suite)
+    and is_vacant(records, deal, suite)
+    and not is_needed(records, deal, [suite], :waiver)
+}
+
+// Signing the deal for `suites` would break the clause at this position in the records.
+pub spec fn breaks_at(
+  records: Records,
+  deal: Proposal,
+  suites: [SuiteId],
+  at: Int,
+  suite: SuiteId,
+) -> Bool {
+  0 <= at < records.clauses.size
+    and would_break(
+      records,
+      deal,
+      suites,
+      records.clauses.key_at(at),
+      records.clauses.value_at(at),
+      suite,
+    )
+}
+
+// The block says what a check would, of any proposal that's this deal in the block's suites.
+pub spec fn is_judged_truly(block: Block, records: Records, deal: Proposal) -> Bool {
+  block.area.square_feet == total_area(records, block.suites)
+    and block.verdict != :blocked
+    and (block.verdict == :clear) == is_clear(records, deal, block.suites)
+    and is_by_seniority(block.offers)
+    and every moved: Proposal {
+      if is_same_deal(moved, deal) and moved.suites.keys() == block.suites {
+        lists_exactly(block.consents_needed, records, moved, :consent)
+          and lists_exactly(block.offers, records, moved, :offer)
+      }
+    }
+}
+
+// However the suites are split in two, a suite on one side adjoins a suite on the other. So each
+// can be reached from the others without leaving them.
+pub spec fn hangs_together(records: Records, suites: [SuiteId]) -> Bool {
+  opaque
+
+  every side: List<SuiteId> {
+    if splits(side, suites) { is_bridged(records, side, suites) }
+  }
+}
+
+pub spec fn splits(side: [SuiteId], suites: [SuiteId]) -> Bool {
+  (any suite in suites { side.has(suite) }) and any suite in suites { not side.has(suite) }
+}
+
+pub spec fn is_bridged(records: Records, side: [SuiteId], suites: [SuiteId]) -> Bool {
+  any inside in suites {
+    any outside in suites {
+      side.has(inside) and not side.has(outside) and are_adjoining(records, inside, outside)
+    }
+  }
+}
+
+pub spec fn rank(records: Records, suite: SuiteId) -> Int { records.suites.position(suite) else -1 }
+
+// These are suites of the building, each named once, in the order of its records.
+pub spec fn is_in_order(records: Records, suites: [SuiteId]) -> Bool {
+  (every suite in suites { records.suites.has(suite) }) and every i in 0..suites.size {
+    every j in 0..i { rank(records, suites[j]) < rank(records, suites[i]) }
+  }
+}
+
+pub spec fn is_block(records: Records, suites: [SuiteId]) -> Bool {
+  1 <= suites.size <= 6 and is_in_order(records, suites) and hangs_together(records, suites)
+}
+
+// The deal could go in this block, padded or not.
+pub spec fn would_do(records: Records, deal: Proposal, max_area: i128?, suites: [SuiteId]) -> Bool {
+  is_block(records, suites)
+    and not is_blocked(records, deal, suites)
+    and (if max_area is some(most) { total_area(records, suites) <= most } else { true })
+}
+
+pub spec fn is_sound_inquiry(records: Records, inquiry: Inquiry, max_area: i128?) -> Bool {
+  (if inquiry.suites is some(suites) { has_suites(records, suites) } else { true })
+    and has_businesses(records, inquiry.businesses)
+    and inquiry.signing <= inquiry.term.through
+    and (if max_area is some(most) { most >= inquiry.area } else { true })
 }

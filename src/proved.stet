@@ -1,14 +1,17 @@
-// Harms that must never happen. These are claims about real calls of `check`, and only their
-// proof steps use definitions.stet, so a mistake in a definition can't hide one of these harms.
+// Harms that must never happen. These are claims about real calls of `check` and `find`, and only
+// their proof steps use definitions.stet, so a mistake in a definition can't hide one of them.
 import time { Date }
 import ./building { Building, Records }
 import ./clause { Clause }
 import ./definitions
+import ./inquiry { Inquiry }
 import ./lease { Lease }
-import ./names { ClauseId, LeaseId, SuiteId }
+import ./lemmas
+import ./names { ClauseId, LeaseId, SuiteId, SuiteIds }
 import ./proposal { Proposal }
 import ./report { Finding, Report }
 import ./rights { check }
+import ./search { find }
 
 // A tenant never finds someone else in its suite, whatever has been waived.
 pub fn no_suite_is_let_twice(
@@ -181,6 +184,40 @@ pub fn a_suggestion_holds_up(building: Building, proposal: Proposal, index: Int)
 
   second_report = check(building, moved) catch _ { return false }
   second_report.verdict == :clear
+}
+
+// A leasing agent who moves the deal to a listed block gets the verdict that the list gave, and is
+// never told that it's blocked. Nobody has to be asked who wasn't listed, or the other way around.
+pub fn a_listed_block_holds_up(
+  building: Building,
+  inquiry: Inquiry,
+  max_area: i128?,
+  index: Int,
+  suites: SuiteIds,
+  id: ClauseId,
+  suite: SuiteId,
+) -> Bool {
+  claim if succeeds { result }
+
+  listing = find(building, inquiry, max_area)
+  block = listing.blocks.get(index) else return true
+  if suites.keys() != block.suites { return true }
+  moved = inquiry.moved_to(suites)
+  spec records = building.records
+  spec deal = definitions.deal_of(inquiry)
+  prove definitions.is_same_deal(moved, deal)
+  prove definitions.is_judged_truly(block, records, deal)
+    and definitions.would_do(records, deal, max_area, block.suites)
+  proof lemmas.same_verdict(records, moved, deal, block.suites)
+  report = check(building, moved) catch _ { return false }
+  proof lemmas.same_findings(
+    report.consents_needed, block.consents_needed, records, moved, :consent, id, suite,
+  )
+  proof lemmas.same_findings(report.offers, block.offers, records, moved, :offer, id, suite)
+  report.verdict == block.verdict
+    and report.verdict != :blocked
+    and names(report.consents_needed, id, suite) == names(block.consents_needed, id, suite)
+    and names(report.offers, id, suite) == names(block.offers, id, suite)
 }
 
 // proved.tests shows that this is true of the spec's own examples.

@@ -35,6 +35,8 @@ pub fn describe(proposal: Proposal, report: Report) -> Text {
 }
 
 pub fn describe_listing(inquiry: Inquiry, max_area: i128?, listing: Listing) -> Text {
+  claim never panics
+
   var text = ""
   deal = "deal {inquiry.deal} for {inquiry.tenant}"
   least = inquiry.area.with_commas()

@@ -1,7 +1,11 @@
 // Works out once what each suite would mean for a deal, so that a search can judge many blocks of
 // them without going back through all of the records.
 import ./building { Records }
+import ./definitions {
+  are_adjoining, breaks_at, deal_of, is_available, is_same_deal, is_sound, names_the_deal, need_of,
+}
 import ./inquiry { Inquiry }
+import ./lemmas
 import ./names { ClauseId, SuiteId, SuiteIds }
 import ./proposal { Proposal }
 import ./rights { is_in_the_way }
@@ -22,6 +26,10 @@ pub data Ask {
 pub type Vacancies = Map<SuiteId, Vacancy>
 
 pub fn survey(records: Records, inquiry: Inquiry) -> Vacancies {
+  proved require is_sound(records)
+  claim never panics
+  claim is_survey(result, records, deal_of(inquiry))
+
   var vacancies = Map<SuiteId, Vacancy>()
   for suite, _ in records.suites {
     if find_vacancy(records, inquiry, suite) is some(vacancy) { vacancies[suite] = vacancy }
@@ -31,10 +39,26 @@ pub fn survey(records: Records, inquiry: Inquiry) -> Vacancies {
 }
 
 fn find_vacancy(records: Records, inquiry: Inquiry, suite: SuiteId) -> Vacancy? {
+  proved require is_sound(records), records.suites.has(suite)
+  spec deal = deal_of(inquiry)
+  claim never panics
+  claim (result is not none) == is_available(records, deal, suite)
+  claim if result is some(vacancy) { describes(vacancy, records, deal, suite) }
+
   alone = inquiry.moved_to(Set.of([suite]))
+  prove alone.suites.keys() == [suite]
+  prove is_same_deal(alone, deal)
+  proof lemmas.own_suites_are_ignored(records, alone, deal, [suite])
   if records.leases.any((_, lease) => lease.occupies(suite, alone.term)) { return none }
   var asks = List<Ask>()
   for position in 0..records.clauses.size {
+    invariant every ask in asks { is_true_ask(ask, records, deal, suite) }
+    invariant every at in 0..position {
+      if breaks_at(records, deal, [suite], at, suite) {
+        need_of(records.clauses.value_at(at)) != :waiver and any ask in asks { ask.clause == at }
+      }
+    }
+
     id = records.clauses.key_at(position)
     clause = records.clauses.value_at(position)
     if not is_in_the_way(records, alone, id, clause, suite) { continue }
@@ -52,6 +76,8 @@ fn find_packages(
   id: ClauseId,
   suite: SuiteId,
 ) -> List<SuiteIds> {
+  claim are_the_packages(result, records, alone, id, suite)
+
   records.waivers
     .filter(
       (_, waiver) => waiver.clause == id and waiver.suites.has(suite) and waiver.is_for(alone)
@@ -60,11 +86,17 @@ fn find_packages(
 }
 
 fn find_neighbors(records: Records, id: SuiteId) -> List<SuiteId> {
+  proved require records.suites.has(id)
+  claim never panics
+  claim are_the_neighbors(result, records, id)
+
   listed = records.suites[id].adjoins
   records.suites.filter((other, suite) => listed.has(other) or suite.adjoins.has(id)).keys()
 }
 
 fn Ask.is_owed(self, block: [SuiteId]) -> Bool {
+  claim result == is_still_owed(self, block)
+
   not @packages.any(package => is_within(package, block))
 }
 
@@ -82,9 +114,36 @@ pub fn has_split_package(vacancies: Vacancies, block: [SuiteId]) -> Bool {
 // Returns the position of each clause that needs a consent or an offer if the deal has the block,
 // with the suites where it does.
 pub fn clauses_owed(vacancies: Vacancies, block: [SuiteId]) -> Map<Int, List<SuiteId>> {
+  proved require every suite in block { vacancies.has(suite) }
+  claim never panics
+  claim every _, suites in result { suites.size > 0 }
+  claim every at: Int {
+    every suite: SuiteId {
+      is_noted(result, at, suite) == (block.has(suite) and owes(vacancies, block, at, suite))
+    }
+  }
+
   var owed = Map<Int, List<SuiteId>>()
-  for suite in block {
-    for ask in vacancies[suite].asks {
+  for done, suite in block {
+    invariant every _, suites in owed { suites.size > 0 }
+    invariant every at: Int {
+      every other: SuiteId {
+        is_noted(owed, at, other)
+          == (block[..done].has(other) and owes(vacancies, block, at, other))
+      }
+    }
+
+    asks = vacancies[suite].asks
+    for index, ask in asks {
+      invariant every _, suites in owed { suites.size > 0 }
+      invariant every at: Int {
+        every other: SuiteId {
+          is_noted(owed, at, other)
+            == ((block[..done].has(other) and owes(vacancies, block, at, other))
+              or (other == suite and has_ask(asks[..index], block, at)))
+        }
+      }
+
       if ask.is_owed(block) { owed.get_or_insert(ask.clause, []).push(suite) }
     }
   }
@@ -102,4 +161,105 @@ pub fn count_steps(vacancies: Vacancies, block: [SuiteId]) -> Int {
   }
 
   owed.size
+}
+
+// What the claims say of a survey.
+
+pub spec fn is_survey(vacancies: Vacancies, records: Records, deal: Proposal) -> Bool {
+  (every suite: SuiteId { vacancies.has(suite) == is_available(records, deal, suite) })
+    and every suite, vacancy in vacancies { describes(vacancy, records, deal, suite) }
+}
+
+pub spec fn describes(vacancy: Vacancy, records: Records, deal: Proposal, suite: SuiteId) -> Bool {
+  are_the_neighbors(vacancy.neighbors, records, suite)
+    and (every ask in vacancy.asks { is_true_ask(ask, records, deal, suite) })
+    and every at in 0..records.clauses.size {
+      if breaks_at(records, deal, [suite], at, suite) {
+        any ask in vacancy.asks { ask.clause == at }
+      }
+    }
+}
+
+pub spec fn are_the_neighbors(neighbors: [SuiteId], records: Records, suite: SuiteId) -> Bool {
+  every other: SuiteId {
+    neighbors.has(other) == (records.suites.has(other) and are_adjoining(records, suite, other))
+  }
+}
+
+spec fn is_true_ask(ask: Ask, records: Records, deal: Proposal, suite: SuiteId) -> Bool {
+  breaks_at(records, deal, [suite], ask.clause, suite)
+    and are_the_packages(ask.packages, records, deal, records.clauses.key_at(ask.clause), suite)
+}
+
+spec fn are_the_packages(
+  packages: [SuiteIds],
+  records: Records,
+  deal: Proposal,
+  id: ClauseId,
+  suite: SuiteId,
+) -> Bool {
+  (every package in packages {
+    any _, waiver in records.waivers {
+      waiver.clause == id
+        and waiver.suites.has(suite)
+        and names_the_deal(waiver, deal)
+        and identical(waiver.suites, package)
+    }
+  })
+    and every _, waiver in records.waivers {
+      if waiver.clause == id and waiver.suites.has(suite) and names_the_deal(waiver, deal) {
+        any package in packages { identical(waiver.suites, package) }
+      }
+    }
+}
+
+pub spec fn owes(vacancies: Vacancies, block: [SuiteId], at: Int, suite: SuiteId) -> Bool {
+  vacancies.get(suite) is some(vacancy) and has_ask(vacancy.asks, block, at)
+}
+
+spec fn has_ask(asks: [Ask], block: [SuiteId], at: Int) -> Bool {
+  any ask in asks { ask.clause == at and is_still_owed(ask, block) }
+}
+
+pub spec fn is_noted(owed: Map<Int, List<SuiteId>>, at: Int, suite: SuiteId) -> Bool {
+  owed.get(at) is some(suites) and suites.has(suite)
+}
+
+spec fn is_still_owed(ask: Ask, block: [SuiteId]) -> Bool {
+  every package in ask.packages {
+    any suite in package { not block.has(suite) }
+  }
+}
+
+proof fn ask_is_exact(
+  ask: Ask,
+  records: Records,
+  deal: Proposal,
+  block: [SuiteId],
+  suite: SuiteId,
+) {
+  require is_true_ask(ask, records, deal, suite), block.has(suite)
+  claim is_still_owed(ask, block) == breaks_at(records, deal, block, ask.clause, suite)
+}
+
+// A survey knows just what the records would say of any block.
+pub proof fn survey_is_exact(
+  vacancies: Vacancies,
+  records: Records,
+  deal: Proposal,
+  block: [SuiteId],
+  at: Int,
+  suite: SuiteId,
+) {
+  require is_survey(vacancies, records, deal), block.has(suite), vacancies.has(suite)
+  claim owes(vacancies, block, at, suite) == breaks_at(records, deal, block, at, suite)
+
+  prove describes(vacancies[suite], records, deal, suite)
+
+  lemmas.more_suites_break_no_more(records, deal, [suite], block, at, suite)
+  prove every ask in vacancies[suite].asks {
+    is_still_owed(ask, block) == breaks_at(records, deal, block, ask.clause, suite)
+  } by {
+    ask_is_exact(ask, records, deal, block, suite)
+  }
 }

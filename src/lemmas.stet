@@ -1,0 +1,119 @@
+// Facts about definitions.stet that the proofs of a search use.
+import ./building { Records }
+import ./clause { Need }
+import ./definitions {
+  are_adjoining, breaks_at, hangs_together, is_available, is_blocked, is_bridged, is_broken,
+  is_clear, is_same_deal, lists_exactly, need_of, splits, total_area, would_break,
+}
+import ./names { ClauseId, SuiteId }
+import ./proposal { Proposal }
+import ./report { Finding }
+
+pub proof fn own_suites_are_ignored(
+  records: Records,
+  one: Proposal,
+  other: Proposal,
+  suites: [SuiteId],
+) {
+  require is_same_deal(one, other)
+  claim every id, clause in records.clauses {
+    every suite: SuiteId {
+      would_break(records, one, suites, id, clause, suite)
+        == would_break(records, other, suites, id, clause, suite)
+    }
+  }
+}
+
+pub proof fn same_verdict(records: Records, one: Proposal, other: Proposal, suites: [SuiteId]) {
+  require is_same_deal(one, other)
+  claim is_blocked(records, one, suites) == is_blocked(records, other, suites)
+  claim is_clear(records, one, suites) == is_clear(records, other, suites)
+
+  own_suites_are_ignored(records, one, other, suites)
+}
+
+spec fn names(findings: [Finding], id: ClauseId, suite: SuiteId) -> Bool {
+  any finding in findings { finding.clause == id and finding.suites.has(suite) }
+}
+
+pub proof fn same_findings(
+  one: [Finding],
+  other: [Finding],
+  records: Records,
+  moved: Proposal,
+  need: Need,
+  id: ClauseId,
+  suite: SuiteId,
+) {
+  require lists_exactly(one, records, moved, need), lists_exactly(other, records, moved, need)
+  claim names(one, id, suite) == names(other, id, suite)
+
+  if records.clauses.get(id) is some(clause) {
+    prove if names(one, id, suite) or names(other, id, suite) {
+      need_of(clause) == need and is_broken(records, moved, id, clause)
+    }
+  }
+}
+
+// In any one suite, a deal that gains others can only gain waivers.
+pub proof fn more_suites_break_no_more(
+  records: Records,
+  deal: Proposal,
+  part: [SuiteId],
+  whole: [SuiteId],
+  at: Int,
+  suite: SuiteId,
+) {
+  require every other in part { whole.has(other) }
+  claim if breaks_at(records, deal, whole, at, suite) { breaks_at(records, deal, part, at, suite) }
+}
+
+// What blocks a deal in one suite doesn't depend on its other suites.
+pub proof fn blocked_suite_by_suite(records: Records, deal: Proposal, suites: [SuiteId]) {
+  require every suite in suites { records.suites.has(suite) }
+  claim (not is_blocked(records, deal, suites))
+    == (total_area(records, suites) >= deal.area
+      and every suite in suites { is_available(records, deal, suite) })
+
+  prove every id, clause in records.clauses {
+    every suite in suites {
+      if need_of(clause) == :waiver {
+        would_break(records, deal, suites, id, clause, suite)
+          == would_break(records, deal, [suite], id, clause, suite)
+      }
+    }
+  }
+}
+
+pub proof fn one_suite_hangs_together(records: Records, suite: SuiteId) {
+  claim hangs_together(records, [suite])
+}
+
+// The child has the parent's suites, and this one.
+pub spec fn is_child(child: [SuiteId], parent: [SuiteId], suite: SuiteId) -> Bool {
+  child.size == parent.size + 1
+    and every other: SuiteId { child.has(other) == (parent.has(other) or other == suite) }
+}
+
+pub proof fn child_hangs_together(
+  records: Records,
+  child: [SuiteId],
+  parent: [SuiteId],
+  member: SuiteId,
+  suite: SuiteId,
+) {
+  require hangs_together(records, parent), is_child(child, parent, suite)
+  require parent.has(member), are_adjoining(records, member, suite)
+  claim hangs_together(records, child)
+
+  prove child.has(member) and child.has(suite)
+  prove every side: List<SuiteId> {
+    if splits(side, child) { is_bridged(records, side, child) }
+  } by {
+    if splits(side, parent) {
+      prove is_bridged(records, side, parent)
+    } else {
+      prove side.has(member) != side.has(suite)
+    }
+  }
+}
