@@ -523,6 +523,48 @@ pub spec fn would_do(records: Records, deal: Proposal, max_area: i128?, suites: 
     and (if max_area is some(most) { total_area(records, suites) <= most } else { true })
 }
 
+// The clause at this position would be listed by a check of the deal in these suites.
+pub spec fn is_step(records: Records, deal: Proposal, suites: [SuiteId], at: Int) -> Bool {
+  any suite in suites { breaks_at(records, deal, suites, at, suite) }
+}
+
+// If the deal isn't blocked, each clause that it would break needs a consent or an offer.
+pub spec fn step_count(records: Records, deal: Proposal, suites: [SuiteId]) -> Int {
+  opaque
+
+  range_list(0, records.clauses.size).count(at => is_step(records, deal, suites, at))
+}
+
+pub spec fn is_within(part: [SuiteId], whole: [SuiteId]) -> Bool {
+  every suite in part { whole.has(suite) }
+}
+
+// The part is a smaller block that's also large enough, and has no more steps.
+pub spec fn shows_padding(
+  records: Records,
+  deal: Proposal,
+  part: [SuiteId],
+  suites: [SuiteId],
+) -> Bool {
+  is_block(records, part)
+    and is_within(part, suites)
+    and part.size < suites.size
+    and total_area(records, part) >= deal.area
+    and step_count(records, deal, part) <= step_count(records, deal, suites)
+}
+
+pub spec fn qualifies(
+  records: Records,
+  deal: Proposal,
+  max_area: i128?,
+  suites: [SuiteId],
+) -> Bool {
+  opaque
+
+  would_do(records, deal, max_area, suites)
+    and every part: List<SuiteId> { not shows_padding(records, deal, part, suites) }
+}
+
 pub spec fn is_sound_inquiry(records: Records, inquiry: Inquiry, max_area: i128?) -> Bool {
   (if inquiry.suites is some(suites) { has_suites(records, suites) } else { true })
     and has_businesses(records, inquiry.businesses)

@@ -1,10 +1,19 @@
 // Puts vacant suites together into blocks, one adjoining suite at a time.
+part proofs/growth
+
 import ./building { Records }
-import ./definitions { deal_of, is_block, is_in_order, rank, total_area }
+import ./definitions {
+  are_adjoining, deal_of, hangs_together, is_block, is_bridged, is_in_order, is_within, qualifies,
+  rank, shows_padding, splits, total_area, would_do,
+}
 import ./inquiry { Inquiry }
 import ./lemmas { is_child }
 import ./names { SuiteId }
-import ./vacancy { Vacancies, are_the_neighbors, has_split_package, is_survey }
+import ./proposal { Proposal }
+import ./vacancy {
+  Vacancies, are_the_neighbors, growing_saves_nothing, has_split_package, has_whole_packages,
+  is_survey,
+}
 
 pub const max_suites = 6
 
@@ -17,10 +26,14 @@ pub fn grow(records: Records, inquiry: Inquiry, max_area: i128?, vacancies: Vaca
   proved require is_survey(vacancies, records, deal)
   claim never panics
   claim are_vacant_blocks(result, records, vacancies)
+  claim every block: List<SuiteId> {
+    if qualifies(records, deal, max_area, block) { result.has(block) }
+  }
 
   var blocks = Set<List<SuiteId>>()
   for suite, _ in vacancies {
     invariant are_vacant_blocks(blocks, records, vacancies)
+    invariant every other, _ in vacancies { _rest.has(other) or blocks.has([other]) }
 
     proof lemmas.one_suite_hangs_together(records, suite)
     blocks.add([suite])
@@ -28,15 +41,34 @@ pub fn grow(records: Records, inquiry: Inquiry, max_area: i128?, vacancies: Vaca
 
   for size in 1..max_suites {
     invariant are_vacant_blocks(blocks, records, vacancies)
+    invariant every suite, _ in vacancies { blocks.has([suite]) }
+    invariant is_grown_below(size, blocks, records, deal, max_area, vacancies)
 
+    spec before = blocks
     parents = blocks.keys().filter(block => block.size == size)
-    for parent in parents {
+    for done, parent in parents {
       invariant are_vacant_blocks(blocks, records, vacancies)
+      invariant only_adds(before, blocks, size + 1)
+      invariant every block in parents[..done] {
+        if could_grow(block, records, deal, max_area, vacancies) {
+          has_children(blocks, block, records, vacancies)
+        }
+      }
 
       if is_worth_growing(records, inquiry, max_area, vacancies, parent) {
+        spec earlier = blocks
         add_children(edit blocks, records, vacancies, parent)
+        proof children_stay(earlier, blocks, records, vacancies)
       }
     }
+
+    proof children_stay(before, blocks, records, vacancies)
+  }
+
+  prove every block: List<SuiteId> {
+    if qualifies(records, deal, max_area, block) { blocks.has(block) }
+  } by {
+    is_reached(blocks, records, deal, max_area, vacancies, block)
   }
 
   blocks
@@ -51,6 +83,10 @@ fn is_worth_growing(
   vacancies: Vacancies,
   block: [SuiteId],
 ) -> Bool {
+  proved require is_vacant_block(block, records, vacancies)
+  claim never panics
+  claim result == could_grow(block, records, deal_of(inquiry), max_area, vacancies)
+
   area = area_of(records, block)
   is_at_most(area, max_area) and (area < inquiry.area or has_split_package(vacancies, block))
 }
@@ -64,12 +100,22 @@ fn add_children(edit blocks: Blocks, records: Records, vacancies: Vacancies, par
 
   claim never panics
   claim are_vacant_blocks(blocks, records, vacancies)
+  claim only_adds(old blocks, blocks, parent.size + 1)
+  claim has_children(blocks, parent, records, vacancies)
 
-  for suite in parent {
+  for done, suite in parent {
     invariant are_vacant_blocks(blocks, records, vacancies)
+    invariant only_adds(old blocks, blocks, parent.size + 1)
+    invariant every member in parent[..done] {
+      every other in vacancies[member].neighbors { has_child(blocks, parent, vacancies, other) }
+    }
 
-    for neighbor in vacancies[suite].neighbors {
+    spec before = blocks
+    neighbors = vacancies[suite].neighbors
+    for index, neighbor in neighbors {
       invariant are_vacant_blocks(blocks, records, vacancies)
+      invariant only_adds(before, blocks, parent.size + 1)
+      invariant every other in neighbors[..index] { has_child(blocks, parent, vacancies, other) }
 
       if parent.has(neighbor) or not vacancies.has(neighbor) { continue }
       child = with_suite(records, parent, neighbor)

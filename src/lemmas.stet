@@ -3,7 +3,8 @@ import ./building { Records }
 import ./clause { Need }
 import ./definitions {
   are_adjoining, breaks_at, hangs_together, is_available, is_blocked, is_bridged, is_broken,
-  is_clear, is_same_deal, lists_exactly, need_of, splits, total_area, would_break,
+  is_clear, is_in_order, is_same_deal, is_step, is_within, lists_exactly, need_of, rank, splits,
+  step_count, total_area, would_break,
 }
 import ./names { ClauseId, SuiteId }
 import ./proposal { Proposal }
@@ -116,4 +117,24 @@ pub proof fn child_hangs_together(
       prove side.has(member) != side.has(suite)
     }
   }
+}
+
+// A part that has all of a block's suites is that block. Any other is shorter.
+pub proof fn part_is_whole_or_shorter(records: Records, part: [SuiteId], whole: [SuiteId]) {
+  require is_in_order(records, part), is_in_order(records, whole), is_within(part, whole)
+  claim if is_within(whole, part) { part == whole } else { part.size < whole.size }
+  claim total_area(records, part) <= total_area(records, whole)
+
+  spec kept = whole.filter(suite => part.has(suite))
+  prove is_in_order(records, kept)
+  same_members_sorted(part, kept, (one, other) => rank(records, one) < rank(records, other))
+  prove total_area(records, kept) <= total_area(records, whole)
+}
+
+pub proof fn no_more_steps(records: Records, deal: Proposal, part: [SuiteId], whole: [SuiteId]) {
+  require every at in 0..records.clauses.size {
+    if is_step(records, deal, part, at) { is_step(records, deal, whole, at) }
+  }
+
+  claim step_count(records, deal, part) <= step_count(records, deal, whole)
 }

@@ -2,7 +2,8 @@
 // them without going back through all of the records.
 import ./building { Records }
 import ./definitions {
-  are_adjoining, breaks_at, deal_of, is_available, is_same_deal, is_sound, names_the_deal, need_of,
+  are_adjoining, breaks_at, deal_of, is_available, is_same_deal, is_sound, is_within,
+  names_the_deal, need_of, step_count,
 }
 import ./inquiry { Inquiry }
 import ./lemmas
@@ -97,16 +98,20 @@ fn find_neighbors(records: Records, id: SuiteId) -> List<SuiteId> {
 fn Ask.is_owed(self, block: [SuiteId]) -> Bool {
   claim result == is_still_owed(self, block)
 
-  not @packages.any(package => is_within(package, block))
+  not @packages.any(package => is_inside(package, block))
 }
 
-fn is_within(package: SuiteIds, block: [SuiteId]) -> Bool { package.all(suite => block.has(suite)) }
+fn is_inside(package: SuiteIds, block: [SuiteId]) -> Bool { package.all(suite => block.has(suite)) }
 
 // Says whether the block has some of the suites that a holder turned down together, but not all.
 pub fn has_split_package(vacancies: Vacancies, block: [SuiteId]) -> Bool {
+  proved require every suite in block { vacancies.has(suite) }
+  claim never panics
+  claim result == not has_whole_packages(vacancies, block)
+
   block.any(
     suite => vacancies[suite].asks.any(
-      ask => not ask.packages.all(package => is_within(package, block))
+      ask => not ask.packages.all(package => is_inside(package, block))
     )
   )
 }
@@ -231,6 +236,18 @@ spec fn is_still_owed(ask: Ask, block: [SuiteId]) -> Bool {
   }
 }
 
+pub spec fn has_whole_packages(vacancies: Vacancies, block: [SuiteId]) -> Bool {
+  every suite in block {
+    if vacancies.get(suite) is some(vacancy) {
+      every ask in vacancy.asks {
+        every package in ask.packages {
+          every other in package { block.has(other) }
+        }
+      }
+    }
+  }
+}
+
 proof fn ask_is_exact(
   ask: Ask,
   records: Records,
@@ -262,4 +279,28 @@ pub proof fn survey_is_exact(
   } by {
     ask_is_exact(ask, records, deal, block, suite)
   }
+}
+
+// If a block splits no package, no suite that's added to it can save a step.
+pub proof fn growing_saves_nothing(
+  vacancies: Vacancies,
+  records: Records,
+  deal: Proposal,
+  part: [SuiteId],
+  whole: [SuiteId],
+) {
+  require is_survey(vacancies, records, deal), has_whole_packages(vacancies, part)
+  require is_within(part, whole), every suite in whole { vacancies.has(suite) }
+  claim step_count(records, deal, part) <= step_count(records, deal, whole)
+
+  prove every at in 0..records.clauses.size {
+    every suite in part {
+      if breaks_at(records, deal, part, at, suite) { breaks_at(records, deal, whole, at, suite) }
+    }
+  } by {
+    survey_is_exact(vacancies, records, deal, part, at, suite)
+    survey_is_exact(vacancies, records, deal, whole, at, suite)
+  }
+
+  lemmas.no_more_steps(records, deal, part, whole)
 }

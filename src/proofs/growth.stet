@@ -1,0 +1,152 @@
+// Why growing reaches every block that qualifies.
+part of growth
+
+spec fn could_grow(
+  block: [SuiteId],
+  records: Records,
+  deal: Proposal,
+  max_area: i128?,
+  vacancies: Vacancies,
+) -> Bool {
+  (if max_area is some(most) { total_area(records, block) <= most } else { true })
+    and (total_area(records, block) < deal.area or not has_whole_packages(vacancies, block))
+}
+
+// No block was lost, and any that's new has this size.
+spec fn only_adds(before: Blocks, after: Blocks, size: Int) -> Bool {
+  (every block in before { after.has(block) })
+    and every block in after { before.has(block) or block.size == size }
+}
+
+// If the suite could be added to the parent, it has been.
+spec fn has_child(blocks: Blocks, parent: [SuiteId], vacancies: Vacancies, suite: SuiteId) -> Bool {
+  parent.has(suite)
+    or not vacancies.has(suite)
+    or any child in blocks { is_child(child, parent, suite) }
+}
+
+spec fn has_children(
+  blocks: Blocks,
+  parent: [SuiteId],
+  records: Records,
+  vacancies: Vacancies,
+) -> Bool {
+  opaque
+
+  every member in parent {
+    every suite: SuiteId {
+      if are_adjoining(records, member, suite) { has_child(blocks, parent, vacancies, suite) }
+    }
+  }
+}
+
+spec fn is_grown_below(
+  size: Int,
+  blocks: Blocks,
+  records: Records,
+  deal: Proposal,
+  max_area: i128?,
+  vacancies: Vacancies,
+) -> Bool {
+  every block in blocks {
+    if block.size < size and could_grow(block, records, deal, max_area, vacancies) {
+      has_children(blocks, block, records, vacancies)
+    }
+  }
+}
+
+proof fn children_stay(before: Blocks, after: Blocks, records: Records, vacancies: Vacancies) {
+  require every block in before { after.has(block) }
+  claim every parent in before {
+    if has_children(before, parent, records, vacancies) {
+      has_children(after, parent, records, vacancies)
+    }
+  }
+
+  prove every parent in before {
+    every suite: SuiteId {
+      if has_child(before, parent, vacancies, suite) { has_child(after, parent, vacancies, suite) }
+    }
+  }
+}
+
+proof fn is_reached(
+  blocks: Blocks,
+  records: Records,
+  deal: Proposal,
+  max_area: i128?,
+  vacancies: Vacancies,
+  target: List<SuiteId>,
+) {
+  require is_survey(vacancies, records, deal), are_vacant_blocks(blocks, records, vacancies)
+  require every suite, _ in vacancies { blocks.has([suite]) }
+  require is_grown_below(max_suites, blocks, records, deal, max_area, vacancies)
+  require qualifies(records, deal, max_area, target)
+  claim blocks.has(target)
+
+  prove would_do(records, deal, max_area, target)
+
+  lemmas.blocked_suite_by_suite(records, deal, target)
+  prove vacancies.has(target[0])
+  is_reached_from(blocks, records, deal, max_area, vacancies, target, [target[0]])
+}
+
+// Each smaller part of the target was worth growing, since the target would otherwise be padded.
+proof fn is_reached_from(
+  blocks: Blocks,
+  records: Records,
+  deal: Proposal,
+  max_area: i128?,
+  vacancies: Vacancies,
+  target: List<SuiteId>,
+  part: List<SuiteId>,
+) {
+  require is_survey(vacancies, records, deal), are_vacant_blocks(blocks, records, vacancies)
+  require is_grown_below(max_suites, blocks, records, deal, max_area, vacancies)
+  require qualifies(records, deal, max_area, target), is_vacant_block(target, records, vacancies)
+  require blocks.has(part), is_within(part, target)
+  claim blocks.has(target)
+  decreases max_suites - part.size
+
+  prove is_vacant_block(part, records, vacancies)
+
+  lemmas.part_is_whole_or_shorter(records, part, target)
+  if is_within(target, part) { return }
+  prove not shows_padding(records, deal, part, target) and would_do(records, deal, max_area, target)
+  if has_whole_packages(vacancies, part) {
+    growing_saves_nothing(vacancies, records, deal, part, target)
+  }
+
+  prove could_grow(part, records, deal, max_area, vacancies)
+  some_child_is_within(blocks, records, vacancies, target, part)
+  if blocks.keys().first_where(child => child.size == part.size + 1 and is_within(child, target))
+      is some(child) {
+    is_reached_from(blocks, records, deal, max_area, vacancies, target, child)
+  }
+}
+
+// The target hangs together, so another of its suites adjoins the part.
+proof fn some_child_is_within(
+  blocks: Blocks,
+  records: Records,
+  vacancies: Vacancies,
+  target: List<SuiteId>,
+  part: List<SuiteId>,
+) {
+  require hangs_together(records, target), every suite in target { vacancies.has(suite) }
+  require has_children(blocks, part, records, vacancies)
+  require part.size > 0, is_within(part, target), not is_within(target, part)
+  claim any child in blocks.keys() { child.size == part.size + 1 and is_within(child, target) }
+
+  prove target.has(part[0]) and splits(part, target)
+  prove is_bridged(records, part, target)
+  prove any suite in target {
+    not part.has(suite) and has_child(blocks, part, vacancies, suite)
+  }
+
+  prove every suite in target {
+    every child in blocks {
+      if is_child(child, part, suite) { is_within(child, target) }
+    }
+  }
+}
