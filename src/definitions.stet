@@ -565,6 +565,22 @@ pub spec fn qualifies(
     and every part: List<SuiteId> { not shows_padding(records, deal, part, suites) }
 }
 
+// These are all the blocks that qualify, once each, and no others.
+pub spec fn are_the_blocks(
+  blocks: [Block],
+  records: Records,
+  deal: Proposal,
+  max_area: i128?,
+) -> Bool {
+  (every block in blocks { qualifies(records, deal, max_area, block.suites) })
+    and (every suites: List<SuiteId> {
+      if qualifies(records, deal, max_area, suites) {
+        any block in blocks { block.suites == suites }
+      }
+    })
+    and blocks.all_distinct(block => block.suites)
+}
+
 pub spec fn is_sound_inquiry(records: Records, inquiry: Inquiry, max_area: i128?) -> Bool {
   (if inquiry.suites is some(suites) { has_suites(records, suites) } else { true })
     and has_businesses(records, inquiry.businesses)

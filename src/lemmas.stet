@@ -3,8 +3,8 @@ import ./building { Records }
 import ./clause { Need }
 import ./definitions {
   are_adjoining, breaks_at, hangs_together, is_available, is_blocked, is_bridged, is_broken,
-  is_clear, is_in_order, is_same_deal, is_step, is_within, lists_exactly, need_of, rank, splits,
-  step_count, total_area, would_break,
+  is_clear, is_in_order, is_same_deal, is_step, is_within, lists_exactly, need_of, qualifies, rank,
+  shows_padding, splits, step_count, total_area, would_break, would_do,
 }
 import ./names { ClauseId, SuiteId }
 import ./proposal { Proposal }
@@ -137,4 +137,76 @@ pub proof fn no_more_steps(records: Records, deal: Proposal, part: [SuiteId], wh
   }
 
   claim step_count(records, deal, part) <= step_count(records, deal, whole)
+}
+
+pub proof fn steps_are_counted(
+  records: Records,
+  deal: Proposal,
+  suites: [SuiteId],
+  steps: Set<Int>,
+) {
+  require every at: Int { steps.has(at) == is_step(records, deal, suites, at) }
+  claim steps.size == step_count(records, deal, suites)
+
+  spec positions = range_list(0, records.clauses.size)
+  spec counted = positions.filter(at => is_step(records, deal, suites, at))
+  prove counted.size == step_count(records, deal, suites)
+  prove every at in steps { 0 <= at < positions.size and positions[at] == at }
+  prove every at in steps { counted.has(at) }
+  pigeonhole(steps.keys(), at => at, counted)
+  prove every at in counted { 0 <= at < records.clauses.size and steps.has(at) }
+  pigeonhole(counted, at => at, steps.keys())
+}
+
+// Taking the padding out of a block that would do leaves one that qualifies, with no more steps.
+pub proof fn some_part_qualifies(
+  records: Records,
+  deal: Proposal,
+  max_area: i128?,
+  suites: List<SuiteId>,
+) {
+  require would_do(records, deal, max_area, suites)
+  claim any part: List<SuiteId> {
+    qualifies(records, deal, max_area, part) and is_as_good(records, deal, part, suites)
+  }
+
+  decreases suites.size
+
+  prove is_as_good(records, deal, suites, suites)
+  prove every smaller: List<SuiteId> {
+    if shows_padding(records, deal, smaller, suites) {
+      any part: List<SuiteId> {
+        qualifies(records, deal, max_area, part) and is_as_good(records, deal, part, suites)
+      }
+    }
+  } by {
+    part_would_do(records, deal, max_area, smaller, suites)
+    some_part_qualifies(records, deal, max_area, smaller)
+  }
+}
+
+pub proof fn part_would_do(
+  records: Records,
+  deal: Proposal,
+  max_area: i128?,
+  part: [SuiteId],
+  suites: [SuiteId],
+) {
+  require would_do(records, deal, max_area, suites), shows_padding(records, deal, part, suites)
+  claim would_do(records, deal, max_area, part)
+
+  part_is_whole_or_shorter(records, part, suites)
+  blocked_suite_by_suite(records, deal, suites)
+  blocked_suite_by_suite(records, deal, part)
+}
+
+pub spec fn is_as_good(
+  records: Records,
+  deal: Proposal,
+  part: [SuiteId],
+  suites: [SuiteId],
+) -> Bool {
+  is_within(part, suites)
+    and part.size <= suites.size
+    and step_count(records, deal, part) <= step_count(records, deal, suites)
 }

@@ -4,9 +4,10 @@ part proofs/search
 import ./building { Building, Records }
 import ./clause { Need }
 import ./definitions {
-  breaks_at, deal_of, grant_day, is_accurate, is_block, is_blocked, is_broken, is_clear,
-  is_judged_truly, is_same_deal, is_sound, is_sound_clause, is_sound_inquiry, lists_exactly,
-  need_of, would_break, would_do,
+  are_the_blocks, breaks_at, deal_of, grant_day, is_accurate, is_blocked, is_broken, is_clear,
+  is_in_order, is_judged_truly, is_same_deal, is_sound, is_sound_clause, is_sound_inquiry,
+  is_within, lists_exactly, need_of, qualifies, shows_padding, step_count, total_area, would_break,
+  would_do,
 }
 import ./growth { area_of, grow, is_at_most, position_of }
 import ./input { Invalid }
@@ -18,7 +19,7 @@ import ./proposal { Proposal }
 import ./report { Finding }
 import ./rights { finding_of }
 import ./vacancy {
-  Vacancies, clauses_owed, count_steps, is_noted, is_survey, survey, survey_is_exact,
+  Vacancies, clauses_owed, is_noted, is_survey, owes, steps_owed, survey, survey_is_exact,
 }
 
 // Fails for the same mistakes as `rights.check`, or if `max_area` is less than the inquiry's area.
@@ -35,6 +36,8 @@ pub fn find(building: Building, inquiry: Inquiry, max_area: i128? = none) -> Lis
     }
   }
 
+  claim if succeeds { are_the_blocks(result.blocks, on_file, deal, max_area) }
+
   building.verify_inquiry(inquiry)
   if max_area is some(most) and most < inquiry.area {
     fail Invalid { place: "area", problem: :above_max_area(most) }
@@ -43,16 +46,19 @@ pub fn find(building: Building, inquiry: Inquiry, max_area: i128? = none) -> Lis
   records = building.records
   vacancies = survey(records, inquiry)
   candidates = find_candidates(records, inquiry, max_area, vacancies)
+  ranked = shortlist(records, inquiry, max_area, candidates)
   var blocks = List<Block>()
-  for entry in shortlist(records, candidates, inquiry.area) {
-    invariant every block in blocks {
-      would_do(records, deal, max_area, block.suites) and is_judged_truly(block, records, deal)
+  for done, entry in ranked {
+    invariant blocks.size == done
+    invariant every at, block in blocks {
+      block.suites == ranked[at].suites and is_judged_truly(block, records, deal)
     }
 
     prove would_do(records, deal, max_area, entry.suites)
     blocks.push(judge(records, inquiry, vacancies, entry.suites))
   }
 
+  prove every at, entry in ranked { blocks[at].suites == entry.suites }
   Listing { blocks }
 }
 
@@ -69,15 +75,25 @@ fn find_candidates(
   spec deal = deal_of(inquiry)
   proved require is_survey(vacancies, records, deal)
   claim never panics
-  claim every block, _ in result { would_do(records, deal, max_area, block) }
+  claim are_the_candidates(result, records, deal, max_area)
 
   var candidates = Map<List<SuiteId>, Int>()
-  for block in grow(records, inquiry, max_area, vacancies) {
+  blocks = grow(records, inquiry, max_area, vacancies)
+  for block in blocks {
+    invariant every suites, steps in candidates {
+      would_do(records, deal, max_area, suites) and steps == step_count(records, deal, suites)
+    }
+
+    invariant every suites in blocks {
+      if would_do(records, deal, max_area, suites) { _rest.has(suites) or candidates.has(suites) }
+    }
+
     proof lemmas.blocked_suite_by_suite(records, deal, block)
     area = area_of(records, block)
-    if area >= inquiry.area and is_at_most(area, max_area) {
-      candidates[block] = count_steps(vacancies, block)
-    }
+    if area < inquiry.area or not is_at_most(area, max_area) { continue }
+    steps = steps_owed(vacancies, block)
+    proof steps_are_exact(steps, vacancies, records, deal, block)
+    candidates[block] = steps.size
   }
 
   candidates
@@ -91,27 +107,73 @@ fn is_padded(
   block: [SuiteId],
   steps: Int,
 ) -> Bool {
-  proved require is_block(records, block)
+  proved require is_in_order(records, block)
+  proved require every other, _ in candidates {
+    is_in_order(records, other) and total_area(records, other) >= least
+  }
+
   claim never panics
+  claim result == has_better_part(candidates, block, steps)
 
   var parts: List<List<SuiteId>> = [copy block]
-  for dropped in block {
+  for done, dropped in block {
     invariant every part in parts {
-      every suite in part { block.has(suite) }
+      is_in_order(records, part) and is_within(part, block) and is_within(block[done..], part)
     }
 
-    smaller = parts.filter_map(part => without(records, least, part, dropped))
+    invariant every part in parts { part == block or not is_no_worse(candidates, part, steps) }
+    invariant every other, _ in candidates {
+      if is_within(other, block) {
+        any part in parts { is_union(part, other, block[done..]) }
+      }
+    }
+
+    smaller = each_without(records, least, parts, dropped)
+    proof are_smaller_parts(records, least, parts, smaller, block, done)
     if smaller.any(part => candidates.get(part) is some(fewer) and fewer <= steps) { return true }
+    prove every other, _ in candidates {
+      if is_within(other, block) {
+        any part in parts + smaller { is_union(part, other, block[done + 1..]) }
+      }
+    } by {
+      a_part_still_leads_there(records, least, parts, smaller, block, done, other)
+    }
+
     parts += smaller
+  }
+
+  prove every other, _ in candidates {
+    every part in parts {
+      if is_union(part, other, block[block.size..]) { part == other }
+    }
+  } by {
+    lemmas.part_is_whole_or_shorter(records, other, part)
   }
 
   false
 }
 
-// Returns none if the rest would be too small.
-fn without(records: Records, least: Int, block: [SuiteId], dropped: SuiteId) -> List<SuiteId>? {
-  if area_of(records, block) - records.suites[dropped].area < least { return none }
-  block.filter(suite => suite != dropped)
+// Drops the suite from each part that's large enough without it.
+fn each_without(
+  records: Records,
+  least: Int,
+  parts: [List<SuiteId>],
+  dropped: SuiteId,
+) -> List<List<SuiteId>> {
+  proved require every part in parts { is_in_order(records, part) and part.has(dropped) }
+  claim never panics
+  claim are_each_without(result, records, least, parts, dropped)
+
+  var smaller = List<List<SuiteId>>()
+  for done, part in parts {
+    invariant are_each_without(smaller, records, least, parts[..done], dropped)
+
+    proof area_without(records, part, dropped)
+    if area_of(records, part) - records.suites[dropped].area < least { continue }
+    smaller.push(part.filter(suite => suite != dropped))
+  }
+
+  smaller
 }
 
 // Blocks are listed by their steps, their area, their number of suites, and then those suites'
@@ -119,14 +181,30 @@ fn without(records: Records, least: Int, block: [SuiteId], dropped: SuiteId) -> 
 data Ranked { key: (Int, i128, Int, List<Int>), suites: List<SuiteId> }
 
 // Returns the candidates that aren't padded, best first.
-fn shortlist(records: Records, candidates: Candidates, least: Int) -> List<Ranked> {
-  proved require every suites, _ in candidates { is_block(records, suites) }
+fn shortlist(
+  records: Records,
+  inquiry: Inquiry,
+  max_area: i128?,
+  candidates: Candidates,
+) -> List<Ranked> {
+  spec deal = deal_of(inquiry)
+  proved require are_the_candidates(candidates, records, deal, max_area)
   claim never panics
-  claim every entry in result { candidates.has(entry.suites) }
+  claim every entry in result { qualifies(records, deal, max_area, entry.suites) }
+  claim every suites, _ in candidates {
+    if qualifies(records, deal, max_area, suites) {
+      any entry in result { entry.suites == suites }
+    }
+  }
+
+  claim result.all_distinct(entry => entry.suites)
 
   var ranked = List<Ranked>()
   for suites, steps in candidates {
-    if is_padded(records, candidates, least, suites, steps) { continue }
+    invariant every entry in ranked { not _rest.has(entry.suites) }
+
+    proof padding_is_found(candidates, records, deal, max_area, suites)
+    if is_padded(records, candidates, inquiry.area, suites, steps) { continue }
     positions = suites.map(suite => position_of(records, suite))
     ranked.push(Ranked { key: (steps, area_of(records, suites), suites.size, positions), suites })
   }

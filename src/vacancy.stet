@@ -156,16 +156,33 @@ pub fn clauses_owed(vacancies: Vacancies, block: [SuiteId]) -> Map<Int, List<Sui
   owed
 }
 
-// This is the size of `clauses_owed`, which is too slow to build for every block that's tried.
-pub fn count_steps(vacancies: Vacancies, block: [SuiteId]) -> Int {
+// These are just the keys of `clauses_owed`, which is too slow to build for every block that's
+// tried.
+pub fn steps_owed(vacancies: Vacancies, block: [SuiteId]) -> Set<Int> {
+  proved require every suite in block { vacancies.has(suite) }
+  claim never panics
+  claim every at: Int {
+    result.has(at) == any suite in block { owes(vacancies, block, at, suite) }
+  }
+
   var owed = Set<Int>()
-  for suite in block {
-    for ask in vacancies[suite].asks {
+  for done, suite in block {
+    invariant every at: Int {
+      owed.has(at) == any other in block[..done] { owes(vacancies, block, at, other) }
+    }
+
+    spec before = owed
+    asks = vacancies[suite].asks
+    for index, ask in asks {
+      invariant every at: Int {
+        owed.has(at) == (before.has(at) or has_ask(asks[..index], block, at))
+      }
+
       if ask.is_owed(block) { owed.add(ask.clause) }
     }
   }
 
-  owed.size
+  owed
 }
 
 // What the claims say of a survey.

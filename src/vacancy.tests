@@ -3,7 +3,7 @@ import ./samples { day, days, example_inquiry, example_records, example_waiving 
 fn owed_in(on_file: Records, block: [SuiteId]) -> List<ClauseId> {
   vacancies = survey(on_file, example_inquiry())
   owed = clauses_owed(vacancies, block)
-  expect count_steps(vacancies, block) == owed.size
+  expect steps_owed(vacancies, block).keys() == owed.keys()
   owed.map((position, _) => copy on_file.clauses.key_at(position))
 }
 

@@ -1,6 +1,186 @@
 // The terms and lemmas that only search.stet's proofs use.
 part of search
 
+// Padding.
+
+spec fn are_the_candidates(
+  candidates: Candidates,
+  records: Records,
+  deal: Proposal,
+  max_area: i128?,
+) -> Bool {
+  (every suites, steps in candidates {
+    would_do(records, deal, max_area, suites) and steps == step_count(records, deal, suites)
+  })
+    and every suites: List<SuiteId> {
+      if qualifies(records, deal, max_area, suites) { candidates.has(suites) }
+    }
+}
+
+proof fn steps_are_exact(
+  steps: Set<Int>,
+  vacancies: Vacancies,
+  records: Records,
+  deal: Proposal,
+  block: [SuiteId],
+) {
+  require is_survey(vacancies, records, deal), every suite in block { vacancies.has(suite) }
+  require every at: Int {
+    steps.has(at) == any suite in block { owes(vacancies, block, at, suite) }
+  }
+
+  claim steps.size == step_count(records, deal, block)
+
+  prove every at: Int {
+    every suite in block {
+      owes(vacancies, block, at, suite) == breaks_at(records, deal, block, at, suite)
+    }
+  } by {
+    survey_is_exact(vacancies, records, deal, block, at, suite)
+  }
+
+  lemmas.steps_are_counted(records, deal, block, steps)
+}
+
+spec fn is_no_worse(candidates: Candidates, part: List<SuiteId>, steps: Int) -> Bool {
+  candidates.get(part) is some(fewer) and fewer <= steps
+}
+
+spec fn has_better_part(candidates: Candidates, block: [SuiteId], steps: Int) -> Bool {
+  any part, fewer in candidates {
+    is_within(part, block) and part.size < block.size and fewer <= steps
+  }
+}
+
+// A part that shows padding may not be a candidate, but then some part of that part is.
+proof fn padding_is_found(
+  candidates: Candidates,
+  records: Records,
+  deal: Proposal,
+  max_area: i128?,
+  suites: List<SuiteId>,
+) {
+  require are_the_candidates(candidates, records, deal, max_area), candidates.has(suites)
+  claim qualifies(records, deal, max_area, suites)
+    == not has_better_part(candidates, suites, candidates[suites])
+
+  prove every part, fewer in candidates {
+    if is_within(part, suites) and part.size < suites.size and fewer <= candidates[suites] {
+      shows_padding(records, deal, part, suites)
+    }
+  }
+
+  prove every part: List<SuiteId> {
+    if shows_padding(records, deal, part, suites) {
+      has_better_part(candidates, suites, candidates[suites])
+    }
+  } by {
+    lemmas.part_would_do(records, deal, max_area, part, suites)
+    lemmas.some_part_qualifies(records, deal, max_area, part)
+  }
+}
+
+spec fn is_union(part: [SuiteId], one: [SuiteId], other: [SuiteId]) -> Bool {
+  every suite: SuiteId { part.has(suite) == (one.has(suite) or other.has(suite)) }
+}
+
+spec fn without(part: [SuiteId], dropped: SuiteId) -> [SuiteId] {
+  part.filter(suite => suite != dropped)
+}
+
+spec fn are_each_without(
+  smaller: [List<SuiteId>],
+  records: Records,
+  least: Int,
+  parts: [List<SuiteId>],
+  dropped: SuiteId,
+) -> Bool {
+  (every rest in smaller {
+    any part in parts { rest == without(part, dropped) }
+  })
+    and every part in parts {
+      if total_area(records, without(part, dropped)) >= least {
+        any rest in smaller { rest == without(part, dropped) }
+      }
+    }
+}
+
+proof fn area_without(records: Records, part: [SuiteId], dropped: SuiteId) {
+  require is_in_order(records, part), part.has(dropped)
+  claim total_area(records, without(part, dropped))
+    == total_area(records, part) - records.suites[dropped].area
+
+  if part.find(dropped) is some(at) {
+    prove part == part[..at] + [dropped] + part[at + 1..]
+    prove without(part[..at], dropped) == part[..at]
+      and without(part[at + 1..], dropped) == part[at + 1..]
+    prove without(part, dropped) == part[..at] + part[at + 1..]
+  }
+}
+
+proof fn are_smaller_parts(
+  records: Records,
+  least: Int,
+  parts: [List<SuiteId>],
+  smaller: [List<SuiteId>],
+  block: [SuiteId],
+  done: Int,
+) {
+  require is_in_order(records, block), 0 <= done < block.size
+  require every part in parts {
+    is_in_order(records, part) and is_within(part, block) and is_within(block[done..], part)
+  }
+
+  require are_each_without(smaller, records, least, parts, block[done])
+  claim every part in smaller {
+    is_in_order(records, part) and is_within(part, block) and is_within(block[done + 1..], part)
+  }
+
+  claim every part in smaller { part.size < block.size }
+
+  prove not block[done + 1..].has(block[done])
+  prove every part in parts { is_in_order(records, without(part, block[done])) }
+  prove every part in smaller {
+    is_in_order(records, part) and is_within(part, block) and not part.has(block[done])
+  }
+
+  prove every part in smaller { part.size < block.size } by {
+    lemmas.part_is_whole_or_shorter(records, part, block)
+  }
+}
+
+// Some part is the target and the suites that are yet to be dropped, so it's large enough to keep.
+proof fn a_part_still_leads_there(
+  records: Records,
+  least: Int,
+  parts: [List<SuiteId>],
+  smaller: [List<SuiteId>],
+  block: [SuiteId],
+  done: Int,
+  target: [SuiteId],
+) {
+  require is_in_order(records, block), 0 <= done < block.size
+  require is_in_order(records, target), total_area(records, target) >= least
+  require every part in parts { is_in_order(records, part) }
+  require any part in parts { is_union(part, target, block[done..]) }
+  require are_each_without(smaller, records, least, parts, block[done])
+  claim any part in parts + smaller { is_union(part, target, block[done + 1..]) }
+
+  spec dropped = block[done]
+  prove block[done..] == [dropped] + block[done + 1..] and not block[done + 1..].has(dropped)
+  if parts.first_where(part => is_union(part, target, block[done..])) is some(part) {
+    if target.has(dropped) {
+      prove is_union(part, target, block[done + 1..])
+    } else {
+      prove is_union(without(part, dropped), target, block[done + 1..])
+      lemmas.part_is_whole_or_shorter(records, target, without(part, dropped))
+      prove any rest in smaller { is_union(rest, target, block[done + 1..]) }
+    }
+  }
+}
+
+// Findings.
+
 spec fn is_all_owed(
   owed: Map<Int, List<SuiteId>>,
   records: Records,
