@@ -472,6 +472,7 @@ pub spec fn is_judged_truly(block: Block, records: Records, deal: Proposal) -> B
   block.area.square_feet == total_area(records, block.suites)
     and block.verdict != :blocked
     and (block.verdict == :clear) == is_clear(records, deal, block.suites)
+    and block.consents_needed.size + block.offers.size == step_count(records, deal, block.suites)
     and is_by_seniority(block.offers)
     and every moved: Proposal {
       if is_same_deal(moved, deal) and moved.suites.keys() == block.suites {
@@ -579,6 +580,36 @@ pub spec fn are_the_blocks(
       }
     })
     and blocks.all_distinct(block => block.suites)
+}
+
+pub spec fn comes_before(
+  records: Records,
+  deal: Proposal,
+  one: [SuiteId],
+  other: [SuiteId],
+) -> Bool {
+  opaque
+
+  if step_count(records, deal, one) != step_count(records, deal, other) {
+    step_count(records, deal, one) < step_count(records, deal, other)
+  } else if total_area(records, one) != total_area(records, other) {
+    total_area(records, one) < total_area(records, other)
+  } else if one.size != other.size {
+    one.size < other.size
+  } else {
+    any at in 0..one.size {
+      (every same in 0..at { one[same] == other[same] })
+        and rank(records, one[at]) < rank(records, other[at])
+    }
+  }
+}
+
+pub spec fn is_best_first(blocks: [Block], records: Records, deal: Proposal) -> Bool {
+  every i in 0..blocks.size {
+    every j in 0..i {
+      comes_before(records, deal, blocks[j].suites, blocks[i].suites)
+    }
+  }
 }
 
 pub spec fn is_sound_inquiry(records: Records, inquiry: Inquiry, max_area: i128?) -> Bool {

@@ -143,8 +143,9 @@ pub proof fn steps_are_counted(
   records: Records,
   deal: Proposal,
   suites: [SuiteId],
-  steps: Set<Int>,
+  steps: List<Int>,
 ) {
+  require steps.all_distinct(at => at)
   require every at: Int { steps.has(at) == is_step(records, deal, suites, at) }
   claim steps.size == step_count(records, deal, suites)
 
@@ -153,9 +154,9 @@ pub proof fn steps_are_counted(
   prove counted.size == step_count(records, deal, suites)
   prove every at in steps { 0 <= at < positions.size and positions[at] == at }
   prove every at in steps { counted.has(at) }
-  pigeonhole(steps.keys(), at => at, counted)
+  pigeonhole(steps, at => at, counted)
   prove every at in counted { 0 <= at < records.clauses.size and steps.has(at) }
-  pigeonhole(counted, at => at, steps.keys())
+  pigeonhole(counted, at => at, steps)
 }
 
 // Taking the padding out of a block that would do leaves one that qualifies, with no more steps.

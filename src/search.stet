@@ -4,10 +4,10 @@ part proofs/search
 import ./building { Building, Records }
 import ./clause { Need }
 import ./definitions {
-  are_the_blocks, breaks_at, deal_of, grant_day, is_accurate, is_blocked, is_broken, is_clear,
-  is_in_order, is_judged_truly, is_same_deal, is_sound, is_sound_clause, is_sound_inquiry,
-  is_within, lists_exactly, need_of, qualifies, shows_padding, step_count, total_area, would_break,
-  would_do,
+  are_the_blocks, breaks_at, comes_before, deal_of, grant_day, is_accurate, is_best_first,
+  is_blocked, is_broken, is_clear, is_in_order, is_judged_truly, is_same_deal, is_sound,
+  is_sound_clause, is_sound_inquiry, is_step, is_within, lists_exactly, need_of, qualifies, rank,
+  shows_padding, step_count, total_area, would_break, would_do,
 }
 import ./growth { area_of, grow, is_at_most, position_of }
 import ./input { Invalid }
@@ -37,6 +37,7 @@ pub fn find(building: Building, inquiry: Inquiry, max_area: i128? = none) -> Lis
   }
 
   claim if succeeds { are_the_blocks(result.blocks, on_file, deal, max_area) }
+  claim if succeeds { is_best_first(result.blocks, on_file, deal) }
 
   building.verify_inquiry(inquiry)
   if max_area is some(most) and most < inquiry.area {
@@ -198,10 +199,17 @@ fn shortlist(
   }
 
   claim result.all_distinct(entry => entry.suites)
+  claim every i in 0..result.size {
+    every j in 0..i {
+      comes_before(records, deal, result[j].suites, result[i].suites)
+    }
+  }
 
   var ranked = List<Ranked>()
   for suites, steps in candidates {
-    invariant every entry in ranked { not _rest.has(entry.suites) }
+    invariant every entry in ranked {
+      not _rest.has(entry.suites) and has_true_key(entry, records, deal)
+    }
 
     proof padding_is_found(candidates, records, deal, max_area, suites)
     if is_padded(records, candidates, inquiry.area, suites, steps) { continue }
@@ -209,7 +217,25 @@ fn shortlist(
     ranked.push(Ranked { key: (steps, area_of(records, suites), suites.size, positions), suites })
   }
 
+  proof keys_can_be_sorted(ranked)
   ranked.sort_with((one, other) => one.key < other.key)
+  prove every entry in ranked { has_true_key(entry, records, deal) }
+  prove every i in 0..ranked.size {
+    every j in 0..i { ranked[j].suites != ranked[i].suites }
+  }
+
+  prove every i in 0..ranked.size {
+    every j in 0..i { not ranked[i].key < ranked[j].key }
+  }
+
+  prove every i in 0..ranked.size {
+    every j in 0..i {
+      comes_before(records, deal, ranked[j].suites, ranked[i].suites)
+    }
+  } by {
+    keys_give_the_order(ranked[j], ranked[i], records, deal)
+  }
+
   ranked
 }
 
@@ -237,6 +263,7 @@ fn judge(records: Records, inquiry: Inquiry, vacancies: Vacancies, suites: [Suit
   }
 
   proof clear_if_nothing_is_owed(owed, records, deal, suites)
+  proof each_step_has_a_finding(owed, records, deal, suites)
   var floors = suites.map(suite => records.suites[suite].floor).sorted()
   floors.dedup()
   consents_needed = findings(records, owed, :consent)
@@ -268,6 +295,7 @@ fn findings(records: Records, owed: Map<Int, List<SuiteId>>, need: Need) -> List
   proved require is_sound(records), every at, _ in owed { 0 <= at < records.clauses.size }
   claim never panics
   claim are_findings_of(result, records, owed, need)
+  claim result.size == count_owed(owed, records, need)
 
   prove every at, _ in owed { is_sound_clause(records, records.clauses.value_at(at)) }
   positions =

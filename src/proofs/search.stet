@@ -39,7 +39,7 @@ proof fn steps_are_exact(
     survey_is_exact(vacancies, records, deal, block, at, suite)
   }
 
-  lemmas.steps_are_counted(records, deal, block, steps)
+  lemmas.steps_are_counted(records, deal, block, steps.keys())
 }
 
 spec fn is_no_worse(candidates: Candidates, part: List<SuiteId>, steps: Int) -> Bool {
@@ -179,6 +179,54 @@ proof fn a_part_still_leads_there(
   }
 }
 
+// Order.
+
+spec fn has_true_key(entry: Ranked, records: Records, deal: Proposal) -> Bool {
+  is_in_order(records, entry.suites)
+    and entry.key.0 == step_count(records, deal, entry.suites)
+    and entry.key.1 == total_area(records, entry.suites)
+    and entry.key.2 == entry.suites.size
+    and entry.key.3.size == entry.suites.size
+    and every at, suite in entry.suites { entry.key.3[at] == rank(records, suite) }
+}
+
+proof fn lists_are_ordered(a: List<Int>, b: List<Int>, c: List<Int>) {
+  claim not (a < b and b < a)
+  claim not a < c or a < b or b < c
+}
+
+proof fn keys_can_be_sorted(ranked: [Ranked]) {
+  claim is_strict_weak_order(ranked, (one, other) => one.key < other.key)
+
+  prove every a in ranked {
+    every b in ranked { not (a.key < b.key and b.key < a.key) }
+  } by {
+    lists_are_ordered(a.key.3, b.key.3, b.key.3)
+  }
+
+  prove every a in ranked {
+    every b in ranked {
+      every c in ranked { not a.key < c.key or a.key < b.key or b.key < c.key }
+    }
+  } by {
+    lists_are_ordered(a.key.3, b.key.3, c.key.3)
+  }
+}
+
+proof fn keys_give_the_order(one: Ranked, other: Ranked, records: Records, deal: Proposal) {
+  require has_true_key(one, records, deal), has_true_key(other, records, deal)
+  require one.suites != other.suites, not other.key < one.key
+  claim comes_before(records, deal, one.suites, other.suites)
+
+  if one.suites.size == other.suites.size {
+    prove every at in 0..one.suites.size {
+      (one.key.3[at] == other.key.3[at]) == (one.suites[at] == other.suites[at])
+    }
+
+    prove one.key.3 != other.key.3
+  }
+}
+
 // Findings.
 
 spec fn is_all_owed(
@@ -272,4 +320,31 @@ proof fn findings_are_exact(
   prove every id, clause in records.clauses {
     if is_broken(records, moved, id, clause) { owed.has(records.clauses.position(id) else -1) }
   }
+}
+
+proof fn each_step_has_a_finding(
+  owed: Map<Int, List<SuiteId>>,
+  records: Records,
+  deal: Proposal,
+  suites: [SuiteId],
+) {
+  require is_all_owed(owed, records, deal, suites), not is_blocked(records, deal, suites)
+  claim count_owed(owed, records, :consent) + count_owed(owed, records, :offer)
+    == step_count(records, deal, suites)
+
+  prove every at, held in owed { is_noted(owed, at, held[0]) }
+  prove every at: Int { owed.has(at) == is_step(records, deal, suites, at) }
+
+  lemmas.steps_are_counted(records, deal, suites, owed.keys())
+  prove every at in owed.keys() {
+    has_need(records, at, :consent) != has_need(records, at, :offer)
+  }
+}
+
+spec fn has_need(records: Records, at: Int, need: Need) -> Bool {
+  0 <= at < records.clauses.size and need_of(records.clauses.value_at(at)) == need
+}
+
+spec fn count_owed(owed: Map<Int, List<SuiteId>>, records: Records, need: Need) -> Int {
+  owed.keys().count(at => has_need(records, at, need))
 }
