@@ -211,3 +211,66 @@ pub spec fn is_as_good(
     and part.size <= suites.size
     and step_count(records, deal, part) <= step_count(records, deal, suites)
 }
+
+pub spec fn is_chain(records: Records, suites: [SuiteId]) -> Bool {
+  every i in 1..suites.size {
+    any j in 0..i { are_adjoining(records, suites[j], suites[i]) }
+  }
+}
+
+proof fn chain_hangs_together(records: Records, chain: [SuiteId]) {
+  require chain.size > 0, is_chain(records, chain)
+  claim hangs_together(records, chain)
+  decreases chain.size
+
+  spec last = chain.size - 1
+  if last == 0 {
+    prove chain == [chain[0]]
+    one_suite_hangs_together(records, chain[0])
+  } else {
+    chain_hangs_together(records, chain[..last])
+    prove chain == chain[..last] + [chain[last]]
+    prove every j in 0..last {
+      if are_adjoining(records, chain[j], chain[last]) { hangs_together(records, chain) }
+    } by {
+      child_hangs_together(records, chain, chain[..last], chain[j], chain[last])
+    }
+  }
+}
+
+proof fn order_is_ignored(records: Records, one: [SuiteId], other: [SuiteId]) {
+  require hangs_together(records, one), is_within(one, other), is_within(other, one)
+  claim hangs_together(records, other)
+
+  prove every side: List<SuiteId> {
+    if splits(side, other) { is_bridged(records, side, other) }
+  } by {
+    prove splits(side, one)
+    prove is_bridged(records, side, one)
+  }
+}
+
+proof fn same_area(records: Records, one: [SuiteId], other: [SuiteId]) {
+  require is_permutation(one, other)
+  claim total_area(records, one) == total_area(records, other)
+}
+
+pub proof fn chain_has_a_qualifying_part(records: Records, deal: Proposal, chain: List<SuiteId>) {
+  require 1 <= chain.size <= 6, is_chain(records, chain), chain.all_distinct(suite => suite)
+  require every suite in chain { records.suites.has(suite) }
+  require not is_blocked(records, deal, chain)
+  claim any part: List<SuiteId> {
+    qualifies(records, deal, none, part) and is_within(part, chain)
+  }
+
+  spec block = chain.sorted_by(suite => rank(records, suite))
+  prove is_within(block, chain) and is_within(chain, block) and block.size == chain.size
+  prove block.all_distinct(suite => suite)
+  prove is_in_order(records, block)
+  same_area(records, block, chain)
+  chain_hangs_together(records, chain)
+  order_is_ignored(records, chain, block)
+  blocked_suite_by_suite(records, deal, chain)
+  blocked_suite_by_suite(records, deal, block)
+  some_part_qualifies(records, deal, none, block)
+}

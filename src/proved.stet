@@ -220,6 +220,40 @@ pub fn a_listed_block_holds_up(
     and names(report.offers, id, suite) == names(block.offers, id, suite)
 }
 
+// An agent who puts up to six suites together by hand, each adjoining one that was already chosen,
+// never finds space that the search missed. If the deal isn't blocked there, then those suites, or
+// some of them, are on the list.
+pub fn no_space_is_missed(building: Building, inquiry: Inquiry, suites: SuiteIds) -> Bool {
+  claim if succeeds { result }
+
+  records = building.records
+  chosen = suites.keys()
+  if chosen.size > 6 or not each_adjoins_an_earlier_one(records, chosen) { return true }
+  moved = inquiry.moved_to(suites)
+  if check(building, moved).verdict == :blocked { return true }
+  spec deal = definitions.deal_of(inquiry)
+  proof lemmas.same_verdict(records, moved, deal, chosen)
+  proof lemmas.chain_has_a_qualifying_part(records, deal, chosen)
+  find(building, inquiry).blocks.any(block => block.suites.all(suite => chosen.has(suite)))
+}
+
+fn each_adjoins_an_earlier_one(records: Records, chosen: [SuiteId]) -> Bool {
+  claim if result { lemmas.is_chain(records, chosen) }
+
+  for at in 1..chosen.size {
+    suite = chosen[at]
+    if not chosen[..at].any(other => lists(records, other, suite) or lists(records, suite, other)) {
+      return false
+    }
+  }
+
+  true
+}
+
+fn lists(records: Records, id: SuiteId, other: SuiteId) -> Bool {
+  records.suites.get(id) is some(suite) and suite.adjoins.has(other)
+}
+
 // proved.tests shows that this is true of the spec's own examples.
 fn is_later_right_at_stake(
   records: Records,

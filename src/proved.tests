@@ -41,3 +41,10 @@ test "the claim about smaller deals covers a package that has lost a suite, and 
   expect was_only_offered_with_more(on_file, example_in(["302"]), "acme-14", "302")
   expect not was_only_offered_with_more(on_file, example_in(["302", "303"]), "acme-14", "302")
 }
+
+test "the claim about missed space covers suites that adjoin, whichever lists the other" {
+  on_file = samples.records()
+  expect each_adjoins_an_earlier_one(on_file, ["302", "303", "301"])
+  expect each_adjoins_an_earlier_one(on_file, ["201"])
+  expect not each_adjoins_an_earlier_one(on_file, ["301", "303"])
+}
