@@ -39,10 +39,12 @@ sed 's/2000/2001/' deal.json > larger.json
 expect_exit 4 "$PROGRAM" building.json larger.json --json
 expect_text out '"verdict": "blocked"'
 
-# This is the example in README.md.
+# These are the examples in README.md.
 examples=$(dirname "$0")/../examples
 expect_exit 3 "$PROGRAM" "$examples/building.json" "$examples/deal.json"
 diff "$examples/report.txt" out
+expect_exit 0 "$PROGRAM" "$examples/building.json" "$examples/deal.json" --find
+diff "$examples/space.txt" out
 
 expect_exit 2 "$PROGRAM" building.json missing
 expect_text err 'no such file or folder'
