@@ -28,8 +28,6 @@ pub data Block is Json {
   offers: List<Finding>,
 }
 
-pub fn Block.steps(self) -> Int { @consents_needed.size + @offers.size }
-
 // The sum of several areas may not fit in an Int.
 pub data TotalArea { square_feet: i128 }
 
