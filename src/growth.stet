@@ -3,8 +3,8 @@ part proofs/growth
 
 import ./building { Records }
 import ./definitions {
-  are_adjoining, deal_of, hangs_together, is_block, is_bridged, is_in_order, is_within, qualifies,
-  rank, shows_padding, splits, total_area, would_do,
+  are_adjoining, deal_of, hangs_together, is_block, is_in_order, is_within, qualifies, rank,
+  total_area,
 }
 import ./inquiry { Inquiry }
 import ./lemmas { is_child }
@@ -35,7 +35,6 @@ pub fn grow(records: Records, inquiry: Inquiry, max_area: i128?, vacancies: Vaca
     invariant are_vacant_blocks(blocks, records, vacancies)
     invariant every other, _ in vacancies { _rest.has(other) or blocks.has([other]) }
 
-    proof lemmas.one_suite_hangs_together(records, suite)
     blocks.add([suite])
   }
 
@@ -133,8 +132,6 @@ fn with_suite(records: Records, block: [SuiteId], suite: SuiteId) -> List<SuiteI
 
   position = position_of(records, suite)
   at = block.find_where(other => position_of(records, other) > position) else block.size
-  prove every i in 0..at { rank(records, block[i]) < position }
-  prove every i in at..block.size { rank(records, block[i]) > position }
   block[..at] + [suite] + block[at..]
 }
 

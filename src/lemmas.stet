@@ -2,8 +2,8 @@
 import ./building { Records }
 import ./clause { Need }
 import ./definitions {
-  are_adjoining, breaks_at, hangs_together, is_available, is_blocked, is_bridged, is_broken,
-  is_clear, is_in_order, is_same_deal, is_step, is_within, lists_exactly, need_of, qualifies, rank,
+  are_adjoining, breaks_at, hangs_together, is_available, is_blocked, is_bridged, is_clear,
+  is_in_order, is_same_deal, is_step, is_within, lists_exactly, need_of, qualifies, rank,
   shows_padding, splits, step_count, total_area, would_break, would_do,
 }
 import ./names { ClauseId, SuiteId }
@@ -48,12 +48,6 @@ pub proof fn same_findings(
 ) {
   require lists_exactly(one, records, moved, need), lists_exactly(other, records, moved, need)
   claim names(one, id, suite) == names(other, id, suite)
-
-  if records.clauses.get(id) is some(clause) {
-    prove if names(one, id, suite) or names(other, id, suite) {
-      need_of(clause) == need and is_broken(records, moved, id, clause)
-    }
-  }
 }
 
 // In any one suite, a deal that gains others can only gain waivers.
@@ -84,10 +78,6 @@ pub proof fn blocked_suite_by_suite(records: Records, deal: Proposal, suites: [S
       }
     }
   }
-}
-
-pub proof fn one_suite_hangs_together(records: Records, suite: SuiteId) {
-  claim hangs_together(records, [suite])
 }
 
 // The child has the parent's suites, and this one.
@@ -126,17 +116,7 @@ pub proof fn part_is_whole_or_shorter(records: Records, part: [SuiteId], whole: 
   claim total_area(records, part) <= total_area(records, whole)
 
   spec kept = whole.filter(suite => part.has(suite))
-  prove is_in_order(records, kept)
   same_members_sorted(part, kept, (one, other) => rank(records, one) < rank(records, other))
-  prove total_area(records, kept) <= total_area(records, whole)
-}
-
-pub proof fn no_more_steps(records: Records, deal: Proposal, part: [SuiteId], whole: [SuiteId]) {
-  require every at in 0..records.clauses.size {
-    if is_step(records, deal, part, at) { is_step(records, deal, whole, at) }
-  }
-
-  claim step_count(records, deal, part) <= step_count(records, deal, whole)
 }
 
 pub proof fn steps_are_counted(
@@ -151,11 +131,8 @@ pub proof fn steps_are_counted(
 
   spec positions = range_list(0, records.clauses.size)
   spec counted = positions.filter(at => is_step(records, deal, suites, at))
-  prove counted.size == step_count(records, deal, suites)
   prove every at in steps { 0 <= at < positions.size and positions[at] == at }
-  prove every at in steps { counted.has(at) }
   pigeonhole(steps, at => at, counted)
-  prove every at in counted { 0 <= at < records.clauses.size and steps.has(at) }
   pigeonhole(counted, at => at, steps)
 }
 
@@ -173,7 +150,6 @@ pub proof fn some_part_qualifies(
 
   decreases suites.size
 
-  prove is_as_good(records, deal, suites, suites)
   prove every smaller: List<SuiteId> {
     if shows_padding(records, deal, smaller, suites) {
       any part: List<SuiteId> {
@@ -197,7 +173,6 @@ pub proof fn part_would_do(
   claim would_do(records, deal, max_area, part)
 
   part_is_whole_or_shorter(records, part, suites)
-  blocked_suite_by_suite(records, deal, suites)
   blocked_suite_by_suite(records, deal, part)
 }
 
@@ -224,30 +199,12 @@ proof fn chain_hangs_together(records: Records, chain: [SuiteId]) {
   decreases chain.size
 
   spec last = chain.size - 1
-  if last == 0 {
-    prove chain == [chain[0]]
-    one_suite_hangs_together(records, chain[0])
-  } else {
-    chain_hangs_together(records, chain[..last])
-    prove chain == chain[..last] + [chain[last]]
-    prove every j in 0..last {
-      if are_adjoining(records, chain[j], chain[last]) { hangs_together(records, chain) }
-    } by {
-      child_hangs_together(records, chain, chain[..last], chain[j], chain[last])
-    }
-  }
+  if last > 0 { chain_hangs_together(records, chain[..last]) }
 }
 
 proof fn order_is_ignored(records: Records, one: [SuiteId], other: [SuiteId]) {
   require hangs_together(records, one), is_within(one, other), is_within(other, one)
   claim hangs_together(records, other)
-
-  prove every side: List<SuiteId> {
-    if splits(side, other) { is_bridged(records, side, other) }
-  } by {
-    prove splits(side, one)
-    prove is_bridged(records, side, one)
-  }
 }
 
 proof fn same_area(records: Records, one: [SuiteId], other: [SuiteId]) {
@@ -264,13 +221,10 @@ pub proof fn chain_has_a_qualifying_part(records: Records, deal: Proposal, chain
   }
 
   spec block = chain.sorted_by(suite => rank(records, suite))
-  prove is_within(block, chain) and is_within(chain, block) and block.size == chain.size
   prove block.all_distinct(suite => suite)
   prove is_in_order(records, block)
   same_area(records, block, chain)
   chain_hangs_together(records, chain)
   order_is_ignored(records, chain, block)
-  blocked_suite_by_suite(records, deal, chain)
-  blocked_suite_by_suite(records, deal, block)
   some_part_qualifies(records, deal, none, block)
 }

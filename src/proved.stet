@@ -205,9 +205,6 @@ pub fn a_listed_block_holds_up(
   moved = inquiry.moved_to(suites)
   spec records = building.records
   spec deal = definitions.deal_of(inquiry)
-  prove definitions.is_same_deal(moved, deal)
-  prove definitions.is_judged_truly(block, records, deal)
-    and definitions.would_do(records, deal, max_area, block.suites)
   proof lemmas.same_verdict(records, moved, deal, block.suites)
   report = check(building, moved) catch _ { return false }
   proof lemmas.same_findings(

@@ -6,7 +6,7 @@ import ./clause { Need }
 import ./definitions {
   are_the_blocks, breaks_at, comes_before, deal_of, grant_day, is_accurate, is_best_first,
   is_blocked, is_broken, is_clear, is_in_order, is_judged_truly, is_same_deal, is_sound,
-  is_sound_clause, is_sound_inquiry, is_step, is_within, lists_exactly, need_of, qualifies, rank,
+  is_sound_clause, is_sound_inquiry, is_within, lists_exactly, need_of, qualifies, rank,
   shows_padding, step_count, total_area, would_break, would_do,
 }
 import ./growth { area_of, grow, is_at_most, position_of }
@@ -118,11 +118,9 @@ fn is_padded(
 
   var parts: List<List<SuiteId>> = [copy block]
   for done, dropped in block {
-    invariant every part in parts {
-      is_in_order(records, part) and is_within(part, block) and is_within(block[done..], part)
-    }
-
     invariant every part in parts { part == block or not is_no_worse(candidates, part, steps) }
+
+    // Each candidate within the block is some part, less suites that are yet to be dropped.
     invariant every other, _ in candidates {
       if is_within(other, block) {
         any part in parts { is_union(part, other, block[done..]) }
@@ -169,7 +167,6 @@ fn each_without(
   for done, part in parts {
     invariant are_each_without(smaller, records, least, parts[..done], dropped)
 
-    proof area_without(records, part, dropped)
     if area_of(records, part) - records.suites[dropped].area < least { continue }
     smaller.push(part.filter(suite => suite != dropped))
   }
@@ -239,6 +236,7 @@ fn shortlist(
   ranked
 }
 
+// Reports what a check would find in these suites. Only the claims need the inquiry.
 fn judge(records: Records, inquiry: Inquiry, vacancies: Vacancies, suites: [SuiteId]) -> Block {
   spec deal = deal_of(inquiry)
   proved require is_sound(records), is_survey(vacancies, records, deal)
@@ -300,6 +298,13 @@ fn findings(records: Records, owed: Map<Int, List<SuiteId>>, need: Need) -> List
   prove every at, _ in owed { is_sound_clause(records, records.clauses.value_at(at)) }
   positions =
     owed.keys().filter(position => records.clauses.value_at(position).right.need == need).sorted()
+
+  // The proof can be found without these two steps, but only by a long search.
+  prove every at in owed.keys() {
+    has_need(records, at, need) == (records.clauses.value_at(at).right.need == need)
+  }
+
+  prove positions.size == count_owed(owed, records, need)
   prove positions.all_distinct(position => position)
   prove positions.all_distinct(position => records.clauses.key_at(position))
   positions.map(position => finding_of(records, records.clauses.key_at(position), owed[position]))

@@ -318,6 +318,4 @@ pub proof fn growing_saves_nothing(
     survey_is_exact(vacancies, records, deal, part, at, suite)
     survey_is_exact(vacancies, records, deal, whole, at, suite)
   }
-
-  lemmas.no_more_steps(records, deal, part, whole)
 }

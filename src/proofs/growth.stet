@@ -62,12 +62,6 @@ proof fn children_stay(before: Blocks, after: Blocks, records: Records, vacancie
       has_children(after, parent, records, vacancies)
     }
   }
-
-  prove every parent in before {
-    every suite: SuiteId {
-      if has_child(before, parent, vacancies, suite) { has_child(after, parent, vacancies, suite) }
-    }
-  }
 }
 
 proof fn is_reached(
@@ -84,10 +78,7 @@ proof fn is_reached(
   require qualifies(records, deal, max_area, target)
   claim blocks.has(target)
 
-  prove would_do(records, deal, max_area, target)
-
   lemmas.blocked_suite_by_suite(records, deal, target)
-  prove vacancies.has(target[0])
   is_reached_from(blocks, records, deal, max_area, vacancies, target, [target[0]])
 }
 
@@ -112,12 +103,10 @@ proof fn is_reached_from(
 
   lemmas.part_is_whole_or_shorter(records, part, target)
   if is_within(target, part) { return }
-  prove not shows_padding(records, deal, part, target) and would_do(records, deal, max_area, target)
   if has_whole_packages(vacancies, part) {
     growing_saves_nothing(vacancies, records, deal, part, target)
   }
 
-  prove could_grow(part, records, deal, max_area, vacancies)
   some_child_is_within(blocks, records, vacancies, target, part)
   if blocks.keys().first_where(child => child.size == part.size + 1 and is_within(child, target))
       is some(child) {
@@ -138,8 +127,6 @@ proof fn some_child_is_within(
   require part.size > 0, is_within(part, target), not is_within(target, part)
   claim any child in blocks.keys() { child.size == part.size + 1 and is_within(child, target) }
 
-  prove target.has(part[0]) and splits(part, target)
-  prove is_bridged(records, part, target)
   prove any suite in target {
     not part.has(suite) and has_child(blocks, part, vacancies, suite)
   }

@@ -64,12 +64,6 @@ proof fn padding_is_found(
   claim qualifies(records, deal, max_area, suites)
     == not has_better_part(candidates, suites, candidates[suites])
 
-  prove every part, fewer in candidates {
-    if is_within(part, suites) and part.size < suites.size and fewer <= candidates[suites] {
-      shows_padding(records, deal, part, suites)
-    }
-  }
-
   prove every part: List<SuiteId> {
     if shows_padding(records, deal, part, suites) {
       has_better_part(candidates, suites, candidates[suites])
@@ -103,19 +97,6 @@ spec fn are_each_without(
         any rest in smaller { rest == without(part, dropped) }
       }
     }
-}
-
-proof fn area_without(records: Records, part: [SuiteId], dropped: SuiteId) {
-  require is_in_order(records, part), part.has(dropped)
-  claim total_area(records, without(part, dropped))
-    == total_area(records, part) - records.suites[dropped].area
-
-  if part.find(dropped) is some(at) {
-    prove part == part[..at] + [dropped] + part[at + 1..]
-    prove without(part[..at], dropped) == part[..at]
-      and without(part[at + 1..], dropped) == part[at + 1..]
-    prove without(part, dropped) == part[..at] + part[at + 1..]
-  }
 }
 
 proof fn are_smaller_parts(
@@ -190,27 +171,8 @@ spec fn has_true_key(entry: Ranked, records: Records, deal: Proposal) -> Bool {
     and every at, suite in entry.suites { entry.key.3[at] == rank(records, suite) }
 }
 
-proof fn lists_are_ordered(a: List<Int>, b: List<Int>, c: List<Int>) {
-  claim not (a < b and b < a)
-  claim not a < c or a < b or b < c
-}
-
 proof fn keys_can_be_sorted(ranked: [Ranked]) {
   claim is_strict_weak_order(ranked, (one, other) => one.key < other.key)
-
-  prove every a in ranked {
-    every b in ranked { not (a.key < b.key and b.key < a.key) }
-  } by {
-    lists_are_ordered(a.key.3, b.key.3, b.key.3)
-  }
-
-  prove every a in ranked {
-    every b in ranked {
-      every c in ranked { not a.key < c.key or a.key < b.key or b.key < c.key }
-    }
-  } by {
-    lists_are_ordered(a.key.3, b.key.3, c.key.3)
-  }
 }
 
 proof fn keys_give_the_order(one: Ranked, other: Ranked, records: Records, deal: Proposal) {
@@ -333,7 +295,6 @@ proof fn each_step_has_a_finding(
     == step_count(records, deal, suites)
 
   prove every at, held in owed { is_noted(owed, at, held[0]) }
-  prove every at: Int { owed.has(at) == is_step(records, deal, suites, at) }
 
   lemmas.steps_are_counted(records, deal, suites, owed.keys())
   prove every at in owed.keys() {
