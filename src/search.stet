@@ -295,17 +295,32 @@ fn findings(records: Records, owed: Map<Int, List<SuiteId>>, need: Need) -> List
   claim are_findings_of(result, records, owed, need)
   claim result.size == count_owed(owed, records, need)
 
-  prove every at, _ in owed { is_sound_clause(records, records.clauses.value_at(at)) }
-  positions =
-    owed.keys().filter(position => records.clauses.value_at(position).right.need == need).sorted()
+  positions = positions_needing(records, owed, need)
+  var listed = List<Finding>()
+  for done, position in positions {
+    invariant listed.size == done
+    invariant every at, finding in listed {
+      finding.clause == records.clauses.key_at(positions[at])
+        and is_finding_of(finding, records, owed, need)
+    }
 
-  // The proof can be found without these two steps, but only by a long search.
-  prove every at in owed.keys() {
-    has_need(records, at, need) == (records.clauses.value_at(at).right.need == need)
+    prove is_sound_clause(records, records.clauses.value_at(position))
+    listed.push(finding_of(records, records.clauses.key_at(position), owed[position]))
   }
 
-  prove positions.size == count_owed(owed, records, need)
-  prove positions.all_distinct(position => position)
-  prove positions.all_distinct(position => records.clauses.key_at(position))
-  positions.map(position => finding_of(records, records.clauses.key_at(position), owed[position]))
+  prove every at, position in positions { listed[at].clause == records.clauses.key_at(position) }
+  listed
+}
+
+fn positions_needing(records: Records, owed: Map<Int, List<SuiteId>>, need: Need) -> List<Int> {
+  proved require every at, _ in owed { 0 <= at < records.clauses.size }
+  claim never panics
+  claim every at: Int {
+    result.has(at) == (owed.has(at) and has_need(records, at, need))
+  }
+
+  claim result.all_distinct(at => at)
+  claim result.size == count_owed(owed, records, need)
+
+  owed.keys().filter(at => records.clauses.value_at(at).right.need == need).sorted()
 }
