@@ -1,7 +1,10 @@
 # Notes
 
 ## Open questions about the spec
-None.
+- Should a tenant's junior right share its letter even if that puts it ahead of another tenant's more
+  senior right? Say Acme has rights from 2019 and 2023, and Birch has one from 2022. One number for
+  Acme would list its 2023 right ahead of Birch's, against rule 4 and SPEC.md's "in order of
+  seniority". So there, and only there, the tenant gets another number: 1. Acme, 2. Birch, 3. Acme.
 
 ## Rules that must always hold
 1. We're never told that a deal is clear while it would break a promise to a current tenant, and every
@@ -20,14 +23,21 @@ None.
 8. A deal that's moved to a block that `--find` lists gets the same verdict, consents and offers from
    the check. It's never blocked.
 9. Every block that qualifies is listed, once. When we're told that no block would do, none would.
+10. No clause drops out of the printed report. Each is shown with its own suites and dates.
+11. `--find` groups a block's offers just as the report for that block does.
 
 ## Other rules that a user would notice
 - A waiver names one clause, and so one holder, and also the incoming tenant. It stops counting if the
   deal's id, businesses or dates change, even to a shorter term. It doesn't name the signing day.
 - Seniority goes by the day that a right was granted, and not the day it takes effect. Rights granted
-  on the same day keep the order of the building's records, and the printed report points out the tie.
-- There's one offer per right, however many of the proposed suites it covers. A tenant with two rights
-  appears twice, since merging them could move its junior right ahead of another tenant's.
+  on the same day keep the order of the building's records, unless printing groups them by tenant.
+- There's one offer per right, however many of the proposed suites it covers, and each is a step.
+- In print, a tenant's offers share one number, where the first of them stands, even if they're under
+  different leases. To join it, a right may pass other tenants' rights of the same day, but no earlier
+  one. If it can't, it starts a new number, which the tenant's later rights may join in the same way.
+- The printed report points out a tie only where the right printed just above was granted on the same
+  day, and is another tenant's.
+- Consents aren't grouped by tenant, and nor is anything in `--json` or the library's findings.
 - A holder who takes the space itself still owes offers to junior holders.
 - `same_floor` and `adjoining` go by the suites of the clause's own lease. A floor that the tenant has
   under another lease is unprotected, unless the clause lists it in `floors`.
