@@ -3,7 +3,9 @@ import server/scenarios { CommandResult, run_command, start_command, write_file 
 import ./building { Records }
 import ./clause { Clause }
 import ./layout { Suite }
+import ./lease { Lease }
 import ./listing { Listing }
+import ./names { Tenant }
 import ./samples {
   day, days, example_in, example_inquiry, example_records, example_waiving, example_with_package,
   in_a_row, first_refusal, no_law_firms, proposal, records, records_with, waiver_of,
@@ -193,6 +195,153 @@ test "a tie is judged by the day granted, against the offer just above" with sce
       "granted 2023-01-01, the same day as the one above, so confirm their order",
       "granted 2024-01-01",
     ]
+  })
+}
+
+// Gives Birch a second right on 302, which is recorded last.
+fn with_birch_8(take on_file: Records) -> Records {
+  on_file.clauses["birch-8"] = Clause {
+    lease: "birch",
+    right: :first_refusal,
+    space: :suites(Set.of(["302"])),
+  }
+
+  on_file
+}
+
+// The example, with a lease of 201 that has a first offer on the building.
+fn with_acme_20(tenant: Tenant, signed: Str) -> Records {
+  var on_file = example_records()
+  term = days("2021-03-01", "2030-12-31")
+  on_file.leases["acme-2"] = Lease { tenant, suites: Set.of(["201"]), signed: day(signed), term }
+  on_file.clauses["acme-20"] = Clause { lease: "acme-2", right: :first_offer, space: :building }
+  on_file
+}
+
+// Cedar's right is recorded between Birch's two, and all three were granted on the same day.
+fn with_cedar_3() -> Records {
+  var on_file = example_records()
+  on_file.leases["cedar"] = Lease {
+    ..on_file.leases["birch"],
+    tenant: "Cedar Dental",
+    suites: Set.of(["201"]),
+  }
+
+  on_file.clauses["cedar-3"] = Clause { lease: "cedar", right: :first_offer, space: :building }
+  with_birch_8(on_file)
+}
+
+fn printed_offers() -> Text {
+  stdout = run_command("building deal").stdout
+  (_, some(rest)) = stdout.cut_text("Offers to make first, in this order:\n") else return ""
+  rest.cut_text("\n\n").0
+}
+
+fn offers_in_json() -> Text {
+  report = json.decode_strict<Report>(run_command("building deal --json").stdout)
+  report.offers.map(offer => Text(offer.clause)).join(" ")
+}
+
+test "a tenant's two rights share a number, and aren't tied with each other" with scenarios {
+  stdout = """
+    CONDITIONAL: deal D-41 for Dunn & Reyes, suite 302, 2027-04-01 to 2032-03-31, signing 2027-02-01
+
+    Offers to make first, in this order:
+      1. Acme Legal: right of first refusal on suite 302 (clause acme-14, in force 2029-01-01 to 2034-12-31)
+         granted 2019-11-01
+      2. Birch Software: right of first offer on suite 302 (clause birch-7, in force 2022-03-01 to 2032-05-31)
+         granted 2022-03-01
+         and right of first refusal on suite 302 (clause birch-8, in force 2022-03-01 to 2032-05-31)
+         granted 2022-03-01
+
+    Already waived:
+      Acme Legal: clause acme-12 on suite 302 (waiver W-1)
+
+    Other suites that would be clear:
+      201: floor 2, 3,000 sq ft
+
+    """
+  with_files(with_birch_8(example_records()), example_in(["302"]), () => {
+    expect run_command("building deal") == CommandResult { exit_code: 3, stdout }
+    expect offers_in_json() == "acme-14 birch-7 birch-8"
+  })
+}
+
+test "a tenant's rights share a number even if they're under different leases" with scenarios {
+  offers = """
+      1. Acme Legal: right of first refusal on suite 302 (clause acme-14, in force 2029-01-01 to 2034-12-31)
+         granted 2019-11-01
+         and right of first offer on suite 302 (clause acme-20, in force 2021-01-15 to 2030-12-31)
+         granted 2021-01-15
+      2. Birch Software: right of first offer on suite 302 (clause birch-7, in force 2022-03-01 to 2032-05-31)
+         granted 2022-03-01
+    """
+  with_files(with_acme_20("Acme Legal", "2021-01-15"), example_in(["302"]), () => {
+    expect printed_offers() == offers
+  })
+}
+
+test "a tenant with another name has its own number" with scenarios {
+  offers = """
+      1. Acme Legal: right of first refusal on suite 302 (clause acme-14, in force 2029-01-01 to 2034-12-31)
+         granted 2019-11-01
+      2. Acme Holdings: right of first offer on suite 302 (clause acme-20, in force 2021-01-15 to 2030-12-31)
+         granted 2021-01-15
+      3. Birch Software: right of first offer on suite 302 (clause birch-7, in force 2022-03-01 to 2032-05-31)
+         granted 2022-03-01
+    """
+  with_files(with_acme_20("Acme Holdings", "2021-01-15"), example_in(["302"]), () => {
+    expect printed_offers() == offers
+  })
+}
+
+test "a right that's a day junior to another tenant's has its own number" with scenarios {
+  offers = """
+      1. Acme Legal: right of first refusal on suite 302 (clause acme-14, in force 2029-01-01 to 2034-12-31)
+         granted 2019-11-01
+      2. Birch Software: right of first offer on suite 302 (clause birch-7, in force 2022-03-01 to 2032-05-31)
+         granted 2022-03-01
+      3. Acme Legal: right of first offer on suite 302 (clause acme-20, in force 2022-03-02 to 2030-12-31)
+         granted 2022-03-02
+    """
+  with_files(with_acme_20("Acme Legal", "2022-03-02"), example_in(["302"]), () => {
+    expect printed_offers() == offers
+  })
+}
+
+test "a right joins its tenant's number past another tenant's of the same day" with scenarios {
+  offers = """
+      1. Acme Legal: right of first refusal on suite 302 (clause acme-14, in force 2029-01-01 to 2034-12-31)
+         granted 2019-11-01
+      2. Birch Software: right of first offer on suite 302 (clause birch-7, in force 2022-03-01 to 2032-05-31)
+         granted 2022-03-01
+         and right of first refusal on suite 302 (clause birch-8, in force 2022-03-01 to 2032-05-31)
+         granted 2022-03-01
+      3. Cedar Dental: right of first offer on suite 302 (clause cedar-3, in force 2022-03-01 to 2032-05-31)
+         granted 2022-03-01, the same day as the one above, so confirm their order
+    """
+  with_files(with_cedar_3(), example_in(["302"]), () => {
+    expect printed_offers() == offers
+    expect offers_in_json() == "acme-14 birch-7 cedar-3 birch-8"
+  })
+}
+
+test "once a tenant's first right is waived, its second takes the number" with scenarios {
+  offers = """
+      1. Acme Legal: right of first refusal on suite 302 (clause acme-14, in force 2029-01-01 to 2034-12-31)
+         granted 2019-11-01
+      2. Birch Software: right of first refusal on suite 302 (clause birch-8, in force 2022-03-01 to 2032-05-31)
+         granted 2022-03-01
+    """
+  waived = """
+    Already waived:
+      Acme Legal: clause acme-12 on suite 302 (waiver W-1)
+      Birch Software: clause birch-7 on suite 302 (waiver W-2)
+    """
+  on_file = with_birch_8(example_waiving([("W-2", "birch-7", "302")]))
+  with_files(on_file, example_in(["302"]), () => {
+    expect printed_offers() == offers
+    expect run_command("building deal").stdout.contains("\n\n{waived}\n\n")
   })
 }
 

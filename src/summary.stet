@@ -2,6 +2,7 @@
 import printf
 import ./growth { max_suites }
 import ./inquiry { Inquiry }
+import ./letters
 import ./listing { Block, Listing }
 import ./names { SuiteId }
 import ./proposal { Proposal }
@@ -86,20 +87,28 @@ fn space_lines(report: Report) -> List<Text> {
 }
 
 fn offer_lines(offers: [Finding]) -> List<Text> {
-  var lines = List<Text>()
-  for index, offer in offers {
-    is_tied = index > 0 and offers[index - 1].granted == offer.granted
-    tie = if is_tied { ", the same day as the one above, so confirm their order" } else { "" }
-    lines.push("{index + 1}. {finding_line(offer)}")
-    lines.push("   granted {offer.granted}{tie}")
+  var lines = List<Text>(), above: read Finding? = none
+  for index, letter in letters.group(offers) {
+    for place, at in letter {
+      offer = offers[at]
+      is_tied =
+        above is some(other) and other.granted == offer.granted and other.holder != offer.holder
+      tie = if is_tied { ", the same day as the one above, so confirm their order" } else { "" }
+      lead = if place == 0 { "{index + 1}. {offer.holder}:" } else { "   and" }
+      lines.push("{lead} {right_text(offer)}")
+      lines.push("   granted {offer.granted}{tie}")
+      above = offer
+    }
   }
 
   lines
 }
 
-fn finding_line(finding: Finding) -> Text {
+fn finding_line(finding: Finding) -> Text { "{finding.holder}: {right_text(finding)}" }
+
+fn right_text(finding: Finding) -> Text {
   right = "{finding.right.title} on {suite_list(finding.suites)}"
-  "{finding.holder}: {right} (clause {finding.clause}, in force {finding.term})"
+  "{right} (clause {finding.clause}, in force {finding.term})"
 }
 
 fn waiver_line(used: WaiverUse) -> Text {

@@ -1,6 +1,7 @@
 // Reads the printed text back, for reports of any shape. main.tests has the exact wording.
 import json
 import time { Date }
+import ./names { ClauseId, Tenant }
 import ./samples
 
 // Returns the indented lines below a heading, or none of them if it isn't printed.
@@ -29,13 +30,16 @@ fn expect_lines<T>(lines: [Text], items: [T], facts_of: fn(T) -> List<Text>) {
 
 fn names(suites: [SuiteId]) -> Text { suites.map(id => Text(id)).join(", ") }
 
-fn finding_facts(finding: Finding) -> List<Text> {
+fn right_facts(finding: Finding) -> List<Text> {
   [
-    "{finding.holder}: {finding.right.title}",
     names(finding.suites),
     "clause {finding.clause}",
     "{finding.term.from} to {finding.term.through}",
   ]
+}
+
+fn finding_facts(finding: Finding) -> List<Text> {
+  right_facts(finding) + ["{finding.holder}: {finding.right.title}"]
 }
 
 test "whatever the verdict, all that's in the way is printed under its heading" (
@@ -61,10 +65,16 @@ test "whatever the verdict, all that's in the way is printed under its heading" 
 
   offers = lines_under("Offers to make first", text)
   expect offers.size == 2 * report.offers.size
-  for index, offer in report.offers {
-    expect offers[2 * index].starts_with("{index + 1}. ")
-    expect_lines([offers[2 * index]], [offer], finding_facts)
-    expect offers[2 * index + 1].starts_with("   granted {offer.granted}")
+  var row = 0
+  for index, letter in letters.group(report.offers) {
+    for place, at in letter {
+      offer = report.offers[at]
+      lead = if place == 0 { "{index + 1}. {offer.holder}:" } else { "   and" }
+      expect offers[row].starts_with(printf.replace_control_chars("{lead} {offer.right.title} on "))
+      expect_lines([offers[row]], [offer], right_facts)
+      expect offers[row + 1].starts_with("   granted {offer.granted}")
+      row += 2
+    }
   }
 }
 
@@ -90,7 +100,7 @@ test "whatever the verdict, every waiver and suggestion is printed under its hea
     == report.alternatives.is_empty()
 }
 
-test "each run of offers with one grant day is marked as a tie, from its second offer on" (
+test "each run of tenants with one grant day is marked as a tie, from its second offer on" (
   finding: Finding,
 ) {
   // These are the numbers of offers that were granted in three successive years.
@@ -98,13 +108,60 @@ test "each run of offers with one grant day is marked as a tie, from its second 
   var offers = List<Finding>(), expected = List<Bool>()
   for year, count in runs {
     for place in 0..count {
-      offers.push(Finding { ..finding, granted: samples.day("{2020 + year}-06-01") })
+      holder = Tenant("T{offers.size}")
+      offers.push(Finding { ..finding, holder, granted: samples.day("{2020 + year}-06-01") })
       expected.push(place > 0)
     }
   }
 
   grant_lines = offer_lines(offers).filter(line => line.starts_with("   granted"))
   expect grant_lines.map(line => line.ends_with("so confirm their order")) == expected
+}
+
+type Few = Int where 1 <= it <= 3
+
+// This goes by the text alone, as the leasing team would, and doesn't call the grouping.
+test "each right is printed once, under its own tenant, and never ahead of a more senior one" (
+  rights: List<(Few, Few)>,
+) {
+  var unseen = List<Finding>()
+  for at, (holder, year) in rights.sorted_by(((_, year)) => year) {
+    unseen.push(Finding {
+      clause: ClauseId("C{at}"),
+      holder: Tenant("T{holder}"),
+      right: :first_offer,
+      suites: [SuiteId("S{at}")],
+      granted: samples.day("{2020 + year}-06-01"),
+      term: samples.days("2025-01-01", "{2030 + at}-12-31"),
+    })
+  }
+
+  var count = 0, addressee = "", above: Finding? = none
+  for pair in offer_lines(unseen).chunks(2) {
+    var right = Text(pair[0].trim_prefix("   and "))
+    if pair[0].strip_prefix("{count + 1}. ") is some(entry) {
+      (name, some(rest)) = entry.cut_text(": ") else panic("an entry names its tenant")
+      expect name != addressee
+      count += 1
+      addressee = name
+      right = rest
+    }
+
+    at = unseen.find_where(
+      owed => right
+        == "right of first offer on suite {owed.suites[0]} (clause {owed.clause}, in force {owed.term})"
+    ) else panic("no such right is left: {right}")
+    offer = unseen.remove(at)
+    expect Text(offer.holder) == addressee
+    expect unseen.all(later => offer.granted <= later.granted)
+    is_tied =
+      above is some(other) and other.granted == offer.granted and other.holder != offer.holder
+    tie = if is_tied { ", the same day as the one above, so confirm their order" } else { "" }
+    expect pair[1] == "   granted {offer.granted}{tie}"
+    above = offer
+  }
+
+  expect unseen.is_empty()
 }
 
 // A wrong but possible date can't be refused, so the reader has to be able to see it.
