@@ -469,6 +469,52 @@ test "--find lists the example's blocks, whichever suites the proposal names" wi
   })
 }
 
+test "--find groups a tenant's offers, and still counts each as a step" with scenarios {
+  lines = """
+    1. CLEAR: suite 201, floor 2, 3,000 sq ft
+    2. CONDITIONAL: suite 402, floor 4, 2,200 sq ft
+       Consents: Birch Software (birch-9)
+       Offers: Birch Software (birch-7)
+    3. CONDITIONAL: suite 302, floor 3, 2,100 sq ft
+       Offers: Acme Legal (acme-14), Birch Software (birch-7, birch-8)
+    """
+  var on_file = with_birch_8(example_records())
+  on_file.suites["302"].area = 2100
+  with_inquiry(on_file, 2000, () => {
+    stdout = space("at least 2,000", lines)
+    expect run_command("building deal --find") == CommandResult { stdout }
+  })
+}
+
+test "--find groups offers past another tenant's of the same day, but not in --json"
+    with scenarios {
+  with_inquiry(with_cedar_3(), 2000, () => {
+    offers = "Acme Legal (acme-14), Birch Software (birch-7, birch-8), Cedar Dental (cedar-3)"
+    expect run_command("building deal --find").stdout
+      .contains("suite 302, floor 3, 2,400 sq ft\n   Offers: {offers}\n")
+    listing = json.decode_strict<Listing>(run_command("building deal --find --json").stdout)
+    expect listing.blocks.last()?.offers.map(offer => Text(offer.clause)).join(" ")
+      == "acme-14 birch-7 cedar-3 birch-8"
+  })
+}
+
+test "--find doesn't group an offer ahead of a more senior one" with scenarios {
+  with_inquiry(with_acme_20("Acme Legal", "2022-03-02"), 2000, () => {
+    offers = "Acme Legal (acme-14), Birch Software (birch-7), Acme Legal (acme-20)"
+    expect run_command("building deal --find").stdout
+      .contains("suite 302, floor 3, 2,400 sq ft\n   Offers: {offers}\n")
+  })
+}
+
+test "--find doesn't group a tenant's consents" with scenarios {
+  var on_file = example_records()
+  on_file.clauses["birch-10"] = on_file.clauses["birch-9"]
+  with_inquiry(on_file, 2000, () => {
+    expect run_command("building deal --find").stdout
+      .contains("\n   Consents: Birch Software (birch-9), Birch Software (birch-10)\n")
+  })
+}
+
 test "--find exits with 4 if no block would do" with scenarios {
   with_inquiry(example_records(), 4000, () => {
     stdout = space("at least 4,000", "No block of up to 6 adjoining suites would do.")

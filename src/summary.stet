@@ -51,8 +51,8 @@ pub fn describe_listing(inquiry: Inquiry, max_area: i128?, listing: Listing) -> 
   text.add("\n")
   for index, block in listing.blocks {
     add_line(edit text, "{index + 1}. {block_line(block)}")
-    add_holders(edit text, "Consents", block.consents_needed)
-    add_holders(edit text, "Offers", block.offers)
+    add_holders(edit text, "Consents", consent_holders(block.consents_needed))
+    add_holders(edit text, "Offers", offer_holders(block.offers))
   }
 
   if listing.blocks.is_empty() {
@@ -69,10 +69,20 @@ fn block_line(block: Block) -> Text {
   "{block.verdict.name.upper_ascii()}: {suite_list(block.suites)}, {floors}, {area}"
 }
 
-fn add_holders(edit text: Text, title: Str, findings: [Finding]) {
-  if findings.is_empty() { return }
-  holders = findings.map(finding => "{finding.holder} ({finding.clause})")
+fn add_holders(edit text: Text, title: Str, holders: [Text]) {
+  if holders.is_empty() { return }
   add_line(edit text, "   {title}: {holders.join(", ")}")
+}
+
+fn consent_holders(consents: [Finding]) -> List<Text> {
+  consents.map(consent => "{consent.holder} ({consent.clause})")
+}
+
+fn offer_holders(offers: [Finding]) -> List<Text> {
+  letters.group(offers).map(letter => {
+    clauses = letter.map(at => Text(offers[at].clause))
+    "{offers[letter[0]].holder} ({clauses.join(", ")})"
+  })
 }
 
 fn space_lines(report: Report) -> List<Text> {

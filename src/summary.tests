@@ -1,8 +1,13 @@
 // Reads the printed text back, for reports of any shape. main.tests has the exact wording.
 import json
 import time { Date }
-import ./names { ClauseId, Tenant }
+import ./building { Building }
+import ./clause { Clause, Space }
+import ./lease { Lease }
+import ./names { ClauseId, LeaseId, Tenant }
+import ./rights
 import ./samples
+import ./search
 
 // Returns the indented lines below a heading, or none of them if it isn't printed.
 fn lines_under(heading: Str, text: Str) -> List<Text> {
@@ -162,6 +167,56 @@ test "each right is printed once, under its own tenant, and never ahead of a mor
   }
 
   expect unseen.is_empty()
+}
+
+// Rewrites a printed report's numbered offers as --find would show them.
+fn in_brief(report: Str) -> Text {
+  var entries = List<Text>()
+  for pair in lines_under("Offers to make first", report).chunks(2) {
+    clause = (pair[0].cut_text("(clause ").1 else panic("no clause is named")).cut(',').0
+    if pair[0].starts_with("   and ") {
+      entry = entries.pop() else panic("no entry is above")
+      entries.push("{entry.trim_suffix(")")}, {clause})")
+    } else {
+      name = (pair[0].cut_text(". ").1 else panic("no number is given")).cut(':').0
+      entries.push("{name} ({clause})")
+    }
+  }
+
+  entries.join(", ")
+}
+
+test "--find groups each block's offers as the report for that block does" (
+  promises: List<(Few, Few, Few?)>,
+  rooms_needed: Few,
+) {
+  var on_file = samples.in_a_row("1 2 3 annex")
+  term = samples.days("2020-01-01", "2040-12-31")
+  for at, (holder, year, room) in promises {
+    // The ids don't sort as the records do.
+    id = "C{promises.size - at}"
+    signed = samples.day("{2020 + year}-06-01")
+    on_file.leases[LeaseId(id)] = Lease {
+      tenant: Tenant("T{holder}"),
+      suites: Set.of(["annex"]),
+      signed,
+      term,
+    }
+
+    space: Space = if room is some(only) { :suites(Set.of([SuiteId("{only}")])) } else { :building }
+    on_file.clauses[ClauseId(id)] = Clause { lease: LeaseId(id), right: :first_offer, space }
+  }
+
+  building = Building.new(on_file)
+  inquiry = Inquiry { ..samples.example_inquiry(), area: 1000 * rooms_needed }
+  blocks = search.find(building, inquiry).blocks
+  expect not blocks.is_empty()
+  for block in blocks {
+    moved = inquiry.moved_to(Set.of(block.suites))
+    offers = in_brief(describe(moved, rights.check(building, moved)))
+    lines = describe_listing(inquiry, none, Listing { blocks: [block] }).lines()
+    expect (lines.get(3) else "") == if offers.is_empty() { "" } else { "   Offers: {offers}" }
+  }
 }
 
 // A wrong but possible date can't be refused, so the reader has to be able to see it.
