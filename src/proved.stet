@@ -7,6 +7,7 @@ import ./definitions
 import ./inquiry { Inquiry }
 import ./lease { Lease }
 import ./lemmas
+import ./letters
 import ./names { ClauseId, LeaseId, SuiteId, SuiteIds }
 import ./proposal { Proposal }
 import ./report { Finding, Report }
@@ -166,6 +167,42 @@ pub fn nobody_jumps_the_queue(
   second_lease = records.leases.get(second.lease) else return false
   offers[ahead].clause != offers[behind].clause
     and (first.granted else first_lease.signed) <= (second.granted else second_lease.signed)
+}
+
+// Sharing a letter never takes a right ahead of one that the records show was granted earlier. Each
+// right is given by its letter's number and its place in that letter.
+pub fn no_letter_jumps_the_queue(
+  building: Building,
+  proposal: Proposal,
+  ahead: (Int, Int),
+  behind: (Int, Int),
+) -> Bool {
+  claim if succeeds { result }
+
+  offers = check(building, proposal).offers
+  sent = letters.group(offers)
+  if behind <= ahead { return true }
+  first_letter = sent.get(ahead.0) else return true
+  second_letter = sent.get(behind.0) else return true
+  first_at = first_letter.get(ahead.1) else return true
+  second_at = second_letter.get(behind.1) else return true
+  records = building.records
+  first = records.clauses.get(offers[first_at].clause) else return false
+  second = records.clauses.get(offers[second_at].clause) else return false
+  first_lease = records.leases.get(first.lease) else return false
+  second_lease = records.leases.get(second.lease) else return false
+  (first.granted else first_lease.signed) <= (second.granted else second_lease.signed)
+}
+
+// No offer is left out of the letters, or put in one that's addressed to another tenant.
+pub fn every_offer_reaches_its_holder(building: Building, proposal: Proposal, at: Int) -> Bool {
+  claim if succeeds { result }
+
+  offers = check(building, proposal).offers
+  offer = offers.get(at) else return true
+  clause = building.records.clauses.get(offer.clause) else return false
+  lease = building.records.leases.get(clause.lease) else return false
+  letters.group(offers).any(letter => letter.has(at) and offers[letter[0]].holder == lease.tenant)
 }
 
 // A leasing agent who moves the deal to a suggested suite is told that it's clear.
