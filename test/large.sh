@@ -46,3 +46,15 @@ test "$(grep -c '(waiver W' out)" = 750
 test "$(grep -c ' sq ft$' out)" = 1470
 grep -q '^  1\. T18: ' out
 sed -n 's/^ *granted \([0-9-]*\).*/\1/p' out | sort -c
+
+# Now the same offers are five tenants'. Each has rights from two years that are ten apart, with the
+# other tenants' between them, so each gets two numbers.
+sed 's/"T[0-9]*\([0-9]\)"/"T\1"/' building.json > few.json
+code=0
+"$PROGRAM" few.json deal.json > out || code=$?
+test "$code" = 3
+test "$(sed -n 's/^  \([0-9]*\. T[0-9]\): .*/\1/p' out | tr '\n' ' ')" = \
+  '1. T8 2. T6 3. T4 4. T2 5. T0 6. T8 7. T6 8. T4 9. T2 10. T0 '
+test "$(grep -c '^     and right of first refusal' out)" = 740
+test "$(grep -c 'confirm their order' out)" = 0
+sed -n 's/^ *granted \([0-9-]*\).*/\1/p' out | sort -c
