@@ -48,3 +48,41 @@ Worst first. Items 1, 2 and 5 start from examples/building.json and examples/dea
 The limits that the owner has already settled behave as they're described. Each of these still gives
 CLEAR with no warning: an `adjoins` list that's only partly right, a signing day that's typed a year
 late, and a `same_floor` exclusive whose holder has the floor under another lease.
+
+## 2027-01-07, a second review, of commit 2e5888d
+
+**No bug was found.** The code is the same as in the review above, whose five gaps are still open.
+
+### What was tried
+- Long lists of ties: 150 random buildings of 10 to 13 suites, with up to 600 clauses granted on three
+  days, and waivers of up to seven suites together. Each `--find` list matched a separate model. For 551
+  of the blocks, with up to 345 offers each, the check gave the same findings, order and grouping.
+- The library, from a test that isn't committed: records that are edited in place, and records, reports
+  and lists that are written as JSON and read back. The answers stayed the same.
+- About 80 other ways to write a space, a right, a date, a number or a name, such as two spaces in one
+  clause, a date with a time, and `2e3`. Each was refused or read as written, apart from item 1 below.
+- Links, pipes, odd file names, a closed standard output, a byte-order mark, and mistyped options.
+- Towers of 3,000 suites with 50,000 waivers, one waiver of 1,000 suites, a deal for every suite, a
+  lease of 2,000 suites, or two rows of suites on each floor. None took over 5 seconds or 700 MB.
+- Rules that meet: a lease that begins on the term's last day or the next, a holder who takes the space,
+  a junior holder who waives first, and records that change after a waiver is filed.
+
+### For the owner to decide
+Worst first. Each starts from examples/building.json and examples/deal.json, and gives CLEAR with no
+warning.
+
+1. **`"through": null` on a clause ends the right with its lease, though it may mean "no end".** End
+   lease birch on 2026-12-31, and give it a `first_refusal` on 201 with `"through": null`. The deal for
+   201 is CLEAR. With `"through": "9999-12-31"` it's CONDITIONAL. Reading null as "left out" is a fair
+   choice, but README.md and NOTES.md don't mention it, and null is refused for `adjoins`, `waivers` and
+   a proposal's `suites`. Should it be refused in a clause too?
+2. **A waiver still counts after its clause is rewritten.** Add waivers like W-1 for acme-14 and
+   birch-7, so that both have turned 302 down. Then amend birch-7 in place to an `expansion`, granted on
+   2027-01-20. The deal is still CLEAR, though Birch only turned down an offer, and never waived the
+   option. Without that old waiver it's BLOCKED. Likewise, if lease birch's tenant is changed to Elm
+   Bank, the report shows Birch's waiver as Elm Bank's. A waiver records only the clause's id, so an
+   amended right is safe only under a new id, and nothing tells the user that.
+3. **A narrower name for a business gets past an exclusive.** Add "patent law" to `businesses`, and keep
+   only clause acme-12, which bars "law". A new deal for 302 whose only business is "patent law" is CLEAR.
+   NOTES.md has this as a rule. But the printed report never shows the deal's businesses, so its reader
+   can't see the slip, as they could a mistyped date.
