@@ -1,10 +1,7 @@
 # Notes
 
 ## Open questions about the spec
-- Should a tenant's junior right share its letter even if that puts it ahead of another tenant's more
-  senior right? Say Acme has rights from 2019 and 2023, and Birch has one from 2022. One number for
-  Acme would list its 2023 right ahead of Birch's, against rule 4 and SPEC.md's "in order of
-  seniority". So there, and only there, the tenant gets another number: 1. Acme, 2. Birch, 3. Acme.
+None.
 
 ## Rules that must always hold
 1. We're never told that a deal is clear while it would break a promise to a current tenant, and every
@@ -14,7 +11,9 @@
    is an expansion option that's over before the term, if its holder's lease doesn't run into the term.
 3. A waiver clears only the tenant, space and deal that it names. A holder who turned down several
    suites together is still owed an offer when the deal drops any of them.
-4. Every required offer is listed once, and nobody is listed ahead of a more senior right.
+4. Every required offer is listed once, and nobody is listed ahead of a more senior right, even if a
+   tenant then gets two numbers. If Acme has rights from 2019 and 2023, and Birch has one from 2022,
+   the list is 1. Acme, 2. Birch, 3. Acme.
 5. No suite is let to two tenants on the same day, or let while an option could give it to another.
 6. A suite that's suggested instead really would be clear, and none outside the proposal that would be
    is left out.
