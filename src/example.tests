@@ -2,9 +2,13 @@
 import ./building { Building, Records }
 import ./clause { Clause, Right }
 import ./input { Invalid }
+import ./names { SuiteId }
 import ./report { Report }
 import ./rights
-import ./samples { day, days, example_in, example_records, example_waiving, example_with_package }
+import ./samples {
+  day, days, example_in, example_records, example_waiving, example_with_package,
+  example_with_renewal,
+}
 
 fn report_for(take on_file: Records, suites: [Str]) -> Report {
   rights.check(Building.new(on_file), example_in(suites))
@@ -99,6 +103,44 @@ test "an option that's over before the term blocks the deal only if its lease ru
   expect report_for(on_file, ["201"]).verdict == :clear
   on_file.leases["birch"].term = days("2022-06-01", "2027-04-01")
   expect report_for(on_file, ["201"]).verdict == :blocked
+}
+
+test "an option in a lease that has been renewed blocks the deal, and its suite isn't suggested" {
+  report = report_for(example_with_renewal(), ["201"])
+  expect report.verdict == :blocked
+  expect report.waivers_needed.map(finding => (finding.clause, finding.term))
+    == [("birch-10", days("2022-03-01", "2027-03-15"))]
+  expect suggested(report_for(example_with_renewal(), ["302"])) == ""
+}
+
+test "a holder is staying if any lease in its name ends on or after the term's first day" {
+  var on_file = example_with_renewal()
+  on_file.leases["birch-2"].suites = Set.of([SuiteId(each("401", "303"))])
+  expect report_for(on_file, ["201"]).verdict == :blocked
+  on_file.leases["birch-2"].term = days("2026-11-01", "2027-04-01")
+  expect report_for(on_file, ["201"]).verdict == :blocked
+  on_file.leases["birch-2"].term = days("2040-01-01", "9999-12-31")
+  expect report_for(on_file, ["201"]).verdict == :blocked
+  on_file.leases["birch-2"].term = days("2026-11-01", "2027-03-31")
+  expect report_for(on_file, ["201"]).verdict == :clear
+}
+
+test "a lease in another name doesn't keep an option in play" {
+  var on_file = example_with_renewal()
+  on_file.leases["birch-2"].tenant = "Birch Holdings"
+  expect report_for(on_file, ["201"]).verdict == :clear
+}
+
+test "a renewal doesn't change an option's dates or its space" {
+  var lapsed = example_with_renewal()
+  lapsed.clauses["birch-10"].through = day("2027-01-31")
+  expect report_for(lapsed, ["201"]).verdict == :clear
+
+  var moved = example_with_renewal()
+  moved.leases["birch-2"].suites = Set.of(["303"])
+  moved.clauses["birch-10"].space = :same_floor
+  expect report_for(moved, ["302", "402"]).waivers_needed.map(finding => finding.suites)
+    == [["402"]]
 }
 
 test "a right on adjoining space is refused until one suite or the other lists its neighbor" {

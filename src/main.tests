@@ -8,7 +8,8 @@ import ./listing { Listing }
 import ./names { Tenant }
 import ./samples {
   day, days, example_in, example_inquiry, example_records, example_waiving, example_with_package,
-  in_a_row, first_refusal, no_law_firms, proposal, records, records_with, waiver_of,
+  example_with_renewal, in_a_row, first_refusal, no_law_firms, proposal, records, records_with,
+  waiver_of,
 }
 
 // Runs a test's commands on a machine that has the files "building" and "deal".
@@ -512,6 +513,21 @@ test "--find doesn't group a tenant's consents" with scenarios {
   with_inquiry(on_file, 2000, () => {
     expect run_command("building deal --find").stdout
       .contains("\n   Consents: Birch Software (birch-9), Birch Software (birch-10)\n")
+  })
+}
+
+test "--find leaves out a suite that a tenant who has renewed could still take" with scenarios {
+  lines = """
+    1. CONDITIONAL: suite 402, floor 4, 2,200 sq ft
+       Consents: Birch Software (birch-9)
+       Offers: Birch Software (birch-7)
+    2. CONDITIONAL: suite 302, floor 3, 2,400 sq ft
+       Offers: Acme Legal (acme-14), Birch Software (birch-7)
+    """
+  with_files(example_with_renewal(), example_in(["201"]), () => {
+    expect run_command("building deal --find")
+      == CommandResult { exit_code: 3, stdout: space("at least 2,000", lines) }
+    expect run_command("building deal").exit_code == 4
   })
 }
 

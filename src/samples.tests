@@ -5,6 +5,7 @@ import ./building { Records }
 import ./clause { Clause }
 import ./inquiry { Inquiry }
 import ./layout { Suite }
+import ./lease { Lease }
 import ./names { ClauseId, LeaseId, SuiteId, WaiverId }
 import ./proposal { Proposal }
 import ./term { Term }
@@ -120,6 +121,28 @@ pub fn example_with_package() -> Records {
     ("W-2", "acme-14", "302 303"),
     ("W-3", "birch-7", "302 303"),
   ])
+}
+
+// The example building, where Birch's lease ends the day before deal D-41's term, and its renewal
+// is filed as a second lease. The old lease has an option on 201 that's open after D-41's signing.
+pub fn example_with_renewal() -> Records {
+  var on_file = example_records()
+  on_file.leases["birch"].term = days("2022-06-01", "2027-03-31")
+  on_file.leases["birch-2"] = Lease {
+    tenant: "Birch Software",
+    suites: Set.of(["401"]),
+    signed: day("2026-10-01"),
+    term: days("2027-04-01", "2037-03-31"),
+  }
+
+  on_file.clauses["birch-10"] = Clause {
+    lease: "birch",
+    right: :expansion,
+    space: :suites(Set.of(["201"])),
+    through: day("2027-03-15"),
+  }
+
+  on_file
 }
 
 // A building with no leases. Each suite has 1,000 square feet on floor 1, and is given with the
