@@ -6,7 +6,7 @@ import ./clause { Clause, Need }
 import ./inquiry { Inquiry }
 import ./lease { Lease }
 import ./listing { Block }
-import ./names { Business, ClauseId, SuiteId, SuiteIds, WaiverId }
+import ./names { Business, ClauseId, SuiteId, SuiteIds, Tenant, WaiverId }
 import ./proposal { Proposal }
 import ./report { Alternative, Finding, Occupancy, WaiverUse }
 import ./term { Term }
@@ -36,18 +36,28 @@ pub spec fn need_of(clause: Clause) -> Need {
 
 // The right is in force on some day from the signing, or the term's first day if that's earlier,
 // through the term's last day.
-pub spec fn is_timely(clause: Clause, lease: Lease, proposal: Proposal) -> Bool {
-  not is_spent_option(clause, lease, proposal) and any day: Date {
+pub spec fn is_timely(records: Records, clause: Clause, lease: Lease, proposal: Proposal) -> Bool {
+  not is_spent_option(records, clause, lease, proposal) and any day: Date {
     is_in_force(clause, lease, day)
       and (is_during(proposal.term, day) or proposal.signing <= day < proposal.term.from)
   }
 }
 
-// This is an option that's over before the term, and whose holder's lease doesn't run into it.
-spec fn is_spent_option(clause: Clause, lease: Lease, proposal: Proposal) -> Bool {
+// This is an option that's over before the term, and whose holder isn't staying.
+spec fn is_spent_option(
+  records: Records,
+  clause: Clause,
+  lease: Lease,
+  proposal: Proposal,
+) -> Bool {
   clause.right == :expansion
     and (clause.through else lease.term.through) < proposal.term.from
-    and lease.term.through < proposal.term.from
+    and not is_staying(records, lease.tenant, proposal.term)
+}
+
+// Some lease in the tenant's name, of any suites, ends on or after the term's first day.
+pub spec fn is_staying(records: Records, tenant: Tenant, term: Term) -> Bool {
+  any _, lease in records.leases { lease.tenant == tenant and lease.term.through >= term.from }
 }
 
 spec fn is_on_floor(records: Records, id: SuiteId, floor: Int) -> Bool {
@@ -117,7 +127,7 @@ pub spec fn applies(records: Records, proposal: Proposal, clause: Clause, suite:
   records.leases.get(clause.lease) is some(lease)
     and lease.tenant != proposal.tenant
     and is_about_the_business(clause, proposal)
-    and is_timely(clause, lease, proposal)
+    and is_timely(records, clause, lease, proposal)
     and is_covered(records, clause, lease, suite)
 }
 

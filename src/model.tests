@@ -116,6 +116,14 @@ fn World.is_lived_in(self, tenancy: Tenancy, room: Int) -> Bool {
   false
 }
 
+fn World.is_staying(self, holder: Party) -> Bool {
+  for day in @deal.span.first()..6 {
+    if @tenancies.any(tenancy => tenancy.holder == holder and tenancy.span.has(day)) { return true }
+  }
+
+  false
+}
+
 // Says whether the deal would break the promise in this room if nothing had been waived.
 fn World.is_at_stake(self, promise: Promise, room: Int) -> Bool {
   tenancy = @tenancy_of(promise)
@@ -137,7 +145,7 @@ fn World.is_at_stake(self, promise: Promise, room: Int) -> Bool {
   days = @days_in_force(promise)
   if promise.right == :expansion
       and days.all(day => day < @deal.span.first())
-      and tenancy.span.last() < @deal.span.first() {
+      and not @is_staying(tenancy.holder) {
     return false
   }
 
@@ -423,4 +431,33 @@ test "a report matches the model in a building with two leases" (
   deal: Deal,
 ) {
   expect_to_match(World { tenancies: [first, second], promises, deal })
+}
+
+// An option is seldom drawn to end between the signing and the term. Here each one does, and all of
+// the leases are of a room that the deal doesn't want.
+test "a report matches the model where options end just before the term" (
+  leases: [(Party, Span); 3],
+  options: List<(u8, Reach)>,
+  deal: Deal,
+) {
+  home = Rooms { first: 1, second: none, third: none }
+  expect_to_match(World {
+    tenancies: leases.map(((holder, span)) => Tenancy { holder, rooms: home, signed: 0, span }),
+    promises: options.map(((lease, reach)) => Promise {
+      lease,
+      right: :expansion,
+      reach,
+      trades: none,
+      granted: none,
+      from: none,
+      through: 2,
+      releases: [],
+    }),
+    deal: Deal {
+      ..deal,
+      rooms: Rooms { ..home, first: 2 },
+      span: Span { one_end: 3, other_end: 4 },
+      signing: 1,
+    },
+  })
 }

@@ -70,23 +70,24 @@ pub fn a_right_in_force_is_never_lost(
   records = building.records
   clause = records.clauses.get(id) else return true
   lease = records.leases[clause.lease]
-  if not is_at_stake_on(day, proposal, clause, lease) { return true }
+  if not is_at_stake_on(day, records, proposal, clause, lease) { return true }
   if not is_against(records, proposal, clause, lease, suite) { return true }
   if has_waiver(records, proposal, id, suite) { return true }
-  prove definitions.is_timely(clause, lease, proposal)
+  prove definitions.is_timely(records, clause, lease, proposal)
   prove definitions.would_break(records, proposal, proposal.suites.keys(), id, clause, suite)
   is_honored(check(building, proposal), id, clause, suite)
 }
 
 // Once the deal is signed, its suite can't be claimed by another tenant too. That would happen if
-// an expansion option could be used on some later day, to add the suite to a lease that then shares
-// a day with the deal's term.
+// an expansion option could be used on some later day, by a tenant who is then still in the
+// building on a day of the deal's term, under that lease or any other.
 pub fn no_suite_is_promised_twice(
   building: Building,
   proposal: Proposal,
   id: ClauseId,
   suite: SuiteId,
   used: Date,
+  kept: LeaseId,
   shared_day: Date,
 ) -> Bool {
   claim if succeeds { result }
@@ -94,15 +95,16 @@ pub fn no_suite_is_promised_twice(
   records = building.records
   clause = records.clauses.get(id) else return true
   lease = records.leases[clause.lease]
+  kept_lease = records.leases.get(kept) else return true
   is_usable = clause.right == :expansion
     and proposal.signing <= used
     and begins(clause, lease) <= used <= (clause.through else lease.term.through)
-  is_held = used <= shared_day <= lease.term.through
+  is_held = kept_lease.tenant == lease.tenant and used <= shared_day <= kept_lease.term.through
   is_wanted = proposal.term.from <= shared_day <= proposal.term.through
   if not (is_usable and is_held and is_wanted) { return true }
   if not is_against(records, proposal, clause, lease, suite) { return true }
   if has_waiver(records, proposal, id, suite) { return true }
-  prove definitions.is_timely(clause, lease, proposal)
+  prove definitions.is_timely(records, clause, lease, proposal)
   prove definitions.would_break(records, proposal, proposal.suites.keys(), id, clause, suite)
   is_honored(check(building, proposal), id, clause, suite)
 }
@@ -122,10 +124,10 @@ pub fn a_smaller_deal_is_offered_again(
   clause = records.clauses.get(id) else return true
   lease = records.leases[clause.lease]
   if clause.right is not (:first_offer | :first_refusal) { return true }
-  if not is_at_stake_on(day, proposal, clause, lease) { return true }
+  if not is_at_stake_on(day, records, proposal, clause, lease) { return true }
   if not is_against(records, proposal, clause, lease, suite) { return true }
   if not was_only_offered_with_more(records, proposal, id, suite) { return true }
-  prove definitions.is_timely(clause, lease, proposal)
+  prove definitions.is_timely(records, clause, lease, proposal)
   prove definitions.would_break(records, proposal, proposal.suites.keys(), id, clause, suite)
   is_honored(check(building, proposal), id, clause, suite)
 }
@@ -302,8 +304,17 @@ fn is_later_right_at_stake(
 
 // The right is in force on this day, and the deal has been signed or has begun, and hasn't ended.
 // The one exception is an option that's used before the term, by a tenant who's gone by then.
-fn is_at_stake_on(day: Date, proposal: Proposal, clause: Clause, lease: Lease) -> Bool {
-  is_gone_in_time = day < proposal.term.from and lease.term.through < proposal.term.from
+fn is_at_stake_on(
+  day: Date,
+  records: Records,
+  proposal: Proposal,
+  clause: Clause,
+  lease: Lease,
+) -> Bool {
+  is_gone_in_time = day < proposal.term.from
+    and records.leases.all(
+      (_, other) => other.tenant != lease.tenant or other.term.through < proposal.term.from
+    )
   begins(clause, lease) <= day <= (clause.through else lease.term.through)
     and (proposal.signing <= day or proposal.term.from <= day)
     and day <= proposal.term.through

@@ -32,8 +32,21 @@ test "the claim about later rights covers the whole building, and named suites" 
 
 test "the claim about rights in force covers any kind of right between the signing and the term" {
   clause = Clause { ..no_law_firms(), right: each(Right.all), through: day("2027-03-15") }
-  acme = samples.records().leases["acme"]
-  expect is_at_stake_on(day(each("2027-02-01", "2027-03-15")), example_in(["302"]), clause, acme)
+  on_file = samples.records()
+  asked = day(each("2027-02-01", "2027-03-15"))
+  expect is_at_stake_on(asked, on_file, example_in(["302"]), clause, on_file.leases["acme"])
+}
+
+test "the claim about rights in force covers an option in a lease that has been renewed" {
+  on_file = samples.example_with_renewal()
+  option = on_file.clauses["birch-10"]
+  expect is_at_stake_on(
+    day("2027-03-15"),
+    on_file,
+    example_in(["201"]),
+    option,
+    on_file.leases["birch"],
+  )
 }
 
 test "the claim about smaller deals covers a package that has lost a suite, and not a whole one" {
