@@ -8,13 +8,15 @@ None.
    promise in its way is named.
 2. No right is passed over that's in force on any day from the signing, or the term's first day if
    that's earlier, through the term's last day, even if it begins partway through. The one exception
-   is an expansion option that's over before the term, if its holder's lease doesn't run into the term.
+   is an expansion option that's over before the term, if its holder has no lease, of any suites, that
+   ends on or after the term's first day.
 3. A waiver clears only the tenant, space and deal that it names. A holder who turned down several
    suites together is still owed an offer when the deal drops any of them.
 4. Every required offer is listed once, and nobody is listed ahead of a more senior right, even if a
    tenant then gets two numbers. If Acme has rights from 2019 and 2023, and Birch has one from 2022,
    the list is 1. Acme, 2. Birch, 3. Acme.
 5. No suite is let to two tenants on the same day, or let while an option could give it to another.
+   That includes an option in the old lease of a tenant who is staying.
 6. A suite that's suggested instead really would be clear, and none outside the proposal that would be
    is left out.
 7. A misspelled suite, business, lease, clause or field is refused. It never makes a promise vanish.

@@ -3,7 +3,7 @@ import json { Json }
 import time { Date }
 import ./layout { Layout }
 import ./lease { Lease }
-import ./names { Businesses, LeaseId, SuiteId, SuiteIds }
+import ./names { Businesses, LeaseId, SuiteId, SuiteIds, Tenant }
 import ./proposal { Proposal }
 import ./term { Term }
 
@@ -45,21 +45,22 @@ pub fn Clause.term(self, lease: Lease) -> Term {
 }
 
 // Says whether the clause has a say in this deal, wherever in the building the deal may be.
-pub fn Clause.binds(self, lease: Lease, proposal: Proposal) -> Bool {
+// `staying` has the tenants with a lease that ends on or after the first day of the deal's term.
+pub fn Clause.binds(self, lease: Lease, proposal: Proposal, staying: Set<Tenant>) -> Bool {
   // A promise to a tenant doesn't stand in that tenant's own way.
   lease.tenant != proposal.tenant
     and @is_about(proposal.businesses)
-    and @is_in_force_for(lease, proposal)
+    and @is_in_force_for(lease, proposal, staying)
 }
 
 // The records can't say whether a clause forbids signing or only moving in, so a right counts from
 // whichever of those comes first.
-fn Clause.is_in_force_for(self, lease: Lease, proposal: Proposal) -> Bool {
+fn Clause.is_in_force_for(self, lease: Lease, proposal: Proposal, staying: Set<Tenant>) -> Bool {
   term = @term(lease)
   move_in = proposal.term.from
 
-  // Space that an option adds before the term is given back when its holder's lease ends.
-  if @right == :expansion and term.through < move_in and lease.term.through < move_in {
+  // Space that an option adds before the term is given back if its holder has left by then.
+  if @right == :expansion and term.through < move_in and not staying.has(lease.tenant) {
     return false
   }
 

@@ -97,7 +97,7 @@ test "a first refusal that begins and ends between the signing and the term is o
   expect suggested(report_for(with_birch_10(refusal), ["302"])) == ""
 }
 
-test "an option that's over before the term blocks the deal only if its lease runs into the term" {
+test "an option that's over before the term blocks the deal only if its holder is staying" {
   var on_file = with_birch_10(right_on_201(:expansion, "2027-03-15"))
   on_file.leases["birch"].term = days("2022-06-01", "2027-03-31")
   expect report_for(on_file, ["201"]).verdict == :clear

@@ -6,13 +6,14 @@ import ./definitions {
   are_the_outdated_waivers, are_the_waivers_used, frees, is_true_use, is_used, are_the_occupants,
   is_true_occupancy, takes_space, is_sound_proposal, has_suites, is_accurate, is_blocked, is_broken,
   is_by_seniority, is_clear, is_needed, is_vacant, is_waived, lists_exactly, total_area,
-  would_break,
+  would_break, are_staying,
 }
 import ./input { Invalid }
 import ./lease { Lease }
-import ./names { ClauseId, LeaseId, SuiteId, WaiverId }
+import ./names { ClauseId, LeaseId, SuiteId, Tenant, WaiverId }
 import ./proposal { Proposal }
 import ./report { Alternative, Finding, Occupancy, Report, Verdict, WaiverUse }
+import ./term { Term }
 import ./waiver { Waiver }
 
 // Fails only if the proposal names a suite or a business that the building doesn't know, or would
@@ -91,24 +92,49 @@ pub fn check(building: Building, proposal: Proposal) -> Report fails Invalid {
 // `would_pass`) don't, since a `proved require` hides their claims from the closures that call
 // them.
 
+// Returns the tenants who won't have left by the term's first day. Going through the leases again
+// for each clause and suite would be slow.
+pub fn find_staying(records: Records, term: Term) -> Set<Tenant> {
+  claim never panics
+  claim are_staying(result, records, term)
+
+  var staying = Set<Tenant>()
+  for _, lease in records.leases {
+    if lease.term.through >= term.from { staying.add(lease.tenant) }
+  }
+
+  staying
+}
+
 // Says whether the clause applies to this deal in this suite, before any waiver is counted.
-fn reaches(records: Records, proposal: Proposal, clause: Clause, suite: SuiteId) -> Bool {
-  claim result == applies(records, proposal, clause, suite)
+fn reaches(
+  records: Records,
+  proposal: Proposal,
+  staying: Set<Tenant>,
+  clause: Clause,
+  suite: SuiteId,
+) -> Bool {
+  claim if are_staying(staying, records, proposal.term) {
+    result == applies(records, proposal, clause, suite)
+  }
 
   lease = records.leases[clause.lease]
-  clause.binds(lease, proposal) and clause.covers(lease, records.suites, suite)
+  clause.binds(lease, proposal, staying) and clause.covers(lease, records.suites, suite)
 }
 
 pub fn is_in_the_way(
   records: Records,
   proposal: Proposal,
+  staying: Set<Tenant>,
   id: ClauseId,
   clause: Clause,
   suite: SuiteId,
 ) -> Bool {
-  claim result == would_break(records, proposal, proposal.suites.keys(), id, clause, suite)
+  claim if are_staying(staying, records, proposal.term) {
+    result == would_break(records, proposal, proposal.suites.keys(), id, clause, suite)
+  }
 
-  reaches(records, proposal, clause, suite)
+  reaches(records, proposal, staying, clause, suite)
     and not records.waivers.any(
       (_, waiver) => waiver.clause == id
         and waiver.suites.has(suite)
@@ -144,9 +170,16 @@ fn without_waived(
 }
 
 // Returns none if the clause isn't in the way of any of the proposed suites.
-fn examine(records: Records, proposal: Proposal, id: ClauseId, clause: Clause) -> Finding? {
+fn examine(
+  records: Records,
+  proposal: Proposal,
+  staying: Set<Tenant>,
+  id: ClauseId,
+  clause: Clause,
+) -> Finding? {
   proved require records.clauses.get(id) is some(stored) and identical(stored, clause)
   proved require is_sound(records), has_suites(records, proposal.suites)
+  proved require are_staying(staying, records, proposal.term)
   claim never panics
   claim (result is not none) == is_broken(records, proposal, id, clause)
   claim if result is some(finding) {
@@ -155,7 +188,8 @@ fn examine(records: Records, proposal: Proposal, id: ClauseId, clause: Clause) -
 
   prove is_sound_clause(records, clause)
   prove every suite in proposal.suites.keys() { records.suites.has(suite) }
-  reached = proposal.suites.keys().filter(suite => reaches(records, proposal, clause, suite))
+  reached =
+    proposal.suites.keys().filter(suite => reaches(records, proposal, staying, clause, suite))
   prove every suite: SuiteId {
     reached.has(suite) == (proposal.suites.has(suite) and applies(records, proposal, clause, suite))
   }
@@ -191,12 +225,13 @@ fn find_clauses(records: Records, proposal: Proposal, need: Need) -> List<Findin
   claim lists_exactly(result, records, proposal, need)
   claim result.is_empty() == not is_needed(records, proposal, proposal.suites.keys(), need)
 
+  staying = find_staying(records, proposal.term)
   var findings = List<Finding>()
   for id, clause in records.clauses {
     invariant every finding in findings { not _rest.has(finding.clause) }
 
     if clause.right.need != need { continue }
-    if examine(records, proposal, id, clause) is some(finding) { findings.push(finding) }
+    if examine(records, proposal, staying, id, clause) is some(finding) { findings.push(finding) }
   }
 
   findings
@@ -251,9 +286,15 @@ fn find_occupied(records: Records, proposal: Proposal) -> List<Occupancy> {
 }
 
 // Returns none if the waiver does nothing for this proposal.
-fn find_use(records: Records, proposal: Proposal, id: WaiverId, waiver: Waiver) -> WaiverUse? {
+fn find_use(
+  records: Records,
+  proposal: Proposal,
+  staying: Set<Tenant>,
+  id: WaiverId,
+  waiver: Waiver,
+) -> WaiverUse? {
   proved require is_sound(records), has_suites(records, proposal.suites)
-  proved require is_sound_waiver(records, waiver)
+  proved require is_sound_waiver(records, waiver), are_staying(staying, records, proposal.term)
   claim never panics
   claim (result is not none) == is_used(records, proposal, waiver)
   claim if result is some(used) {
@@ -264,8 +305,9 @@ fn find_use(records: Records, proposal: Proposal, id: WaiverId, waiver: Waiver) 
   if not waiver.counts_for(proposal, clause) { return none }
   prove is_sound_clause(records, clause)
   prove every suite in proposal.suites.keys() { records.suites.has(suite) }
-  suites = proposal.suites.keys()
-    .filter(suite => waiver.suites.has(suite) and reaches(records, proposal, clause, suite))
+  suites = proposal.suites.keys().filter(
+    suite => waiver.suites.has(suite) and reaches(records, proposal, staying, clause, suite)
+  )
 
   // The proof can be found without this step, but only by a long search.
   prove every suite: SuiteId {
@@ -286,11 +328,12 @@ fn find_waivers_used(records: Records, proposal: Proposal) -> List<WaiverUse> {
   claim never panics
   claim are_the_waivers_used(result, records, proposal)
 
+  staying = find_staying(records, proposal.term)
   var entries = List<WaiverUse>()
   for id, waiver in records.waivers {
     invariant every used in entries { not _rest.has(used.waiver) }
 
-    if find_use(records, proposal, id, waiver) is some(used) { entries.push(used) }
+    if find_use(records, proposal, staying, id, waiver) is some(used) { entries.push(used) }
   }
 
   entries
@@ -312,11 +355,12 @@ fn find_alternatives(records: Records, proposal: Proposal) -> List<Alternative> 
   claim are_the_alternatives(result, records, proposal)
   claim is_smallest_first(result)
 
+  staying = find_staying(records, proposal.term)
   var passing = List<Alternative>()
   for id, suite in records.suites {
     invariant every other in passing { not _rest.has(other.suite) }
 
-    if proposal.suites.has(id) or not would_pass(records, proposal, id) { continue }
+    if proposal.suites.has(id) or not would_pass(records, proposal, staying, id) { continue }
     passing.push(Alternative { suite: id, floor: suite.floor, area: suite.area })
   }
 
@@ -324,8 +368,10 @@ fn find_alternatives(records: Records, proposal: Proposal) -> List<Alternative> 
 }
 
 // The deal is judged as if it were moved to the suite, since that changes which waivers count.
-fn would_pass(records: Records, proposal: Proposal, suite: SuiteId) -> Bool {
-  claim result == is_clear(records, proposal, [suite])
+fn would_pass(records: Records, proposal: Proposal, staying: Set<Tenant>, suite: SuiteId) -> Bool {
+  claim if are_staying(staying, records, proposal.term) {
+    result == is_clear(records, proposal, [suite])
+  }
 
   moved = Proposal { ..proposal, suites: Set.of([suite]) }
 
@@ -338,5 +384,7 @@ fn would_pass(records: Records, proposal: Proposal, suite: SuiteId) -> Bool {
 
   records.suites[suite].area >= moved.area
     and not records.leases.any((_, lease) => lease.occupies(suite, moved.term))
-    and not records.clauses.any((id, clause) => is_in_the_way(records, moved, id, clause, suite))
+    and not records.clauses.any(
+      (id, clause) => is_in_the_way(records, moved, staying, id, clause, suite)
+    )
 }

@@ -332,7 +332,7 @@ test "an option that lapses before the signing doesn't count" {
   expect report_for(with_option("2020-01-01", "2026-09-30"), signed_early("302")).verdict == :clear
 }
 
-test "an option that lapses before the term counts only if its holder's lease runs into the term" {
+test "an option that lapses before the term counts only if its holder is staying" {
   var on_file = with_option("2020-01-01", "2026-11-30")
   on_file.leases["acme"].term = days("2020-01-01", "2026-12-31")
   expect report_for(on_file, signed_early("302")).verdict == :clear

@@ -2,14 +2,14 @@
 // them without going back through all of the records.
 import ./building { Records }
 import ./definitions {
-  are_adjoining, breaks_at, deal_of, is_available, is_same_deal, is_sound, is_within,
+  are_adjoining, are_staying, breaks_at, deal_of, is_available, is_same_deal, is_sound, is_within,
   names_the_deal, need_of, step_count,
 }
 import ./inquiry { Inquiry }
 import ./lemmas
-import ./names { ClauseId, SuiteId, SuiteIds }
+import ./names { ClauseId, SuiteId, SuiteIds, Tenant }
 import ./proposal { Proposal }
-import ./rights { is_in_the_way }
+import ./rights { find_staying, is_in_the_way }
 
 // A suite that isn't leased during the term, and where no right would block the deal. Neither
 // depends on the deal's other suites.
@@ -31,16 +31,25 @@ pub fn survey(records: Records, inquiry: Inquiry) -> Vacancies {
   claim never panics
   claim is_survey(result, records, deal_of(inquiry))
 
+  staying = find_staying(records, inquiry.term)
   var vacancies = Map<SuiteId, Vacancy>()
   for suite, _ in records.suites {
-    if find_vacancy(records, inquiry, suite) is some(vacancy) { vacancies[suite] = vacancy }
+    if find_vacancy(records, inquiry, staying, suite) is some(vacancy) {
+      vacancies[suite] = vacancy
+    }
   }
 
   vacancies
 }
 
-fn find_vacancy(records: Records, inquiry: Inquiry, suite: SuiteId) -> Vacancy? {
+fn find_vacancy(
+  records: Records,
+  inquiry: Inquiry,
+  staying: Set<Tenant>,
+  suite: SuiteId,
+) -> Vacancy? {
   proved require is_sound(records), records.suites.has(suite)
+  proved require are_staying(staying, records, inquiry.term)
   spec deal = deal_of(inquiry)
   claim never panics
   claim (result is not none) == is_available(records, deal, suite)
@@ -62,7 +71,7 @@ fn find_vacancy(records: Records, inquiry: Inquiry, suite: SuiteId) -> Vacancy? 
 
     id = records.clauses.key_at(position)
     clause = records.clauses.value_at(position)
-    if not is_in_the_way(records, alone, id, clause, suite) { continue }
+    if not is_in_the_way(records, alone, staying, id, clause, suite) { continue }
     if clause.right.need == :waiver { return none }
     asks.push(Ask { clause: position, packages: find_packages(records, alone, id, suite) })
   }
