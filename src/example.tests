@@ -6,9 +6,10 @@ import ./names { SuiteId }
 import ./report { Report }
 import ./rights
 import ./samples {
-  day, days, example_in, example_records, example_waiving, example_with_package,
-  example_with_renewal,
+  day, days, example_in, example_inquiry, example_records, example_turned_down, example_waiving,
+  example_with_package, example_with_renewal,
 }
+import ./search
 
 fn report_for(take on_file: Records, suites: [Str]) -> Report {
   rights.check(Building.new(on_file), example_in(suites))
@@ -68,6 +69,35 @@ test "a deal that gains a suite keeps its waivers for the suites that they name"
   report = report_for(with_302_turned_down(), ["302", "303"])
   expect report.verdict == :conditional and offers(report) == ["birch-7 on 303"]
   expect used(report) == "W-1 W-2 W-3" and report.outdated_waivers.is_empty()
+}
+
+test "a first offer that was turned down doesn't waive the option that it's amended to" {
+  var on_file = example_turned_down()
+  expect report_for(on_file, ["302"]).verdict == :clear
+  on_file.clauses["birch-7"].right = :expansion
+  on_file.clauses["birch-7"].granted = day("2027-01-20")
+  report = report_for(on_file, ["302"])
+  expect report.verdict == :blocked
+  expect report.waivers_needed.map(finding => finding.clause) == ["birch-7"]
+  expect used(report) == "W-1 W-2" and report.outdated_waivers == ["W-3"]
+  expect search.find(Building.new(on_file), example_inquiry()).blocks.map(block => block.suites)
+    == [["201"]]
+}
+
+test "a waiver doesn't pass with its lease to a new tenant" {
+  var on_file = example_turned_down()
+  on_file.leases["birch"].tenant = "Elm Bank"
+  report = report_for(on_file, ["302"])
+  expect report.verdict == :conditional and report.offers.map(offer => offer.holder) == ["Elm Bank"]
+  expect used(report) == "W-1 W-2" and report.outdated_waivers == ["W-3"]
+
+  elsewhere = report_for(on_file, ["201"])
+  expect elsewhere.verdict == :clear and elsewhere.outdated_waivers == ["W-3"]
+  expect suggested(elsewhere) == ""
+
+  on_file.waivers["W-3"].deal = "D-40"
+  for_another_deal = report_for(on_file, ["302"])
+  expect used(for_another_deal) == "W-1 W-2" and for_another_deal.outdated_waivers.is_empty()
 }
 
 // A right of Birch's on 201, which lapses on this day.

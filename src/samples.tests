@@ -114,6 +114,11 @@ pub fn example_waiving(waivers: [(Str, Str, Str)]) -> Records {
   on_file
 }
 
+// The example building, once both holders have turned down 302 for deal D-41.
+pub fn example_turned_down() -> Records {
+  example_waiving([("W-2", "acme-14", "302"), ("W-3", "birch-7", "302")])
+}
+
 // The example building, once every holder has let 302 and 303 go to deal D-41 together.
 pub fn example_with_package() -> Records {
   example_waiving([
