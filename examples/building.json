@@ -26,7 +26,8 @@
   },
   "waivers": {
     "W-1": {
-      "clause": "acme-12", "tenant": "Dunn & Reyes", "suites": ["302"], "deal": "D-41",
+      "clause": "acme-12", "holder": "Acme Legal", "right": "exclusive",
+      "tenant": "Dunn & Reyes", "suites": ["302"], "deal": "D-41",
       "businesses": ["law"], "term": {"from": "2027-04-01", "through": "2032-03-31"}
     }
   }

@@ -94,12 +94,11 @@ fn waiver_refusal(waiver: Waiver) -> Text {
 }
 
 test "a waiver that names something unknown is refused" {
-  expect waiver_refusal(waiver_of("C2", proposal(["302"])))
+  sound = waiver_of(records_with([no_law_firms()]), "C1", proposal(["302"]))
+  expect waiver_refusal(Waiver { ..sound, clause: "C2" })
     == `waivers.W1.clause: the building has no clause "C2"`
-  expect waiver_refusal(waiver_of("C1", proposal(["320"])))
+  expect waiver_refusal(Waiver { ..sound, suites: Set.of(["320"]) })
     == `waivers.W1.suites: the building has no suite "320"`
-  expect waiver_refusal(Waiver {
-    ..waiver_of("C1", proposal(["302"])),
-    businesses: Set.of(["legal"]),
-  }) == `waivers.W1.businesses: "legal" isn't in the building's list of businesses`
+  expect waiver_refusal(Waiver { ..sound, businesses: Set.of(["legal"]) })
+    == `waivers.W1.businesses: "legal" isn't in the building's list of businesses`
 }

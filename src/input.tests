@@ -27,13 +27,13 @@ test "any misspelled field of a building is refused" {
       through: day("2040-01-01"),
     },
   ])
-  on_file.waivers["W1"] = waiver_of("C1", samples.proposal(["302"]))
+  on_file.waivers["W1"] = waiver_of(on_file, "C1", samples.proposal(["302"]))
   source = json.encode(on_file)
   expect Building.from_json(source).records == on_file
 
   fields = """
     businesses suites leases clauses waivers floor area adjoins tenant signed term from through
-    lease right space floors granted clause deal
+    lease right space floors granted clause holder deal
     """
   for field in fields.words() {
     for misspelled in misspellings(source, field) {

@@ -100,9 +100,9 @@ test "the report tells waivers that are needed, used and outdated apart" with sc
 
     """
   var on_file = records_with([no_law_firms()])
-  on_file.waivers["W1"] = waiver_of("C1", proposal(["302"]))
+  on_file.waivers["W1"] = waiver_of(on_file, "C1", proposal(["302"]))
   shorter = Proposal { ..proposal(["303"]), term: days("2027-01-01", "2029-12-31") }
-  on_file.waivers["W2"] = waiver_of("C1", shorter)
+  on_file.waivers["W2"] = waiver_of(on_file, "C1", shorter)
   with_files(on_file, proposal(["302", "303"]), () => {
     expect run_command("building deal") == CommandResult { exit_code: 4, stdout }
   })
@@ -130,10 +130,12 @@ fn crowded_records() -> Records {
   ])
   on_file.suites["501"] = Suite { floor: 5, area: 9000 }
   on_file.suites["601"] = Suite { floor: 6, area: 8000 }
-  on_file.waivers["W1"] = waiver_of("C1", proposal(["301"]))
-  on_file.waivers["W2"] = waiver_of("C4", proposal(["301"]))
-  on_file.waivers["W3"] = waiver_of("C2", Proposal { ..proposal(["302"]), tenant: "Ellis" })
-  on_file.waivers["W4"] = waiver_of("C3", Proposal { ..proposal(["302"]), tenant: "Ellis" })
+  on_file.waivers["W1"] = waiver_of(on_file, "C1", proposal(["301"]))
+  on_file.waivers["W2"] = waiver_of(on_file, "C4", proposal(["301"]))
+  on_file.waivers["W3"] =
+    waiver_of(on_file, "C2", Proposal { ..proposal(["302"]), tenant: "Ellis" })
+  on_file.waivers["W4"] =
+    waiver_of(on_file, "C3", Proposal { ..proposal(["302"]), tenant: "Ellis" })
   on_file
 }
 
@@ -379,6 +381,20 @@ test "a forgotten adjoins exits with 2, and names the clause that needs it" with
   with_files(on_file, example_in(["302"]), () => {
     reason = `nothing adjoins its lease "acme" (see the suites' adjoins)`
     expect run_command("building deal") == refusal("building: clauses.acme-14: {reason}")
+  })
+}
+
+test "a waiver has to give its holder and the right that was waived" with scenarios {
+  (before, after, message) = each(
+    (`"holder": "Acme Legal", `, "", "holder: is needed"),
+    (`"Acme Legal", "right": "exclusive",`, `"Acme Legal",`, "right: is needed"),
+    (`"Acme Legal", "right": "exclusive"`, `"Acme Legal", "right": "exclusiv"`, "right: "),
+  )
+  with_files(example_records(), example_in(["302"]), () => {
+    write_file("building", samples.example_building.replace(before, after))
+    result = run_command(each("building deal", "building deal --find"))
+    expect result.exit_code == 2 and result.stdout == ""
+    expect result.stderr.starts_with("tenant-rights: building: waivers.W-1.{message}")
   })
 }
 

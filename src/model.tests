@@ -339,9 +339,11 @@ fn Promise.clause(self, lease: LeaseId) -> Clause {
   clause
 }
 
-fn Release.waiver(self, clause: ClauseId, deal: Deal) -> Waiver {
+fn Release.waiver(self, clause: ClauseId, holder: Party, right: Right, deal: Deal) -> Waiver {
   var waiver = Waiver {
     clause,
+    holder: Tenant("{holder}"),
+    right,
     tenant: Tenant("{deal.tenant}"),
     suites: @rooms.suites(),
     deal: "deal",
@@ -388,8 +390,9 @@ fn World.records(self) -> Records {
   for index, promise in @promises {
     id = ClauseId("{index}")
     records.clauses[id] = promise.clause(LeaseId("{@lease_index(promise)}"))
+    holder = @tenancy_of(promise).holder
     for number, release in promise.releases {
-      records.waivers[waiver_id(index, number)] = release.waiver(id, @deal)
+      records.waivers[waiver_id(index, number)] = release.waiver(id, holder, promise.right, @deal)
     }
   }
 

@@ -185,7 +185,7 @@ test "rights that were granted on the same day keep the records' order" {
 // The first of these clauses is waived for Dunn's deal in suite 302.
 fn with_waiver(clauses: [Clause]) -> Records {
   var on_file = records_with(clauses)
-  on_file.waivers["W1"] = waiver_of("C1", proposal(["302"]))
+  on_file.waivers["W1"] = waiver_of(on_file, "C1", proposal(["302"]))
   on_file
 }
 
@@ -237,14 +237,14 @@ test "a waiver isn't reported if its clause doesn't reach the deal" {
 
 test "a waiver is reported for just the suites that its clause covers" {
   var on_file = records_with([no_law_firms()])
-  on_file.waivers["W1"] = waiver_of("C1", proposal(["302", "402"]))
+  on_file.waivers["W1"] = waiver_of(on_file, "C1", proposal(["302", "402"]))
   expect report_for(on_file, proposal(["302", "402"])).waivers_used
     == [WaiverUse { waiver: "W1", clause: "C1", holder: "Acme", suites: ["302"] }]
 }
 
 test "two waivers of one clause clear their suites together" {
   var on_file = with_waiver([no_law_firms()])
-  on_file.waivers["W2"] = waiver_of("C1", proposal(["303"]))
+  on_file.waivers["W2"] = waiver_of(on_file, "C1", proposal(["303"]))
   report = report_for(on_file, proposal(["302", "303"]))
   expect report.verdict == :clear
   expect report.waivers_used.map(used => (used.waiver, used.suites))
@@ -260,7 +260,7 @@ test "a waiver for one suite leaves the deal's other suites blocked" {
 test "when a deal drops a suite, only a waiver of an offer stops counting" {
   right = each(Right.all)
   var on_file = records_with([Clause { ..no_law_firms(), right }])
-  on_file.waivers["W1"] = waiver_of("C1", proposal(["302", "303"]))
+  on_file.waivers["W1"] = waiver_of(on_file, "C1", proposal(["302", "303"]))
   report = report_for(on_file, proposal(["302"]))
   if right is :first_offer | :first_refusal {
     expect report.verdict == :conditional
@@ -286,7 +286,7 @@ test "when the senior holder declines, the next one is still owed its offer" {
 
 test "a waiver doesn't free a suite that's leased" {
   var on_file = records_with([no_law_firms()])
-  on_file.waivers["W1"] = waiver_of("C1", proposal(["301"]))
+  on_file.waivers["W1"] = waiver_of(on_file, "C1", proposal(["301"]))
   expect report_for(on_file, proposal(["301"])).verdict == :blocked
 }
 

@@ -79,10 +79,13 @@ pub fn first_refusal(lease: Str, granted: Str) -> Clause {
   Clause { lease: LeaseId(lease), right: :first_refusal, space: :building, granted: day(granted) }
 }
 
-// A waiver of one clause for exactly this proposal.
-pub fn waiver_of(clause: Str, proposed: Proposal) -> Waiver {
+// A waiver of one clause, as it now stands, for exactly this proposal.
+pub fn waiver_of(on_file: Records, id: Str, proposed: Proposal) -> Waiver {
+  clause = on_file.clauses[ClauseId(id)]
   Waiver {
-    clause: ClauseId(clause),
+    clause: ClauseId(id),
+    holder: on_file.leases[clause.lease].tenant,
+    right: clause.right,
     tenant: proposed.tenant,
     suites: proposed.suites,
     deal: proposed.deal,
@@ -108,7 +111,7 @@ pub fn example_inquiry() -> Inquiry { Inquiry { ..Inquiry.from_json(example_deal
 pub fn example_waiving(waivers: [(Str, Str, Str)]) -> Records {
   var on_file = example_records()
   for (id, clause, suites) in waivers {
-    on_file.waivers[WaiverId(id)] = waiver_of(clause, example_in(suites.words().list()))
+    on_file.waivers[WaiverId(id)] = waiver_of(on_file, clause, example_in(suites.words().list()))
   }
 
   on_file

@@ -85,7 +85,7 @@ fn World.records(self) -> Records {
     }
 
     for number, release in promise.releases {
-      var waiver = waiver_of(id, @deal_in(release.rooms.list()))
+      var waiver = waiver_of(records, id, @deal_in(release.rooms.list()))
       if release.is_outdated { waiver.term = term }
       records.waivers[WaiverId("{id}.{number}")] = waiver
     }

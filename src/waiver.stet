@@ -1,7 +1,7 @@
 // A holder's written release from one clause, for one deal. It's also how a consent that was given,
 // or an offer that was turned down, goes on file.
 import json { Json }
-import ./clause { Clause }
+import ./clause { Clause, Right }
 import ./definitions { names_the_deal, turned_down_more }
 import ./names { Businesses, ClauseId, DealId, SuiteIds, Tenant }
 import ./proposal { Proposal }
@@ -10,6 +10,8 @@ import ./term { Term }
 // No field has a default, so a waiver never covers something by leaving it out.
 pub data Waiver is Json {
   clause: ClauseId,
+  holder: Tenant,  // The tenant who gave the waiver.
+  right: Right,    // What the clause gave it at the time.
   tenant: Tenant,  // The tenant who is moving in.
   suites: SuiteIds,
   deal: DealId,

@@ -26,8 +26,8 @@ awk 'BEGIN {
   # Every other holder has turned down suite 2999 for this deal, and the rest did for an earlier one.
   printf "}, \"waivers\": {"
   for (n = 0; n < 1500; n++)
-    printf "%s\"W%d\": {\"clause\": \"R%d\", \"tenant\": \"Dunn\", \"suites\": [\"2999\"], \"deal\": \"D-%d\", \"businesses\": [\"law\"], %s}\n",
-      n ? "," : "", n, n, n % 2, term
+    printf "%s\"W%d\": {\"clause\": \"R%d\", \"holder\": \"T%d\", \"right\": \"first_refusal\", \"tenant\": \"Dunn\", \"suites\": [\"2999\"], \"deal\": \"D-%d\", \"businesses\": [\"law\"], %s}\n",
+      n ? "," : "", n, n, n, n % 2, term
   print "}}"
 }' > building.json
 
