@@ -101,13 +101,20 @@ pub spec fn names_the_deal(waiver: Waiver, proposal: Proposal) -> Bool {
     and waiver.term == proposal.term
 }
 
+// The waiver names the clause's holder and its kind of right, as they now are.
+pub spec fn names_the_right(records: Records, waiver: Waiver, clause: Clause) -> Bool {
+  records.leases.get(clause.lease) is some(lease)
+    and waiver.holder == lease.tenant
+    and waiver.right == clause.right
+}
+
 // The waiver turned down an offer that had some suite besides these.
 pub spec fn turned_down_more(waiver: Waiver, clause: Clause, suites: [SuiteId]) -> Bool {
   need_of(clause) == :offer and any suite in waiver.suites { not suites.has(suite) }
 }
 
-// Some waiver names this very clause, tenant, suite and deal, and counts if the deal is in
-// `suites`.
+// Some waiver names this very clause, holder, right, tenant, suite and deal, and counts if the deal
+// is in `suites`.
 pub spec fn is_waived(
   records: Records,
   proposal: Proposal,
@@ -120,6 +127,7 @@ pub spec fn is_waived(
     waiver.clause == id
       and waiver.suites.has(suite)
       and names_the_deal(waiver, proposal)
+      and names_the_right(records, waiver, clause)
       and not turned_down_more(waiver, clause, suites)
   }
 }
@@ -267,6 +275,7 @@ pub spec fn frees(records: Records, proposal: Proposal, waiver: Waiver, suite: S
   names_the_deal(waiver, proposal)
     and waiver.suites.has(suite)
     and records.clauses.get(waiver.clause) is some(clause)
+    and names_the_right(records, waiver, clause)
     and not turned_down_more(waiver, clause, proposal.suites.keys())
     and applies(records, proposal, clause, suite)
 }
@@ -311,12 +320,14 @@ pub spec fn are_the_waivers_used(
     and entries.all_distinct(used => used.waiver)
 }
 
-// The waiver has this deal's id, but other terms, or is of an offer that the deal has only part of.
+// The waiver has this deal's id, but other terms, another holder or another right, or is of an
+// offer that the deal has only part of.
 spec fn is_outdated(records: Records, proposal: Proposal, waiver: Waiver) -> Bool {
   waiver.deal == proposal.deal
+    and records.clauses.get(waiver.clause) is some(clause)
     and (not names_the_deal(waiver, proposal)
-      or (records.clauses.get(waiver.clause) is some(clause)
-        and turned_down_more(waiver, clause, proposal.suites.keys())
+      or not names_the_right(records, waiver, clause)
+      or (turned_down_more(waiver, clause, proposal.suites.keys())
         and any suite in waiver.suites { proposal.suites.has(suite) }))
 }
 

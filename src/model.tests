@@ -40,9 +40,22 @@ data Promise {
   releases: List<Release>,
 }
 
-// A waiver for some rooms, which is for the deal under test unless it has a flaw.
+// A waiver for some rooms, which is for its promise and the deal under test unless it has a flaw.
 data Release { rooms: Rooms, flaw: Flaw? }
-type Flaw = tenant | deal | deal_and_tenant | more_trades | other_trades | first_day | last_day
+
+type Flaw =
+  | tenant
+  | deal
+  | deal_and_tenant
+  | more_trades
+  | other_trades
+  | first_day
+  | last_day
+  | holder(Shift)
+  | right(Shift)
+
+// How far along to go for another holder or another right, counting around them.
+type Shift = Int where 1 <= it <= 4
 
 data World { tenancies: List<Tenancy>, promises: List<Promise>, deal: Deal }
 
@@ -360,6 +373,8 @@ fn Release.waiver(self, clause: ClauseId, holder: Party, right: Right, deal: Dea
     :other_trades => waiver.businesses = businesses([3])
     :first_day => waiver.term = Term { ..waiver.term, from: date(-1) }
     :last_day => waiver.term = Term { ..waiver.term, through: date(6) }
+    :holder(shift) => waiver.holder = Tenant("{(holder + shift) % 5}")
+    :right(shift) => waiver.right = Right.all[(Int(right) + shift) % Right.all.size]
   }
 
   waiver

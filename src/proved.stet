@@ -36,8 +36,8 @@ pub fn no_suite_is_let_twice(
 }
 
 // A right that begins on any day of the proposed term is never passed over, whatever its kind, its
-// space or its businesses, unless one and the same waiver names that clause, tenant, suite and
-// deal. The report names it, under what it needs.
+// space or its businesses, unless one and the same waiver names that clause, its holder and
+// its right, and the tenant, suite and deal. The report names it, under what it needs.
 pub fn a_later_right_is_never_lost(
   building: Building,
   proposal: Proposal,
@@ -130,6 +130,19 @@ pub fn a_smaller_deal_is_offered_again(
   prove definitions.is_timely(records, clause, lease, proposal)
   prove definitions.would_break(records, proposal, proposal.suites.keys(), id, clause, suite)
   is_honored(check(building, proposal), id, clause, suite)
+}
+
+// A report never says that a tenant has waived something that it didn't: a right of another kind,
+// or one that another tenant waived.
+pub fn no_waiver_is_misattributed(building: Building, proposal: Proposal, index: Int) -> Bool {
+  claim if succeeds { result }
+
+  report = check(building, proposal)
+  used = report.waivers_used.get(index) else return true
+  waiver = building.records.waivers.get(used.waiver) else return false
+  clause = building.records.clauses.get(used.clause) else return false
+  prove definitions.frees(building.records, proposal, waiver, used.suites[0])
+  used.holder == waiver.holder and clause.right == waiver.right
 }
 
 // However its space is given, a promise that's on file covers some suite. One about adjoining space
@@ -358,8 +371,12 @@ fn is_in_promised_space(records: Records, clause: Clause, lease: Lease, id: Suit
 }
 
 fn has_waiver(records: Records, proposal: Proposal, id: ClauseId, suite: SuiteId) -> Bool {
+  clause = records.clauses.get(id) else return false
+  lease = records.leases.get(clause.lease) else return false
   records.waivers.any(
     (_, waiver) => waiver.clause == id
+      and waiver.holder == lease.tenant
+      and waiver.right == clause.right
       and waiver.tenant == proposal.tenant
       and waiver.suites.has(suite)
       and waiver.deal == proposal.deal

@@ -28,7 +28,8 @@ data Rooms { first: Room, count: Small, other: Room? }
 
 // A promise without rooms is about the whole building.
 data Promise { right: Right, rooms: Rooms?, year: Small, releases: List<Release> }
-data Release { rooms: Rooms, is_outdated: Bool }
+data Release { rooms: Rooms, flaw: Flaw? }
+type Flaw = term | holder | right
 
 data World {
   plans: [Plan; room_count],
@@ -86,7 +87,13 @@ fn World.records(self) -> Records {
 
     for number, release in promise.releases {
       var waiver = waiver_of(records, id, @deal_in(release.rooms.list()))
-      if release.is_outdated { waiver.term = term }
+      match release.flaw {
+        some(:term) => waiver.term = term
+        some(:holder) => waiver.holder = "Birch"
+        some(:right) => waiver.right = Right.all[(Int(promise.right) + 1) % Right.all.size]
+        none => {}
+      }
+
       records.waivers[WaiverId("{id}.{number}")] = waiver
     }
   }
@@ -173,7 +180,7 @@ test "a search matches the model where packages were turned down" (
     right: :first_offer,
     rooms,
     year: first.count,
-    releases: [first, second].map(package => Release { rooms: package, is_outdated: false }),
+    releases: [first, second].map(package => Release { rooms: package, flaw: none }),
   })
 
   expect_to_match(World { plans, leased: none, promises, wanted, slack })
