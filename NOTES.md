@@ -10,8 +10,8 @@ None.
    that's earlier, through the term's last day, even if it begins partway through. The one exception
    is an expansion option that's over before the term, if its holder has no lease, of any suites, that
    ends on or after the term's first day.
-3. A waiver clears only the tenant, space and deal that it names. A holder who turned down several
-   suites together is still owed an offer when the deal drops any of them.
+3. A waiver clears only the holder, kind of right, tenant, space and deal that it names. A holder who
+   turned down several suites together is still owed an offer when the deal drops any of them.
 4. Every required offer is listed once, and nobody is listed ahead of a more senior right, even if a
    tenant then gets two numbers. If Acme has rights from 2019 and 2023, and Birch has one from 2022,
    the list is 1. Acme, 2. Birch, 3. Acme.
@@ -28,8 +28,9 @@ None.
 11. `--find` groups a block's offers just as the report for that block does.
 
 ## Other rules that a user would notice
-- A waiver names one clause, and so one holder, and also the incoming tenant. It stops counting if the
-  deal's id, businesses or dates change, even to a shorter term. It doesn't name the signing day.
+- A waiver stops counting if the deal's id, tenant, businesses or dates change, even to a shorter term.
+  It doesn't name the signing day.
+- A waiver's `holder` needn't have a lease. If it's misspelled, the waiver doesn't count.
 - Seniority goes by the day that a right was granted, and not the day it takes effect. Rights granted
   on the same day keep the order of the building's records, unless printing groups them by tenant.
 - There's one offer per right, however many of the proposed suites it covers, and each is a step.
@@ -52,8 +53,8 @@ None.
 - A blocked report names the waivers that would lift the block, and still lists the consents and
   offers that would be owed.
 - A waiver for this deal is shown as used only where its clause applies. One with this deal's id but
-  other terms is always shown as outdated, as is a waiver of an offer that names suites both in and
-  outside the deal. Another deal's waivers aren't shown at all.
+  other terms, another holder or another right is always shown as outdated, as is a waiver of an offer
+  that names suites both in and outside the deal. Another deal's waivers aren't shown at all.
 - A deal can be signed, or a right granted, after it has begun, but not after it has ended.
 - A date that's wrong but possible can't be caught. A lease's `signed` day that's typed too late
   delays its rights, for example.

@@ -102,10 +102,8 @@ pub spec fn names_the_deal(waiver: Waiver, proposal: Proposal) -> Bool {
 }
 
 // The waiver names the clause's holder and its kind of right, as they now are.
-pub spec fn names_the_right(records: Records, waiver: Waiver, clause: Clause) -> Bool {
-  records.leases.get(clause.lease) is some(lease)
-    and waiver.holder == lease.tenant
-    and waiver.right == clause.right
+pub spec fn names_the_right(waiver: Waiver, clause: Clause, lease: Lease) -> Bool {
+  waiver.holder == lease.tenant and waiver.right == clause.right
 }
 
 // The waiver turned down an offer that had some suite besides these.
@@ -127,7 +125,8 @@ pub spec fn is_waived(
     waiver.clause == id
       and waiver.suites.has(suite)
       and names_the_deal(waiver, proposal)
-      and names_the_right(records, waiver, clause)
+      and records.leases.get(clause.lease) is some(lease)
+      and names_the_right(waiver, clause, lease)
       and not turned_down_more(waiver, clause, suites)
   }
 }
@@ -275,7 +274,8 @@ pub spec fn frees(records: Records, proposal: Proposal, waiver: Waiver, suite: S
   names_the_deal(waiver, proposal)
     and waiver.suites.has(suite)
     and records.clauses.get(waiver.clause) is some(clause)
-    and names_the_right(records, waiver, clause)
+    and records.leases.get(clause.lease) is some(lease)
+    and names_the_right(waiver, clause, lease)
     and not turned_down_more(waiver, clause, proposal.suites.keys())
     and applies(records, proposal, clause, suite)
 }
@@ -325,8 +325,9 @@ pub spec fn are_the_waivers_used(
 spec fn is_outdated(records: Records, proposal: Proposal, waiver: Waiver) -> Bool {
   waiver.deal == proposal.deal
     and records.clauses.get(waiver.clause) is some(clause)
+    and records.leases.get(clause.lease) is some(lease)
     and (not names_the_deal(waiver, proposal)
-      or not names_the_right(records, waiver, clause)
+      or not names_the_right(waiver, clause, lease)
       or (turned_down_more(waiver, clause, proposal.suites.keys())
         and any suite in waiver.suites { proposal.suites.has(suite) }))
 }

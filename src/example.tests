@@ -82,6 +82,9 @@ test "a first offer that was turned down doesn't waive the option that it's amen
   expect used(report) == "W-1 W-2" and report.outdated_waivers == ["W-3"]
   expect search.find(Building.new(on_file), example_inquiry()).blocks.map(block => block.suites)
     == [["201"]]
+
+  on_file.waivers["W-3"].right = :expansion
+  expect report_for(on_file, ["302"]).verdict == :clear
 }
 
 test "a waiver doesn't pass with its lease to a new tenant" {

@@ -16,8 +16,9 @@ pub data Report is Json {
   consents_needed: List<Finding>,
   offers: List<Finding>,  // In the order that they have to be made.
   waivers_used: List<WaiverUse>,
-  // Waivers that have this deal's id, but another tenant, other businesses or other dates, or that
-  // turned down several suites together of which the deal has only some.
+  // Waivers that have this deal's id, but another tenant, other businesses or other dates, or
+  // another holder or right than their clause has, or that turned down several suites together of
+  // which the deal has only some.
   outdated_waivers: List<WaiverId>,
   alternatives: List<Alternative>,  // Smallest first.
 }

@@ -138,7 +138,7 @@ pub fn is_in_the_way(
     and not records.waivers.any(
       (_, waiver) => waiver.clause == id
         and waiver.suites.has(suite)
-        and waiver.counts_for(proposal, clause)
+        and waiver.counts_for(proposal, clause, records.leases[clause.lease])
     )
 }
 
@@ -151,6 +151,7 @@ fn without_waived(
   clause: Clause,
   suites: [SuiteId],
 ) -> List<SuiteId> {
+  proved require records.leases.has(clause.lease)
   claim never panics
   claim every suite: SuiteId {
     result.has(suite)
@@ -158,8 +159,9 @@ fn without_waived(
         and not is_waived(records, proposal, proposal.suites.keys(), id, clause, suite))
   }
 
+  lease = records.leases[clause.lease]
   waivers = records.waivers.filter(
-    (_, waiver) => waiver.clause == id and waiver.counts_for(proposal, clause)
+    (_, waiver) => waiver.clause == id and waiver.counts_for(proposal, clause, lease)
   )
   prove every suite: SuiteId {
     (any _, waiver in waivers { waiver.suites.has(suite) })
@@ -302,8 +304,9 @@ fn find_use(
   }
 
   clause = records.clauses[waiver.clause]
-  if not waiver.counts_for(proposal, clause) { return none }
   prove is_sound_clause(records, clause)
+  lease = records.leases[clause.lease]
+  if not waiver.counts_for(proposal, clause, lease) { return none }
   prove every suite in proposal.suites.keys() { records.suites.has(suite) }
   suites = proposal.suites.keys().filter(
     suite => waiver.suites.has(suite) and reaches(records, proposal, staying, clause, suite)
@@ -315,12 +318,7 @@ fn find_use(
   }
 
   if suites.is_empty() { return none }
-  WaiverUse {
-    waiver: id,
-    clause: waiver.clause,
-    holder: records.leases[clause.lease].tenant,
-    suites,
-  }
+  WaiverUse { waiver: id, clause: waiver.clause, holder: lease.tenant, suites }
 }
 
 fn find_waivers_used(records: Records, proposal: Proposal) -> List<WaiverUse> {
@@ -345,7 +343,10 @@ fn find_outdated_waivers(records: Records, proposal: Proposal) -> List<WaiverId>
   claim are_the_outdated_waivers(result, records, proposal)
 
   records.waivers
-    .filter((_, waiver) => waiver.is_outdated(proposal, records.clauses[waiver.clause]))
+    .filter((_, waiver) => {
+      clause = records.clauses[waiver.clause]
+      waiver.is_outdated(proposal, clause, records.leases[clause.lease])
+    })
     .keys()
 }
 

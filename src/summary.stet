@@ -23,7 +23,7 @@ pub fn describe(proposal: Proposal, report: Report) -> Text {
   add_section(edit text, "Already waived", report.waivers_used.map(waiver_line))
   add_section(
     edit text,
-    "Waivers that don't count, as this deal's tenant, business, space or dates differ",
+    "Waivers that don't count, as the deal or the clause has changed",
     report.outdated_waivers.map(id => Text(id)),
   )
   add_section(

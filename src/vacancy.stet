@@ -3,13 +3,14 @@
 import ./building { Records }
 import ./definitions {
   are_adjoining, are_staying, breaks_at, deal_of, is_available, is_same_deal, is_sound, is_within,
-  names_the_deal, need_of, step_count,
+  names_the_deal, names_the_right, need_of, step_count,
 }
 import ./inquiry { Inquiry }
 import ./lemmas
 import ./names { ClauseId, SuiteId, SuiteIds, Tenant }
 import ./proposal { Proposal }
 import ./rights { find_staying, is_in_the_way }
+import ./waiver { Waiver }
 
 // A suite that isn't leased during the term, and where no right would block the deal. Neither
 // depends on the deal's other suites.
@@ -88,9 +89,13 @@ fn find_packages(
 ) -> List<SuiteIds> {
   claim are_the_packages(result, records, alone, id, suite)
 
+  clause = records.clauses[id]
+  lease = records.leases[clause.lease]
   records.waivers
     .filter(
-      (_, waiver) => waiver.clause == id and waiver.suites.has(suite) and waiver.is_for(alone)
+      (_, waiver) => waiver.clause == id
+        and waiver.suites.has(suite)
+        and waiver.is_for(alone, clause, lease)
     )
     .map((_, waiver) => waiver.suites)
 }
@@ -231,17 +236,29 @@ spec fn are_the_packages(
 ) -> Bool {
   (every package in packages {
     any _, waiver in records.waivers {
-      waiver.clause == id
-        and waiver.suites.has(suite)
-        and names_the_deal(waiver, deal)
-        and identical(waiver.suites, package)
+      is_package(waiver, records, deal, id, suite) and identical(waiver.suites, package)
     }
   })
     and every _, waiver in records.waivers {
-      if waiver.clause == id and waiver.suites.has(suite) and names_the_deal(waiver, deal) {
+      if is_package(waiver, records, deal, id, suite) {
         any package in packages { identical(waiver.suites, package) }
       }
     }
+}
+
+spec fn is_package(
+  waiver: Waiver,
+  records: Records,
+  deal: Proposal,
+  id: ClauseId,
+  suite: SuiteId,
+) -> Bool {
+  waiver.clause == id
+    and waiver.suites.has(suite)
+    and names_the_deal(waiver, deal)
+    and records.clauses.get(id) is some(clause)
+    and records.leases.get(clause.lease) is some(lease)
+    and names_the_right(waiver, clause, lease)
 }
 
 pub spec fn owes(vacancies: Vacancies, block: [SuiteId], at: Int, suite: SuiteId) -> Bool {

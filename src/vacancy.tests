@@ -47,3 +47,11 @@ test "a package that was turned down for other dates frees nothing" {
   on_file.waivers["W-3"].term.through = day("2032-04-01")
   expect owed_in(on_file, ["302", "303"]) == ["birch-7", "acme-14"]
 }
+
+test "a package that was turned down by another holder, or under another right, frees nothing" {
+  var on_file = example_waiving([("W-1", "acme-12", "302 303"), ("W-3", "birch-7", "302 303")])
+  sound = on_file.waivers["W-3"]
+  on_file.waivers["W-3"] =
+    each(Waiver { ..sound, holder: "Elm Bank" }, Waiver { ..sound, right: :first_refusal })
+  expect owed_in(on_file, ["302", "303"]) == ["birch-7", "acme-14"]
+}
