@@ -411,6 +411,36 @@ test "a waiver has to give its holder and the right that was waived" with scenar
   })
 }
 
+test "a right with no end needs a far date, and a null is refused" with scenarios {
+  var on_file = example_records()
+  on_file.leases["birch"].term = days("2022-06-01", "2026-12-31")
+  on_file.clauses["birch-10"] = Clause {
+    lease: "birch",
+    right: :first_refusal,
+    space: :suites(Set.of(["201"])),
+    through: day("9999-12-31"),
+  }
+
+  with_files(on_file, example_in(["201"]), () => {
+    expect run_command("building deal").exit_code == 3
+    source = json.encode(on_file)
+    write_file("building", source.replace(`,"through":"9999-12-31"`, ""))
+    expect run_command("building deal").exit_code == 0
+    write_file("building", source.replace(`"9999-12-31"`, "null"))
+    expect run_command(each("building deal", "building deal --find"))
+      == refusal("building: clauses.birch-10.through: is null")
+  })
+}
+
+test "a null is refused in a clause's other optional fields too" with scenarios {
+  field = each("from", "granted", "businesses")
+  with_files(example_records(), example_in(["302"]), () => {
+    start = `"birch-7": {`
+    write_file("building", samples.example_building.replace(start, "{start}\"{field}\": null, "))
+    expect run_command("building deal") == refusal("building: clauses.birch-7.{field}: is null")
+  })
+}
+
 test "a proposal without its signing day is refused" with scenarios {
   with_files(example_records(), example_in(["302"]), () => {
     source = json.encode(example_in(["302"]))
