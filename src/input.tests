@@ -1,6 +1,7 @@
 // A misspelled optional field would be left at its default, and could make a promise vanish.
-import ./building { Building }
+import ./building { Building, Records }
 import ./clause { Clause }
+import ./inquiry { Inquiry }
 import ./proposal { Proposal }
 import ./samples { day, no_law_firms, records_with, waiver_of }
 
@@ -68,4 +69,62 @@ test "a proposal that leaves out any field is refused, and the field is named" (
 
     panic("accepted without {left_out.name}")
   }
+}
+
+// Returns a copy of the JSON for each value in it, at any depth, with just that one made null. Each
+// comes with the value's place.
+fn with_each_null(node: json.Node, place: Str) -> List<(Text, Text)> {
+  var parts = List<Text>(), inner = List<(Text, List<(Text, Text)>)>()
+  (open, close) = if node.value() is :object(_) { ("\{", "}") } else { ("[", "]") }
+  match node.value() {
+    :object(_) => for member in node.entries() {
+      key = "{json.quote(member.name)}:"
+      var below = Text(place)
+      json.add_path_step(edit below, member.name)
+      inner.push((key, with_each_null(member.value, below)))
+      parts.push("{key}{member.value.json()}")
+    }
+    :list(_) => for item in node.items() {
+      inner.push(("", with_each_null(item, "{place}[{parts.size}]")))
+      parts.push(item.json())
+    }
+    else => {}
+  }
+
+  var copies: List<(Text, Text)> = [(place, "null")]
+  for at, (key, nulled) in inner {
+    for (below, value) in nulled {
+      changed = parts[..at] + ["{key}{value}"] + parts[at + 1..]
+      copies.push((below, "{open}{changed.join(",")}{close}"))
+    }
+  }
+
+  copies
+}
+
+fn expect_no_null<T: Json + Owned + Equal>(whole: T) {
+  source = json.encode(whole)
+  expect decode<T>(source) == whole
+  document = json.parse(source)
+  for (place, nulled) in with_each_null(document.root(), "") {
+    _ = decode<T>(nulled) catch e {
+      expect e.place == place
+      continue
+    }
+
+    panic("accepted a null for {place}")
+  }
+}
+
+// These cover fields that are added later, too.
+test "a building reads back as it's written, and is refused with a null anywhere" (whole: Records) {
+  expect_no_null(whole)
+}
+
+test "a deal reads back as it's written, and is refused with a null anywhere" (
+  proposal: Proposal,
+  inquiry: Inquiry,
+) {
+  expect_no_null(proposal)
+  expect_no_null(inquiry)
 }
