@@ -19,8 +19,9 @@ None.
    That includes an option in the old lease of a tenant who is staying.
 6. A suite that's suggested instead really would be clear, and none outside the proposal that would be
    is left out.
-7. A misspelled suite, business, lease, clause or field is refused. It never makes a promise vanish.
-   Nor does an `adjoining` right go on file with no suite outside its lease to cover.
+7. A misspelled suite, business, lease, clause or field is refused, as is a `null` in either file. It
+   never makes a promise vanish. Nor does an `adjoining` right go on file with no suite outside its
+   lease to cover.
 8. A deal that's moved to a block that `--find` lists gets the same verdict, consents and offers from
    the check. It's never blocked.
 9. Every block that qualifies is listed, once. When we're told that no block would do, none would.
@@ -61,5 +62,5 @@ None.
 - A check's suggestions are single suites, smallest first, and never conditional ones. Only `--find`
   searches combinations of suites.
 - `--find` doesn't point out offers that were granted on the same day. Checking the block does.
-- With `--find`, `suites` may be left out, but can't be `null` or empty.
+- With `--find`, `suites` may be left out, but can't be empty.
 - Today's date plays no part, so a deal can be checked for any dates.

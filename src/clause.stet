@@ -23,7 +23,7 @@ pub type Space = building | same_floor | adjoining | floors(Floors) | suites(Sui
 
 pub type Floors = Set<Int> where it.size > 0, "must name at least one floor"
 
-pub data Clause is Json {
+pub data Clause {
   lease: LeaseId,
   right: Right,
   space: Space,
@@ -32,6 +32,9 @@ pub data Clause is Json {
   from: Date? = none,
   through: Date? = none,
 }
+
+// A null could be meant as "no end", which isn't what leaving a date out means.
+pub Clause is Json { null_is_none = false }
 
 pub fn Clause.granted_on(self, lease: Lease) -> Date { @granted else lease.signed }
 

@@ -71,6 +71,12 @@ test "a proposal that leaves out any field is refused, and the field is named" (
   }
 }
 
+// The JSON reader escapes a name's control characters, and cuts a long one short.
+fn as_shown(name: Str) -> Text {
+  _ = json.decode<Map<Text, Int>>("\{{json.quote(name)}:true}") catch e { return e.path }
+  panic("true isn't a number")
+}
+
 // Returns a copy of the JSON for each value in it, at any depth, with just that one made null. Each
 // comes with the value's place.
 fn with_each_null(node: json.Node, place: Str) -> List<(Text, Text)> {
@@ -79,8 +85,8 @@ fn with_each_null(node: json.Node, place: Str) -> List<(Text, Text)> {
   match node.value() {
     :object(_) => for member in node.entries() {
       key = "{json.quote(member.name)}:"
-      var below = Text(place)
-      json.add_path_step(edit below, member.name)
+      name = as_shown(member.name)
+      below = if place.is_empty() { name } else { "{place}.{name}" }
       inner.push((key, with_each_null(member.value, below)))
       parts.push("{key}{member.value.json()}")
     }
