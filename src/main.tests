@@ -529,6 +529,17 @@ test "--find lists the example's blocks, whichever suites the proposal names" wi
   })
 }
 
+test "the first line shows the deal's businesses, in the proposal's order" with scenarios {
+  dates = "2027-04-01 to 2032-03-31, signing 2027-02-01"
+  with_files(example_records(), example_in(["302"]), () => {
+    expect run_command("building deal").stdout.lines()[0]
+      == "CONDITIONAL: deal D-41 for Dunn & Reyes (law), suite 302, {dates}"
+    write_file("deal", samples.example_deal.replace(`["law"]`, `["software", "accounting"]`))
+    expect run_command("building deal --find").stdout.lines()[0]
+      == "SPACE: deal D-41 for Dunn & Reyes (software, accounting), at least 2,000 sq ft, {dates}"
+  })
+}
+
 test "--find groups a tenant's offers, and still counts each as a step" with scenarios {
   lines = """
     1. CLEAR: suite 201, floor 2, 3,000 sq ft
