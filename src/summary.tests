@@ -229,3 +229,32 @@ test "the first line shows every date that the proposal gives" (
     if Date.read(piece) is not none { expect first_line.contains(piece) }
   }
 }
+
+// Returns the text in a field of a deal, with a list's items in their order.
+fn wording(value: json.Node) -> List<Text> {
+  match value.value() {
+    :text(text) => [Text(text)]
+    :list(_) => [value.items().map(item => item.text()).join(", ")]
+    :object(_) => value.entries().map(member => member.value.text())
+    else => []
+  }
+}
+
+// Any name may be wrong but possible, too. This covers fields that are added later.
+test "the first line of a report or a list shows every name that the deal was checked by" (
+  proposal: Proposal,
+  report: Report,
+) {
+  of_report = Text(describe(proposal, report).lines()[0])
+  source = json.encode(proposal)
+  listing = Listing { blocks: [] }
+  of_list = Text(describe_listing(Inquiry.from_json(source), none, listing).lines()[0])
+  document = json.parse(source)
+  for field in document.root().entries() {
+    for fact in wording(field.value) {
+      shown = printf.replace_control_chars(fact)
+      expect of_report.contains(shown)
+      if field.name != "suites" { expect of_list.contains(shown) }
+    }
+  }
+}
