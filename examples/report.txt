@@ -1,4 +1,4 @@
-CONDITIONAL: deal D-41 for Dunn & Reyes, suite 302, 2027-04-01 to 2032-03-31, signing 2027-02-01
+CONDITIONAL: deal D-41 for Dunn & Reyes (law), suite 302, 2027-04-01 to 2032-03-31, signing 2027-02-01
 
 Offers to make first, in this order:
   1. Acme Legal: right of first refusal on suite 302 (clause acme-14, in force 2029-01-01 to 2034-12-31)

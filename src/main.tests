@@ -26,7 +26,7 @@ fn refusal(message: Str) -> CommandResult {
 
 test "a clear deal exits with 0" with scenarios {
   stdout = """
-    CLEAR: deal D-1 for Dunn, suite 302, 2027-01-01 to 2031-12-31, signing 2027-01-01
+    CLEAR: deal D-1 for Dunn (law), suite 302, 2027-01-01 to 2031-12-31, signing 2027-01-01
 
     Other suites that would be clear:
       303: floor 3, 1,000 sq ft
@@ -41,7 +41,7 @@ test "a clear deal exits with 0" with scenarios {
 
 test "a blocked deal exits with 4, and says what's wrong with the space" with scenarios {
   stdout = """
-    BLOCKED: deal D-1 for Dunn, suites 301, 302, 2027-01-01 to 2031-12-31, signing 2027-01-01
+    BLOCKED: deal D-1 for Dunn (law), suites 301, 302, 2027-01-01 to 2031-12-31, signing 2027-01-01
 
     The space isn't available:
       Acme has suite 301 under lease acme, 2020-01-01 to 2034-12-31
@@ -57,7 +57,7 @@ test "a blocked deal exits with 4, and says what's wrong with the space" with sc
 
 test "a conditional deal exits with 3, and lists its steps, pointing out a tie" with scenarios {
   stdout = """
-    CONDITIONAL: deal D-1 for Dunn, suite 302, 2027-01-01 to 2031-12-31, signing 2027-01-01
+    CONDITIONAL: deal D-1 for Dunn (law), suite 302, 2027-01-01 to 2031-12-31, signing 2027-01-01
 
     Consents needed:
       Acme: consent right on suite 302 (clause C3, in force 2019-11-01 to 2034-12-31)
@@ -83,7 +83,7 @@ test "a conditional deal exits with 3, and lists its steps, pointing out a tie" 
 
 test "the report tells waivers that are needed, used and outdated apart" with scenarios {
   stdout = """
-    BLOCKED: deal D-1 for Dunn, suites 302, 303, 2027-01-01 to 2031-12-31, signing 2027-01-01
+    BLOCKED: deal D-1 for Dunn (law), suites 302, 303, 2027-01-01 to 2031-12-31, signing 2027-01-01
 
     Waivers needed:
       Acme: exclusive on suite 303 (clause C1, in force 2019-11-01 to 2034-12-31)
@@ -156,7 +156,7 @@ fn crowded_deal() -> Proposal { Proposal { ..proposal(["301", "302", "401"]), ar
 
 test "a blocked deal's report has all that's in its way, with consents and offers" with scenarios {
   stdout = """
-    BLOCKED: deal D-1 for Dunn, suites 301, 302, 401, 2027-01-01 to 2031-12-31, signing 2027-01-01
+    BLOCKED: deal D-1 for Dunn (law), suites 301, 302, 401, 2027-01-01 to 2031-12-31, signing 2027-01-01
 
     The space isn't available:
       Acme has suite 301 under lease acme, 2020-01-01 to 2034-12-31
@@ -260,7 +260,7 @@ fn offers_in_json() -> Text {
 
 test "a tenant's two rights share a number, and aren't tied with each other" with scenarios {
   stdout = """
-    CONDITIONAL: deal D-41 for Dunn & Reyes, suite 302, 2027-04-01 to 2032-03-31, signing 2027-02-01
+    CONDITIONAL: deal D-41 for Dunn & Reyes (law), suite 302, 2027-04-01 to 2032-03-31, signing 2027-02-01
 
     Offers to make first, in this order:
       1. Acme Legal: right of first refusal on suite 302 (clause acme-14, in force 2029-01-01 to 2034-12-31)
@@ -455,7 +455,7 @@ test "a proposal without its signing day is refused" with scenarios {
 
 test "the report's first line ends with the signing day" with scenarios {
   with_files(example_records(), example_in(["302"]), () => {
-    deal = "deal D-41 for Dunn & Reyes, suite 302, 2027-04-01 to 2032-03-31"
+    deal = "deal D-41 for Dunn & Reyes (law), suite 302, 2027-04-01 to 2032-03-31"
     expect run_command("building deal").stdout.lines()[0]
       == "CONDITIONAL: {deal}, signing 2027-02-01"
   })
@@ -475,7 +475,7 @@ test "a deal can be signed on its last day, but not after it" with scenarios {
 test "a name can't add a line to the report" with scenarios {
   with_files(records(), Proposal { ..proposal(["302"]), tenant: "Dunn\nCLEAR" }, () => {
     expect run_command("building deal").stdout.lines()[0]
-      == "CLEAR: deal D-1 for Dunn\u{fffd}CLEAR, suite 302, 2027-01-01 to 2031-12-31, signing 2027-01-01"
+      == "CLEAR: deal D-1 for Dunn\u{fffd}CLEAR (law), suite 302, 2027-01-01 to 2031-12-31, signing 2027-01-01"
   })
 }
 
@@ -507,12 +507,12 @@ fn with_inquiry(on_file: Records, area: Int, scene: fn()) {
 // Returns what --find prints for the example's deal.
 fn space(size: Str, lines: Str) -> Text {
   dates = "2027-04-01 to 2032-03-31, signing 2027-02-01"
-  "SPACE: deal D-41 for Dunn & Reyes, {size} sq ft, {dates}\n\n{lines}\n"
+  "SPACE: deal D-41 for Dunn & Reyes (law), {size} sq ft, {dates}\n\n{lines}\n"
 }
 
 test "--find lists the example's blocks, whichever suites the proposal names" with scenarios {
   stdout = """
-    SPACE: deal D-41 for Dunn & Reyes, at least 2,000 sq ft, 2027-04-01 to 2032-03-31, signing 2027-02-01
+    SPACE: deal D-41 for Dunn & Reyes (law), at least 2,000 sq ft, 2027-04-01 to 2032-03-31, signing 2027-02-01
 
     1. CLEAR: suite 201, floor 2, 3,000 sq ft
     2. CONDITIONAL: suite 402, floor 4, 2,200 sq ft

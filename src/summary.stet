@@ -4,7 +4,7 @@ import ./growth { max_suites }
 import ./inquiry { Inquiry }
 import ./letters
 import ./listing { Block, Listing }
-import ./names { SuiteId }
+import ./names { Businesses, DealId, SuiteId, Tenant }
 import ./proposal { Proposal }
 import ./report { Alternative, Finding, Report, WaiverUse }
 
@@ -12,7 +12,7 @@ pub fn describe(proposal: Proposal, report: Report) -> Text {
   claim never panics
 
   var text = ""
-  deal = "deal {proposal.deal} for {proposal.tenant}"
+  deal = deal_text(proposal.deal, proposal.tenant, proposal.businesses)
   space = suite_list(proposal.suites.keys())
   dates = "{proposal.term}, signing {proposal.signing}"
   add_line(edit text, "{report.verdict.name.upper_ascii()}: {deal}, {space}, {dates}")
@@ -39,7 +39,7 @@ pub fn describe_listing(inquiry: Inquiry, max_area: i128?, listing: Listing) -> 
   claim never panics
 
   var text = ""
-  deal = "deal {inquiry.deal} for {inquiry.tenant}"
+  deal = deal_text(inquiry.deal, inquiry.tenant, inquiry.businesses)
   least = inquiry.area.with_commas()
   size = if max_area is some(most) {
     "{least} to {most.text().with_commas()}"
@@ -60,6 +60,10 @@ pub fn describe_listing(inquiry: Inquiry, max_area: i128?, listing: Listing) -> 
   }
 
   text
+}
+
+fn deal_text(deal: DealId, tenant: Tenant, businesses: Businesses) -> Text {
+  "deal {deal} for {tenant} ({businesses.map(name => Text(name)).join(", ")})"
 }
 
 fn block_line(block: Block) -> Text {

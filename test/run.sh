@@ -33,7 +33,7 @@ cat > deal.json <<'END'
 }
 END
 expect_exit 0 "$PROGRAM" building.json deal.json
-expect_text out 'CLEAR: deal D-1 for Dunn, suite 301'
+expect_text out 'CLEAR: deal D-1 for Dunn (law), suite 301'
 
 sed 's/2000/2001/' deal.json > larger.json
 expect_exit 4 "$PROGRAM" building.json larger.json --json
