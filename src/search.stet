@@ -18,6 +18,7 @@ import ./names { SuiteId }
 import ./proposal { Proposal }
 import ./report { Finding }
 import ./rights { finding_of }
+import ./room { find_unleased, is_too_small }
 import ./vacancy {
   Vacancies, clauses_owed, is_noted, is_survey, owes, steps_owed, survey, survey_is_exact,
 }
@@ -44,8 +45,14 @@ pub fn find(building: Building, inquiry: Inquiry, max_area: i128? = none) -> Lis
     fail Invalid { place: "area", problem: :above_max_area(most) }
   }
 
+  // The leases are tried first, since a survey can take seconds too. It may then rule out more.
   records = building.records
+  if is_too_small(records, inquiry, find_unleased(records, inquiry)) {
+    return Listing { blocks: [] }
+  }
+
   vacancies = survey(records, inquiry)
+  if is_too_small(records, inquiry, vacancies.keys()) { return Listing { blocks: [] } }
   candidates = find_candidates(records, inquiry, max_area, vacancies)
   ranked = shortlist(records, inquiry, max_area, candidates)
   var blocks = List<Block>()

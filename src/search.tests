@@ -83,6 +83,15 @@ test "a block has up to six suites, and ties go by the order of the records" {
   expect blocks_for(in_a_row("G F E D C B A"), 6001).is_empty()
 }
 
+test "the six largest suites are found with no area to spare, wherever they're recorded" {
+  var on_file = in_a_row("A B C D E F G H")
+  on_file.suites["A"].area = 1
+  on_file.suites["H"].area = 999
+  on_file.suites["G"].area = 30_000
+  expect outline(blocks_for(on_file, 35_000)) == ["B+C+D+E+F+G"]
+  expect blocks_for(on_file, 35_001).is_empty()
+}
+
 test "of two blocks with one area, the one with fewer suites comes first" {
   var on_file = in_a_row("A B")
   on_file.suites["C"] = Suite { floor: 1, area: 2000 }

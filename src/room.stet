@@ -1,0 +1,78 @@
+// Tells from areas alone that no block could be large enough. Growing blocks to find that out can
+// take minutes, if suites have many neighbors.
+import ./building { Records }
+import ./definitions {
+  deal_of, is_available, is_block, is_blocked, is_taken_by, is_vacant, is_within, total_area,
+}
+import ./growth { area_of, max_suites }
+import ./inquiry { Inquiry }
+import ./lemmas
+import ./names { SuiteId }
+
+// Returns the suites that nobody has during the term. Some right may still bar the deal there.
+pub fn find_unleased(records: Records, inquiry: Inquiry) -> List<SuiteId> {
+  spec deal = deal_of(inquiry)
+  claim never panics
+  claim every suite: SuiteId {
+    result.has(suite) == (records.suites.has(suite) and is_vacant(records, deal, suite))
+  }
+
+  var leased = Set<SuiteId>()
+  for _, lease in records.leases {
+    invariant every suite: SuiteId {
+      leased.has(suite)
+        == any id, other in records.leases { not _rest.has(id) and is_taken_by(other, deal, suite) }
+    }
+
+    if lease.term.overlaps(inquiry.term) { leased.add_all(lease.suites) }
+  }
+
+  records.suites.keys().filter(suite => not leased.has(suite))
+}
+
+// Says whether even the six largest of these suites have too little area together. They have to
+// include every suite that the deal could have.
+pub fn is_too_small(records: Records, inquiry: Inquiry, suites: [SuiteId]) -> Bool {
+  spec deal = deal_of(inquiry)
+  proved require every suite in suites { records.suites.has(suite) }
+  proved require every suite: SuiteId {
+    if is_available(records, deal, suite) { suites.has(suite) }
+  }
+
+  claim never panics
+  claim every block: List<SuiteId> {
+    if result and is_block(records, block) { is_blocked(records, deal, block) }
+  }
+
+  ranked = suites.sorted_by(suite => -records.suites[suite].area)
+  largest = ranked.first_items(max_suites)
+  prove every block: List<SuiteId> {
+    if is_block(records, block) and not is_blocked(records, deal, block) {
+      total_area(records, block) <= total_area(records, largest)
+    }
+  } by {
+    lemmas.blocked_suite_by_suite(records, deal, block)
+    the_first_are_largest(records, ranked, max_suites, block)
+  }
+
+  area_of(records, largest) < inquiry.area
+}
+
+// The first suite is at least as large as any one that's chosen, and so on for the rest.
+proof fn the_first_are_largest(records: Records, ranked: [SuiteId], count: Int, chosen: [SuiteId]) {
+  require every suite in ranked { records.suites.has(suite) }
+  require every i in 0..ranked.size {
+    every j in 0..i {
+      records.suites[ranked[j]].area >= records.suites[ranked[i]].area
+    }
+  }
+
+  require chosen.size <= count, chosen.all_distinct(suite => suite), is_within(chosen, ranked)
+  claim total_area(records, chosen) <= total_area(records, ranked[..min(count, ranked.size)])
+  decreases count
+
+  if chosen.size == 0 { return }
+  prove ranked.has(chosen[0])
+  spec at = chosen.find(ranked[0]) else 0
+  the_first_are_largest(records, ranked[1..], count - 1, chosen.without(at))
+}
