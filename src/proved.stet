@@ -29,9 +29,8 @@ pub fn no_suite_is_let_twice(
   is_wanted = proposal.suites.has(suite) and proposal.term.from <= day <= proposal.term.through
   if not (is_held and is_wanted) { return true }
 
-  // The proof can be found without these steps, but only by a long search.
+  // The proof can be found without this step, but only by a long search.
   prove definitions.is_taken_by(lease, proposal, suite)
-  prove not definitions.is_vacant(building.records, proposal, suite)
   check(building, proposal).verdict == :blocked
 }
 

@@ -72,7 +72,6 @@ proof fn the_first_are_largest(records: Records, ranked: [SuiteId], count: Int, 
   decreases count
 
   if chosen.size == 0 { return }
-  prove ranked.has(chosen[0])
   spec at = chosen.find(ranked[0]) else 0
   the_first_are_largest(records, ranked[1..], count - 1, chosen.without(at))
 }

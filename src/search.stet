@@ -171,9 +171,7 @@ fn each_without(
   claim are_each_without(result, records, least, parts, dropped)
 
   var smaller = List<List<SuiteId>>()
-  for done, part in parts {
-    invariant are_each_without(smaller, records, least, parts[..done], dropped)
-
+  for part in parts {
     if area_of(records, part) - records.suites[dropped].area < least { continue }
     smaller.push(part.filter(suite => suite != dropped))
   }
