@@ -1,6 +1,6 @@
 import json
 import ./clause { Right }
-import ./samples { day, no_law_firms, proposal, records_with, waiver_of }
+import ./tests/samples { day, no_law_firms, proposal, records_with, waiver_of }
 
 // Reads the sample building's JSON with one piece of it changed, and returns why it's refused.
 fn refusal(right: Str, wrong: Str) -> Text {

@@ -5,7 +5,7 @@ import ./input { Invalid }
 import ./names { SuiteId }
 import ./report { Report }
 import ./rights
-import ./samples {
+import ./tests/samples {
   day, days, example_in, example_inquiry, example_records, example_turned_down, example_waiving,
   example_with_package, example_with_renewal,
 }

@@ -1,4 +1,4 @@
-import ./samples {
+import ./tests/samples {
   empty_building, example_inquiry, example_records, example_with_package, in_a_row,
 }
 import ./vacancy { survey }

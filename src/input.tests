@@ -3,7 +3,7 @@ import ./building { Building, Records }
 import ./clause { Clause }
 import ./inquiry { Inquiry }
 import ./proposal { Proposal }
-import ./samples { day, no_law_firms, records_with, waiver_of }
+import ./tests/samples { day, no_law_firms, records_with, waiver_of }
 
 // Returns a copy of the JSON for each place that has this field, with just that one misspelled.
 fn misspellings(source: Str, field: Str) -> List<Text> {

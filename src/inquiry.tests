@@ -1,5 +1,5 @@
 import ./building { Building }
-import ./samples { day, example_deal, example_in, example_inquiry, example_records }
+import ./tests/samples { day, example_deal, example_in, example_inquiry, example_records }
 
 fn example_with(before: Str, after: Str) -> Text {
   source = json.encode(example_in(["302"]))

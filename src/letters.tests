@@ -1,5 +1,5 @@
 import ./names { ClauseId }
-import ./samples { day, days }
+import ./tests/samples { day, days }
 
 // Makes an offer of each word, such as "A1" for a right that was granted to A in 2021.
 fn offers_of(words: Str) -> List<Finding> {

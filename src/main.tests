@@ -6,7 +6,7 @@ import ./layout { Suite }
 import ./lease { Lease }
 import ./listing { Listing }
 import ./names { Tenant }
-import ./samples {
+import ./tests/samples {
   day, days, example_in, example_inquiry, example_records, example_waiving, example_with_package,
   example_with_renewal, in_a_row, first_refusal, no_law_firms, proposal, records, records_with,
   waiver_of,

@@ -1,7 +1,7 @@
 import ./clause { Right, Space }
 import ./lease { Lease }
 import ./names { LeaseId }
-import ./samples {
+import ./tests/samples {
   day, days, first_refusal, no_law_firms, proposal, records, records_with, waiver_of,
 }
 

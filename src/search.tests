@@ -1,6 +1,6 @@
 import json
 import ./layout { Suite }
-import ./samples {
+import ./tests/samples {
   example_inquiry, example_records, example_waiving, example_with_package, in_a_row,
 }
 

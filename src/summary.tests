@@ -6,7 +6,7 @@ import ./clause { Clause, Space }
 import ./lease { Lease }
 import ./names { ClauseId, LeaseId, Tenant }
 import ./rights
-import ./samples
+import ./tests/samples
 import ./search
 
 // Returns the indented lines below a heading, or none of them if it isn't printed.

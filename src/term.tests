@@ -1,5 +1,5 @@
 import json
-import ./samples { days }
+import ./tests/samples { days }
 
 test "terms that share even one day overlap" {
   year = days("2027-01-01", "2027-12-31")

@@ -1,4 +1,4 @@
-import ./samples { day, days, example_inquiry, example_records, example_waiving }
+import ./tests/samples { day, days, example_inquiry, example_records, example_waiving }
 
 fn owed_in(on_file: Records, block: [SuiteId]) -> List<ClauseId> {
   vacancies = survey(on_file, example_inquiry())

@@ -1,17 +1,17 @@
 // Compares the search with a slow model that tries every choice of suites in a small building, and
 // runs the check on each. The model calls none of the search's logic.
 import json
-import ./building { Building, Records }
-import ./clause { Clause, Right }
-import ./inquiry { Inquiry }
-import ./layout { Suite }
-import ./lease { Lease }
-import ./listing { Block, TotalArea }
-import ./names { ClauseId, SuiteId, WaiverId }
-import ./proposal { Proposal }
-import ./rights
+import ../building { Building, Records }
+import ../clause { Clause, Right }
+import ../inquiry { Inquiry }
+import ../layout { Suite }
+import ../lease { Lease }
+import ../listing { Block, TotalArea }
+import ../names { ClauseId, SuiteId, WaiverId }
+import ../proposal { Proposal }
+import ../rights
 import ./samples { day, days, waiver_of }
-import ./search
+import ../search
 
 // There's one more room than a block may have, even if one of them is leased.
 const room_count = 8

@@ -1,11 +1,11 @@
 // The library example in README.md, as it's written there.
-import ./building { Building }
-import ./inquiry { Inquiry }
-import ./names { SuiteId }
-import ./proposal { Proposal }
-import ./rights
+import ../building { Building }
+import ../inquiry { Inquiry }
+import ../names { SuiteId }
+import ../proposal { Proposal }
+import ../rights
 import ./samples { example_building, example_deal }
-import ./search
+import ../search
 
 fn who_to_ask(building_json: [u8], deal_json: [u8]) -> List<Text> {
   report = rights.check(Building.from_json(building_json), Proposal.from_json(deal_json))

@@ -1,17 +1,17 @@
 // Compares the library with a slow model that goes through a small building a day at a time. The
 // model works on plain numbers, and calls none of the library's logic.
 import time { Date }
-import ./building { Building, Records }
-import ./clause { Clause, Right, Space }
-import ./input { Invalid, Problem }
-import ./layout { Suite }
-import ./lease { Lease }
-import ./names { Business, ClauseId, DealId, LeaseId, SuiteId, Tenant, WaiverId }
-import ./proposal { Proposal }
-import ./report { Alternative, Finding, Occupancy, Report, Verdict, WaiverUse }
-import ./rights
-import ./term { Term }
-import ./waiver { Waiver }
+import ../building { Building, Records }
+import ../clause { Clause, Right, Space }
+import ../input { Invalid, Problem }
+import ../layout { Suite }
+import ../lease { Lease }
+import ../names { Business, ClauseId, DealId, LeaseId, SuiteId, Tenant, WaiverId }
+import ../proposal { Proposal }
+import ../report { Alternative, Finding, Occupancy, Report, Verdict, WaiverUse }
+import ../rights
+import ../term { Term }
+import ../waiver { Waiver }
 
 // There are two floors of three suites each, in a row: 0 1 2 and 3 4 5. Suite n has area n % 4 + 1.
 type Room = Int where 0 <= it <= 5

@@ -1,15 +1,15 @@
 // Values that several modules' tests share.
 import json
 import time { Date }
-import ./building { Records }
-import ./clause { Clause }
-import ./inquiry { Inquiry }
-import ./layout { Suite }
-import ./lease { Lease }
-import ./names { ClauseId, LeaseId, SuiteId, WaiverId }
-import ./proposal { Proposal }
-import ./term { Term }
-import ./waiver { Waiver }
+import ../building { Records }
+import ../clause { Clause }
+import ../inquiry { Inquiry }
+import ../layout { Suite }
+import ../lease { Lease }
+import ../names { ClauseId, LeaseId, SuiteId, WaiverId }
+import ../proposal { Proposal }
+import ../term { Term }
+import ../waiver { Waiver }
 
 pub fn day(text: Str) -> Date { Date.read(text) else panic("not a date: {text}") }
 
@@ -94,8 +94,8 @@ pub fn waiver_of(on_file: Records, id: Str, proposed: Proposal) -> Waiver {
   }
 }
 
-pub const example_building: [u8] = embed "../examples/building.json"
-pub const example_deal: [u8] = embed "../examples/deal.json"
+pub const example_building: [u8] = embed "../../examples/building.json"
+pub const example_deal: [u8] = embed "../../examples/deal.json"
 
 pub fn example_records() -> Records { json.decode_strict<Records>(example_building) }
 
