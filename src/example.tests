@@ -4,45 +4,33 @@ import ./clause { Clause, Right }
 import ./input { Invalid }
 import ./names { SuiteId }
 import ./report { Report }
-import ./rights
+import ./tests/helpers { offers_owed, report_for, suggested }
 import ./tests/samples {
   day, days, example_in, example_inquiry, example_records, example_turned_down, example_waiving,
   example_with_package, example_with_renewal,
 }
 import ./search
 
-fn report_for(take on_file: Records, suites: [Str]) -> Report {
-  rights.check(Building.new(on_file), example_in(suites))
-}
-
-fn offers(report: Report) -> List<Text> {
-  report.offers.map(offer => "{offer.clause} on {offer.suites.map(id => Text(id)).join(" ")}")
-}
-
 fn used(report: Report) -> Text {
   report.waivers_used.map(entry => Text(entry.waiver)).join(" ")
 }
 
-fn suggested(report: Report) -> Text {
-  report.alternatives.map(other => Text(other.suite)).join(" ")
-}
-
 test "holders who turned down two suites together are owed an offer of one alone" {
-  report = report_for(example_with_package(), ["302"])
+  report = report_for(example_with_package(), example_in(["302"]))
   expect report.verdict == :conditional
-  expect offers(report) == ["acme-14 on 302", "birch-7 on 302"]
+  expect offers_owed(report) == ["acme-14 on 302", "birch-7 on 302"]
   expect used(report) == "W-1" and report.outdated_waivers == ["W-2", "W-3"]
   expect suggested(report) == "201"
 }
 
 test "the two suites that were turned down together are clear together" {
-  report = report_for(example_with_package(), ["302", "303"])
+  report = report_for(example_with_package(), example_in(["302", "303"]))
   expect report.verdict == :clear
   expect used(report) == "W-1 W-2 W-3" and report.outdated_waivers.is_empty()
 }
 
 test "a suite isn't suggested alone if it was only turned down with another" {
-  report = report_for(example_with_package(), ["201"])
+  report = report_for(example_with_package(), example_in(["201"]))
   expect report.verdict == :clear
   expect used(report) == "" and report.outdated_waivers.is_empty()
   expect suggested(report) == ""
@@ -58,25 +46,25 @@ fn with_302_turned_down() -> Records {
 }
 
 test "a suite that was turned down alone is clear alone, and is suggested" {
-  expect report_for(with_302_turned_down(), ["302"]).verdict == :clear
-  elsewhere = report_for(with_302_turned_down(), ["201"])
+  expect report_for(with_302_turned_down(), example_in(["302"])).verdict == :clear
+  elsewhere = report_for(with_302_turned_down(), example_in(["201"]))
   expect elsewhere.verdict == :clear
   expect used(elsewhere) == "" and elsewhere.outdated_waivers.is_empty()
   expect suggested(elsewhere) == "302"
 }
 
 test "a deal that gains a suite keeps its waivers for the suites that they name" {
-  report = report_for(with_302_turned_down(), ["302", "303"])
-  expect report.verdict == :conditional and offers(report) == ["birch-7 on 303"]
+  report = report_for(with_302_turned_down(), example_in(["302", "303"]))
+  expect report.verdict == :conditional and offers_owed(report) == ["birch-7 on 303"]
   expect used(report) == "W-1 W-2 W-3" and report.outdated_waivers.is_empty()
 }
 
 test "a first offer that was turned down doesn't waive the option that it's amended to" {
   var on_file = example_turned_down()
-  expect report_for(on_file, ["302"]).verdict == :clear
+  expect report_for(on_file, example_in(["302"])).verdict == :clear
   on_file.clauses["birch-7"].right = :expansion
   on_file.clauses["birch-7"].granted = day("2027-01-20")
-  report = report_for(on_file, ["302"])
+  report = report_for(on_file, example_in(["302"]))
   expect report.verdict == :blocked
   expect report.waivers_needed.map(finding => finding.clause) == ["birch-7"]
   expect used(report) == "W-1 W-2" and report.outdated_waivers == ["W-3"]
@@ -84,22 +72,22 @@ test "a first offer that was turned down doesn't waive the option that it's amen
     == [["201"]]
 
   on_file.waivers["W-3"].right = :expansion
-  expect report_for(on_file, ["302"]).verdict == :clear
+  expect report_for(on_file, example_in(["302"])).verdict == :clear
 }
 
 test "a waiver doesn't pass with its lease to a new tenant" {
   var on_file = example_turned_down()
   on_file.leases["birch"].tenant = "Elm Bank"
-  report = report_for(on_file, ["302"])
+  report = report_for(on_file, example_in(["302"]))
   expect report.verdict == :conditional and report.offers.map(offer => offer.holder) == ["Elm Bank"]
   expect used(report) == "W-1 W-2" and report.outdated_waivers == ["W-3"]
 
-  elsewhere = report_for(on_file, ["201"])
+  elsewhere = report_for(on_file, example_in(["201"]))
   expect elsewhere.verdict == :clear and elsewhere.outdated_waivers == ["W-3"]
   expect suggested(elsewhere) == ""
 
   on_file.waivers["W-3"].deal = "D-40"
-  for_another_deal = report_for(on_file, ["302"])
+  for_another_deal = report_for(on_file, example_in(["302"]))
   expect used(for_another_deal) == "W-1 W-2" and for_another_deal.outdated_waivers.is_empty()
 }
 
@@ -116,78 +104,78 @@ fn with_birch_10(clause: Clause) -> Records {
 
 test "an exclusive that's in force on the signing day blocks the deal" {
   exclusive = Clause { ..right_on_201(:exclusive, "2027-02-01"), businesses: Set.of(["law"]) }
-  report = report_for(with_birch_10(exclusive), ["201"])
+  report = report_for(with_birch_10(exclusive), example_in(["201"]))
   expect report.verdict == :blocked
   expect report.waivers_needed.map(finding => finding.clause) == ["birch-10"]
   lapsed = Clause { ..exclusive, through: day("2027-01-31") }
-  expect report_for(with_birch_10(lapsed), ["201"]).verdict == :clear
+  expect report_for(with_birch_10(lapsed), example_in(["201"])).verdict == :clear
 }
 
 test "a first refusal that begins and ends between the signing and the term is owed its offer" {
   refusal = Clause { ..right_on_201(:first_refusal, "2027-03-15"), from: day("2027-02-15") }
-  report = report_for(with_birch_10(refusal), ["201"])
-  expect report.verdict == :conditional and offers(report) == ["birch-10 on 201"]
-  expect suggested(report_for(with_birch_10(refusal), ["302"])) == ""
+  report = report_for(with_birch_10(refusal), example_in(["201"]))
+  expect report.verdict == :conditional and offers_owed(report) == ["birch-10 on 201"]
+  expect suggested(report_for(with_birch_10(refusal), example_in(["302"]))) == ""
 }
 
 test "an option that's over before the term blocks the deal only if its holder is staying" {
   var on_file = with_birch_10(right_on_201(:expansion, "2027-03-15"))
   on_file.leases["birch"].term = days("2022-06-01", "2027-03-31")
-  expect report_for(on_file, ["201"]).verdict == :clear
+  expect report_for(on_file, example_in(["201"])).verdict == :clear
   on_file.leases["birch"].term = days("2022-06-01", "2027-04-01")
-  expect report_for(on_file, ["201"]).verdict == :blocked
+  expect report_for(on_file, example_in(["201"])).verdict == :blocked
 }
 
 test "an option in a lease that has been renewed blocks the deal, and its suite isn't suggested" {
-  report = report_for(example_with_renewal(), ["201"])
+  report = report_for(example_with_renewal(), example_in(["201"]))
   expect report.verdict == :blocked
   expect report.waivers_needed.map(finding => (finding.clause, finding.term))
     == [("birch-10", days("2022-03-01", "2027-03-15"))]
-  expect suggested(report_for(example_with_renewal(), ["302"])) == ""
+  expect suggested(report_for(example_with_renewal(), example_in(["302"]))) == ""
 }
 
 test "a holder is staying if any lease in its name ends on or after the term's first day" {
   var on_file = example_with_renewal()
   on_file.leases["birch-2"].suites = Set.of([SuiteId(each("401", "303"))])
-  expect report_for(on_file, ["201"]).verdict == :blocked
+  expect report_for(on_file, example_in(["201"])).verdict == :blocked
   on_file.leases["birch-2"].term = days("2026-11-01", "2027-04-01")
-  expect report_for(on_file, ["201"]).verdict == :blocked
+  expect report_for(on_file, example_in(["201"])).verdict == :blocked
   on_file.leases["birch-2"].term = days("2040-01-01", "9999-12-31")
-  expect report_for(on_file, ["201"]).verdict == :blocked
+  expect report_for(on_file, example_in(["201"])).verdict == :blocked
   on_file.leases["birch-2"].term = days("2026-11-01", "2027-03-31")
-  expect report_for(on_file, ["201"]).verdict == :clear
+  expect report_for(on_file, example_in(["201"])).verdict == :clear
 }
 
 test "a lease in another name doesn't keep an option in play" {
   var on_file = example_with_renewal()
   on_file.leases["birch-2"].tenant = "Birch Holdings"
-  expect report_for(on_file, ["201"]).verdict == :clear
+  expect report_for(on_file, example_in(["201"])).verdict == :clear
 }
 
 test "a renewal doesn't change an option's dates or its space" {
   var lapsed = example_with_renewal()
   lapsed.clauses["birch-10"].through = day("2027-01-31")
-  expect report_for(lapsed, ["201"]).verdict == :clear
+  expect report_for(lapsed, example_in(["201"])).verdict == :clear
 
   var moved = example_with_renewal()
   moved.leases["birch-2"].suites = Set.of(["303"])
   moved.clauses["birch-10"].space = :same_floor
-  expect report_for(moved, ["302", "402"]).waivers_needed.map(finding => finding.suites)
+  expect report_for(moved, example_in(["302", "402"])).waivers_needed.map(finding => finding.suites)
     == [["402"]]
 }
 
 test "a right on adjoining space is refused until one suite or the other lists its neighbor" {
   var on_file = example_waiving([("W-3", "birch-7", "302")])
   on_file.suites["301"].adjoins = Set()
-  expect report_for(on_file, ["302"]) fails Invalid { place: "clauses.acme-14", .. }
+  expect report_for(on_file, example_in(["302"])) fails Invalid { place: "clauses.acme-14", .. }
 
   on_file.suites["302"].adjoins = Set.of(["301", "303"])
-  report = report_for(on_file, ["302"])
-  expect report.verdict == :conditional and offers(report) == ["acme-14 on 302"]
+  report = report_for(on_file, example_in(["302"]))
+  expect report.verdict == :conditional and offers_owed(report) == ["acme-14 on 302"]
 }
 
 test "a right on adjoining space is refused if its lease's suites adjoin only each other" {
   var on_file = example_records()
   on_file.leases["acme"].suites = Set.of(["301", "302", "303"])
-  expect report_for(on_file, ["302"]) fails Invalid { place: "clauses.acme-14", .. }
+  expect report_for(on_file, example_in(["302"])) fails Invalid { place: "clauses.acme-14", .. }
 }

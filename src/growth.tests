@@ -1,3 +1,4 @@
+import ./tests/helpers { suite_names }
 import ./tests/samples {
   empty_building, example_inquiry, example_records, example_with_package, in_a_row,
 }
@@ -7,7 +8,7 @@ import ./vacancy { survey }
 fn grown(on_file: Records, area: Int = 99_000) -> List<Text> {
   inquiry = Inquiry { ..example_inquiry(), area }
   blocks = grow(on_file, inquiry, none, survey(on_file, inquiry))
-  blocks.map(block => block.map(id => Text(id)).join("+")).sorted()
+  blocks.map(block => suite_names(block, "+")).sorted()
 }
 
 test "a block's suites hang together, and are named in the order of the records" {

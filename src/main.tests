@@ -6,6 +6,7 @@ import ./layout { Suite }
 import ./lease { Lease }
 import ./listing { Listing }
 import ./names { Tenant }
+import ./tests/helpers { clause_ids }
 import ./tests/samples {
   day, days, example_in, example_inquiry, example_records, example_waiving, example_with_package,
   example_with_renewal, in_a_row, first_refusal, no_law_firms, proposal, records, records_with,
@@ -255,7 +256,7 @@ fn printed_offers() -> Text {
 
 fn offers_in_json() -> Text {
   report = json.decode_strict<Report>(run_command("building deal --json").stdout)
-  report.offers.map(offer => Text(offer.clause)).join(" ")
+  clause_ids(report.offers)
 }
 
 test "a tenant's two rights share a number, and aren't tied with each other" with scenarios {
@@ -564,7 +565,7 @@ test "--find groups offers past another tenant's of the same day, but not in --j
     expect run_command("building deal --find").stdout
       .contains("suite 302, floor 3, 2,400 sq ft\n   Offers: {offers}\n")
     listing = json.decode_strict<Listing>(run_command("building deal --find --json").stdout)
-    expect listing.blocks.last()?.offers.map(offer => Text(offer.clause)).join(" ")
+    expect listing.blocks.last().map(block => clause_ids(block.offers))
       == "acme-14 birch-7 cedar-3 birch-8"
   })
 }

@@ -1,12 +1,9 @@
 import ./clause { Right, Space }
 import ./lease { Lease }
 import ./names { LeaseId }
+import ./tests/helpers { clause_ids, report_for, suggested, suite_names }
 import ./tests/samples {
   day, days, first_refusal, no_law_firms, proposal, records, records_with, waiver_of,
-}
-
-fn report_for(take on_file: Records, proposed: Proposal) -> Report {
-  check(Building.new(on_file), proposed)
 }
 
 test "a vacant suite that's large enough is clear" {
@@ -133,7 +130,7 @@ test "a right with no dates of its own ends with its lease" {
 fn vacant_suites_covered(lease: Str, space: Space) -> Text {
   on_file = records_with([Clause { lease: LeaseId(lease), right: :consent, space }])
   report = report_for(on_file, proposal(["201", "302", "303", "402"]))
-  report.consents_needed[0].suites.map(id => Text(id)).join(" ")
+  suite_names(report.consents_needed[0].suites)
 }
 
 test "each kind of space covers the suites that it should" {
@@ -149,8 +146,7 @@ test "suites adjoin whichever of them lists the other, and only if they touch" {
 }
 
 fn offer_order(clauses: [Clause]) -> Text {
-  report = report_for(records_with(clauses), proposal(["302", "402"]))
-  report.offers.map(offer => Text(offer.clause)).join(" ")
+  clause_ids(report_for(records_with(clauses), proposal(["302", "402"])).offers)
 }
 
 test "a right over several of the suites is one offer, which makes the deal conditional" {
@@ -265,11 +261,11 @@ test "when a deal drops a suite, only a waiver of an offer stops counting" {
   if right is :first_offer | :first_refusal {
     expect report.verdict == :conditional
     expect report.waivers_used.is_empty() and report.outdated_waivers == ["W1"]
-    expect suggested(on_file, proposal(["302"])) == "402 201"
+    expect suggested(report_for(on_file, proposal(["302"]))) == "402 201"
   } else {
     expect report.verdict == :clear
     expect report.waivers_used.size == 1 and report.outdated_waivers.is_empty()
-    expect suggested(on_file, proposal(["302"])) == "303 402 201"
+    expect suggested(report_for(on_file, proposal(["302"]))) == "303 402 201"
   }
 }
 
@@ -325,7 +321,7 @@ test "an option that can still be used once the deal is signed blocks it, even b
   report = report_for(on_file, signed_early("302"))
   expect report.verdict == :blocked
   expect report.waivers_needed.map(finding => finding.clause) == ["C1"]
-  expect suggested(on_file, signed_early("201")) == "303 402"
+  expect suggested(report_for(on_file, signed_early("201"))) == "303 402"
 }
 
 test "an option that lapses before the signing doesn't count" {
@@ -340,21 +336,18 @@ test "an option that lapses before the term counts only if its holder is staying
   expect report_for(on_file, signed_early("302")).verdict == :blocked
 }
 
-fn suggested(take on_file: Records, proposed: Proposal) -> Text {
-  report_for(on_file, proposed).alternatives.map(other => Text(other.suite)).join(" ")
-}
-
 test "the other suites that are vacant and large enough are suggested, smallest first" {
-  expect suggested(records(), proposal(["301"])) == "303 302 402 201"
-  expect suggested(records(), Proposal { ..proposal(["302"]), area: 2500 }) == "402 201"
+  expect suggested(report_for(records(), proposal(["301"]))) == "303 302 402 201"
+  expect suggested(report_for(records(), Proposal { ..proposal(["302"]), area: 2500 })) == "402 201"
 }
 
 test "a suite that would be blocked or conditional isn't suggested" {
   next_door = Clause { lease: "birch", right: :first_refusal, space: :adjoining }
-  expect suggested(records_with([no_law_firms(), next_door]), proposal(["302"])) == "201"
+  expect suggested(report_for(records_with([no_law_firms(), next_door]), proposal(["302"])))
+    == "201"
 }
 
 test "a waiver carries over only to the other suites that it names" {
-  expect suggested(with_waiver([no_law_firms()]), proposal(["302"])) == "402 201"
-  expect suggested(with_waiver([no_law_firms()]), proposal(["303"])) == "302 402 201"
+  expect suggested(report_for(with_waiver([no_law_firms()]), proposal(["302"]))) == "402 201"
+  expect suggested(report_for(with_waiver([no_law_firms()]), proposal(["303"]))) == "302 402 201"
 }

@@ -1,5 +1,6 @@
 import json
 import ./layout { Suite }
+import ./tests/helpers { clause_ids, suite_names }
 import ./tests/samples {
   example_inquiry, example_records, example_waiving, example_with_package, in_a_row,
 }
@@ -8,13 +9,11 @@ fn blocks_for(take on_file: Records, area: Int, max_area: i128? = none) -> List<
   find(Building.new(on_file), Inquiry { ..example_inquiry(), area }, max_area).blocks
 }
 
-fn names(suites: [SuiteId]) -> Text { suites.map(id => Text(id)).join("+") }
-
 // Returns each block's suites, followed by the clauses of its consents and then of its offers.
 fn outline(blocks: [Block]) -> List<Text> {
   blocks.map(block => {
-    clauses = (block.consents_needed + block.offers).map(finding => Text(finding.clause))
-    ([names(block.suites)] + clauses).join(" ")
+    steps = clause_ids(block.consents_needed + block.offers)
+    Text("{suite_names(block.suites, "+")} {steps}".trim_end())
   })
 }
 
@@ -37,7 +36,7 @@ test "adjoining suites make up the area, unless one of them is barred" {
   expect blocks_for(example_records(), 4000).is_empty()
   [block] = blocks_for(example_waiving([("W-1", "acme-12", "302 303")]), 4000) else panic("not one")
   expect block.suites == ["302", "303"] and block.floors == [3] and block.area.square_feet == 4200
-  expect block.offers.map(offer => "{offer.clause} {names(offer.suites)}")
+  expect block.offers.map(offer => "{offer.clause} {suite_names(offer.suites, "+")}")
     == ["acme-14 302", "birch-7 302+303"]
 }
 

@@ -6,6 +6,7 @@ import ./clause { Clause, Space }
 import ./lease { Lease }
 import ./names { ClauseId, LeaseId, Tenant }
 import ./rights
+import ./tests/helpers { suite_names }
 import ./tests/samples
 import ./search
 
@@ -33,11 +34,9 @@ fn expect_lines<T>(lines: [Text], items: [T], facts_of: fn(T) -> List<Text>) {
   }
 }
 
-fn names(suites: [SuiteId]) -> Text { suites.map(id => Text(id)).join(", ") }
-
 fn right_facts(finding: Finding) -> List<Text> {
   [
-    names(finding.suites),
+    suite_names(finding.suites, ", "),
     "clause {finding.clause}",
     "{finding.term.from} to {finding.term.through}",
   ]
@@ -61,7 +60,7 @@ test "whatever the verdict, all that's in the way is printed under its heading" 
 
   expect_lines(space, report.occupied, held => [
     "{held.tenant} has",
-    names(held.suites),
+    suite_names(held.suites, ", "),
     "lease {held.lease}",
     "{held.term}",
   ])
@@ -90,7 +89,7 @@ test "whatever the verdict, every waiver and suggestion is printed under its hea
   text = describe(proposal, report)
   expect_lines(lines_under("Already waived", text), report.waivers_used, used => [
     "{used.holder}: clause {used.clause}",
-    names(used.suites),
+    suite_names(used.suites, ", "),
     "waiver {used.waiver}",
   ])
   expect_lines(lines_under("Waivers that don't count", text), report.outdated_waivers, id => [
