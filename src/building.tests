@@ -1,6 +1,6 @@
 import json
 import ./clause { Right }
-import ./tests/samples { day, no_law_firms, proposal, records_with, waiver_of }
+import ./tests/samples { day, no_law_firms, sample_in, records_with, waiver_of }
 
 // Reads the sample building's JSON with one piece of it changed, and returns why it's refused.
 fn refusal(right: Str, wrong: Str) -> Text {
@@ -94,7 +94,7 @@ fn waiver_refusal(waiver: Waiver) -> Text {
 }
 
 test "a waiver that names something unknown is refused" {
-  sound = waiver_of(records_with([no_law_firms()]), "C1", proposal(["302"]))
+  sound = waiver_of(records_with([no_law_firms()]), "C1", sample_in(["302"]))
   expect waiver_refusal(Waiver { ..sound, clause: "C2" })
     == `waivers.W1.clause: the building has no clause "C2"`
   expect waiver_refusal(Waiver { ..sound, suites: Set.of(["320"]) })

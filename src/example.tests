@@ -96,7 +96,7 @@ fn right_on_201(right: Right, through: Str) -> Clause {
   Clause { lease: "birch", right, space: :suites(Set.of(["201"])), through: day(through) }
 }
 
-fn with_birch_10(clause: Clause) -> Records {
+fn example_with_clause(clause: Clause) -> Records {
   var on_file = example_records()
   on_file.clauses["birch-10"] = clause
   on_file
@@ -104,22 +104,22 @@ fn with_birch_10(clause: Clause) -> Records {
 
 test "an exclusive that's in force on the signing day blocks the deal" {
   exclusive = Clause { ..right_on_201(:exclusive, "2027-02-01"), businesses: Set.of(["law"]) }
-  report = report_for(with_birch_10(exclusive), example_in(["201"]))
+  report = report_for(example_with_clause(exclusive), example_in(["201"]))
   expect report.verdict == :blocked
   expect report.waivers_needed.map(finding => finding.clause) == ["birch-10"]
   lapsed = Clause { ..exclusive, through: day("2027-01-31") }
-  expect report_for(with_birch_10(lapsed), example_in(["201"])).verdict == :clear
+  expect report_for(example_with_clause(lapsed), example_in(["201"])).verdict == :clear
 }
 
 test "a first refusal that begins and ends between the signing and the term is owed its offer" {
   refusal = Clause { ..right_on_201(:first_refusal, "2027-03-15"), from: day("2027-02-15") }
-  report = report_for(with_birch_10(refusal), example_in(["201"]))
+  report = report_for(example_with_clause(refusal), example_in(["201"]))
   expect report.verdict == :conditional and offers_owed(report) == ["birch-10 on 201"]
-  expect suggested(report_for(with_birch_10(refusal), example_in(["302"]))) == ""
+  expect suggested(report_for(example_with_clause(refusal), example_in(["302"]))) == ""
 }
 
 test "an option that's over before the term blocks the deal only if its holder is staying" {
-  var on_file = with_birch_10(right_on_201(:expansion, "2027-03-15"))
+  var on_file = example_with_clause(right_on_201(:expansion, "2027-03-15"))
   on_file.leases["birch"].term = days("2022-06-01", "2027-03-31")
   expect report_for(on_file, example_in(["201"])).verdict == :clear
   on_file.leases["birch"].term = days("2022-06-01", "2027-04-01")

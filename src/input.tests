@@ -28,7 +28,7 @@ test "any misspelled field of a building is refused" {
       through: day("2040-01-01"),
     },
   ])
-  on_file.waivers["W1"] = waiver_of(on_file, "C1", samples.proposal(["302"]))
+  on_file.waivers["W1"] = waiver_of(on_file, "C1", samples.sample_in(["302"]))
   source = json.encode(on_file)
   expect Building.from_json(source).records == on_file
 
@@ -44,7 +44,7 @@ test "any misspelled field of a building is refused" {
 }
 
 test "any misspelled field of a proposal is refused" {
-  signed = samples.proposal(["302"])
+  signed = samples.sample_in(["302"])
   source = json.encode(signed)
   expect Proposal.from_json(source) == signed
 

@@ -9,7 +9,7 @@ import ./names { Tenant }
 import ./tests/helpers { clause_ids }
 import ./tests/samples {
   day, days, example_in, example_inquiry, example_records, example_waiving, example_with_package,
-  example_with_renewal, in_a_row, first_refusal, no_law_firms, proposal, records, records_with,
+  example_with_renewal, in_a_row, first_refusal, no_law_firms, sample_in, records, records_with,
   waiver_of,
 }
 
@@ -21,7 +21,7 @@ fn with_files(on_file: Records, proposed: Proposal, scene: fn()) {
   scenarios.run(main, autostart: false, files: files, scene)
 }
 
-fn refusal(message: Str) -> CommandResult {
+fn refused_with(message: Str) -> CommandResult {
   CommandResult { exit_code: 2, stderr: "tenant-rights: {message}\n" }
 }
 
@@ -35,7 +35,7 @@ test "a clear deal exits with 0" with scenarios {
       201: floor 2, 3,000 sq ft
 
     """
-  with_files(records(), proposal(["302"]), () => {
+  with_files(records(), sample_in(["302"]), () => {
     expect run_command("building deal") == CommandResult { stdout }
   })
 }
@@ -51,7 +51,7 @@ test "a blocked deal exits with 4, and says what's wrong with the space" with sc
     No other suite would be clear by itself.
 
     """
-  with_files(records(), Proposal { ..proposal(["301", "302"]), area: 5500 }, () => {
+  with_files(records(), Proposal { ..sample_in(["301", "302"]), area: 5500 }, () => {
     expect run_command("building deal") == CommandResult { exit_code: 4, stdout }
   })
 }
@@ -77,7 +77,7 @@ test "a conditional deal exits with 3, and lists its steps, pointing out a tie" 
     first_refusal("acme", "2023-01-01"),
     Clause { lease: "acme", right: :consent, space: :adjoining },
   ])
-  with_files(on_file, proposal(["302"]), () => {
+  with_files(on_file, sample_in(["302"]), () => {
     expect run_command("building deal") == CommandResult { exit_code: 3, stdout }
   })
 }
@@ -101,10 +101,10 @@ test "the report tells waivers that are needed, used and outdated apart" with sc
 
     """
   var on_file = records_with([no_law_firms()])
-  on_file.waivers["W1"] = waiver_of(on_file, "C1", proposal(["302"]))
-  shorter = Proposal { ..proposal(["303"]), term: days("2027-01-01", "2029-12-31") }
+  on_file.waivers["W1"] = waiver_of(on_file, "C1", sample_in(["302"]))
+  shorter = Proposal { ..sample_in(["303"]), term: days("2027-01-01", "2029-12-31") }
   on_file.waivers["W2"] = waiver_of(on_file, "C1", shorter)
-  with_files(on_file, proposal(["302", "303"]), () => {
+  with_files(on_file, sample_in(["302", "303"]), () => {
     expect run_command("building deal") == CommandResult { exit_code: 4, stdout }
   })
 }
@@ -144,16 +144,16 @@ fn crowded_records() -> Records {
   ])
   on_file.suites["501"] = Suite { floor: 5, area: 9000 }
   on_file.suites["601"] = Suite { floor: 6, area: 8000 }
-  on_file.waivers["W1"] = waiver_of(on_file, "C1", proposal(["301"]))
-  on_file.waivers["W2"] = waiver_of(on_file, "C4", proposal(["301"]))
+  on_file.waivers["W1"] = waiver_of(on_file, "C1", sample_in(["301"]))
+  on_file.waivers["W2"] = waiver_of(on_file, "C4", sample_in(["301"]))
   on_file.waivers["W3"] =
-    waiver_of(on_file, "C2", Proposal { ..proposal(["302"]), tenant: "Ellis" })
+    waiver_of(on_file, "C2", Proposal { ..sample_in(["302"]), tenant: "Ellis" })
   on_file.waivers["W4"] =
-    waiver_of(on_file, "C3", Proposal { ..proposal(["302"]), tenant: "Ellis" })
+    waiver_of(on_file, "C3", Proposal { ..sample_in(["302"]), tenant: "Ellis" })
   on_file
 }
 
-fn crowded_deal() -> Proposal { Proposal { ..proposal(["301", "302", "401"]), area: 6001 } }
+fn crowded_deal() -> Proposal { Proposal { ..sample_in(["301", "302", "401"]), area: 6001 } }
 
 test "a blocked deal's report has all that's in its way, with consents and offers" with scenarios {
   stdout = """
@@ -204,7 +204,7 @@ test "a tie is judged by the day granted, against the offer just above" with sce
     Clause { ..first_refusal("acme", "2023-01-01"), from: day("2024-01-01") },
     first_refusal("birch", "2024-01-01"),
   ])
-  with_files(on_file, proposal(["302"]), () => {
+  with_files(on_file, sample_in(["302"]), () => {
     lines = run_command("building deal").stdout.lines().map(line => Text(line.trim()))
     expect lines.filter(line => line.starts_with("granted")) == [
       "granted 2021-01-01",
@@ -215,8 +215,8 @@ test "a tie is judged by the day granted, against the offer just above" with sce
   })
 }
 
-// Gives Birch a second right on 302, which is recorded last.
-fn with_birch_8(take on_file: Records) -> Records {
+// The right is birch-8, on 302, and is recorded last.
+fn with_second_right_for_birch(take on_file: Records) -> Records {
   on_file.clauses["birch-8"] = Clause {
     lease: "birch",
     right: :first_refusal,
@@ -226,8 +226,8 @@ fn with_birch_8(take on_file: Records) -> Records {
   on_file
 }
 
-// The example, with a lease of 201 that has a first offer on the building.
-fn with_acme_20(tenant: Tenant, signed: Str) -> Records {
+// The example, where this tenant has leased 201, with acme-20, a first offer on the building.
+fn with_first_offer_held_by(tenant: Tenant, signed: Str) -> Records {
   var on_file = example_records()
   term = days("2021-03-01", "2030-12-31")
   on_file.leases["acme-2"] = Lease { tenant, suites: Set.of(["201"]), signed: day(signed), term }
@@ -236,7 +236,7 @@ fn with_acme_20(tenant: Tenant, signed: Str) -> Records {
 }
 
 // Cedar's right is recorded between Birch's two, and all three were granted on the same day.
-fn with_cedar_3() -> Records {
+fn with_three_rights_of_one_day() -> Records {
   var on_file = example_records()
   on_file.leases["cedar"] = Lease {
     ..on_file.leases["birch"],
@@ -245,7 +245,7 @@ fn with_cedar_3() -> Records {
   }
 
   on_file.clauses["cedar-3"] = Clause { lease: "cedar", right: :first_offer, space: :building }
-  with_birch_8(on_file)
+  with_second_right_for_birch(on_file)
 }
 
 fn printed_offers() -> Text {
@@ -278,7 +278,7 @@ test "a tenant's two rights share a number, and aren't tied with each other" wit
       201: floor 2, 3,000 sq ft
 
     """
-  with_files(with_birch_8(example_records()), example_in(["302"]), () => {
+  with_files(with_second_right_for_birch(example_records()), example_in(["302"]), () => {
     expect run_command("building deal") == CommandResult { exit_code: 3, stdout }
     expect offers_in_json() == "acme-14 birch-7 birch-8"
   })
@@ -293,7 +293,7 @@ test "a tenant's rights share a number even if they're under different leases" w
       2. Birch Software: right of first offer on suite 302 (clause birch-7, in force 2022-03-01 to 2032-05-31)
          granted 2022-03-01
     """
-  with_files(with_acme_20("Acme Legal", "2021-01-15"), example_in(["302"]), () => {
+  with_files(with_first_offer_held_by("Acme Legal", "2021-01-15"), example_in(["302"]), () => {
     expect printed_offers() == offers
   })
 }
@@ -307,7 +307,7 @@ test "a tenant with another name has its own number" with scenarios {
       3. Birch Software: right of first offer on suite 302 (clause birch-7, in force 2022-03-01 to 2032-05-31)
          granted 2022-03-01
     """
-  with_files(with_acme_20("Acme Holdings", "2021-01-15"), example_in(["302"]), () => {
+  with_files(with_first_offer_held_by("Acme Holdings", "2021-01-15"), example_in(["302"]), () => {
     expect printed_offers() == offers
   })
 }
@@ -321,7 +321,7 @@ test "a right that's a day junior to another tenant's has its own number" with s
       3. Acme Legal: right of first offer on suite 302 (clause acme-20, in force 2022-03-02 to 2030-12-31)
          granted 2022-03-02
     """
-  with_files(with_acme_20("Acme Legal", "2022-03-02"), example_in(["302"]), () => {
+  with_files(with_first_offer_held_by("Acme Legal", "2022-03-02"), example_in(["302"]), () => {
     expect printed_offers() == offers
   })
 }
@@ -337,7 +337,7 @@ test "a right joins its tenant's number past another tenant's of the same day" w
       3. Cedar Dental: right of first offer on suite 302 (clause cedar-3, in force 2022-03-01 to 2032-05-31)
          granted 2022-03-01, the same day as the one above, so confirm their order
     """
-  with_files(with_cedar_3(), example_in(["302"]), () => {
+  with_files(with_three_rights_of_one_day(), example_in(["302"]), () => {
     expect printed_offers() == offers
     expect offers_in_json() == "acme-14 birch-7 cedar-3 birch-8"
   })
@@ -355,7 +355,7 @@ test "once a tenant's first right is waived, its second takes the number" with s
       Acme Legal: clause acme-12 on suite 302 (waiver W-1)
       Birch Software: clause birch-7 on suite 302 (waiver W-2)
     """
-  on_file = with_birch_8(example_waiving([("W-2", "birch-7", "302")]))
+  on_file = with_second_right_for_birch(example_waiving([("W-2", "birch-7", "302")]))
   with_files(on_file, example_in(["302"]), () => {
     expect printed_offers() == offers
     expect run_command("building deal").stdout.contains("\n\n{waived}\n\n")
@@ -363,11 +363,11 @@ test "once a tenant's first right is waived, its second takes the number" with s
 }
 
 test "--json prints the same report that the library returns" with scenarios {
-  with_files(records(), proposal(["301"]), () => {
+  with_files(records(), sample_in(["301"]), () => {
     result = run_command("building deal --json")
     expect result.exit_code == 4
     expect json.decode_strict<Report>(result.stdout)
-      == rights.check(Building.new(records()), proposal(["301"]))
+      == rights.check(Building.new(records()), sample_in(["301"]))
   })
 }
 
@@ -379,12 +379,13 @@ test "--json keeps every part of a full report" with scenarios {
 }
 
 test "bad input exits with 2, and names the file at fault" with scenarios {
-  with_files(records(), proposal(["999"]), () => {
-    expect run_command("building deal") == refusal(`deal: suites: the building has no suite "999"`)
-    expect run_command("missing deal") == refusal("missing: no such file or folder")
+  with_files(records(), sample_in(["999"]), () => {
+    expect run_command("building deal")
+      == refused_with(`deal: suites: the building has no suite "999"`)
+    expect run_command("missing deal") == refused_with("missing: no such file or folder")
     write_file("empty", "\{}")
-    expect run_command("empty deal") == refusal("empty: businesses: is needed")
-    expect run_command("building empty") == refusal("empty: deal: is needed")
+    expect run_command("empty deal") == refused_with("empty: businesses: is needed")
+    expect run_command("building empty") == refused_with("empty: deal: is needed")
     expect run_command("building").exit_code == 2
   })
 }
@@ -394,7 +395,7 @@ test "a forgotten adjoins exits with 2, and names the clause that needs it" with
   on_file.suites["301"].adjoins = Set()
   with_files(on_file, example_in(["302"]), () => {
     reason = `nothing adjoins its lease "acme" (see the suites' adjoins)`
-    expect run_command("building deal") == refusal("building: clauses.acme-14: {reason}")
+    expect run_command("building deal") == refused_with("building: clauses.acme-14: {reason}")
   })
 }
 
@@ -429,7 +430,7 @@ test "a right with no end needs a far date, and a null is refused" with scenario
     expect run_command("building deal").exit_code == 0
     write_file("building", source.replace(`"9999-12-31"`, "null"))
     expect run_command(each("building deal", "building deal --find"))
-      == refusal("building: clauses.birch-10.through: is null")
+      == refused_with("building: clauses.birch-10.through: is null")
   })
 }
 
@@ -438,7 +439,8 @@ test "a null is refused in a clause's other optional fields too" with scenarios 
   with_files(example_records(), example_in(["302"]), () => {
     start = `"birch-7": {`
     write_file("building", samples.example_building.replace(start, "{start}\"{field}\": null, "))
-    expect run_command("building deal") == refusal("building: clauses.birch-7.{field}: is null")
+    expect run_command("building deal")
+      == refused_with("building: clauses.birch-7.{field}: is null")
   })
 }
 
@@ -446,7 +448,7 @@ test "a proposal without its signing day is refused" with scenarios {
   with_files(example_records(), example_in(["302"]), () => {
     source = json.encode(example_in(["302"]))
     write_file("undated", source.replace(`,"signing":"2027-02-01"`, ""))
-    expect run_command("building undated") == refusal("undated: signing: is needed")
+    expect run_command("building undated") == refused_with("undated: signing: is needed")
     write_file("null", source.replace(`"2027-02-01"`, "null"))
     result = run_command("building null")
     expect result.exit_code == 2 and result.stdout == ""
@@ -465,16 +467,17 @@ test "the report's first line ends with the signing day" with scenarios {
 test "a deal can be signed on its last day, but not after it" with scenarios {
   on_file =
     records_with([Clause { ..first_refusal("acme", "2021-01-01"), through: day("2026-12-31") }])
-  with_files(on_file, Proposal { ..proposal(["302"]), signing: day("2031-12-31") }, () => {
+  with_files(on_file, Proposal { ..sample_in(["302"]), signing: day("2031-12-31") }, () => {
     expect run_command("building deal").exit_code == 0
-    late = Proposal { ..proposal(["302"]), signing: day(each("2032-01-01", "2062-10-01")) }
+    late = Proposal { ..sample_in(["302"]), signing: day(each("2032-01-01", "2062-10-01")) }
     write_file("late", json.encode(late))
-    expect run_command("building late") == refusal("late: signing: can't be after the term ends")
+    expect run_command("building late")
+      == refused_with("late: signing: can't be after the term ends")
   })
 }
 
 test "a name can't add a line to the report" with scenarios {
-  with_files(records(), Proposal { ..proposal(["302"]), tenant: "Dunn\nCLEAR" }, () => {
+  with_files(records(), Proposal { ..sample_in(["302"]), tenant: "Dunn\nCLEAR" }, () => {
     expect run_command("building deal").stdout.lines()[0]
       == "CLEAR: deal D-1 for Dunn\u{fffd}CLEAR (law), suite 302, 2027-01-01 to 2031-12-31, signing 2027-01-01"
   })
@@ -483,14 +486,14 @@ test "a name can't add a line to the report" with scenarios {
 test "a name in the records can't add a line to the report" with scenarios {
   var on_file = records()
   on_file.leases["acme"].tenant = "Acme\nCLEAR"
-  with_files(on_file, proposal(["301"]), () => {
+  with_files(on_file, sample_in(["301"]), () => {
     expect run_command("building deal").stdout.lines()[3]
       == "  Acme\u{fffd}CLEAR has suite 301 under lease acme, 2020-01-01 to 2034-12-31"
   })
 }
 
 test "a report that can't be written doesn't exit as if the deal were clear" with scenarios {
-  with_files(records(), proposal(["302"]), () => {
+  with_files(records(), sample_in(["302"]), () => {
     process = start_command("building deal")
     process.close_output()
     expect process.wait_for_exit(1m) == 1
@@ -506,7 +509,7 @@ fn with_inquiry(on_file: Records, area: Int, scene: fn()) {
 }
 
 // Returns what --find prints for the example's deal.
-fn space(size: Str, lines: Str) -> Text {
+fn printed_list(size: Str, lines: Str) -> Text {
   dates = "2027-04-01 to 2032-03-31, signing 2027-02-01"
   "SPACE: deal D-41 for Dunn & Reyes (law), {size} sq ft, {dates}\n\n{lines}\n"
 }
@@ -550,17 +553,17 @@ test "--find groups a tenant's offers, and still counts each as a step" with sce
     3. CONDITIONAL: suite 302, floor 3, 2,100 sq ft
        Offers: Acme Legal (acme-14), Birch Software (birch-7, birch-8)
     """
-  var on_file = with_birch_8(example_records())
+  var on_file = with_second_right_for_birch(example_records())
   on_file.suites["302"].area = 2100
   with_inquiry(on_file, 2000, () => {
-    stdout = space("at least 2,000", lines)
+    stdout = printed_list("at least 2,000", lines)
     expect run_command("building deal --find") == CommandResult { stdout }
   })
 }
 
 test "--find groups offers past another tenant's of the same day, but not in --json"
     with scenarios {
-  with_inquiry(with_cedar_3(), 2000, () => {
+  with_inquiry(with_three_rights_of_one_day(), 2000, () => {
     offers = "Acme Legal (acme-14), Birch Software (birch-7, birch-8), Cedar Dental (cedar-3)"
     expect run_command("building deal --find").stdout
       .contains("suite 302, floor 3, 2,400 sq ft\n   Offers: {offers}\n")
@@ -571,7 +574,7 @@ test "--find groups offers past another tenant's of the same day, but not in --j
 }
 
 test "--find doesn't group an offer ahead of a more senior one" with scenarios {
-  with_inquiry(with_acme_20("Acme Legal", "2022-03-02"), 2000, () => {
+  with_inquiry(with_first_offer_held_by("Acme Legal", "2022-03-02"), 2000, () => {
     offers = "Acme Legal (acme-14), Birch Software (birch-7), Acme Legal (acme-20)"
     expect run_command("building deal --find").stdout
       .contains("suite 302, floor 3, 2,400 sq ft\n   Offers: {offers}\n")
@@ -597,14 +600,14 @@ test "--find leaves out a suite that a tenant who has renewed could still take" 
     """
   with_files(example_with_renewal(), example_in(["201"]), () => {
     expect run_command("building deal --find")
-      == CommandResult { exit_code: 3, stdout: space("at least 2,000", lines) }
+      == CommandResult { exit_code: 3, stdout: printed_list("at least 2,000", lines) }
     expect run_command("building deal").exit_code == 4
   })
 }
 
 test "--find exits with 4 if no block would do" with scenarios {
   with_inquiry(example_records(), 4000, () => {
-    stdout = space("at least 4,000", "No block of up to 6 adjoining suites would do.")
+    stdout = printed_list("at least 4,000", "No block of up to 6 adjoining suites would do.")
     expect run_command("building deal --find") == CommandResult { exit_code: 4, stdout }
     expect run_command("building deal --find --json")
       == CommandResult { exit_code: 4, stdout: "\{\"blocks\": []}\n" }
@@ -618,7 +621,7 @@ test "--find exits with 3 if no block is clear, and --json has the check's offer
          Offers: Acme Legal (acme-14), Birch Software (birch-7)
       """
     expect run_command("building deal --find")
-      == CommandResult { exit_code: 3, stdout: space("at least 4,000", lines) }
+      == CommandResult { exit_code: 3, stdout: printed_list("at least 4,000", lines) }
 
     write_file("moved", json.encode(Proposal { ..example_in(["302", "303"]), area: 4000 }))
     report = json.parse(run_command("building moved --json").stdout)
@@ -649,7 +652,7 @@ test "--max-area leaves out larger blocks, and is shown on the first line" with 
          Offers: Acme Legal (acme-14), Birch Software (birch-7)
       """
     expect run_command("building deal --find --max-area 2999")
-      == CommandResult { exit_code: 3, stdout: space("2,000 to 2,999", lines) }
+      == CommandResult { exit_code: 3, stdout: printed_list("2,000 to 2,999", lines) }
   })
 }
 
@@ -659,7 +662,7 @@ test "--find names each of a block's floors once, lowest first" with scenarios {
   on_file.suites["B"].floor = 9
   on_file.suites["A"].floor = 10
   with_inquiry(on_file, 3000, () => {
-    stdout = space("at least 3,000", "1. CLEAR: suites C, B, A, floors 9, 10, 3,000 sq ft")
+    stdout = printed_list("at least 3,000", "1. CLEAR: suites C, B, A, floors 9, 10, 3,000 sq ft")
     expect run_command("building deal --find") == CommandResult { stdout }
   })
 }
@@ -667,7 +670,7 @@ test "--find names each of a block's floors once, lowest first" with scenarios {
 test "--max-area needs --find, and a whole number no less than the area" with scenarios {
   with_files(example_records(), example_in(["302"]), () => {
     expect run_command("building deal --find --max-area 1999")
-      == refusal("deal: area: is more than the maximum area of 1,999 sq ft")
+      == refused_with("deal: area: is more than the maximum area of 1,999 sq ft")
     expect run_command("building deal --find --max-area 2000").exit_code == 4
     options = each(
       "--max-area 3000",
@@ -697,7 +700,7 @@ test "--find refuses a proposal's mistakes as the check does" with scenarios {
 
 test "without --find, the suites are still required" with scenarios {
   with_inquiry(example_records(), 2000, () => {
-    expect run_command("building deal") == refusal("deal: suites: is needed")
+    expect run_command("building deal") == refused_with("deal: suites: is needed")
   })
 }
 

@@ -1,11 +1,11 @@
 // A claim about a case that never arises would be proved too, so these show that the cases do.
 import ./clause { Right }
 import ./tests/samples {
-  day, example_in, example_with_package, no_law_firms, proposal, records_with,
+  day, example_in, example_with_package, no_law_firms, sample_in, records_with,
 }
 
 fn is_at_stake(clause: Clause, suite: Str) -> Bool {
-  is_later_right_at_stake(records_with([clause]), proposal([suite]), clause, SuiteId(suite))
+  is_later_right_at_stake(records_with([clause]), sample_in([suite]), clause, SuiteId(suite))
 }
 
 test "the claim about later rights covers an exclusive on a floor" {

@@ -3,15 +3,15 @@ import ./lease { Lease }
 import ./names { LeaseId }
 import ./tests/helpers { clause_ids, report_for, suggested, suite_names }
 import ./tests/samples {
-  day, days, first_refusal, no_law_firms, proposal, records, records_with, waiver_of,
+  day, days, first_refusal, no_law_firms, sample_in, records, records_with, waiver_of,
 }
 
 test "a vacant suite that's large enough is clear" {
-  expect report_for(records(), proposal(["303"])).verdict == :clear
+  expect report_for(records(), sample_in(["303"])).verdict == :clear
 }
 
 test "a suite that's leased for any day of the term is blocked" {
-  late = Proposal { ..proposal(["401", "402"]), term: days("2032-05-31", "2035-12-31") }
+  late = Proposal { ..sample_in(["401", "402"]), term: days("2032-05-31", "2035-12-31") }
   report = report_for(records(), late)
   expect report.verdict == :blocked
   term = days("2022-06-01", "2032-05-31")
@@ -21,50 +21,50 @@ test "a suite that's leased for any day of the term is blocked" {
 test "every lease in the way is listed, even a sublease of the same suite" {
   var on_file = records()
   on_file.leases["sublet"] = Lease { ..on_file.leases["acme"], tenant: "Cole" }
-  report = report_for(on_file, proposal(["401", "302", "301"]))
+  report = report_for(on_file, sample_in(["401", "302", "301"]))
   expect report.occupied.map(held => (held.lease, held.tenant, held.suites))
     == [("acme", "Acme", ["301"]), ("birch", "Birch", ["401"]), ("sublet", "Cole", ["301"])]
 }
 
 test "a suite can be let from the day after its lease ends" {
-  next = Proposal { ..proposal(["401"]), term: days("2032-06-01", "2035-12-31") }
+  next = Proposal { ..sample_in(["401"]), term: days("2032-06-01", "2035-12-31") }
   expect report_for(records(), next).verdict == :clear
 }
 
 test "a lease that hasn't begun yet holds its suite too" {
   term = days("2021-01-01", "2022-06-01")
-  early = Proposal { ..proposal(["401"]), term, signing: term.from }
+  early = Proposal { ..sample_in(["401"]), term, signing: term.from }
   expect report_for(records(), early).verdict == :blocked
 }
 
 test "the suites' areas add up, and too little blocks the deal" {
-  expect report_for(records(), Proposal { ..proposal(["302", "303"]), area: 3000 }).verdict
+  expect report_for(records(), Proposal { ..sample_in(["302", "303"]), area: 3000 }).verdict
     == :clear
-  report = report_for(records(), Proposal { ..proposal(["302", "303"]), area: 3001 })
+  report = report_for(records(), Proposal { ..sample_in(["302", "303"]), area: 3001 })
   expect report.verdict == :blocked and report.missing_area == 1
 }
 
 test "huge areas don't overflow" {
   var on_file = records()
   for _, edit suite in on_file.suites { suite.area = Int.max_value() }
-  huge = Proposal { ..proposal(["302", "303"]), area: Int.max_value() }
+  huge = Proposal { ..sample_in(["302", "303"]), area: Int.max_value() }
   expect report_for(on_file, huge).verdict == :clear
 }
 
 test "a proposal with an unknown suite or business is refused" {
-  expect report_for(records(), proposal(["999"])) fails Invalid {
+  expect report_for(records(), sample_in(["999"])) fails Invalid {
     place: "suites",
     problem: :unknown_suite("999"),
   }
 
   expect report_for(records(), Proposal {
-    ..proposal(["302"]),
+    ..sample_in(["302"]),
     businesses: Set.of(["Law"]),
   }) fails Invalid { place: "businesses", problem: :unknown_business("Law") }
 }
 
 test "an exclusive blocks a competitor, and the report names the clause" {
-  report = report_for(records_with([no_law_firms()]), proposal(["303", "402"]))
+  report = report_for(records_with([no_law_firms()]), sample_in(["303", "402"]))
   expect report.verdict == :blocked
   expect report.waivers_needed == [
     Finding {
@@ -80,22 +80,22 @@ test "an exclusive blocks a competitor, and the report names the clause" {
 
 test "an exclusive lets other businesses in, but not a competitor's sideline" {
   on_file = records_with([no_law_firms()])
-  dentist = Proposal { ..proposal(["302"]), businesses: Set.of(["dental"]) }
+  dentist = Proposal { ..sample_in(["302"]), businesses: Set.of(["dental"]) }
   expect report_for(on_file, dentist).verdict == :clear
   both = Proposal { ..dentist, businesses: Set.of(["dental", "law"]) }
   expect report_for(on_file, both).verdict == :blocked
 }
 
 test "a tenant's own clause doesn't stop it from expanding" {
-  expansion = Proposal { ..proposal(["302"]), tenant: "Acme" }
+  expansion = Proposal { ..sample_in(["302"]), tenant: "Acme" }
   expect report_for(records_with([no_law_firms()]), expansion).verdict == :clear
 }
 
 test "a consent right makes a deal conditional, unless something else blocks it" {
   consent = Clause { lease: "birch", right: :consent, space: :building }
   on_file = records_with([consent, no_law_firms()])
-  expect report_for(on_file, proposal(["201"])).verdict == :conditional
-  report = report_for(on_file, proposal(["302"]))
+  expect report_for(on_file, sample_in(["201"])).verdict == :conditional
+  report = report_for(on_file, sample_in(["302"]))
   expect report.verdict == :blocked
   expect report.consents_needed.map(finding => finding.holder) == ["Birch"]
 }
@@ -107,7 +107,7 @@ fn with_option(from: Str, through: Str) -> Records {
 }
 
 fn verdict_with_option(from: Str, through: Str) -> Verdict {
-  report_for(with_option(from, through), proposal(["302"])).verdict
+  report_for(with_option(from, through), sample_in(["302"])).verdict
 }
 
 test "a right that begins partway through the proposed lease counts, even on its last day" {
@@ -123,13 +123,13 @@ test "a right counts until its own last day" {
 
 test "a right with no dates of its own ends with its lease" {
   term = days("2035-01-01", "2039-12-31")
-  later = Proposal { ..proposal(["302"]), term, signing: term.from }
+  later = Proposal { ..sample_in(["302"]), term, signing: term.from }
   expect report_for(records_with([no_law_firms()]), later).verdict == :clear
 }
 
 fn vacant_suites_covered(lease: Str, space: Space) -> Text {
   on_file = records_with([Clause { lease: LeaseId(lease), right: :consent, space }])
-  report = report_for(on_file, proposal(["201", "302", "303", "402"]))
+  report = report_for(on_file, sample_in(["201", "302", "303", "402"]))
   suite_names(report.consents_needed[0].suites)
 }
 
@@ -146,12 +146,12 @@ test "suites adjoin whichever of them lists the other, and only if they touch" {
 }
 
 fn offer_order(clauses: [Clause]) -> Text {
-  clause_ids(report_for(records_with(clauses), proposal(["302", "402"])).offers)
+  clause_ids(report_for(records_with(clauses), sample_in(["302", "402"])).offers)
 }
 
 test "a right over several of the suites is one offer, which makes the deal conditional" {
   on_file = records_with([first_refusal("acme", "2021-01-01")])
-  report = report_for(on_file, proposal(["302", "402"]))
+  report = report_for(on_file, sample_in(["302", "402"]))
   expect report.verdict == :conditional
   expect report.offers.size == 1 and report.offers[0].suites == ["302", "402"]
 }
@@ -181,13 +181,13 @@ test "rights that were granted on the same day keep the records' order" {
 // The first of these clauses is waived for Dunn's deal in suite 302.
 fn with_waiver(clauses: [Clause]) -> Records {
   var on_file = records_with(clauses)
-  on_file.waivers["W1"] = waiver_of(on_file, "C1", proposal(["302"]))
+  on_file.waivers["W1"] = waiver_of(on_file, "C1", sample_in(["302"]))
   on_file
 }
 
 test "a waiver clears any kind of right, and the report says that it was used" {
   on_file = with_waiver([Clause { ..no_law_firms(), right: each(Right.all) }])
-  report = report_for(on_file, proposal(["302"]))
+  report = report_for(on_file, sample_in(["302"]))
   expect report.verdict == :clear
   expect report.waivers_used
     == [WaiverUse { waiver: "W1", clause: "C1", holder: "Acme", suites: ["302"] }]
@@ -195,8 +195,8 @@ test "a waiver clears any kind of right, and the report says that it was used" {
 
 test "a waiver doesn't clear another tenant or another deal" {
   other = each(
-    Proposal { ..proposal(["302"]), tenant: "Ellis" },
-    Proposal { ..proposal(["302"]), deal: "D-2" },
+    Proposal { ..sample_in(["302"]), tenant: "Ellis" },
+    Proposal { ..sample_in(["302"]), deal: "D-2" },
   )
   report = report_for(with_waiver([no_law_firms()]), other)
   expect report.verdict == :blocked and report.waivers_used.is_empty()
@@ -204,9 +204,9 @@ test "a waiver doesn't clear another tenant or another deal" {
 
 test "a waiver is outdated once its deal's businesses or dates change" {
   changed = each(
-    Proposal { ..proposal(["302"]), businesses: Set.of(["law", "dental"]) },
-    Proposal { ..proposal(["302"]), term: days("2027-01-01", "2032-01-01") },
-    Proposal { ..proposal(["302"]), term: days("2027-01-02", "2031-12-31") },
+    Proposal { ..sample_in(["302"]), businesses: Set.of(["law", "dental"]) },
+    Proposal { ..sample_in(["302"]), term: days("2027-01-01", "2032-01-01") },
+    Proposal { ..sample_in(["302"]), term: days("2027-01-02", "2031-12-31") },
   )
   report = report_for(with_waiver([no_law_firms()]), changed)
   expect report.verdict == :blocked and report.outdated_waivers == ["W1"]
@@ -214,9 +214,9 @@ test "a waiver is outdated once its deal's businesses or dates change" {
 
 test "a waiver is outdated if it has this deal's id, and never if it has another's" {
   on_file = with_waiver([no_law_firms()])
-  renamed = Proposal { ..proposal(["302"]), tenant: "Ellis" }
+  renamed = Proposal { ..sample_in(["302"]), tenant: "Ellis" }
   expect report_for(on_file, renamed).outdated_waivers == ["W1"]
-  other = Proposal { ..each(proposal(["302"]), renamed), deal: "D-2" }
+  other = Proposal { ..each(sample_in(["302"]), renamed), deal: "D-2" }
   expect report_for(on_file, other).outdated_waivers.is_empty()
 }
 
@@ -226,29 +226,29 @@ test "a waiver isn't reported if its clause doesn't reach the deal" {
     Clause { ..no_law_firms(), businesses: Set.of(["dental"]) },
     Clause { ..no_law_firms(), through: day("2026-12-31") },
   )
-  report = report_for(with_waiver([out_of_reach]), proposal(["302"]))
+  report = report_for(with_waiver([out_of_reach]), sample_in(["302"]))
   expect report.verdict == :clear
   expect report.waivers_used.is_empty() and report.outdated_waivers.is_empty()
 }
 
 test "a waiver is reported for just the suites that its clause covers" {
   var on_file = records_with([no_law_firms()])
-  on_file.waivers["W1"] = waiver_of(on_file, "C1", proposal(["302", "402"]))
-  expect report_for(on_file, proposal(["302", "402"])).waivers_used
+  on_file.waivers["W1"] = waiver_of(on_file, "C1", sample_in(["302", "402"]))
+  expect report_for(on_file, sample_in(["302", "402"])).waivers_used
     == [WaiverUse { waiver: "W1", clause: "C1", holder: "Acme", suites: ["302"] }]
 }
 
 test "two waivers of one clause clear their suites together" {
   var on_file = with_waiver([no_law_firms()])
-  on_file.waivers["W2"] = waiver_of(on_file, "C1", proposal(["303"]))
-  report = report_for(on_file, proposal(["302", "303"]))
+  on_file.waivers["W2"] = waiver_of(on_file, "C1", sample_in(["303"]))
+  report = report_for(on_file, sample_in(["302", "303"]))
   expect report.verdict == :clear
   expect report.waivers_used.map(used => (used.waiver, used.suites))
     == [("W1", ["302"]), ("W2", ["303"])]
 }
 
 test "a waiver for one suite leaves the deal's other suites blocked" {
-  report = report_for(with_waiver([no_law_firms()]), proposal(["302", "303"]))
+  report = report_for(with_waiver([no_law_firms()]), sample_in(["302", "303"]))
   expect report.verdict == :blocked and report.waivers_needed[0].suites == ["303"]
   expect report.waivers_used[0].suites == ["302"]
 }
@@ -256,40 +256,40 @@ test "a waiver for one suite leaves the deal's other suites blocked" {
 test "when a deal drops a suite, only a waiver of an offer stops counting" {
   right = each(Right.all)
   var on_file = records_with([Clause { ..no_law_firms(), right }])
-  on_file.waivers["W1"] = waiver_of(on_file, "C1", proposal(["302", "303"]))
-  report = report_for(on_file, proposal(["302"]))
+  on_file.waivers["W1"] = waiver_of(on_file, "C1", sample_in(["302", "303"]))
+  report = report_for(on_file, sample_in(["302"]))
   if right is :first_offer | :first_refusal {
     expect report.verdict == :conditional
     expect report.waivers_used.is_empty() and report.outdated_waivers == ["W1"]
-    expect suggested(report_for(on_file, proposal(["302"]))) == "402 201"
+    expect suggested(report_for(on_file, sample_in(["302"]))) == "402 201"
   } else {
     expect report.verdict == :clear
     expect report.waivers_used.size == 1 and report.outdated_waivers.is_empty()
-    expect suggested(report_for(on_file, proposal(["302"]))) == "303 402 201"
+    expect suggested(report_for(on_file, sample_in(["302"]))) == "303 402 201"
   }
 }
 
 test "a waiver of one clause doesn't clear its holder's other clauses" {
   on_file = with_waiver([no_law_firms(), first_refusal("acme", "2021-01-01")])
-  report = report_for(on_file, proposal(["302"]))
+  report = report_for(on_file, sample_in(["302"]))
   expect report.verdict == :conditional and report.offers[0].clause == "C2"
 }
 
 test "when the senior holder declines, the next one is still owed its offer" {
   on_file = with_waiver([first_refusal("acme", "2021-01-01"), first_refusal("birch", "2023-01-01")])
-  expect report_for(on_file, proposal(["302"])).offers.map(offer => offer.holder) == ["Birch"]
+  expect report_for(on_file, sample_in(["302"])).offers.map(offer => offer.holder) == ["Birch"]
 }
 
 test "a waiver doesn't free a suite that's leased" {
   var on_file = records_with([no_law_firms()])
-  on_file.waivers["W1"] = waiver_of(on_file, "C1", proposal(["301"]))
-  expect report_for(on_file, proposal(["301"])).verdict == :blocked
+  on_file.waivers["W1"] = waiver_of(on_file, "C1", sample_in(["301"]))
+  expect report_for(on_file, sample_in(["301"])).verdict == :blocked
 }
 
 test "a right counts on the signing day, even if it lapses before the term" {
   lapsing = Clause { ..no_law_firms(), through: day("2026-10-01") }
   asked = records_with([Clause { ..lapsing, right: each(:consent, :first_offer, :first_refusal) }])
-  in_time = Proposal { ..proposal(["302"]), signing: day("2026-10-01") }
+  in_time = Proposal { ..sample_in(["302"]), signing: day("2026-10-01") }
   expect report_for(asked, in_time).verdict == :conditional
   expect report_for(asked, Proposal { ..in_time, signing: day("2026-10-02") }).verdict == :clear
   expect report_for(records_with([lapsing]), in_time).verdict == :blocked
@@ -297,7 +297,7 @@ test "a right counts on the signing day, even if it lapses before the term" {
 
 test "a deal that's signed late still answers to a right from the first day of its term" {
   lapsing = Clause { ..no_law_firms(), right: each(Right.all), through: day("2027-01-01") }
-  late = Proposal { ..proposal(["302"]), signing: day("2027-06-01") }
+  late = Proposal { ..sample_in(["302"]), signing: day("2027-06-01") }
   expect report_for(records_with([lapsing]), late).verdict != :clear
   lapsed = Clause { ..lapsing, through: day("2026-12-31") }
   expect report_for(records_with([lapsed]), late).verdict == :clear
@@ -309,7 +309,7 @@ test "a suite can be signed for while it's still occupied" {
 }
 
 fn signed_early(suite: Str) -> Proposal {
-  Proposal { ..proposal([suite]), signing: day("2026-10-01") }
+  Proposal { ..sample_in([suite]), signing: day("2026-10-01") }
 }
 
 test "an option that can still be used once the deal is signed blocks it, even before the term" {
@@ -337,17 +337,18 @@ test "an option that lapses before the term counts only if its holder is staying
 }
 
 test "the other suites that are vacant and large enough are suggested, smallest first" {
-  expect suggested(report_for(records(), proposal(["301"]))) == "303 302 402 201"
-  expect suggested(report_for(records(), Proposal { ..proposal(["302"]), area: 2500 })) == "402 201"
+  expect suggested(report_for(records(), sample_in(["301"]))) == "303 302 402 201"
+  expect suggested(report_for(records(), Proposal { ..sample_in(["302"]), area: 2500 }))
+    == "402 201"
 }
 
 test "a suite that would be blocked or conditional isn't suggested" {
   next_door = Clause { lease: "birch", right: :first_refusal, space: :adjoining }
-  expect suggested(report_for(records_with([no_law_firms(), next_door]), proposal(["302"])))
+  expect suggested(report_for(records_with([no_law_firms(), next_door]), sample_in(["302"])))
     == "201"
 }
 
 test "a waiver carries over only to the other suites that it names" {
-  expect suggested(report_for(with_waiver([no_law_firms()]), proposal(["302"]))) == "402 201"
-  expect suggested(report_for(with_waiver([no_law_firms()]), proposal(["303"]))) == "302 402 201"
+  expect suggested(report_for(with_waiver([no_law_firms()]), sample_in(["302"]))) == "402 201"
+  expect suggested(report_for(with_waiver([no_law_firms()]), sample_in(["303"]))) == "302 402 201"
 }

@@ -62,7 +62,7 @@ pub fn no_law_firms() -> Clause {
 
 // Dunn, a law firm, wants at least 1,000 square feet for the years 2027 to 2031, and signs on the
 // first day.
-pub fn proposal(suites: [Str]) -> Proposal {
+pub fn sample_in(suites: [Str]) -> Proposal {
   Proposal {
     deal: "D-1",
     tenant: "Dunn",

@@ -59,7 +59,7 @@ fn World.listed_by(self, room: Int) -> List<Int> {
 }
 
 fn World.deal_in(self, rooms: [Int]) -> Proposal {
-  Proposal { ..samples.proposal(["any"]), area: @wanted, suites: suites(rooms) }
+  Proposal { ..samples.sample_in(["any"]), area: @wanted, suites: suites(rooms) }
 }
 
 fn World.max_area(self) -> i128? { @slack.map(slack => i128(@wanted + slack - 1)) }
