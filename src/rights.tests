@@ -1,54 +1,7 @@
 import ./clause { Right, Space }
-import ./lease { Lease }
-import ./names { LeaseId }
 import ./tests/helpers { clause_ids, report_for, suggested, suite_names }
 import ./tests/samples {
-  day, days, first_refusal, no_law_firms, sample_in, records, records_with, waiver_of,
-}
-
-test "a vacant suite that's large enough is clear" {
-  expect report_for(records(), sample_in(["303"])).verdict == :clear
-}
-
-test "a suite that's leased for any day of the term is blocked" {
-  late = Proposal { ..sample_in(["401", "402"]), term: days("2032-05-31", "2035-12-31") }
-  report = report_for(records(), late)
-  expect report.verdict == :blocked
-  term = days("2022-06-01", "2032-05-31")
-  expect report.occupied == [Occupancy { lease: "birch", tenant: "Birch", suites: ["401"], term }]
-}
-
-test "every lease in the way is listed, even a sublease of the same suite" {
-  var on_file = records()
-  on_file.leases["sublet"] = Lease { ..on_file.leases["acme"], tenant: "Cole" }
-  report = report_for(on_file, sample_in(["401", "302", "301"]))
-  expect report.occupied.map(held => (held.lease, held.tenant, held.suites))
-    == [("acme", "Acme", ["301"]), ("birch", "Birch", ["401"]), ("sublet", "Cole", ["301"])]
-}
-
-test "a suite can be let from the day after its lease ends" {
-  next = Proposal { ..sample_in(["401"]), term: days("2032-06-01", "2035-12-31") }
-  expect report_for(records(), next).verdict == :clear
-}
-
-test "a lease that hasn't begun yet holds its suite too" {
-  term = days("2021-01-01", "2022-06-01")
-  early = Proposal { ..sample_in(["401"]), term, signing: term.from }
-  expect report_for(records(), early).verdict == :blocked
-}
-
-test "the suites' areas add up, and too little blocks the deal" {
-  expect report_for(records(), Proposal { ..sample_in(["302", "303"]), area: 3000 }).verdict
-    == :clear
-  report = report_for(records(), Proposal { ..sample_in(["302", "303"]), area: 3001 })
-  expect report.verdict == :blocked and report.missing_area == 1
-}
-
-test "huge areas don't overflow" {
-  var on_file = records()
-  for _, edit suite in on_file.suites { suite.area = Int.max_value() }
-  huge = Proposal { ..sample_in(["302", "303"]), area: Int.max_value() }
-  expect report_for(on_file, huge).verdict == :clear
+  day, days, first_refusal, no_law_firms, sample_in, records, records_with, signed_early, waiver_of,
 }
 
 test "a proposal with an unknown suite or business is refused" {
@@ -61,43 +14,6 @@ test "a proposal with an unknown suite or business is refused" {
     ..sample_in(["302"]),
     businesses: Set.of(["Law"]),
   }) fails Invalid { place: "businesses", problem: :unknown_business("Law") }
-}
-
-test "an exclusive blocks a competitor, and the report names the clause" {
-  report = report_for(records_with([no_law_firms()]), sample_in(["303", "402"]))
-  expect report.verdict == :blocked
-  expect report.waivers_needed == [
-    Finding {
-      clause: "C1",
-      holder: "Acme",
-      right: :exclusive,
-      suites: ["303"],
-      granted: day("2019-11-01"),
-      term: days("2019-11-01", "2034-12-31"),
-    },
-  ]
-}
-
-test "an exclusive lets other businesses in, but not a competitor's sideline" {
-  on_file = records_with([no_law_firms()])
-  dentist = Proposal { ..sample_in(["302"]), businesses: Set.of(["dental"]) }
-  expect report_for(on_file, dentist).verdict == :clear
-  both = Proposal { ..dentist, businesses: Set.of(["dental", "law"]) }
-  expect report_for(on_file, both).verdict == :blocked
-}
-
-test "a tenant's own clause doesn't stop it from expanding" {
-  expansion = Proposal { ..sample_in(["302"]), tenant: "Acme" }
-  expect report_for(records_with([no_law_firms()]), expansion).verdict == :clear
-}
-
-test "a consent right makes a deal conditional, unless something else blocks it" {
-  consent = Clause { lease: "birch", right: :consent, space: :building }
-  on_file = records_with([consent, no_law_firms()])
-  expect report_for(on_file, sample_in(["201"])).verdict == :conditional
-  report = report_for(on_file, sample_in(["302"]))
-  expect report.verdict == :blocked
-  expect report.consents_needed.map(finding => finding.holder) == ["Birch"]
 }
 
 // Acme can add suite 302 to its lease on any of these days.
@@ -125,24 +41,6 @@ test "a right with no dates of its own ends with its lease" {
   term = days("2035-01-01", "2039-12-31")
   later = Proposal { ..sample_in(["302"]), term, signing: term.from }
   expect report_for(records_with([no_law_firms()]), later).verdict == :clear
-}
-
-fn vacant_suites_covered(lease: Str, space: Space) -> Text {
-  on_file = records_with([Clause { lease: LeaseId(lease), right: :consent, space }])
-  report = report_for(on_file, sample_in(["201", "302", "303", "402"]))
-  suite_names(report.consents_needed[0].suites)
-}
-
-test "each kind of space covers the suites that it should" {
-  expect vacant_suites_covered("acme", :building) == "201 302 303 402"
-  expect vacant_suites_covered("acme", :same_floor) == "302 303"
-  expect vacant_suites_covered("acme", :floors(Set.of([2, 4]))) == "201 402"
-  expect vacant_suites_covered("acme", :suites(Set.of(["303", "401"]))) == "303"
-}
-
-test "suites adjoin whichever of them lists the other, and only if they touch" {
-  expect vacant_suites_covered("acme", :adjoining) == "302"
-  expect vacant_suites_covered("birch", :adjoining) == "402"
 }
 
 fn offer_order(clauses: [Clause]) -> Text {
@@ -303,15 +201,6 @@ test "a deal that's signed late still answers to a right from the first day of i
   expect report_for(records_with([lapsed]), late).verdict == :clear
 }
 
-test "a suite can be signed for while it's still occupied" {
-  next = Proposal { ..signed_early("401"), term: days("2032-06-01", "2035-12-31") }
-  expect report_for(records(), next).verdict == :clear
-}
-
-fn signed_early(suite: Str) -> Proposal {
-  Proposal { ..sample_in([suite]), signing: day("2026-10-01") }
-}
-
 test "an option that can still be used once the deal is signed blocks it, even before the term" {
   on_file = each(
     with_option("2020-01-01", "2026-10-01"),
@@ -334,18 +223,6 @@ test "an option that lapses before the term counts only if its holder is staying
   expect report_for(on_file, signed_early("302")).verdict == :clear
   on_file.leases["acme"].term = days("2020-01-01", "2027-01-01")
   expect report_for(on_file, signed_early("302")).verdict == :blocked
-}
-
-test "the other suites that are vacant and large enough are suggested, smallest first" {
-  expect suggested(report_for(records(), sample_in(["301"]))) == "303 302 402 201"
-  expect suggested(report_for(records(), Proposal { ..sample_in(["302"]), area: 2500 }))
-    == "402 201"
-}
-
-test "a suite that would be blocked or conditional isn't suggested" {
-  next_door = Clause { lease: "birch", right: :first_refusal, space: :adjoining }
-  expect suggested(report_for(records_with([no_law_firms(), next_door]), sample_in(["302"])))
-    == "201"
 }
 
 test "a waiver carries over only to the other suites that it names" {

@@ -74,6 +74,11 @@ pub fn sample_in(suites: [Str]) -> Proposal {
   }
 }
 
+// The same deal, signed three months before its term.
+pub fn signed_early(suite: Str) -> Proposal {
+  Proposal { ..sample_in([suite]), signing: day("2026-10-01") }
+}
+
 // A right of first refusal on the whole building.
 pub fn first_refusal(lease: Str, granted: Str) -> Clause {
   Clause { lease: LeaseId(lease), right: :first_refusal, space: :building, granted: day(granted) }
