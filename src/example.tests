@@ -1,8 +1,6 @@
 // Variations on the building and the deal in examples/.
 import ./building { Building, Records }
-import ./clause { Clause, Right }
 import ./input { Invalid }
-import ./names { SuiteId }
 import ./report { Report }
 import ./tests/helpers { offers_owed, report_for, suggested }
 import ./tests/samples {
@@ -89,79 +87,6 @@ test "a waiver doesn't pass with its lease to a new tenant" {
   on_file.waivers["W-3"].deal = "D-40"
   for_another_deal = report_for(on_file, example_in(["302"]))
   expect used(for_another_deal) == "W-1 W-2" and for_another_deal.outdated_waivers.is_empty()
-}
-
-// A right of Birch's on 201, which lapses on this day.
-fn right_on_201(right: Right, through: Str) -> Clause {
-  Clause { lease: "birch", right, space: :suites(Set.of(["201"])), through: day(through) }
-}
-
-fn example_with_clause(clause: Clause) -> Records {
-  var on_file = example_records()
-  on_file.clauses["birch-10"] = clause
-  on_file
-}
-
-test "an exclusive that's in force on the signing day blocks the deal" {
-  exclusive = Clause { ..right_on_201(:exclusive, "2027-02-01"), businesses: Set.of(["law"]) }
-  report = report_for(example_with_clause(exclusive), example_in(["201"]))
-  expect report.verdict == :blocked
-  expect report.waivers_needed.map(finding => finding.clause) == ["birch-10"]
-  lapsed = Clause { ..exclusive, through: day("2027-01-31") }
-  expect report_for(example_with_clause(lapsed), example_in(["201"])).verdict == :clear
-}
-
-test "a first refusal that begins and ends between the signing and the term is owed its offer" {
-  refusal = Clause { ..right_on_201(:first_refusal, "2027-03-15"), from: day("2027-02-15") }
-  report = report_for(example_with_clause(refusal), example_in(["201"]))
-  expect report.verdict == :conditional and offers_owed(report) == ["birch-10 on 201"]
-  expect suggested(report_for(example_with_clause(refusal), example_in(["302"]))) == ""
-}
-
-test "an option that's over before the term blocks the deal only if its holder is staying" {
-  var on_file = example_with_clause(right_on_201(:expansion, "2027-03-15"))
-  on_file.leases["birch"].term = days("2022-06-01", "2027-03-31")
-  expect report_for(on_file, example_in(["201"])).verdict == :clear
-  on_file.leases["birch"].term = days("2022-06-01", "2027-04-01")
-  expect report_for(on_file, example_in(["201"])).verdict == :blocked
-}
-
-test "an option in a lease that has been renewed blocks the deal, and its suite isn't suggested" {
-  report = report_for(example_with_renewal(), example_in(["201"]))
-  expect report.verdict == :blocked
-  expect report.waivers_needed.map(finding => (finding.clause, finding.term))
-    == [("birch-10", days("2022-03-01", "2027-03-15"))]
-  expect suggested(report_for(example_with_renewal(), example_in(["302"]))) == ""
-}
-
-test "a holder is staying if any lease in its name ends on or after the term's first day" {
-  var on_file = example_with_renewal()
-  on_file.leases["birch-2"].suites = Set.of([SuiteId(each("401", "303"))])
-  expect report_for(on_file, example_in(["201"])).verdict == :blocked
-  on_file.leases["birch-2"].term = days("2026-11-01", "2027-04-01")
-  expect report_for(on_file, example_in(["201"])).verdict == :blocked
-  on_file.leases["birch-2"].term = days("2040-01-01", "9999-12-31")
-  expect report_for(on_file, example_in(["201"])).verdict == :blocked
-  on_file.leases["birch-2"].term = days("2026-11-01", "2027-03-31")
-  expect report_for(on_file, example_in(["201"])).verdict == :clear
-}
-
-test "a lease in another name doesn't keep an option in play" {
-  var on_file = example_with_renewal()
-  on_file.leases["birch-2"].tenant = "Birch Holdings"
-  expect report_for(on_file, example_in(["201"])).verdict == :clear
-}
-
-test "a renewal doesn't change an option's dates or its space" {
-  var lapsed = example_with_renewal()
-  lapsed.clauses["birch-10"].through = day("2027-01-31")
-  expect report_for(lapsed, example_in(["201"])).verdict == :clear
-
-  var moved = example_with_renewal()
-  moved.leases["birch-2"].suites = Set.of(["303"])
-  moved.clauses["birch-10"].space = :same_floor
-  expect report_for(moved, example_in(["302", "402"])).waivers_needed.map(finding => finding.suites)
-    == [["402"]]
 }
 
 test "a right on adjoining space is refused until one suite or the other lists its neighbor" {

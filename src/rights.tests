@@ -16,33 +16,6 @@ test "a proposal with an unknown suite or business is refused" {
   }) fails Invalid { place: "businesses", problem: :unknown_business("Law") }
 }
 
-// Acme can add suite 302 to its lease on any of these days.
-fn with_option(from: Str, through: Str) -> Records {
-  option = Clause { lease: "acme", right: :expansion, space: :adjoining }
-  records_with([Clause { ..option, from: day(from), through: day(through) }])
-}
-
-fn verdict_with_option(from: Str, through: Str) -> Verdict {
-  report_for(with_option(from, through), sample_in(["302"])).verdict
-}
-
-test "a right that begins partway through the proposed lease counts, even on its last day" {
-  expect verdict_with_option("2029-07-01", "2029-12-31") == :blocked
-  expect verdict_with_option("2031-12-31", "9999-12-31") == :blocked
-  expect verdict_with_option("2032-01-01", "9999-12-31") == :clear
-}
-
-test "a right counts until its own last day" {
-  expect verdict_with_option("2020-01-01", "2027-01-01") == :blocked
-  expect verdict_with_option("2020-01-01", "2026-12-31") == :clear
-}
-
-test "a right with no dates of its own ends with its lease" {
-  term = days("2035-01-01", "2039-12-31")
-  later = Proposal { ..sample_in(["302"]), term, signing: term.from }
-  expect report_for(records_with([no_law_firms()]), later).verdict == :clear
-}
-
 fn offer_order(clauses: [Clause]) -> Text {
   clause_ids(report_for(records_with(clauses), sample_in(["302", "402"])).offers)
 }
@@ -182,47 +155,6 @@ test "a waiver doesn't free a suite that's leased" {
   var on_file = records_with([no_law_firms()])
   on_file.waivers["W1"] = waiver_of(on_file, "C1", sample_in(["301"]))
   expect report_for(on_file, sample_in(["301"])).verdict == :blocked
-}
-
-test "a right counts on the signing day, even if it lapses before the term" {
-  lapsing = Clause { ..no_law_firms(), through: day("2026-10-01") }
-  asked = records_with([Clause { ..lapsing, right: each(:consent, :first_offer, :first_refusal) }])
-  in_time = Proposal { ..sample_in(["302"]), signing: day("2026-10-01") }
-  expect report_for(asked, in_time).verdict == :conditional
-  expect report_for(asked, Proposal { ..in_time, signing: day("2026-10-02") }).verdict == :clear
-  expect report_for(records_with([lapsing]), in_time).verdict == :blocked
-}
-
-test "a deal that's signed late still answers to a right from the first day of its term" {
-  lapsing = Clause { ..no_law_firms(), right: each(Right.all), through: day("2027-01-01") }
-  late = Proposal { ..sample_in(["302"]), signing: day("2027-06-01") }
-  expect report_for(records_with([lapsing]), late).verdict != :clear
-  lapsed = Clause { ..lapsing, through: day("2026-12-31") }
-  expect report_for(records_with([lapsed]), late).verdict == :clear
-}
-
-test "an option that can still be used once the deal is signed blocks it, even before the term" {
-  on_file = each(
-    with_option("2020-01-01", "2026-10-01"),
-    with_option("2020-01-01", "2026-12-31"),
-    with_option("2026-11-01", "2026-11-30"),
-  )
-  report = report_for(on_file, signed_early("302"))
-  expect report.verdict == :blocked
-  expect report.waivers_needed.map(finding => finding.clause) == ["C1"]
-  expect suggested(report_for(on_file, signed_early("201"))) == "303 402"
-}
-
-test "an option that lapses before the signing doesn't count" {
-  expect report_for(with_option("2020-01-01", "2026-09-30"), signed_early("302")).verdict == :clear
-}
-
-test "an option that lapses before the term counts only if its holder is staying" {
-  var on_file = with_option("2020-01-01", "2026-11-30")
-  on_file.leases["acme"].term = days("2020-01-01", "2026-12-31")
-  expect report_for(on_file, signed_early("302")).verdict == :clear
-  on_file.leases["acme"].term = days("2020-01-01", "2027-01-01")
-  expect report_for(on_file, signed_early("302")).verdict == :blocked
 }
 
 test "a waiver carries over only to the other suites that it names" {

@@ -2,7 +2,7 @@
 import json
 import time { Date }
 import ../building { Records }
-import ../clause { Clause }
+import ../clause { Clause, Right }
 import ../inquiry { Inquiry }
 import ../layout { Suite }
 import ../lease { Lease }
@@ -60,6 +60,12 @@ pub fn no_law_firms() -> Clause {
   Clause { lease: "acme", right: :exclusive, space: :same_floor, businesses: Set.of(["law"]) }
 }
 
+// The sample building, where Acme can add suite 302 to its lease on any of these days.
+pub fn with_option(from: Str, through: Str) -> Records {
+  option = Clause { lease: "acme", right: :expansion, space: :adjoining }
+  records_with([Clause { ..option, from: day(from), through: day(through) }])
+}
+
 // Dunn, a law firm, wants at least 1,000 square feet for the years 2027 to 2031, and signs on the
 // first day.
 pub fn sample_in(suites: [Str]) -> Proposal {
@@ -103,6 +109,18 @@ pub const example_building: [u8] = embed "../../examples/building.json"
 pub const example_deal: [u8] = embed "../../examples/deal.json"
 
 pub fn example_records() -> Records { json.decode_strict<Records>(example_building) }
+
+// The example building, with this clause as birch-10.
+pub fn example_with_clause(clause: Clause) -> Records {
+  var on_file = example_records()
+  on_file.clauses["birch-10"] = clause
+  on_file
+}
+
+// A right of Birch's on 201, which lapses on this day.
+pub fn right_on_201(right: Right, through: Str) -> Clause {
+  Clause { lease: "birch", right, space: :suites(Set.of(["201"])), through: day(through) }
+}
 
 // The example's deal D-41, in these suites. It's signed on 2027-02-01, for a term from 2027-04-01.
 pub fn example_in(suites: [Str]) -> Proposal {
@@ -148,13 +166,7 @@ pub fn example_with_renewal() -> Records {
     term: days("2027-04-01", "2037-03-31"),
   }
 
-  on_file.clauses["birch-10"] = Clause {
-    lease: "birch",
-    right: :expansion,
-    space: :suites(Set.of(["201"])),
-    through: day("2027-03-15"),
-  }
-
+  on_file.clauses["birch-10"] = right_on_201(:expansion, "2027-03-15")
   on_file
 }
 
