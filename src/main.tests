@@ -3,25 +3,36 @@ import server/scenarios { CommandResult, run_command, start_command, write_file 
 import ./building { Records }
 import ./clause { Clause }
 import ./layout { Suite }
-import ./lease { Lease }
 import ./listing { Listing }
-import ./names { Tenant }
-import ./tests/helpers { clause_ids }
 import ./tests/samples {
   day, days, example_in, example_inquiry, example_records, example_waiving, example_with_package,
-  example_with_renewal, in_a_row, first_refusal, no_law_firms, sample_in, records, records_with,
+  example_with_renewal, first_refusal, in_a_row, no_law_firms, records, records_with, sample_in,
   waiver_of,
 }
 
 // Runs a test's commands on a machine that has the files "building" and "deal".
-fn with_files(on_file: Records, proposed: Proposal, scene: fn()) {
+pub fn with_files(on_file: Records, proposed: Proposal, scene: fn()) {
   building_json = json.encode(on_file)
   deal_json = json.encode(proposed)
   files: [(Str, [u8]); 2] = [("building", building_json.bytes), ("deal", deal_json.bytes)]
   scenarios.run(main, autostart: false, files: files, scene)
 }
 
-fn refused_with(message: Str) -> CommandResult {
+// Runs a test's commands on these records, and on the example's deal for this area with no suites.
+pub fn with_inquiry(on_file: Records, area: Int, scene: fn()) {
+  with_files(on_file, example_in(["302"]), () => {
+    write_file("deal", json.encode(Inquiry { ..example_inquiry(), area }))
+    scene()
+  })
+}
+
+// Returns what --find prints for the example's deal.
+pub fn printed_list(size: Str, lines: Str) -> Text {
+  dates = "2027-04-01 to 2032-03-31, signing 2027-02-01"
+  "SPACE: deal D-41 for Dunn & Reyes (law), {size} sq ft, {dates}\n\n{lines}\n"
+}
+
+pub fn refused_with(message: Str) -> CommandResult {
   CommandResult { exit_code: 2, stderr: "tenant-rights: {message}\n" }
 }
 
@@ -196,172 +207,6 @@ test "a blocked deal's report has all that's in its way, with consents and offer
   })
 }
 
-test "a tie is judged by the day granted, against the offer just above" with scenarios {
-  // C2 and C3 tie. C4 takes effect on the same day as C3, but was granted later.
-  on_file = records_with([
-    first_refusal("acme", "2021-01-01"),
-    first_refusal("birch", "2023-01-01"),
-    Clause { ..first_refusal("acme", "2023-01-01"), from: day("2024-01-01") },
-    first_refusal("birch", "2024-01-01"),
-  ])
-  with_files(on_file, sample_in(["302"]), () => {
-    lines = run_command("building deal").stdout.lines().map(line => Text(line.trim()))
-    expect lines.filter(line => line.starts_with("granted")) == [
-      "granted 2021-01-01",
-      "granted 2023-01-01",
-      "granted 2023-01-01, the same day as the one above, so confirm their order",
-      "granted 2024-01-01",
-    ]
-  })
-}
-
-// The right is birch-8, on 302, and is recorded last.
-fn with_second_right_for_birch(take on_file: Records) -> Records {
-  on_file.clauses["birch-8"] = Clause {
-    lease: "birch",
-    right: :first_refusal,
-    space: :suites(Set.of(["302"])),
-  }
-
-  on_file
-}
-
-// The example, where this tenant has leased 201, with acme-20, a first offer on the building.
-fn with_first_offer_held_by(tenant: Tenant, signed: Str) -> Records {
-  var on_file = example_records()
-  term = days("2021-03-01", "2030-12-31")
-  on_file.leases["acme-2"] = Lease { tenant, suites: Set.of(["201"]), signed: day(signed), term }
-  on_file.clauses["acme-20"] = Clause { lease: "acme-2", right: :first_offer, space: :building }
-  on_file
-}
-
-// Cedar's right is recorded between Birch's two, and all three were granted on the same day.
-fn with_three_rights_of_one_day() -> Records {
-  var on_file = example_records()
-  on_file.leases["cedar"] = Lease {
-    ..on_file.leases["birch"],
-    tenant: "Cedar Dental",
-    suites: Set.of(["201"]),
-  }
-
-  on_file.clauses["cedar-3"] = Clause { lease: "cedar", right: :first_offer, space: :building }
-  with_second_right_for_birch(on_file)
-}
-
-fn printed_offers() -> Text {
-  stdout = run_command("building deal").stdout
-  (_, some(rest)) = stdout.cut_text("Offers to make first, in this order:\n") else return ""
-  rest.cut_text("\n\n").0
-}
-
-fn offers_in_json() -> Text {
-  report = json.decode_strict<Report>(run_command("building deal --json").stdout)
-  clause_ids(report.offers)
-}
-
-test "a tenant's two rights share a number, and aren't tied with each other" with scenarios {
-  stdout = """
-    CONDITIONAL: deal D-41 for Dunn & Reyes (law), suite 302, 2027-04-01 to 2032-03-31, signing 2027-02-01
-
-    Offers to make first, in this order:
-      1. Acme Legal: right of first refusal on suite 302 (clause acme-14, in force 2029-01-01 to 2034-12-31)
-         granted 2019-11-01
-      2. Birch Software: right of first offer on suite 302 (clause birch-7, in force 2022-03-01 to 2032-05-31)
-         granted 2022-03-01
-         and right of first refusal on suite 302 (clause birch-8, in force 2022-03-01 to 2032-05-31)
-         granted 2022-03-01
-
-    Already waived:
-      Acme Legal: clause acme-12 on suite 302 (waiver W-1)
-
-    Other suites that would be clear:
-      201: floor 2, 3,000 sq ft
-
-    """
-  with_files(with_second_right_for_birch(example_records()), example_in(["302"]), () => {
-    expect run_command("building deal") == CommandResult { exit_code: 3, stdout }
-    expect offers_in_json() == "acme-14 birch-7 birch-8"
-  })
-}
-
-test "a tenant's rights share a number even if they're under different leases" with scenarios {
-  offers = """
-      1. Acme Legal: right of first refusal on suite 302 (clause acme-14, in force 2029-01-01 to 2034-12-31)
-         granted 2019-11-01
-         and right of first offer on suite 302 (clause acme-20, in force 2021-01-15 to 2030-12-31)
-         granted 2021-01-15
-      2. Birch Software: right of first offer on suite 302 (clause birch-7, in force 2022-03-01 to 2032-05-31)
-         granted 2022-03-01
-    """
-  with_files(with_first_offer_held_by("Acme Legal", "2021-01-15"), example_in(["302"]), () => {
-    expect printed_offers() == offers
-  })
-}
-
-test "a tenant with another name has its own number" with scenarios {
-  offers = """
-      1. Acme Legal: right of first refusal on suite 302 (clause acme-14, in force 2029-01-01 to 2034-12-31)
-         granted 2019-11-01
-      2. Acme Holdings: right of first offer on suite 302 (clause acme-20, in force 2021-01-15 to 2030-12-31)
-         granted 2021-01-15
-      3. Birch Software: right of first offer on suite 302 (clause birch-7, in force 2022-03-01 to 2032-05-31)
-         granted 2022-03-01
-    """
-  with_files(with_first_offer_held_by("Acme Holdings", "2021-01-15"), example_in(["302"]), () => {
-    expect printed_offers() == offers
-  })
-}
-
-test "a right that's a day junior to another tenant's has its own number" with scenarios {
-  offers = """
-      1. Acme Legal: right of first refusal on suite 302 (clause acme-14, in force 2029-01-01 to 2034-12-31)
-         granted 2019-11-01
-      2. Birch Software: right of first offer on suite 302 (clause birch-7, in force 2022-03-01 to 2032-05-31)
-         granted 2022-03-01
-      3. Acme Legal: right of first offer on suite 302 (clause acme-20, in force 2022-03-02 to 2030-12-31)
-         granted 2022-03-02
-    """
-  with_files(with_first_offer_held_by("Acme Legal", "2022-03-02"), example_in(["302"]), () => {
-    expect printed_offers() == offers
-  })
-}
-
-test "a right joins its tenant's number past another tenant's of the same day" with scenarios {
-  offers = """
-      1. Acme Legal: right of first refusal on suite 302 (clause acme-14, in force 2029-01-01 to 2034-12-31)
-         granted 2019-11-01
-      2. Birch Software: right of first offer on suite 302 (clause birch-7, in force 2022-03-01 to 2032-05-31)
-         granted 2022-03-01
-         and right of first refusal on suite 302 (clause birch-8, in force 2022-03-01 to 2032-05-31)
-         granted 2022-03-01
-      3. Cedar Dental: right of first offer on suite 302 (clause cedar-3, in force 2022-03-01 to 2032-05-31)
-         granted 2022-03-01, the same day as the one above, so confirm their order
-    """
-  with_files(with_three_rights_of_one_day(), example_in(["302"]), () => {
-    expect printed_offers() == offers
-    expect offers_in_json() == "acme-14 birch-7 cedar-3 birch-8"
-  })
-}
-
-test "once a tenant's first right is waived, its second takes the number" with scenarios {
-  offers = """
-      1. Acme Legal: right of first refusal on suite 302 (clause acme-14, in force 2029-01-01 to 2034-12-31)
-         granted 2019-11-01
-      2. Birch Software: right of first refusal on suite 302 (clause birch-8, in force 2022-03-01 to 2032-05-31)
-         granted 2022-03-01
-    """
-  waived = """
-    Already waived:
-      Acme Legal: clause acme-12 on suite 302 (waiver W-1)
-      Birch Software: clause birch-7 on suite 302 (waiver W-2)
-    """
-  on_file = with_second_right_for_birch(example_waiving([("W-2", "birch-7", "302")]))
-  with_files(on_file, example_in(["302"]), () => {
-    expect printed_offers() == offers
-    expect run_command("building deal").stdout.contains("\n\n{waived}\n\n")
-  })
-}
-
 test "--json prints the same report that the library returns" with scenarios {
   with_files(records(), sample_in(["301"]), () => {
     result = run_command("building deal --json")
@@ -500,20 +345,6 @@ test "a report that can't be written doesn't exit as if the deal were clear" wit
   })
 }
 
-// Runs a test's commands on these records, and on the example's deal for this area with no suites.
-fn with_inquiry(on_file: Records, area: Int, scene: fn()) {
-  with_files(on_file, example_in(["302"]), () => {
-    write_file("deal", json.encode(Inquiry { ..example_inquiry(), area }))
-    scene()
-  })
-}
-
-// Returns what --find prints for the example's deal.
-fn printed_list(size: Str, lines: Str) -> Text {
-  dates = "2027-04-01 to 2032-03-31, signing 2027-02-01"
-  "SPACE: deal D-41 for Dunn & Reyes (law), {size} sq ft, {dates}\n\n{lines}\n"
-}
-
 test "--find lists the example's blocks, whichever suites the proposal names" with scenarios {
   stdout = """
     SPACE: deal D-41 for Dunn & Reyes (law), at least 2,000 sq ft, 2027-04-01 to 2032-03-31, signing 2027-02-01
@@ -541,52 +372,6 @@ test "the first line shows the deal's businesses, in the proposal's order" with 
     write_file("deal", samples.example_deal.replace(`["law"]`, `["software", "accounting"]`))
     expect run_command("building deal --find").stdout.lines()[0]
       == "SPACE: deal D-41 for Dunn & Reyes (software, accounting), at least 2,000 sq ft, {dates}"
-  })
-}
-
-test "--find groups a tenant's offers, and still counts each as a step" with scenarios {
-  lines = """
-    1. CLEAR: suite 201, floor 2, 3,000 sq ft
-    2. CONDITIONAL: suite 402, floor 4, 2,200 sq ft
-       Consents: Birch Software (birch-9)
-       Offers: Birch Software (birch-7)
-    3. CONDITIONAL: suite 302, floor 3, 2,100 sq ft
-       Offers: Acme Legal (acme-14), Birch Software (birch-7, birch-8)
-    """
-  var on_file = with_second_right_for_birch(example_records())
-  on_file.suites["302"].area = 2100
-  with_inquiry(on_file, 2000, () => {
-    stdout = printed_list("at least 2,000", lines)
-    expect run_command("building deal --find") == CommandResult { stdout }
-  })
-}
-
-test "--find groups offers past another tenant's of the same day, but not in --json"
-    with scenarios {
-  with_inquiry(with_three_rights_of_one_day(), 2000, () => {
-    offers = "Acme Legal (acme-14), Birch Software (birch-7, birch-8), Cedar Dental (cedar-3)"
-    expect run_command("building deal --find").stdout
-      .contains("suite 302, floor 3, 2,400 sq ft\n   Offers: {offers}\n")
-    listing = json.decode_strict<Listing>(run_command("building deal --find --json").stdout)
-    expect listing.blocks.last().map(block => clause_ids(block.offers))
-      == "acme-14 birch-7 cedar-3 birch-8"
-  })
-}
-
-test "--find doesn't group an offer ahead of a more senior one" with scenarios {
-  with_inquiry(with_first_offer_held_by("Acme Legal", "2022-03-02"), 2000, () => {
-    offers = "Acme Legal (acme-14), Birch Software (birch-7), Acme Legal (acme-20)"
-    expect run_command("building deal --find").stdout
-      .contains("suite 302, floor 3, 2,400 sq ft\n   Offers: {offers}\n")
-  })
-}
-
-test "--find doesn't group a tenant's consents" with scenarios {
-  var on_file = example_records()
-  on_file.clauses["birch-10"] = on_file.clauses["birch-9"]
-  with_inquiry(on_file, 2000, () => {
-    expect run_command("building deal --find").stdout
-      .contains("\n   Consents: Birch Software (birch-9), Birch Software (birch-10)\n")
   })
 }
 

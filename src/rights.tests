@@ -1,7 +1,7 @@
-import ./clause { Right, Space }
-import ./tests/helpers { clause_ids, report_for, suggested, suite_names }
+import ./clause { Right }
+import ./tests/helpers { report_for, suggested }
 import ./tests/samples {
-  day, days, first_refusal, no_law_firms, sample_in, records, records_with, signed_early, waiver_of,
+  day, days, first_refusal, no_law_firms, records, records_with, sample_in, waiver_of,
 }
 
 test "a proposal with an unknown suite or business is refused" {
@@ -14,39 +14,6 @@ test "a proposal with an unknown suite or business is refused" {
     ..sample_in(["302"]),
     businesses: Set.of(["Law"]),
   }) fails Invalid { place: "businesses", problem: :unknown_business("Law") }
-}
-
-fn offer_order(clauses: [Clause]) -> Text {
-  clause_ids(report_for(records_with(clauses), sample_in(["302", "402"])).offers)
-}
-
-test "a right over several of the suites is one offer, which makes the deal conditional" {
-  on_file = records_with([first_refusal("acme", "2021-01-01")])
-  report = report_for(on_file, sample_in(["302", "402"]))
-  expect report.verdict == :conditional
-  expect report.offers.size == 1 and report.offers[0].suites == ["302", "402"]
-}
-
-test "offers go by the day that each right was granted, whatever its kind or holder" {
-  first_offer = Clause { ..first_refusal("birch", "2023-01-01"), right: :first_offer }
-  clauses = [first_refusal("acme", "2024-01-01"), first_offer, first_refusal("acme", "2021-01-01")]
-  expect offer_order(clauses) == "C3 C2 C1"
-}
-
-test "a right with no date of its own ranks from when its lease was signed" {
-  original = Clause { lease: "birch", right: :first_refusal, space: :adjoining }
-  expect offer_order([original, first_refusal("acme", "2022-02-28")]) == "C2 C1"
-  expect offer_order([first_refusal("acme", "2022-03-02"), original]) == "C2 C1"
-}
-
-test "a senior right stays ahead even if it takes effect later" {
-  senior = Clause { ..first_refusal("acme", "2021-01-01"), from: day("2030-01-01") }
-  expect offer_order([first_refusal("birch", "2023-01-01"), senior]) == "C2 C1"
-}
-
-test "rights that were granted on the same day keep the records' order" {
-  tied = [first_refusal("birch", "2023-01-01"), first_refusal("acme", "2023-01-01")]
-  expect offer_order(tied) == "C1 C2" and offer_order(tied.reversed()) == "C1 C2"
 }
 
 // The first of these clauses is waived for Dunn's deal in suite 302.
