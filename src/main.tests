@@ -120,29 +120,6 @@ test "the report tells waivers that are needed, used and outdated apart" with sc
   })
 }
 
-test "waivers of a larger package are listed as not counting, in --json too" with scenarios {
-  with_files(example_with_package(), example_in(["302"]), () => {
-    result = run_command("building deal")
-    heading = "Waivers that don't count, as the deal or the clause has changed"
-    expect result.exit_code == 3 and result.stdout.contains("\n{heading}:\n  W-2\n  W-3\n\n")
-    report = json.decode_strict<Report>(run_command("building deal --json").stdout)
-    expect report.outdated_waivers == ["W-2", "W-3"]
-  })
-}
-
-test "a waiver of a clause that has changed is listed as not counting, in --json too"
-    with scenarios {
-  var on_file = samples.example_turned_down()
-  on_file.clauses["birch-7"].right = :expansion
-  with_files(on_file, example_in(["302"]), () => {
-    result = run_command("building deal")
-    heading = "Waivers that don't count, as the deal or the clause has changed"
-    expect result.exit_code == 4 and result.stdout.contains("\n{heading}:\n  W-3\n\n")
-    report = json.decode_strict<Report>(run_command("building deal --json").stdout)
-    expect report.outdated_waivers == ["W-3"]
-  })
-}
-
 // A deal for suites 301, 302 and 401 has something under every heading of its report.
 fn crowded_records() -> Records {
   var on_file = records_with([

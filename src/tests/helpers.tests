@@ -21,6 +21,10 @@ pub fn offers_owed(report: Report) -> List<Text> {
   report.offers.map(offer => "{offer.clause} on {suite_names(offer.suites)}")
 }
 
+pub fn waivers_used(report: Report) -> Text {
+  report.waivers_used.map(entry => Text(entry.waiver)).join(" ")
+}
+
 pub fn suggested(report: Report) -> Text {
   suite_names(report.alternatives.map(other => other.suite))
 }
