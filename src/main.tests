@@ -212,89 +212,11 @@ test "bad input exits with 2, and names the file at fault" with scenarios {
   })
 }
 
-test "a forgotten adjoins exits with 2, and names the clause that needs it" with scenarios {
-  var on_file = example_records()
-  on_file.suites["301"].adjoins = Set()
-  with_files(on_file, example_in(["302"]), () => {
-    reason = `nothing adjoins its lease "acme" (see the suites' adjoins)`
-    expect run_command("building deal") == refused_with("building: clauses.acme-14: {reason}")
-  })
-}
-
-test "a waiver has to give its holder and the right that was waived" with scenarios {
-  (before, after, message) = each(
-    (`"holder": "Acme Legal", `, "", "holder: is needed"),
-    (`"Acme Legal", "right": "exclusive",`, `"Acme Legal",`, "right: is needed"),
-    (`"Acme Legal", "right": "exclusive"`, `"Acme Legal", "right": "exclusiv"`, "right: "),
-  )
-  with_files(example_records(), example_in(["302"]), () => {
-    write_file("building", samples.example_building.replace(before, after))
-    result = run_command(each("building deal", "building deal --find"))
-    expect result.exit_code == 2 and result.stdout == ""
-    expect result.stderr.starts_with("tenant-rights: building: waivers.W-1.{message}")
-  })
-}
-
-test "a right with no end needs a far date, and a null is refused" with scenarios {
-  var on_file = example_records()
-  on_file.leases["birch"].term = days("2022-06-01", "2026-12-31")
-  on_file.clauses["birch-10"] = Clause {
-    lease: "birch",
-    right: :first_refusal,
-    space: :suites(Set.of(["201"])),
-    through: day("9999-12-31"),
-  }
-
-  with_files(on_file, example_in(["201"]), () => {
-    expect run_command("building deal").exit_code == 3
-    source = json.encode(on_file)
-    write_file("building", source.replace(`,"through":"9999-12-31"`, ""))
-    expect run_command("building deal").exit_code == 0
-    write_file("building", source.replace(`"9999-12-31"`, "null"))
-    expect run_command(each("building deal", "building deal --find"))
-      == refused_with("building: clauses.birch-10.through: is null")
-  })
-}
-
-test "a null is refused in a clause's other optional fields too" with scenarios {
-  field = each("from", "granted", "businesses")
-  with_files(example_records(), example_in(["302"]), () => {
-    start = `"birch-7": {`
-    write_file("building", samples.example_building.replace(start, "{start}\"{field}\": null, "))
-    expect run_command("building deal")
-      == refused_with("building: clauses.birch-7.{field}: is null")
-  })
-}
-
-test "a proposal without its signing day is refused" with scenarios {
-  with_files(example_records(), example_in(["302"]), () => {
-    source = json.encode(example_in(["302"]))
-    write_file("undated", source.replace(`,"signing":"2027-02-01"`, ""))
-    expect run_command("building undated") == refused_with("undated: signing: is needed")
-    write_file("null", source.replace(`"2027-02-01"`, "null"))
-    result = run_command("building null")
-    expect result.exit_code == 2 and result.stdout == ""
-    expect result.stderr.starts_with("tenant-rights: null: signing: ")
-  })
-}
-
 test "the report's first line ends with the signing day" with scenarios {
   with_files(example_records(), example_in(["302"]), () => {
     deal = "deal D-41 for Dunn & Reyes (law), suite 302, 2027-04-01 to 2032-03-31"
     expect run_command("building deal").stdout.lines()[0]
       == "CONDITIONAL: {deal}, signing 2027-02-01"
-  })
-}
-
-test "a deal can be signed on its last day, but not after it" with scenarios {
-  on_file =
-    records_with([Clause { ..first_refusal("acme", "2021-01-01"), through: day("2026-12-31") }])
-  with_files(on_file, Proposal { ..sample_in(["302"]), signing: day("2031-12-31") }, () => {
-    expect run_command("building deal").exit_code == 0
-    late = Proposal { ..sample_in(["302"]), signing: day(each("2032-01-01", "2062-10-01")) }
-    write_file("late", json.encode(late))
-    expect run_command("building late")
-      == refused_with("late: signing: can't be after the term ends")
   })
 }
 
@@ -443,26 +365,6 @@ test "--max-area needs --find, and a whole number no less than the area" with sc
     )
     result = run_command("building deal {options}")
     expect result.exit_code == 2 and result.stdout == ""
-  })
-}
-
-test "--find refuses a proposal's mistakes as the check does" with scenarios {
-  (before, after) = each(
-    (`"302"`, `"320"`),
-    (`"suites"`, `"suits"`),
-    (`"law"`, `"legal"`),
-    (`,"signing":"2027-02-01"`, ""),
-  )
-  with_files(example_records(), example_in(["302"]), () => {
-    write_file("deal", json.encode(example_in(["302"])).replace(before, after))
-    result = run_command("building deal --find")
-    expect result.exit_code == 2 and result.stdout == "" and result == run_command("building deal")
-  })
-}
-
-test "without --find, the suites are still required" with scenarios {
-  with_inquiry(example_records(), 2000, () => {
-    expect run_command("building deal") == refused_with("deal: suites: is needed")
   })
 }
 

@@ -106,11 +106,6 @@ test "the maximum area can't be less than the area that's needed" {
   expect outline(blocks_for(example_records(), 2200, 2200)) == [only_402]
 }
 
-test "an inquiry is verified before anything is searched" {
-  misspelled = Inquiry { ..example_inquiry(), suites: Set.of(["320"]) }
-  expect find(Building.new(example_records()), misspelled) fails Invalid { place: "suites", .. }
-}
-
 test "a building with no suites has no blocks" { expect blocks_for(in_a_row(""), 1).is_empty() }
 
 test "huge areas add up exactly, and are numbers in JSON" {

@@ -1,5 +1,7 @@
-// Shorthand for running a check, and for reading its report.
+// Shorthand for running a check, reading its report, and catching a refusal.
+import json { Json }
 import ../building { Building, Records }
+import ../input { Invalid }
 import ../names { SuiteId }
 import ../proposal { Proposal }
 import ../report { Finding, Report }
@@ -27,4 +29,17 @@ pub fn waivers_used(report: Report) -> Text {
 
 pub fn suggested(report: Report) -> Text {
   suite_names(report.alternatives.map(other => other.suite))
+}
+
+// Returns the message with which the call is refused, or "accepted".
+pub fn refusal<T>(call: fn() -> T fails Invalid) -> Text {
+  _ = call() catch e { return "{e}" }
+  "accepted"
+}
+
+// Returns a value's JSON, with a piece of it changed.
+pub fn edited_json<T: Json>(value: T, before: Str, after: Str) -> Text {
+  source = json.encode(value)
+  expect source.contains(before)
+  source.replace(before, after)
 }
