@@ -6,8 +6,7 @@ import ./layout { Suite }
 import ./listing { Listing }
 import ./tests/samples {
   day, days, example_in, example_inquiry, example_records, example_waiving, example_with_package,
-  example_with_renewal, first_refusal, in_a_row, no_law_firms, records, records_with, sample_in,
-  waiver_of,
+  first_refusal, no_law_firms, records, records_with, sample_in, waiver_of,
 }
 
 // Runs a test's commands on a machine that has the files "building" and "deal".
@@ -274,21 +273,6 @@ test "the first line shows the deal's businesses, in the proposal's order" with 
   })
 }
 
-test "--find leaves out a suite that a tenant who has renewed could still take" with scenarios {
-  lines = """
-    1. CONDITIONAL: suite 402, floor 4, 2,200 sq ft
-       Consents: Birch Software (birch-9)
-       Offers: Birch Software (birch-7)
-    2. CONDITIONAL: suite 302, floor 3, 2,400 sq ft
-       Offers: Acme Legal (acme-14), Birch Software (birch-7)
-    """
-  with_files(example_with_renewal(), example_in(["201"]), () => {
-    expect run_command("building deal --find")
-      == CommandResult { exit_code: 3, stdout: printed_list("at least 2,000", lines) }
-    expect run_command("building deal").exit_code == 4
-  })
-}
-
 test "--find exits with 4 if no block would do" with scenarios {
   with_inquiry(example_records(), 4000, () => {
     stdout = printed_list("at least 4,000", "No block of up to 6 adjoining suites would do.")
@@ -337,17 +321,6 @@ test "--max-area leaves out larger blocks, and is shown on the first line" with 
       """
     expect run_command("building deal --find --max-area 2999")
       == CommandResult { exit_code: 3, stdout: printed_list("2,000 to 2,999", lines) }
-  })
-}
-
-test "--find names each of a block's floors once, lowest first" with scenarios {
-  var on_file = in_a_row("C B A")
-  on_file.suites["C"].floor = 10
-  on_file.suites["B"].floor = 9
-  on_file.suites["A"].floor = 10
-  with_inquiry(on_file, 3000, () => {
-    stdout = printed_list("at least 3,000", "1. CLEAR: suites C, B, A, floors 9, 10, 3,000 sq ft")
-    expect run_command("building deal --find") == CommandResult { stdout }
   })
 }
 

@@ -1,4 +1,6 @@
 // An expansion option that's over before the term counts only if its holder is staying.
+import server/scenarios { CommandResult, run_command }
+import ../main { printed_list, with_files }
 import ../names { SuiteId }
 import ./helpers { report_for, suggested }
 import ./samples {
@@ -66,4 +68,19 @@ test "a renewal doesn't change an option's dates or its space" {
   moved.clauses["birch-10"].space = :same_floor
   expect report_for(moved, example_in(["302", "402"])).waivers_needed.map(finding => finding.suites)
     == [["402"]]
+}
+
+test "--find leaves out a suite that a tenant who has renewed could still take" with scenarios {
+  lines = """
+    1. CONDITIONAL: suite 402, floor 4, 2,200 sq ft
+       Consents: Birch Software (birch-9)
+       Offers: Birch Software (birch-7)
+    2. CONDITIONAL: suite 302, floor 3, 2,400 sq ft
+       Offers: Acme Legal (acme-14), Birch Software (birch-7)
+    """
+  with_files(example_with_renewal(), example_in(["201"]), () => {
+    expect run_command("building deal --find")
+      == CommandResult { exit_code: 3, stdout: printed_list("at least 2,000", lines) }
+    expect run_command("building deal").exit_code == 4
+  })
 }

@@ -1,12 +1,21 @@
+// Which blocks a search lists, and in what order. ../main.tests has --find's options.
 import json
-import ./layout { Suite }
-import ./tests/helpers { clause_ids, suite_names }
-import ./tests/samples {
+import server/scenarios { CommandResult, run_command }
+import ../building { Building, Records }
+import ../input { Invalid }
+import ../inquiry { Inquiry }
+import ../layout { Suite }
+import ../listing { Block, Listing }
+import ../main { printed_list, with_inquiry }
+import ../names { SuiteId }
+import ../search
+import ./helpers { clause_ids, suite_names }
+import ./samples {
   example_inquiry, example_records, example_waiving, example_with_package, in_a_row,
 }
 
 fn blocks_for(take on_file: Records, area: Int, max_area: i128? = none) -> List<Block> {
-  find(Building.new(on_file), Inquiry { ..example_inquiry(), area }, max_area).blocks
+  search.find(Building.new(on_file), Inquiry { ..example_inquiry(), area }, max_area).blocks
 }
 
 // Returns each block's suites, followed by the clauses of its consents and then of its offers.
@@ -29,7 +38,7 @@ test "the fewest steps come first, and then the smallest area" {
 test "the suites that an inquiry names don't affect the list" {
   building = Building.new(example_records())
   named = Inquiry { ..example_inquiry(), suites: Set.of([SuiteId(each("201", "302", "401"))]) }
-  expect find(building, named) == find(building, example_inquiry())
+  expect search.find(building, named) == search.find(building, example_inquiry())
 }
 
 test "adjoining suites make up the area, unless one of them is barred" {
@@ -69,12 +78,12 @@ test "a block may span floors, but can't be joined through a leased suite" {
   on_file.suites["201"].adjoins.add("301")
   building = Building.new(on_file)
   firm = Inquiry { ..example_inquiry(), businesses: Set.of(["accounting"]) }
-  expect outline(find(building, Inquiry { ..firm, area: 4000 }).blocks)
+  expect outline(search.find(building, Inquiry { ..firm, area: 4000 }).blocks)
     == ["303+402 birch-9 birch-7", "302+303 acme-14 birch-7"]
-  blocks = find(building, Inquiry { ..firm, area: 5000 }).blocks
+  blocks = search.find(building, Inquiry { ..firm, area: 5000 }).blocks
   expect outline(blocks) == ["302+303+402 birch-9 acme-14 birch-7"]
   expect blocks[0].floors == [3, 4] and blocks[0].area.square_feet == 6400
-  expect find(building, Inquiry { ..firm, area: 6401 }).blocks.is_empty()
+  expect search.find(building, Inquiry { ..firm, area: 6401 }).blocks.is_empty()
 }
 
 test "a block has up to six suites, and ties go by the order of the records" {
@@ -114,4 +123,15 @@ test "huge areas add up exactly, and are numbers in JSON" {
   listing = Listing { blocks: blocks_for(on_file, Int.max_value()) }
   expect json.encode(listing).contains(`"area":18446744073709551612,`)
   expect json.decode_strict<Listing>(json.encode(listing)) == listing
+}
+
+test "--find names each of a block's floors once, lowest first" with scenarios {
+  var on_file = in_a_row("C B A")
+  on_file.suites["C"].floor = 10
+  on_file.suites["B"].floor = 9
+  on_file.suites["A"].floor = 10
+  with_inquiry(on_file, 3000, () => {
+    stdout = printed_list("at least 3,000", "1. CLEAR: suites C, B, A, floors 9, 10, 3,000 sq ft")
+    expect run_command("building deal --find") == CommandResult { stdout }
+  })
 }
