@@ -1,4 +1,4 @@
-// Reads the printed text back, for reports of any shape. main.tests has the exact wording.
+// Reads the printed text back, for reports of any shape. tests/wording.tests has the exact wording.
 import json
 import time { Date }
 import ./building { Building }

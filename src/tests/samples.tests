@@ -105,6 +105,29 @@ pub fn waiver_of(on_file: Records, id: Str, proposed: Proposal) -> Waiver {
   }
 }
 
+// A deal for suites 301, 302 and 401 has something under every heading of its report.
+pub fn crowded_records() -> Records {
+  var on_file = records_with([
+    no_law_firms(),
+    Clause { lease: "birch", right: :expansion, space: :suites(Set.of(["302"])) },
+    Clause { lease: "acme", right: :consent, space: :adjoining },
+    Clause { lease: "birch", right: :consent, space: :floors(Set.of([3])) },
+    Clause { lease: "birch", right: :first_offer, space: :floors(Set.of([3])) },
+    Clause { lease: "acme", right: :first_refusal, space: :adjoining },
+  ])
+  on_file.suites["501"] = Suite { floor: 5, area: 9000 }
+  on_file.suites["601"] = Suite { floor: 6, area: 8000 }
+  on_file.waivers["W1"] = waiver_of(on_file, "C1", sample_in(["301"]))
+  on_file.waivers["W2"] = waiver_of(on_file, "C4", sample_in(["301"]))
+  on_file.waivers["W3"] =
+    waiver_of(on_file, "C2", Proposal { ..sample_in(["302"]), tenant: "Ellis" })
+  on_file.waivers["W4"] =
+    waiver_of(on_file, "C3", Proposal { ..sample_in(["302"]), tenant: "Ellis" })
+  on_file
+}
+
+pub fn crowded_deal() -> Proposal { Proposal { ..sample_in(["301", "302", "401"]), area: 6001 } }
+
 pub const example_building: [u8] = embed "../../examples/building.json"
 pub const example_deal: [u8] = embed "../../examples/deal.json"
 
