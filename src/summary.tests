@@ -187,11 +187,11 @@ fn in_brief(report: Str) -> Text {
 
 test "--find groups each block's offers as the report for that block does" (
   promises: List<(Few, Few, Few?)>,
-  rooms_needed: Few,
+  suites_needed: Few,
 ) {
   var on_file = samples.in_a_row("1 2 3 annex")
   term = samples.days("2020-01-01", "2040-12-31")
-  for at, (holder, year, room) in promises {
+  for at, (holder, year, suite) in promises {
     // The ids don't sort as the records do.
     id = "C{promises.size - at}"
     signed = samples.day("{2020 + year}-06-01")
@@ -202,12 +202,17 @@ test "--find groups each block's offers as the report for that block does" (
       term,
     }
 
-    space: Space = if room is some(only) { :suites(Set.of([SuiteId("{only}")])) } else { :building }
+    space: Space = if suite is some(only) {
+      :suites(Set.of([SuiteId("{only}")]))
+    } else {
+      :building
+    }
+
     on_file.clauses[ClauseId(id)] = Clause { lease: LeaseId(id), right: :first_offer, space }
   }
 
   building = Building.new(on_file)
-  inquiry = Inquiry { ..samples.example_inquiry(), area: 1000 * rooms_needed }
+  inquiry = Inquiry { ..samples.example_inquiry(), area: 1000 * suites_needed }
   blocks = search.find(building, inquiry).blocks
   expect not blocks.is_empty()
   for block in blocks {

@@ -6,7 +6,7 @@ import ../clause { Clause, Right, Space }
 import ../input { Invalid, Problem }
 import ../layout { Suite }
 import ../lease { Lease }
-import ../names { Business, ClauseId, DealId, LeaseId, SuiteId, Tenant, WaiverId }
+import ../names { Business, ClauseId, LeaseId, SuiteId, Tenant, WaiverId }
 import ../proposal { Proposal }
 import ../report { Alternative, Finding, Occupancy, Report, Verdict, WaiverUse }
 import ../rights
@@ -14,20 +14,20 @@ import ../term { Term }
 import ../waiver { Waiver }
 
 // There are two floors of three suites each, in a row: 0 1 2 and 3 4 5. Suite n has area n % 4 + 1.
-type Room = Int where 0 <= it <= 5
+type SuiteNumber = Int where 0 <= it <= 5
 type Day = Int where 0 <= it <= 5
 type Party = Int where 0 <= it <= 3
 type Trade = Int where 0 <= it <= 2
 type Wanted = Int where 1 <= it <= 5
-type Reach = building | same_floor | adjoining | floors_of(Rooms) | rooms(Rooms)
+type Reach = building | same_floor | adjoining | floors_of(Suites) | suites(Suites)
 
-// These may repeat, so there are one to three rooms, and one or two trades.
-data Rooms { first: Room, second: Room?, third: Room? }
+// These may repeat, so there are one to three suites, and one or two trades.
+data Suites { first: SuiteNumber, second: SuiteNumber?, third: SuiteNumber? }
 data Trades { first: Trade, second: Trade }
 
 data Span { one_end: Day, other_end: Day }
-data Deal { tenant: Party, trades: Trades, area: Wanted, rooms: Rooms, span: Span, signing: Day }
-data Tenancy { holder: Party, rooms: Rooms, signed: Day, span: Span }
+data Deal { tenant: Party, trades: Trades, area: Wanted, suites: Suites, span: Span, signing: Day }
+data Tenancy { holder: Party, suites: Suites, signed: Day, span: Span }
 
 data Promise {
   lease: u8,  // This counts around the leases, so one lease may have many promises, or none.
@@ -40,8 +40,8 @@ data Promise {
   releases: List<Release>,
 }
 
-// A waiver for some rooms, which is for its promise and the deal under test unless it has a flaw.
-data Release { rooms: Rooms, flaw: Flaw? }
+// A waiver for some suites, which is for its promise and the deal under test unless it has a flaw.
+data Release { suites: Suites, flaw: Flaw? }
 
 type Flaw =
   | tenant
@@ -63,19 +63,19 @@ fn Span.first(self) -> Int { min(@one_end, @other_end) }
 fn Span.last(self) -> Int { max(@one_end, @other_end) }
 fn Span.has(self, day: Int) -> Bool { @first() <= day <= @last() }
 
-fn Rooms.list(self) -> List<Int> {
-  var rooms: List<Int> = [@first]
-  if @second is some(room) { rooms.push_unique(room) }
-  if @third is some(room) { rooms.push_unique(room) }
-  rooms
+fn Suites.list(self) -> List<Int> {
+  var suites: List<Int> = [@first]
+  if @second is some(suite) { suites.push_unique(suite) }
+  if @third is some(suite) { suites.push_unique(suite) }
+  suites
 }
 
 fn Trades.list(self) -> List<Int> { [@first, @second] }
 
-fn area_of(room: Int) -> Int { room % 4 + 1 }
+fn area_of(suite: Int) -> Int { suite % 4 + 1 }
 
-fn is_next_to(room: Int, others: [Int]) -> Bool {
-  others.any(other => room / 3 == other / 3 and (room - other).abs() == 1)
+fn is_next_to(suite: Int, others: [Int]) -> Bool {
+  others.any(other => suite / 3 == other / 3 and (suite - other).abs() == 1)
 }
 
 // An exclusive has to name a business.
@@ -110,8 +110,8 @@ fn World.days_in_force(self, promise: Promise) -> List<Int> {
 fn World.problem_with(self, promise: Promise) -> Problem? {
   last = @days_in_force(promise).last() else return :never_in_force
   if @day_granted(promise) > last { return :granted_after_it_ends }
-  held = @tenancy_of(promise).rooms.list()
-  has_neighbor = [0, 1, 2, 3, 4, 5].any(room => not held.has(room) and is_next_to(room, held))
+  held = @tenancy_of(promise).suites.list()
+  has_neighbor = [0, 1, 2, 3, 4, 5].any(suite => not held.has(suite) and is_next_to(suite, held))
   if promise.reach is :adjoining and not has_neighbor {
     return :nothing_adjoins(LeaseId("{@lease_index(promise)}"))
   }
@@ -119,9 +119,9 @@ fn World.problem_with(self, promise: Promise) -> Problem? {
   none
 }
 
-fn World.is_lived_in(self, tenancy: Tenancy, room: Int) -> Bool {
+fn World.is_lived_in(self, tenancy: Tenancy, suite: Int) -> Bool {
   for day in 0..6 {
-    if tenancy.rooms.list().has(room) and tenancy.span.has(day) and @deal.span.has(day) {
+    if tenancy.suites.list().has(suite) and tenancy.span.has(day) and @deal.span.has(day) {
       return true
     }
   }
@@ -137,8 +137,8 @@ fn World.is_staying(self, holder: Party) -> Bool {
   false
 }
 
-// Says whether the deal would break the promise in this room if nothing had been waived.
-fn World.is_at_stake(self, promise: Promise, room: Int) -> Bool {
+// Says whether the deal would break the promise in this suite if nothing had been waived.
+fn World.is_at_stake(self, promise: Promise, suite: Int) -> Bool {
   tenancy = @tenancy_of(promise)
   if tenancy.holder == @deal.tenant { return false }
   if promise.named_trades() is some(named)
@@ -146,13 +146,13 @@ fn World.is_at_stake(self, promise: Promise, room: Int) -> Bool {
     return false
   }
 
-  held = tenancy.rooms.list()
+  held = tenancy.suites.list()
   is_covered = match promise.reach {
     :building => true
-    :same_floor => held.any(other => room / 3 == other / 3)
-    :adjoining => is_next_to(room, held)
-    :floors_of(others) => others.list().any(other => room / 3 == other / 3)
-    :rooms(others) => others.list().has(room)
+    :same_floor => held.any(other => suite / 3 == other / 3)
+    :adjoining => is_next_to(suite, held)
+    :floors_of(others) => others.list().any(other => suite / 3 == other / 3)
+    :suites(others) => others.list().has(suite)
   }
 
   days = @days_in_force(promise)
@@ -165,28 +165,28 @@ fn World.is_at_stake(self, promise: Promise, room: Int) -> Bool {
   is_covered and days.any(day => @deal.span.has(day) or @deal.signing <= day < @deal.span.first())
 }
 
-// Says whether the holder turned down a room that the deal doesn't have.
+// Says whether the holder turned down a suite that the deal doesn't have.
 fn World.has_shrunk(self, promise: Promise, release: Release) -> Bool {
-  promise.is_offer() and release.rooms.list().any(room => not @deal.rooms.list().has(room))
+  promise.is_offer() and release.suites.list().any(suite => not @deal.suites.list().has(suite))
 }
 
-fn World.frees(self, promise: Promise, release: Release, room: Int) -> Bool {
-  release.flaw is none and release.rooms.list().has(room) and not @has_shrunk(promise, release)
+fn World.frees(self, promise: Promise, release: Release, suite: Int) -> Bool {
+  release.flaw is none and release.suites.list().has(suite) and not @has_shrunk(promise, release)
 }
 
-fn World.is_broken(self, promise: Promise, room: Int) -> Bool {
-  @is_at_stake(promise, room)
-    and not promise.releases.any(release => @frees(promise, release, room))
+fn World.is_broken(self, promise: Promise, suite: Int) -> Bool {
+  @is_at_stake(promise, suite)
+    and not promise.releases.any(release => @frees(promise, release, suite))
 }
 
 fn World.verdict(self) -> Verdict {
-  rooms = @deal.rooms.list()
-  if rooms.sum(room => area_of(room)) < @deal.area { return :blocked }
+  suites = @deal.suites.list()
+  if suites.sum(suite => area_of(suite)) < @deal.area { return :blocked }
   var verdict = Verdict.clear
-  for room in rooms {
-    if @tenancies.any(tenancy => @is_lived_in(tenancy, room)) { return :blocked }
+  for suite in suites {
+    if @tenancies.any(tenancy => @is_lived_in(tenancy, suite)) { return :blocked }
     for promise in @promises {
-      if not @is_broken(promise, room) { continue }
+      if not @is_broken(promise, suite) { continue }
       if not promise.is_ask() { return :blocked }
       verdict = :conditional
     }
@@ -198,12 +198,12 @@ fn World.verdict(self) -> Verdict {
 fn World.occupied(self) -> List<Occupancy> {
   var occupied = List<Occupancy>()
   for index, tenancy in @tenancies {
-    rooms = @deal.rooms.list().filter(room => @is_lived_in(tenancy, room))
-    if rooms.is_empty() { continue }
+    suites = @deal.suites.list().filter(suite => @is_lived_in(tenancy, suite))
+    if suites.is_empty() { continue }
     occupied.push(Occupancy {
       lease: LeaseId("{index}"),
       tenant: Tenant("{tenancy.holder}"),
-      suites: suite_ids(rooms),
+      suites: suite_ids(suites),
       term: tenancy.span.term(),
     })
   }
@@ -211,18 +211,18 @@ fn World.occupied(self) -> List<Occupancy> {
   occupied
 }
 
-// Lists the chosen promises that the deal would break, each with the rooms that break it.
+// Lists the chosen promises that the deal would break, each with the suites that break it.
 fn World.findings(self, is_chosen: fn(Promise) -> Bool) -> List<Finding> {
   var findings = List<Finding>()
   for index, promise in @promises {
-    rooms = @deal.rooms.list().filter(room => @is_broken(promise, room))
-    if rooms.is_empty() or not is_chosen(promise) { continue }
+    suites = @deal.suites.list().filter(suite => @is_broken(promise, suite))
+    if suites.is_empty() or not is_chosen(promise) { continue }
     days = @days_in_force(promise)
     findings.push(Finding {
       clause: ClauseId("{index}"),
       holder: Tenant("{@tenancy_of(promise).holder}"),
       right: promise.right,
-      suites: suite_ids(rooms),
+      suites: suite_ids(suites),
       granted: date(@day_granted(promise)),
       term: Term { from: date(days[0]), through: date(days[days.size - 1]) },
     })
@@ -244,14 +244,14 @@ fn World.waivers_used(self) -> List<WaiverUse> {
   var used = List<WaiverUse>()
   for index, promise in @promises {
     for number, release in promise.releases {
-      rooms = @deal.rooms.list()
-        .filter(room => @frees(promise, release, room) and @is_at_stake(promise, room))
-      if rooms.is_empty() { continue }
+      suites = @deal.suites.list()
+        .filter(suite => @frees(promise, release, suite) and @is_at_stake(promise, suite))
+      if suites.is_empty() { continue }
       used.push(WaiverUse {
         waiver: waiver_id(index, number),
         clause: ClauseId("{index}"),
         holder: Tenant("{@tenancy_of(promise).holder}"),
-        suites: suite_ids(rooms),
+        suites: suite_ids(suites),
       })
     }
   }
@@ -264,8 +264,8 @@ fn World.outdated_waivers(self) -> List<WaiverId> {
   for index, promise in @promises {
     for number, release in promise.releases {
       if release.flaw is some(:deal | :deal_and_tenant) { continue }
-      has_a_room = release.rooms.list().any(room => @deal.rooms.list().has(room))
-      if release.flaw is not none or (has_a_room and @has_shrunk(promise, release)) {
+      has_a_suite = release.suites.list().any(suite => @deal.suites.list().has(suite))
+      if release.flaw is not none or (has_a_suite and @has_shrunk(promise, release)) {
         outdated.push(waiver_id(index, number))
       }
     }
@@ -277,12 +277,12 @@ fn World.outdated_waivers(self) -> List<WaiverId> {
 fn World.alternatives(self) -> List<Alternative> {
   var others = List<Alternative>()
   for area in 1..=4 {
-    for room in 0..6 {
-      if area_of(room) != area or @deal.rooms.list().has(room) { continue }
+    for suite in 0..6 {
+      if area_of(suite) != area or @deal.suites.list().has(suite) { continue }
       var moved = copy self
-      moved.deal.rooms = Rooms { first: room, second: none, third: none }
+      moved.deal.suites = Suites { first: suite, second: none, third: none }
       if moved.verdict() == :clear {
-        others.push(Alternative { suite: SuiteId("{room}"), floor: room / 3, area })
+        others.push(Alternative { suite: SuiteId("{suite}"), floor: suite / 3, area })
       }
     }
   }
@@ -291,10 +291,10 @@ fn World.alternatives(self) -> List<Alternative> {
 }
 
 fn World.report(self) -> Report {
-  rooms = @deal.rooms.list()
+  suites = @deal.suites.list()
   Report {
     verdict: @verdict(),
-    missing_area: max(0, @deal.area - rooms.sum(room => area_of(room))),
+    missing_area: max(0, @deal.area - suites.sum(suite => area_of(suite))),
     occupied: @occupied(),
     waivers_needed: @findings(promise => not promise.is_ask()),
     consents_needed: @findings(promise => promise.right == :consent),
@@ -313,8 +313,8 @@ fn date(day: Int) -> Date {
 }
 
 fn Span.term(self) -> Term { Term { from: date(@first()), through: date(@last()) } }
-fn suite_ids(rooms: [Int]) -> List<SuiteId> { rooms.map(room => SuiteId("{room}")) }
-fn Rooms.suites(self) -> Set<SuiteId> { Set.of(suite_ids(@list())) }
+fn suite_ids(suites: [Int]) -> List<SuiteId> { suites.map(suite => SuiteId("{suite}")) }
+fn Suites.ids(self) -> Set<SuiteId> { Set.of(suite_ids(@list())) }
 fn businesses(trades: [Int]) -> Set<Business> { Set.of(trades.map(trade => Business("{trade}"))) }
 fn waiver_id(promise: Int, number: Int) -> WaiverId { WaiverId("{promise}.{number}") }
 
@@ -324,7 +324,7 @@ fn Deal.proposal(self) -> Proposal {
     tenant: Tenant("{@tenant}"),
     businesses: businesses(@trades.list()),
     area: @area,
-    suites: @rooms.suites(),
+    suites: @suites.ids(),
     term: @span.term(),
     signing: date(@signing),
   }
@@ -335,8 +335,8 @@ fn Promise.clause(self, lease: LeaseId) -> Clause {
     :building => :building
     :same_floor => :same_floor
     :adjoining => :adjoining
-    :floors_of(rooms) => :floors(Set.of(rooms.list().map(room => room / 3)))
-    :rooms(rooms) => :suites(rooms.suites())
+    :floors_of(suites) => :floors(Set.of(suites.list().map(suite => suite / 3)))
+    :suites(suites) => :suites(suites.ids())
   }
 
   var clause = Clause {
@@ -358,7 +358,7 @@ fn Release.waiver(self, clause: ClauseId, holder: Party, right: Right, deal: Dea
     holder: Tenant("{holder}"),
     right,
     tenant: Tenant("{deal.tenant}"),
-    suites: @rooms.suites(),
+    suites: @suites.ids(),
     deal: "deal",
     businesses: businesses(deal.trades.list().reversed()),  // Their order mustn't matter.
     term: deal.span.term(),
@@ -388,15 +388,15 @@ fn World.records(self) -> Records {
     clauses: Map(),
   }
 
-  for room in 0..6 {
-    adjoins = if room % 3 == 2 { Set<SuiteId>() } else { Set.of(suite_ids([room + 1])) }
-    records.suites[SuiteId("{room}")] = Suite { floor: room / 3, area: area_of(room), adjoins }
+  for suite in 0..6 {
+    adjoins = if suite % 3 == 2 { Set<SuiteId>() } else { Set.of(suite_ids([suite + 1])) }
+    records.suites[SuiteId("{suite}")] = Suite { floor: suite / 3, area: area_of(suite), adjoins }
   }
 
   for index, tenancy in @tenancies {
     records.leases[LeaseId("{index}")] = Lease {
       tenant: Tenant("{tenancy.holder}"),
-      suites: tenancy.rooms.suites(),
+      suites: tenancy.suites.ids(),
       signed: date(tenancy.signed),
       term: tenancy.span.term(),
     }
@@ -452,15 +452,15 @@ test "a report matches the model in a building with two leases" (
 }
 
 // An option is seldom drawn to end between the signing and the term. Here each one does, and all of
-// the leases are of a room that the deal doesn't want.
+// the leases are of a suite that the deal doesn't want.
 test "a report matches the model where options end just before the term" (
   leases: [(Party, Span); 3],
   options: List<(u8, Reach)>,
   deal: Deal,
 ) {
-  home = Rooms { first: 1, second: none, third: none }
+  home = Suites { first: 1, second: none, third: none }
   expect_to_match(World {
-    tenancies: leases.map(((holder, span)) => Tenancy { holder, rooms: home, signed: 0, span }),
+    tenancies: leases.map(((holder, span)) => Tenancy { holder, suites: home, signed: 0, span }),
     promises: options.map(((lease, reach)) => Promise {
       lease,
       right: :expansion,
@@ -473,7 +473,7 @@ test "a report matches the model where options end just before the term" (
     }),
     deal: Deal {
       ..deal,
-      rooms: Rooms { ..home, first: 2 },
+      suites: Suites { ..home, first: 2 },
       span: Span { one_end: 3, other_end: 4 },
       signing: 1,
     },
