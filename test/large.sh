@@ -1,9 +1,9 @@
 #!/bin/sh
 # Checks a deal in a tower far larger than any real one: 100 floors of 30 suites, with 1,500 leases,
 # 4,500 clauses and 1,500 waivers. Most vacant suites pass, so the search for others can't stop early.
-set -eu
+. "$(dirname "$0")/helpers.sh"
 
-awk 'BEGIN {
+awk -v deal_term="$deal_term" 'BEGIN {
   term = "\"term\": {\"from\": \"2020-01-01\", \"through\": \"2035-12-31\"}"
   printf "{\"businesses\": [\"law\", \"dental\"], \"suites\": {"
   for (n = 0; n < 3000; n++) {
@@ -27,34 +27,24 @@ awk 'BEGIN {
   printf "}, \"waivers\": {"
   for (n = 0; n < 1500; n++)
     printf "%s\"W%d\": {\"clause\": \"R%d\", \"holder\": \"T%d\", \"right\": \"first_refusal\", \"tenant\": \"Dunn\", \"suites\": [\"2999\"], \"deal\": \"D-%d\", \"businesses\": [\"law\"], %s}\n",
-      n ? "," : "", n, n, n, n % 2, term
+      n ? "," : "", n, n, n, n % 2, deal_term
   print "}}"
 }' > building.json
 
-cat > deal.json <<'END'
-{
-  "deal": "D-1", "tenant": "Dunn", "businesses": ["law"], "area": 1000, "suites": ["2999"],
-  "term": {"from": "2020-01-01", "through": "2035-12-31"}, "signing": "2020-01-01"
-}
-END
-
-code=0
-"$PROGRAM" building.json deal.json > out || code=$?
-test "$code" = 3
-test "$(grep -c 'right of first refusal' out)" = 750
-test "$(grep -c '(waiver W' out)" = 750
-test "$(grep -c ' sq ft$' out)" = 1470
+write_deal 1000 2999
+expect_exit 3 building.json deal.json
+expect_lines 750 'right of first refusal'
+expect_lines 750 '(waiver W'
+expect_lines 1470 ' sq ft$'
 grep -q '^  1\. T18: ' out
 sed -n 's/^ *granted \([0-9-]*\).*/\1/p' out | sort -c
 
 # Now the same offers are five tenants'. Each has rights from two years that are ten apart, with the
 # other tenants' between them, so each gets two numbers.
 sed 's/"T[0-9]*\([0-9]\)"/"T\1"/' building.json > few.json
-code=0
-"$PROGRAM" few.json deal.json > out || code=$?
-test "$code" = 3
+expect_exit 3 few.json deal.json
 test "$(sed -n 's/^  \([0-9]*\. T[0-9]\): .*/\1/p' out | tr '\n' ' ')" = \
   '1. T8 2. T6 3. T4 4. T2 5. T0 6. T8 7. T6 8. T4 9. T2 10. T0 '
-test "$(grep -c '^     and right of first refusal' out)" = 740
-test "$(grep -c 'confirm their order' out)" = 0
+expect_lines 740 '^     and right of first refusal'
+expect_lines 0 'confirm their order'
 sed -n 's/^ *granted \([0-9-]*\).*/\1/p' out | sort -c

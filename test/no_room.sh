@@ -1,30 +1,23 @@
 #!/bin/sh
 # Searches buildings whose suites have many neighbors, for more space than any six of them have.
-set -eu
-
-# Searches building.json for this area, into the file out. That has to take under 2 seconds of CPU
-# time, and end with this exit code.
-search() {
-  cat > deal.json <<END
-{
-  "deal": "D-1", "tenant": "Dunn", "businesses": ["law"], "area": $1,
-  "term": {"from": "2027-04-01", "through": "2032-03-31"}, "signing": "2027-02-01"
-}
-END
-  code=0
-  (ulimit -t 2 && exec "$PROGRAM" building.json deal.json --find > out) || code=$?
-  test "$code" = "$2" || { echo "$layout, for $1 sq ft: expected exit code $2, but got $code"; exit 1; }
-}
+. "$(dirname "$0")/helpers.sh"
+cpu_seconds=2
 
 expect_nothing() {
-  search "$1" 4
-  grep -qx 'No block of up to 6 adjoining suites would do.' out
+  write_deal "$1"
+  expect_exit 4 building.json deal.json --find
+  expect_lines 1 '^No block of up to 6 adjoining suites would do.$'
 }
 
-expect_blocks() {
-  search "$1" 0
-  test "$(grep -c '^[0-9]*\. ' out)" = "$2"
+# expect_space AREA BLOCKS
+expect_space() {
+  write_deal "$1"
+  expect_exit 0 building.json deal.json --find
+  expect_blocks "$2"
 }
+
+# The searches all look alike, so a failure says which building it was.
+trap 'test $? = 0 || echo "The building was: $layout"' EXIT
 
 layout='a whole floor between two rows of 30 suites'
 awk 'BEGIN {
@@ -38,7 +31,7 @@ awk 'BEGIN {
 }' > building.json
 expect_nothing 40000
 expect_nothing 35001
-expect_blocks 32000 1770
+expect_space 32000 1770
 
 # Makes a building of this many suites of 1,000 sq ft, which all adjoin each other.
 all_adjoining() {
@@ -57,7 +50,7 @@ all_adjoining() {
 all_adjoining 50
 expect_nothing 7000
 all_adjoining 6
-expect_blocks 6000 1
+expect_space 6000 1
 
 # Draws a building of this many suites, with areas of all sizes, in which this many are hubs that
 # each adjoin about half of the others. Some of the largest suites are leased, and an exclusive bars

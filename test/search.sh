@@ -1,7 +1,7 @@
 #!/bin/sh
 # Searches a tower of 100 floors of 30 suites, with 1,200 clauses. Each suite adjoins those beside,
 # above and below it. The vacant third is all together at the top, which makes the most blocks.
-set -eu
+. "$(dirname "$0")/helpers.sh"
 
 awk 'BEGIN {
   term = "\"term\": {\"from\": \"2020-01-01\", \"through\": \"2035-12-31\"}"
@@ -26,28 +26,19 @@ awk 'BEGIN {
   print "}}"
 }' > building.json
 
-# Lists the blocks for this area in the file out. That has to take under 10 seconds of CPU time.
-search() {
-  cat > deal.json <<END
-{
-  "deal": "D-1", "tenant": "Dunn", "businesses": ["law"], "area": $1,
-  "term": {"from": "2020-01-01", "through": "2035-12-31"}, "signing": "2020-01-01"
-}
-END
-  shift
-  (ulimit -t 10 && "$PROGRAM" building.json deal.json --find "$@" > out)
-}
-
-search 1000
-test "$(grep -c '^[0-9]*\. ' out)" = 1020
+cpu_seconds=10
+write_deal 1000
+expect_exit 0 building.json deal.json --find
+expect_blocks 1020
 
 # There are 216 shapes of six squares. Those of each width and height fit in the 30 by 34 vacant
 # suites in (31 - width) * (35 - height) places, which comes to this many.
 blocks=189464
-search 6000
-test "$(grep -c '^[0-9]*\. ' out)" = $blocks
-test "$(grep -c '^[0-9]*\. CLEAR' out)" = 25
+write_deal 6000
+expect_exit 0 building.json deal.json --find
+expect_blocks $blocks
+expect_lines 25 '^[0-9]*\. CLEAR'
 grep -q '^1\. CLEAR: suites 2970, 2971, 2972, 2973, 2974, 2975, floor 99, 6,000 sq ft$' out
 
-search 6000 --json
-test "$(grep -c '"verdict"' out)" = $blocks
+expect_exit 0 building.json deal.json --find --json
+expect_lines $blocks '"verdict"'
