@@ -3,8 +3,8 @@ import ../clause { Clause, Space }
 import ../names { LeaseId }
 import ../proposal { Proposal }
 import ../report { Finding }
-import ./helpers { report_for, suite_names }
-import ./samples { day, days, no_law_firms, records_with, sample_in }
+import ./helpers { blocks_listed, report_for, suite_names }
+import ./samples { day, days, example_in, example_records, no_law_firms, records_with, sample_in }
 
 fn vacant_suites_covered(lease: Str, space: Space) -> Text {
   on_file = records_with([Clause { lease: LeaseId(lease), right: :consent, space }])
@@ -38,6 +38,31 @@ test "an exclusive lets other businesses in, but not a competitor's sideline" {
 test "a tenant's own clause doesn't stop it from expanding" {
   expansion = Proposal { ..sample_in(["302"]), tenant: "Acme" }
   expect report_for(records_with([no_law_firms()]), expansion).verdict == :clear
+}
+
+test "the senior holder still owes a junior one its offer, if it takes the space itself" {
+  proposed = Proposal { ..example_in(["302"]), tenant: "Acme Legal" }
+  report = report_for(example_records(), proposed)
+  expect report.verdict == :conditional and report.outdated_waivers == ["W-1"]
+  expect report.offers.map(offer => (offer.holder, offer.clause)) == [("Birch Software", "birch-7")]
+  expect blocks_listed(example_records(), proposed) == ["201", "302", "402"]
+}
+
+test "a tenant owes itself no consent or offer, but its own lease still occupies its suite" {
+  both = Proposal {
+    ..example_in(["401", "402"]),
+    deal: "D-42",
+    tenant: "Birch Software",
+    businesses: Set.of(["software"]),
+  }
+
+  report = report_for(example_records(), both)
+  expect report.verdict == :blocked and report.missing_area == 0
+  expect report.occupied.map(held => (held.tenant, held.suites, held.lease))
+    == [("Birch Software", ["401"], "birch")]
+  expect (report.waivers_needed + report.consents_needed + report.offers).is_empty()
+  expect report_for(example_records(), Proposal { ..both, suites: Set.of(["402"]) }).verdict
+    == :clear
 }
 
 test "a consent right makes a deal conditional, unless something else blocks it" {

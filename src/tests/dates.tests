@@ -1,11 +1,12 @@
 // The days on which a right counts. options.tests has the exception for expansion options.
 import ../clause { Clause, Right }
+import ../lease { Lease }
 import ../proposal { Proposal }
 import ../report { Verdict }
 import ./helpers { offers_owed, report_for, suggested }
 import ./samples {
-  day, days, example_in, example_with_clause, no_law_firms, records_with, right_on_201, sample_in,
-  with_option,
+  day, days, example_in, example_records, example_with_clause, no_law_firms, records_with,
+  right_on_201, sample_in, with_option,
 }
 
 fn verdict_with_option(from: Str, through: Str) -> Verdict {
@@ -27,6 +28,26 @@ test "a right with no dates of its own ends with its lease" {
   term = days("2035-01-01", "2039-12-31")
   later = Proposal { ..sample_in(["302"]), term, signing: term.from }
   expect report_for(records_with([no_law_firms()]), later).verdict == :clear
+}
+
+test "a right that ended with its lease has to be filed again under a renewal" {
+  var on_file = example_records()
+  on_file.leases["birch"].term.through = day("2026-12-31")
+  on_file.leases["birch-2"] = Lease {
+    tenant: "Birch Software",
+    suites: Set.of(["401"]),
+    signed: day("2026-10-01"),
+    term: days("2027-01-01", "2036-12-31"),
+  }
+
+  expect report_for(on_file, example_in(["402"])).verdict == :clear
+
+  on_file.clauses["birch-7"].lease = "birch-2"
+  on_file.clauses["birch-7"].granted = day("2022-03-01")
+  report = report_for(on_file, example_in(["402"]))
+  expect report.verdict == :conditional and report.consents_needed.is_empty()
+  expect report.offers.map(offer => (offer.clause, offer.term))
+    == [("birch-7", days("2022-03-01", "2036-12-31"))]
 }
 
 test "a right counts on the signing day, even if it lapses before the term" {

@@ -8,10 +8,11 @@ import ../layout { Suite }
 import ../listing { Block, Listing }
 import ../main { printed_list, with_inquiry }
 import ../names { SuiteId }
+import ../proposal { Proposal }
 import ../search
-import ./helpers { clause_ids, suite_names }
+import ./helpers { clause_ids, report_for, suggested, suite_names }
 import ./samples {
-  example_inquiry, example_records, example_waiving, example_with_package, in_a_row,
+  example_in, example_inquiry, example_records, example_waiving, example_with_package, in_a_row,
 }
 
 fn blocks_for(take on_file: Records, area: Int, max_area: i128? = none) -> List<Block> {
@@ -134,4 +135,16 @@ test "--find names each of a block's floors once, lowest first" with scenarios {
     stdout = printed_list("at least 3,000", "1. CLEAR: suites C, B, A, floors 9, 10, 3,000 sq ft")
     expect run_command("building deal --find") == CommandResult { stdout }
   })
+}
+
+test "a suite may have any name, on any floor" with scenarios {
+  var on_file = example_records()
+  on_file.suites["?"] = Suite { floor: -1, area: 1500, adjoins: Set.of(["L"]) }
+  on_file.suites["L"] = Suite { floor: 0, area: 2500 }
+  with_inquiry(on_file, 4000, () => {
+    stdout = printed_list("at least 4,000", "1. CLEAR: suites ?, L, floors -1, 0, 4,000 sq ft")
+    expect run_command("building deal --find") == CommandResult { stdout }
+  })
+
+  expect suggested(report_for(on_file, Proposal { ..example_in(["302"]), area: 1500 })) == "? L 201"
 }

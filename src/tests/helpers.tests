@@ -2,10 +2,12 @@
 import json { Json }
 import ../building { Building, Records }
 import ../input { Invalid }
+import ../inquiry { Inquiry }
 import ../names { SuiteId }
 import ../proposal { Proposal }
 import ../report { Finding, Report }
 import ../rights
+import ../search
 
 pub fn report_for(take on_file: Records, proposed: Proposal) -> Report {
   rights.check(Building.new(on_file), proposed)
@@ -29,6 +31,12 @@ pub fn waivers_used(report: Report) -> Text {
 
 pub fn suggested(report: Report) -> Text {
   suite_names(report.alternatives.map(other => other.suite))
+}
+
+// Returns the suites of each block that a search lists for this deal.
+pub fn blocks_listed(take on_file: Records, proposed: Proposal) -> List<Text> {
+  listing = search.find(Building.new(on_file), Inquiry.from_json(json.encode(proposed)))
+  listing.blocks.map(block => suite_names(block.suites, "+"))
 }
 
 // Returns the message with which the call is refused, or "accepted".

@@ -121,3 +121,23 @@ test "an inquiry is verified before anything is searched" {
     ..,
   }
 }
+
+test "of several mistakes, the first is the one that's reported" with scenarios {
+  mended = each(0..5)
+  var on_file = example_records(), proposed = example_in(["302"])
+  if mended < 1 { on_file.leases["acme"].suites = Set.of(["310"]) }
+  if mended < 2 { proposed.suites = Set.of(["320"]) }
+  if mended < 3 { proposed.businesses = Set.of(["legal"]) }
+  if mended < 4 { proposed.signing = day("2033-01-01") }
+  places = [
+    "building: leases.acme.suites",
+    "deal: suites",
+    "deal: businesses",
+    "deal: signing",
+    "deal: area",
+  ]
+  with_files(on_file, proposed, () => {
+    result = run_command("building deal --find --max-area 1999")
+    expect result.exit_code == 2 and result.stderr.starts_with("tenant-rights: {places[mended]}: ")
+  })
+}

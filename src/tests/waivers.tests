@@ -8,10 +8,10 @@ import ../main { with_files }
 import ../proposal { Proposal }
 import ../report { Report, WaiverUse }
 import ../search
-import ./helpers { report_for, suggested, waivers_used }
+import ./helpers { blocks_listed, clause_ids, report_for, suggested, waivers_used }
 import ./samples {
-  day, days, example_in, example_inquiry, example_turned_down, first_refusal, no_law_firms,
-  records_with, sample_in, waiver_of,
+  day, days, example_in, example_inquiry, example_records, example_turned_down, first_refusal,
+  no_law_firms, records_with, sample_in, waiver_of,
 }
 
 // The first of these clauses is waived for Dunn's deal in suite 302.
@@ -46,6 +46,21 @@ test "a waiver is outdated once its deal's businesses or dates change" {
   )
   report = report_for(with_waiver([no_law_firms()]), changed)
   expect report.verdict == :blocked and report.outdated_waivers == ["W1"]
+}
+
+test "a waiver still counts if the signing day moves" {
+  later = Proposal { ..example_in(["302"]), signing: day("2027-03-01") }
+  report = report_for(example_records(), later)
+  expect report.verdict == :conditional and waivers_used(report) == "W-1"
+}
+
+test "a waiver whose holder is misspelled isn't refused, and doesn't count" {
+  var on_file = example_records()
+  on_file.waivers["W-1"].holder = "Acme Legl"
+  report = report_for(on_file, example_in(["302"]))
+  expect report.verdict == :blocked and clause_ids(report.waivers_needed) == "acme-12"
+  expect report.outdated_waivers == ["W-1"]
+  expect blocks_listed(on_file, example_in(["302"])) == ["201", "402"]
 }
 
 test "a waiver is outdated if it has this deal's id, and never if it has another's" {

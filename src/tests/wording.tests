@@ -1,4 +1,5 @@
-// The exact text of a report and of --find's list. ../summary.tests reads back generated ones.
+// The exact text of a report, as JSON too, and of --find's list. ../summary.tests reads back
+// generated ones.
 import json
 import server/scenarios { CommandResult, run_command, write_file }
 import ../clause { Clause }
@@ -9,6 +10,8 @@ import ./samples {
   crowded_deal, crowded_records, days, example_in, example_records, first_refusal, no_law_firms,
   records, records_with, sample_in, waiver_of,
 }
+
+const blocked_report: [u8] = embed "blocked_report.json"
 
 test "a clear deal exits with 0" with scenarios {
   stdout = """
@@ -132,6 +135,42 @@ test "a blocked deal's report has all that's in its way, with consents and offer
     """
   with_files(crowded_records(), crowded_deal(), () => {
     expect run_command("building deal") == CommandResult { exit_code: 4, stdout }
+  })
+}
+
+test "--json keeps the names, order and spacing of what's in a deal's way" with scenarios {
+  with_files(example_records(), Proposal { ..example_in(["301", "402"]), area: 7000 }, () => {
+    result = run_command("building deal --json")
+    expect result.exit_code == 4 and result.stdout.bytes == blocked_report
+  })
+}
+
+test "--json keeps the names, order and spacing of waivers and suggestions" with scenarios {
+  ending = """
+      "waivers_used": [
+        \{
+          "waiver": "W-1",
+          "clause": "acme-12",
+          "holder": "Acme Legal",
+          "suites": [
+            "302"
+          ]
+        }
+      ],
+      "outdated_waivers": [],
+      "alternatives": [
+        \{
+          "suite": "201",
+          "floor": 2,
+          "area": 3000
+        }
+      ]
+    }
+
+    """
+  with_files(example_records(), example_in(["302"]), () => {
+    result = run_command("building deal --json")
+    expect result.exit_code == 3 and result.stdout.ends_with(ending)
   })
 }
 
