@@ -34,28 +34,10 @@ pub fn no_suite_is_let_twice(
   check(building, proposal).verdict == :blocked
 }
 
-// A right that begins on any day of the proposed term is never passed over, whatever its kind, its
-// space or its businesses, unless one and the same waiver names that clause, its holder and
-// its right, and the tenant, suite and deal. The report names it, under what it needs.
-pub fn a_later_right_is_never_lost(
-  building: Building,
-  proposal: Proposal,
-  id: ClauseId,
-  suite: SuiteId,
-) -> Bool {
-  claim never panics
-  claim if succeeds { result }
-
-  records = building.records
-  clause = records.clauses.get(id) else return true
-  if not is_later_right_at_stake(records, proposal, clause, suite) { return true }
-  if has_waiver(records, proposal, id, suite) { return true }
-  prove definitions.would_break(records, proposal, proposal.suites.keys(), id, clause, suite)
-  is_honored(check(building, proposal), id, clause, suite)
-}
-
-// The same goes for a right that's in force on any day of the term, or between the signing and the
-// term, however long ago it began.
+// A right that begins partway through the proposed term still counts, and so does any other that's
+// in force on a day of the term, or between the signing and the term. Whatever its kind, its space
+// or its businesses, the report names it under what it needs, unless one and the same waiver names
+// that clause, its holder and its right, and the tenant, suite and deal.
 pub fn a_right_in_force_is_never_lost(
   building: Building,
   proposal: Proposal,
@@ -300,18 +282,6 @@ fn each_adjoins_an_earlier_one(records: Records, chosen: [SuiteId]) -> Bool {
 
 fn lists(records: Records, id: SuiteId, other: SuiteId) -> Bool {
   records.suites.get(id) is some(suite) and suite.adjoins.has(other)
-}
-
-// proved.tests shows that this is true of the spec's own examples.
-fn is_later_right_at_stake(
-  records: Records,
-  proposal: Proposal,
-  clause: Clause,
-  suite: SuiteId,
-) -> Bool {
-  lease = records.leases.get(clause.lease) else return false
-  proposal.term.from <= begins(clause, lease) <= proposal.term.through
-    and is_against(records, proposal, clause, lease, suite)
 }
 
 // The right is in force on this day, and the deal has been signed or has begun, and hasn't ended.

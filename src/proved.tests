@@ -1,20 +1,28 @@
 // A claim about a case that never arises would be proved too, so these show that the cases do.
 import ./clause { Right }
 import ./tests/samples {
-  day, example_in, example_with_package, no_law_firms, sample_in, records_with,
+  day, example_in, example_with_package, no_law_firms, records_with, sample_in,
 }
 
-fn is_at_stake(clause: Clause, suite: Str) -> Bool {
-  is_later_right_at_stake(records_with([clause]), sample_in([suite]), clause, SuiteId(suite))
+// Says whether the right begins partway through the sample deal's term, and the claim about rights
+// in force applies to it on that day, in this suite.
+fn is_at_stake_partway(clause: Clause, suite: Str) -> Bool {
+  on_file = records_with([clause])
+  proposal = sample_in([suite])
+  lease = on_file.leases[clause.lease]
+  first_day = begins(clause, lease)
+  proposal.term.from < first_day
+    and is_at_stake_on(first_day, on_file, proposal, clause, lease)
+    and is_against(on_file, proposal, clause, lease, SuiteId(suite))
 }
 
-test "the claim about later rights covers an exclusive on a floor" {
+test "the claim about rights in force covers a later exclusive on a floor" {
   later = Clause { ..no_law_firms(), from: day("2031-12-31") }
-  expect is_at_stake(later, "303") and not is_at_stake(later, "402")
-  expect is_at_stake(Clause { ..later, space: :floors(Set.of([4])) }, "402")
+  expect is_at_stake_partway(later, "303") and not is_at_stake_partway(later, "402")
+  expect is_at_stake_partway(Clause { ..later, space: :floors(Set.of([4])) }, "402")
 }
 
-test "the claim about later rights covers a first refusal on adjoining space" {
+test "the claim about rights in force covers a later first refusal on adjoining space" {
   later = Clause {
     lease: "acme",
     right: :first_refusal,
@@ -22,14 +30,14 @@ test "the claim about later rights covers a first refusal on adjoining space" {
     granted: day("2029-01-01"),
   }
 
-  expect is_at_stake(later, "302") and not is_at_stake(later, "303")
-  expect is_at_stake(Clause { ..later, lease: "birch" }, "402")
+  expect is_at_stake_partway(later, "302") and not is_at_stake_partway(later, "303")
+  expect is_at_stake_partway(Clause { ..later, lease: "birch" }, "402")
 }
 
-test "the claim about later rights covers the whole building, and named suites" {
+test "the claim about rights in force covers a later right on the building, or on named suites" {
   later = Clause { lease: "acme", right: :consent, space: :building, from: day("2029-01-01") }
-  expect is_at_stake(later, "201")
-  expect is_at_stake(Clause { ..later, space: :suites(Set.of(["201"])) }, "201")
+  expect is_at_stake_partway(later, "201")
+  expect is_at_stake_partway(Clause { ..later, space: :suites(Set.of(["201"])) }, "201")
 }
 
 test "the claim about rights in force covers any kind of right between the signing and the term" {
