@@ -1,0 +1,191 @@
+// When a deal breaks a clause, and so whether it's clear or blocked.
+part of definitions
+
+spec fn is_during(term: Term, day: Date) -> Bool { term.from <= day <= term.through }
+
+pub spec fn grant_day(clause: Clause, lease: Lease) -> Date { clause.granted else lease.signed }
+
+spec fn is_in_force(clause: Clause, lease: Lease, day: Date) -> Bool {
+  (clause.from else grant_day(clause, lease)) <= day <= (clause.through else lease.term.through)
+}
+
+pub spec fn need_of(clause: Clause) -> Need {
+  match clause.right {
+    :exclusive | :expansion => :waiver
+    :consent => :consent
+    :first_offer | :first_refusal => :offer
+  }
+}
+
+// The right is in force on some day from the signing, or the term's first day if that's earlier,
+// through the term's last day.
+pub spec fn is_timely(records: Records, clause: Clause, lease: Lease, proposal: Proposal) -> Bool {
+  not is_spent_option(records, clause, lease, proposal) and any day: Date {
+    is_in_force(clause, lease, day)
+      and (is_during(proposal.term, day) or proposal.signing <= day < proposal.term.from)
+  }
+}
+
+// This is an option that's over before the term, and whose holder isn't staying.
+spec fn is_spent_option(
+  records: Records,
+  clause: Clause,
+  lease: Lease,
+  proposal: Proposal,
+) -> Bool {
+  clause.right == :expansion
+    and (clause.through else lease.term.through) < proposal.term.from
+    and not is_staying(records, lease.tenant, proposal.term)
+}
+
+// Some lease in the tenant's name, of any suites, ends on or after the term's first day.
+spec fn is_staying(records: Records, tenant: Tenant, term: Term) -> Bool {
+  any _, lease in records.leases { lease.tenant == tenant and lease.term.through >= term.from }
+}
+
+pub spec fn are_staying(tenants: Set<Tenant>, records: Records, term: Term) -> Bool {
+  every tenant: Tenant { tenants.has(tenant) == is_staying(records, tenant, term) }
+}
+
+spec fn is_on_floor(records: Records, id: SuiteId, floor: Int) -> Bool {
+  records.suites.get(id) is some(suite) and suite.floor == floor
+}
+
+spec fn lists_as_adjoining(records: Records, id: SuiteId, other: SuiteId) -> Bool {
+  records.suites.get(id) is some(suite) and suite.adjoins.has(other)
+}
+
+pub spec fn are_adjoining(records: Records, one: SuiteId, other: SuiteId) -> Bool {
+  lists_as_adjoining(records, one, other) or lists_as_adjoining(records, other, one)
+}
+
+pub spec fn is_covered(records: Records, clause: Clause, lease: Lease, id: SuiteId) -> Bool {
+  match clause.space {
+    :building => true
+    :same_floor => records.suites.get(id) is some(suite)
+      and any held in lease.suites { is_on_floor(records, held, suite.floor) }
+    :adjoining => any held in lease.suites {
+      lists_as_adjoining(records, held, id) or lists_as_adjoining(records, id, held)
+    }
+    :floors(floors) => records.suites.get(id) is some(suite) and floors.has(suite.floor)
+    :suites(suites) => suites.has(id)
+  }
+}
+
+spec fn is_about_the_business(clause: Clause, proposal: Proposal) -> Bool {
+  if clause.businesses is some(named) {
+    any business in proposal.businesses { named.has(business) }
+  } else {
+    true
+  }
+}
+
+// The clause has a say in this deal in this suite, whether or not it has been waived.
+pub spec fn applies(records: Records, proposal: Proposal, clause: Clause, suite: SuiteId) -> Bool {
+  opaque
+
+  records.leases.get(clause.lease) is some(lease)
+    and lease.tenant != proposal.tenant
+    and is_about_the_business(clause, proposal)
+    and is_timely(records, clause, lease, proposal)
+    and is_covered(records, clause, lease, suite)
+}
+
+// The waiver names this very tenant and deal, with the deal's businesses and dates as they now are.
+pub spec fn names_the_deal(waiver: Waiver, proposal: Proposal) -> Bool {
+  waiver.tenant == proposal.tenant
+    and waiver.deal == proposal.deal
+    and waiver.businesses == proposal.businesses
+    and waiver.term == proposal.term
+}
+
+// The waiver names the clause's holder and its kind of right, as they now are.
+pub spec fn names_the_right(waiver: Waiver, clause: Clause, lease: Lease) -> Bool {
+  waiver.holder == lease.tenant and waiver.right == clause.right
+}
+
+// The waiver turned down an offer that had some suite besides these.
+pub spec fn turned_down_more(waiver: Waiver, clause: Clause, suites: [SuiteId]) -> Bool {
+  need_of(clause) == :offer and any suite in waiver.suites { not suites.has(suite) }
+}
+
+// Some waiver names this very clause, holder, right, tenant, suite and deal, and counts if the deal
+// is in `suites`.
+pub spec fn is_waived(
+  records: Records,
+  proposal: Proposal,
+  suites: [SuiteId],
+  id: ClauseId,
+  clause: Clause,
+  suite: SuiteId,
+) -> Bool {
+  any _, waiver in records.waivers {
+    waiver.clause == id
+      and waiver.suites.has(suite)
+      and names_the_deal(waiver, proposal)
+      and records.leases.get(clause.lease) is some(lease)
+      and names_the_right(waiver, clause, lease)
+      and not turned_down_more(waiver, clause, suites)
+  }
+}
+
+// Signing this deal for `suites`, with nothing more done, would break the clause in this suite.
+pub spec fn would_break(
+  records: Records,
+  proposal: Proposal,
+  suites: [SuiteId],
+  id: ClauseId,
+  clause: Clause,
+  suite: SuiteId,
+) -> Bool {
+  opaque
+
+  applies(records, proposal, clause, suite)
+    and not is_waived(records, proposal, suites, id, clause, suite)
+}
+
+pub spec fn total_area(records: Records, suites: [SuiteId]) -> Int {
+  suites.sum(id => if records.suites.get(id) is some(suite) { suite.area } else { 0 })
+}
+
+// The lease has this suite on some day of the proposed term.
+pub spec fn is_taken_by(lease: Lease, proposal: Proposal, suite: SuiteId) -> Bool {
+  lease.suites.has(suite)
+    and any day: Date { is_during(lease.term, day) and is_during(proposal.term, day) }
+}
+
+pub spec fn is_vacant(records: Records, proposal: Proposal, suite: SuiteId) -> Bool {
+  every _, lease in records.leases { not is_taken_by(lease, proposal, suite) }
+}
+
+pub spec fn breaks_nothing(
+  records: Records,
+  proposal: Proposal,
+  suites: [SuiteId],
+  suite: SuiteId,
+) -> Bool {
+  every id, clause in records.clauses {
+    not would_break(records, proposal, suites, id, clause, suite)
+  }
+}
+
+// The deal could be signed in these suites as things stand.
+pub spec fn is_clear(records: Records, proposal: Proposal, suites: [SuiteId]) -> Bool {
+  total_area(records, suites) >= proposal.area and every suite in suites {
+    is_vacant(records, proposal, suite) and breaks_nothing(records, proposal, suites, suite)
+  }
+}
+
+pub spec fn is_needed(records: Records, proposal: Proposal, suites: [SuiteId], need: Need) -> Bool {
+  any id, clause in records.clauses {
+    need_of(clause) == need
+      and any suite in suites { would_break(records, proposal, suites, id, clause, suite) }
+  }
+}
+
+// No consent or offer would be enough.
+pub spec fn is_blocked(records: Records, proposal: Proposal, suites: [SuiteId]) -> Bool {
+  total_area(records, suites) < proposal.area
+    or (any suite in suites { not is_vacant(records, proposal, suite) })
+    or is_needed(records, proposal, suites, :waiver)
+}
