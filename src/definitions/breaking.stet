@@ -5,8 +5,14 @@ spec fn is_during(term: Term, day: Date) -> Bool { term.from <= day <= term.thro
 
 pub spec fn grant_day(clause: Clause, lease: Lease) -> Date { clause.granted else lease.signed }
 
+pub spec fn start_day(clause: Clause, lease: Lease) -> Date {
+  clause.from else grant_day(clause, lease)
+}
+
+pub spec fn end_day(clause: Clause, lease: Lease) -> Date { clause.through else lease.term.through }
+
 spec fn is_in_force(clause: Clause, lease: Lease, day: Date) -> Bool {
-  (clause.from else grant_day(clause, lease)) <= day <= (clause.through else lease.term.through)
+  start_day(clause, lease) <= day <= end_day(clause, lease)
 }
 
 pub spec fn need_of(clause: Clause) -> Need {
@@ -34,7 +40,7 @@ spec fn is_spent_option(
   proposal: Proposal,
 ) -> Bool {
   clause.right == :expansion
-    and (clause.through else lease.term.through) < proposal.term.from
+    and end_day(clause, lease) < proposal.term.from
     and not is_staying(records, lease.tenant, proposal.term)
 }
 
@@ -64,9 +70,7 @@ pub spec fn is_covered(records: Records, clause: Clause, lease: Lease, id: Suite
     :building => true
     :same_floor => records.suites.get(id) is some(suite)
       and any held in lease.suites { is_on_floor(records, held, suite.floor) }
-    :adjoining => any held in lease.suites {
-      lists_as_adjoining(records, held, id) or lists_as_adjoining(records, id, held)
-    }
+    :adjoining => any held in lease.suites { are_adjoining(records, held, id) }
     :floors(floors) => records.suites.get(id) is some(suite) and floors.has(suite.floor)
     :suites(suites) => suites.has(id)
   }

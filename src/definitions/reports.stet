@@ -8,8 +8,8 @@ pub spec fn is_accurate(records: Records, proposal: Proposal, finding: Finding) 
     and finding.holder == lease.tenant
     and finding.right == clause.right
     and finding.granted == grant_day(clause, lease)
-    and finding.term.from == (clause.from else grant_day(clause, lease))
-    and finding.term.through == (clause.through else lease.term.through)
+    and finding.term.from == start_day(clause, lease)
+    and finding.term.through == end_day(clause, lease)
     and finding.suites.size > 0
     and every suite: SuiteId {
       finding.suites.has(suite)

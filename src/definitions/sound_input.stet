@@ -18,16 +18,14 @@ pub spec fn has_floors(records: Records, floors: Set<Int>) -> Bool {
 // Some suite outside the lease adjoins one of the lease's suites.
 pub spec fn has_neighbor(records: Records, lease: Lease) -> Bool {
   any id, _ in records.suites {
-    not lease.suites.has(id) and any held in lease.suites {
-      lists_as_adjoining(records, held, id) or lists_as_adjoining(records, id, held)
-    }
+    not lease.suites.has(id) and any held in lease.suites { are_adjoining(records, held, id) }
   }
 }
 
 pub spec fn is_sound_clause(records: Records, clause: Clause) -> Bool {
   records.leases.get(clause.lease) is some(lease)
-    and (clause.from else grant_day(clause, lease)) <= (clause.through else lease.term.through)
-    and grant_day(clause, lease) <= (clause.through else lease.term.through)
+    and start_day(clause, lease) <= end_day(clause, lease)
+    and grant_day(clause, lease) <= end_day(clause, lease)
     and (if clause.businesses is some(named) {
       has_businesses(records, named)
     } else {

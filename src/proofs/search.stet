@@ -220,8 +220,8 @@ spec fn is_finding_of(
     and finding.holder == lease.tenant
     and finding.right == clause.right
     and finding.granted == grant_day(clause, lease)
-    and finding.term.from == (clause.from else grant_day(clause, lease))
-    and finding.term.through == (clause.through else lease.term.through)
+    and finding.term.from == start_day(clause, lease)
+    and finding.term.through == end_day(clause, lease)
 }
 
 spec fn are_findings_of(
