@@ -3,11 +3,11 @@ part proofs/growth
 
 import ./building { Records }
 import ./definitions {
-  are_adjoining, deal_of, hangs_together, is_block, is_in_order, is_within, qualifies, rank,
-  total_area,
+  are_adjoining, deal_of, hangs_together, is_block, is_bridged, is_in_order, is_within, qualifies,
+  rank, splits, total_area,
 }
 import ./inquiry { Inquiry }
-import ./lemmas { is_child }
+import ./proofs/lemmas
 import ./names { SuiteId }
 import ./proposal { Proposal }
 import ./vacancy {
@@ -118,7 +118,7 @@ fn add_children(edit blocks: Blocks, records: Records, vacancies: Vacancies, par
 
       if parent.has(neighbor) or not vacancies.has(neighbor) { continue }
       child = with_suite(records, parent, neighbor)
-      proof lemmas.child_hangs_together(records, child, parent, suite, neighbor)
+      proof child_hangs_together(records, child, parent, suite, neighbor)
       prove is_vacant_block(child, records, vacancies)
       blocks.put(child)
     }
@@ -150,11 +150,3 @@ pub fn area_of(records: Records, block: [SuiteId]) -> i128 {
 }
 
 pub fn is_at_most(area: i128, max_area: i128?) -> Bool { area <= (max_area else area) }
-
-pub spec fn is_vacant_block(block: [SuiteId], records: Records, vacancies: Vacancies) -> Bool {
-  is_block(records, block) and every suite in block { vacancies.has(suite) }
-}
-
-pub spec fn are_vacant_blocks(blocks: Blocks, records: Records, vacancies: Vacancies) -> Bool {
-  every block in blocks { is_vacant_block(block, records, vacancies) }
-}

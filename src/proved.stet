@@ -1,12 +1,14 @@
 // Harms that must never happen. These are claims about real calls of `check` and `find`, and only
 // their proof steps use definitions.stet, so a mistake in a definition can't hide one of them.
+part proofs/proved
+
 import time { Date }
 import ./building { Building, Records }
-import ./clause { Clause }
+import ./clause { Clause, Need }
 import ./definitions
 import ./inquiry { Inquiry }
 import ./lease { Lease }
-import ./lemmas
+import ./proofs/lemmas
 import ./letters
 import ./names { ClauseId, LeaseId, SuiteId, SuiteIds }
 import ./proposal { Proposal }
@@ -238,12 +240,12 @@ pub fn a_listed_block_holds_up(
   moved = inquiry.moved_to(suites)
   spec records = building.records
   spec deal = definitions.deal_of(inquiry)
-  proof lemmas.same_verdict(records, moved, deal, block.suites)
+  proof same_verdict(records, moved, deal, block.suites)
   report = check(building, moved) catch _ { return false }
-  proof lemmas.same_findings(
+  proof same_findings(
     report.consents_needed, block.consents_needed, records, moved, :consent, id, suite,
   )
-  proof lemmas.same_findings(report.offers, block.offers, records, moved, :offer, id, suite)
+  proof same_findings(report.offers, block.offers, records, moved, :offer, id, suite)
   report.verdict == block.verdict
     and report.verdict != :blocked
     and names(report.consents_needed, id, suite) == names(block.consents_needed, id, suite)
@@ -262,13 +264,13 @@ pub fn no_space_is_missed(building: Building, inquiry: Inquiry, suites: SuiteIds
   moved = inquiry.moved_to(suites)
   if check(building, moved).verdict == :blocked { return true }
   spec deal = definitions.deal_of(inquiry)
-  proof lemmas.same_verdict(records, moved, deal, chosen)
-  proof lemmas.chain_has_a_qualifying_part(records, deal, chosen)
+  proof same_verdict(records, moved, deal, chosen)
+  proof chain_has_a_qualifying_part(records, deal, chosen)
   find(building, inquiry).blocks.any(block => block.suites.all(suite => chosen.has(suite)))
 }
 
 fn each_adjoins_an_earlier_one(records: Records, chosen: [SuiteId]) -> Bool {
-  claim if result { lemmas.is_chain(records, chosen) }
+  claim if result { is_chain(records, chosen) }
 
   for at in 1..chosen.size {
     suite = chosen[at]

@@ -1,12 +1,14 @@
 // Tells from areas alone that no block could be large enough. Growing blocks to find that out can
 // take minutes, if suites have many neighbors.
+part proofs/room
+
 import ./building { Records }
 import ./definitions {
   deal_of, is_available, is_block, is_blocked, is_taken_by, is_vacant, is_within, total_area,
 }
 import ./growth { area_of, max_suites }
 import ./inquiry { Inquiry }
-import ./lemmas
+import ./proofs/lemmas
 import ./names { SuiteId }
 
 // Returns the suites that nobody has during the term. Some right may still bar the deal there.
@@ -56,22 +58,4 @@ pub fn is_too_small(records: Records, inquiry: Inquiry, suites: [SuiteId]) -> Bo
   }
 
   area_of(records, largest) < inquiry.area
-}
-
-// The first suite is at least as large as any one that's chosen, and so on for the rest.
-proof fn the_first_are_largest(records: Records, ranked: [SuiteId], count: Int, chosen: [SuiteId]) {
-  require every suite in ranked { records.suites.has(suite) }
-  require every i in 0..ranked.size {
-    every j in 0..i {
-      records.suites[ranked[j]].area >= records.suites[ranked[i]].area
-    }
-  }
-
-  require chosen.size <= count, chosen.all_distinct(suite => suite), is_within(chosen, ranked)
-  claim total_area(records, chosen) <= total_area(records, ranked[..min(count, ranked.size)])
-  decreases count
-
-  if chosen.size == 0 { return }
-  spec at = chosen.find(ranked[0]) else 0
-  the_first_are_largest(records, ranked[1..], count - 1, chosen.without(at))
 }

@@ -6,13 +6,13 @@ import ./clause { Need }
 import ./definitions {
   are_the_blocks, breaks_at, comes_before, deal_of, end_day, grant_day, is_accurate, is_best_first,
   is_blocked, is_broken, is_clear, is_in_order, is_judged_truly, is_same_deal, is_sound,
-  is_sound_clause, is_sound_inquiry, is_within, lists_exactly, need_of, qualifies, rank,
+  is_sound_clause, is_sound_inquiry, is_step, is_within, lists_exactly, need_of, qualifies, rank,
   shows_padding, start_day, step_count, total_area, would_break, would_do,
 }
 import ./growth { area_of, grow, is_at_most, position_of }
 import ./input { Invalid }
 import ./inquiry { Inquiry }
-import ./lemmas
+import ./proofs/lemmas
 import ./listing { Block, Listing, TotalArea }
 import ./names { SuiteId }
 import ./proposal { Proposal }

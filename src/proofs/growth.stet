@@ -1,6 +1,43 @@
 // Why growing reaches every block that qualifies.
 part of growth
 
+pub spec fn is_vacant_block(block: [SuiteId], records: Records, vacancies: Vacancies) -> Bool {
+  is_block(records, block) and every suite in block { vacancies.has(suite) }
+}
+
+pub spec fn are_vacant_blocks(blocks: Blocks, records: Records, vacancies: Vacancies) -> Bool {
+  every block in blocks { is_vacant_block(block, records, vacancies) }
+}
+
+// The child has the parent's suites, and this one.
+spec fn is_child(child: [SuiteId], parent: [SuiteId], suite: SuiteId) -> Bool {
+  child.size == parent.size + 1
+    and every other: SuiteId { child.has(other) == (parent.has(other) or other == suite) }
+}
+
+proof fn child_hangs_together(
+  records: Records,
+  child: [SuiteId],
+  parent: [SuiteId],
+  member: SuiteId,
+  suite: SuiteId,
+) {
+  require hangs_together(records, parent), is_child(child, parent, suite)
+  require parent.has(member), are_adjoining(records, member, suite)
+  claim hangs_together(records, child)
+
+  prove child.has(member) and child.has(suite)
+  prove every side: List<SuiteId> {
+    if splits(side, child) { is_bridged(records, side, child) }
+  } by {
+    if splits(side, parent) {
+      prove is_bridged(records, side, parent)
+    } else {
+      prove side.has(member) != side.has(suite)
+    }
+  }
+}
+
 spec fn could_grow(
   block: [SuiteId],
   records: Records,

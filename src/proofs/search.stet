@@ -17,6 +17,18 @@ spec fn are_the_candidates(
     }
 }
 
+proof fn steps_are_counted(records: Records, deal: Proposal, suites: [SuiteId], steps: List<Int>) {
+  require steps.all_distinct(at => at)
+  require every at: Int { steps.has(at) == is_step(records, deal, suites, at) }
+  claim steps.size == step_count(records, deal, suites)
+
+  spec positions = range_list(0, records.clauses.size)
+  spec counted = positions.filter(at => is_step(records, deal, suites, at))
+  prove every at in steps { 0 <= at < positions.size and positions[at] == at }
+  pigeonhole(steps, at => at, counted)
+  pigeonhole(counted, at => at, steps)
+}
+
 proof fn steps_are_exact(
   steps: Set<Int>,
   vacancies: Vacancies,
@@ -39,7 +51,7 @@ proof fn steps_are_exact(
     survey_is_exact(vacancies, records, deal, block, at, suite)
   }
 
-  lemmas.steps_are_counted(records, deal, block, steps.keys())
+  steps_are_counted(records, deal, block, steps.keys())
 }
 
 spec fn is_no_worse(candidates: Candidates, part: List<SuiteId>, steps: Int) -> Bool {
@@ -296,7 +308,7 @@ proof fn each_step_has_a_finding(
 
   prove every at, held in owed { is_noted(owed, at, held[0]) }
 
-  lemmas.steps_are_counted(records, deal, suites, owed.keys())
+  steps_are_counted(records, deal, suites, owed.keys())
   prove every at in owed.keys() {
     has_need(records, at, :consent) != has_need(records, at, :offer)
   }
