@@ -1,18 +1,15 @@
 // A building's records, checked so that every name in them refers to something. A misspelled name
 // would otherwise match nothing, and a promise would silently go unchecked.
 import json { Json }
-import time { Date }
 import ./clause { Clause }
+import ./deal { Deal }
 import ./definitions {
   has_businesses, has_floors, has_neighbor, has_suites, is_sound, is_sound_clause, is_sound_waiver,
 }
 import ./input { Invalid }
-import ./inquiry { Inquiry }
 import ./layout { Layout }
 import ./lease { Lease }
-import ./names { Business, ClauseId, LeaseId, SuiteId, WaiverId }
-import ./proposal { Proposal }
-import ./term { Term }
+import ./names { Business, ClauseId, LeaseId, SuiteId, SuiteIds, WaiverId }
 import ./waiver { Waiver }
 
 // What the leasing team keeps on file. Nothing has checked it yet.
@@ -48,22 +45,12 @@ pub fn Building.from_json(source: [u8]) -> Building fails Invalid {
   Building.new(input.decode<Records>(source))
 }
 
-// Refuses a proposal that names a suite or a business that this building doesn't know, or that
-// would be signed after its term ends.
-pub fn Building.verify(self, proposal: Proposal) fails Invalid {
-  @records.verify_suites("suites", proposal.suites)
-  @records.verify_deal(proposal.businesses, proposal.term, proposal.signing)
-}
-
-// Refuses the same mistakes in an inquiry.
-pub fn Building.verify_inquiry(self, inquiry: Inquiry) fails Invalid {
-  if inquiry.suites is some(suites) { @records.verify_suites("suites", suites) }
-  @records.verify_deal(inquiry.businesses, inquiry.term, inquiry.signing)
-}
-
-fn Records.verify_deal(self, businesses: Set<Business>, term: Term, signing: Date) fails Invalid {
-  @verify_businesses("businesses", businesses)
-  if signing > term.through {
+// Refuses a deal that names a suite or a business that this building doesn't know, or that would be
+// signed after its term ends. `suites` are the deal's own, if it has any.
+pub fn Building.verify<S>(self, deal: Deal<S>, suites: SuiteIds?) fails Invalid {
+  if suites is some(named) { @records.verify_suites("suites", named) }
+  @records.verify_businesses("businesses", deal.businesses)
+  if deal.signing > deal.term.through {
     fail Invalid { place: "signing", problem: :signed_after_it_ends }
   }
 }

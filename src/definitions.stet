@@ -9,6 +9,7 @@ part definitions/sound_input  // Which input has to be accepted.
 import time { Date }
 import ./building { Records }
 import ./clause { Clause, Need }
+import ./deal { Deal }
 import ./inquiry { Inquiry }
 import ./lease { Lease }
 import ./listing { Block }

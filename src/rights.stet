@@ -2,11 +2,11 @@
 import ./building { Building, Records }
 import ./clause { Clause, Need }
 import ./definitions {
-  applies, is_smallest_first, is_sound, is_sound_clause, is_sound_waiver, are_the_alternatives,
-  are_the_outdated_waivers, are_the_waivers_used, frees, is_true_use, is_used, are_the_occupants,
-  is_true_occupancy, takes_space, is_sound_proposal, has_suites, is_accurate, is_blocked, is_broken,
-  is_by_seniority, is_clear, is_needed, is_vacant, is_waived, lists_exactly, total_area,
-  would_break, are_staying,
+  applies, are_staying, are_the_alternatives, are_the_occupants, are_the_outdated_waivers,
+  are_the_waivers_used, frees, has_suites, is_accurate, is_blocked, is_broken, is_by_seniority,
+  is_clear, is_needed, is_smallest_first, is_sound, is_sound_clause, is_sound_proposal,
+  is_sound_waiver, is_true_occupancy, is_true_use, is_used, is_vacant, is_waived, lists_exactly,
+  takes_space, total_area, would_break,
 }
 import ./input { Invalid }
 import ./lease { Lease }
@@ -58,7 +58,7 @@ pub fn check(building: Building, proposal: Proposal) -> Report fails Invalid {
   claim if succeeds { are_the_alternatives(result.alternatives, on_file, proposal) }
   claim if succeeds { is_smallest_first(result.alternatives) }
 
-  building.verify(proposal)
+  building.verify(proposal, proposal.suites)
   records = building.records
   missing_area = find_missing_area(records, proposal)
   occupied = find_occupied(records, proposal)

@@ -40,7 +40,7 @@ pub fn find(building: Building, inquiry: Inquiry, max_area: i128? = none) -> Lis
   claim if succeeds { are_the_blocks(result.blocks, on_file, deal, max_area) }
   claim if succeeds { is_best_first(result.blocks, on_file, deal) }
 
-  building.verify_inquiry(inquiry)
+  building.verify(inquiry, inquiry.suites)
   if max_area is some(most) and most < inquiry.area {
     fail Invalid { place: "area", problem: :above_max_area(most) }
   }

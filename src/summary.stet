@@ -1,10 +1,11 @@
 // Words a report, or a search's listing, for the leasing team.
 import printf
+import ./deal { Deal }
 import ./growth { max_suites }
 import ./inquiry { Inquiry }
 import ./letters
 import ./listing { Block, Listing }
-import ./names { Businesses, DealId, SuiteId, Tenant }
+import ./names { SuiteId }
 import ./proposal { Proposal }
 import ./report { Alternative, Finding, Report, WaiverUse }
 
@@ -12,7 +13,7 @@ pub fn describe(proposal: Proposal, report: Report) -> Text {
   claim never panics
 
   var text = ""
-  deal = deal_text(proposal.deal, proposal.tenant, proposal.businesses)
+  deal = deal_text(proposal)
   space = suite_list(proposal.suites.keys())
   dates = "{proposal.term}, signing {proposal.signing}"
   add_line(edit text, "{report.verdict.name.upper_ascii()}: {deal}, {space}, {dates}")
@@ -39,7 +40,7 @@ pub fn describe_listing(inquiry: Inquiry, max_area: i128?, listing: Listing) -> 
   claim never panics
 
   var text = ""
-  deal = deal_text(inquiry.deal, inquiry.tenant, inquiry.businesses)
+  deal = deal_text(inquiry)
   least = inquiry.area.with_commas()
   size = if max_area is some(most) {
     "{least} to {most.text().with_commas()}"
@@ -62,8 +63,8 @@ pub fn describe_listing(inquiry: Inquiry, max_area: i128?, listing: Listing) -> 
   text
 }
 
-fn deal_text(deal: DealId, tenant: Tenant, businesses: Businesses) -> Text {
-  "deal {deal} for {tenant} ({businesses.map(name => Text(name)).join(", ")})"
+fn deal_text<S>(deal: Deal<S>) -> Text {
+  "deal {deal.deal} for {deal.tenant} ({deal.businesses.map(name => Text(name)).join(", ")})"
 }
 
 fn block_line(block: Block) -> Text {

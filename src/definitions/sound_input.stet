@@ -53,15 +53,16 @@ pub spec fn is_sound(records: Records) -> Bool {
     and every _, waiver in records.waivers { is_sound_waiver(records, waiver) }
 }
 
+spec fn is_sound_deal<S>(records: Records, deal: Deal<S>) -> Bool {
+  has_businesses(records, deal.businesses) and deal.signing <= deal.term.through
+}
+
 pub spec fn is_sound_proposal(records: Records, proposal: Proposal) -> Bool {
-  has_suites(records, proposal.suites)
-    and has_businesses(records, proposal.businesses)
-    and proposal.signing <= proposal.term.through
+  has_suites(records, proposal.suites) and is_sound_deal(records, proposal)
 }
 
 pub spec fn is_sound_inquiry(records: Records, inquiry: Inquiry, max_area: i128?) -> Bool {
   (if inquiry.suites is some(suites) { has_suites(records, suites) } else { true })
-    and has_businesses(records, inquiry.businesses)
-    and inquiry.signing <= inquiry.term.through
+    and is_sound_deal(records, inquiry)
     and (if max_area is some(most) { most >= inquiry.area } else { true })
 }

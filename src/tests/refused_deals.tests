@@ -63,6 +63,12 @@ test "an inquiry may leave out its suites, and a proposal may not" {
   expect Proposal.from_json(source) fails Invalid { place: "suites", .. }
 }
 
+test "of a proposal's missing fields, the first is the one that's named" {
+  source = `{"deal": "D-1", "tenant": "Dunn", "businesses": ["law"], "area": 1000}`
+  expect refusal(() => Proposal.from_json(source)) == "suites: is needed"
+  expect refusal(() => Inquiry.from_json(source)) == "term: is needed"
+}
+
 test "without --find, the suites are still required" with scenarios {
   with_inquiry(example_records(), 2000, () => {
     expect run_command("building deal") == refused_with("deal: suites: is needed")
