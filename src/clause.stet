@@ -1,10 +1,10 @@
 // The promises in current tenants' leases, and when and where each one applies.
 import json { Json }
 import time { Date }
+import ./deal { Deal }
 import ./layout { Layout }
 import ./lease { Lease }
 import ./names { Businesses, LeaseId, SuiteId, SuiteIds, Tenant }
-import ./proposal { Proposal }
 import ./term { Term }
 
 // What the landlord needs from a right's holder, or owes it, before signing with someone else.
@@ -49,25 +49,25 @@ pub fn Clause.term(self, lease: Lease) -> Term {
 
 // Says whether the clause has a say in this deal, wherever in the building the deal may be.
 // `staying` has the tenants with a lease that ends on or after the first day of the deal's term.
-pub fn Clause.binds(self, lease: Lease, proposal: Proposal, staying: Set<Tenant>) -> Bool {
+pub fn Clause.binds<S>(self, lease: Lease, deal: Deal<S>, staying: Set<Tenant>) -> Bool {
   // A promise to a tenant doesn't stand in that tenant's own way.
-  lease.tenant != proposal.tenant
-    and @is_about(proposal.businesses)
-    and @is_in_force_for(lease, proposal, staying)
+  lease.tenant != deal.tenant
+    and @is_about(deal.businesses)
+    and @is_in_force_for(lease, deal, staying)
 }
 
 // The records can't say whether a clause forbids signing or only moving in, so a right counts from
 // whichever of those comes first.
-fn Clause.is_in_force_for(self, lease: Lease, proposal: Proposal, staying: Set<Tenant>) -> Bool {
+fn Clause.is_in_force_for<S>(self, lease: Lease, deal: Deal<S>, staying: Set<Tenant>) -> Bool {
   term = @term(lease)
-  move_in = proposal.term.from
+  move_in = deal.term.from
 
   // Space that an option adds before the term is given back if its holder has left by then.
   if @right == :expansion and term.through < move_in and not staying.has(lease.tenant) {
     return false
   }
 
-  term.overlaps(Term { ..proposal.term, from: min(proposal.signing, move_in) })
+  term.overlaps(Term { ..deal.term, from: min(deal.signing, move_in) })
 }
 
 fn Clause.is_about(self, businesses: Businesses) -> Bool {

@@ -3,13 +3,12 @@ part proofs/growth
 
 import ./building { Records }
 import ./definitions {
-  are_adjoining, deal_of, hangs_together, is_block, is_bridged, is_in_order, is_within, qualifies,
-  rank, splits, total_area,
+  are_adjoining, hangs_together, is_block, is_bridged, is_in_order, is_within, qualifies, rank,
+  splits, total_area,
 }
 import ./inquiry { Inquiry }
 import ./proofs/lemmas
 import ./names { SuiteId }
-import ./proposal { Proposal }
 import ./vacancy {
   Vacancies, are_the_neighbors, growing_saves_nothing, has_split_package, has_whole_packages,
   is_survey,
@@ -22,12 +21,11 @@ pub type Blocks = Set<List<SuiteId>>
 
 // Returns every block that qualifies, along with some that are too small, too large or padded.
 pub fn grow(records: Records, inquiry: Inquiry, max_area: i128?, vacancies: Vacancies) -> Blocks {
-  spec deal = deal_of(inquiry)
-  proved require is_survey(vacancies, records, deal)
+  proved require is_survey(vacancies, records, inquiry)
   claim never panics
   claim are_vacant_blocks(result, records, vacancies)
   claim every block: List<SuiteId> {
-    if qualifies(records, deal, max_area, block) { result.has(block) }
+    if qualifies(records, inquiry, max_area, block) { result.has(block) }
   }
 
   var blocks = Set<List<SuiteId>>()
@@ -41,7 +39,7 @@ pub fn grow(records: Records, inquiry: Inquiry, max_area: i128?, vacancies: Vaca
   for size in 1..max_suites {
     invariant are_vacant_blocks(blocks, records, vacancies)
     invariant every suite, _ in vacancies { blocks.has([suite]) }
-    invariant is_grown_below(size, blocks, records, deal, max_area, vacancies)
+    invariant is_grown_below(size, blocks, records, inquiry, max_area, vacancies)
 
     spec before = blocks
     parents = blocks.keys().filter(block => block.size == size)
@@ -49,7 +47,7 @@ pub fn grow(records: Records, inquiry: Inquiry, max_area: i128?, vacancies: Vaca
       invariant are_vacant_blocks(blocks, records, vacancies)
       invariant only_adds(before, blocks, size + 1)
       invariant every block in parents[..done] {
-        if could_grow(block, records, deal, max_area, vacancies) {
+        if could_grow(block, records, inquiry, max_area, vacancies) {
           has_children(blocks, block, records, vacancies)
         }
       }
@@ -65,9 +63,9 @@ pub fn grow(records: Records, inquiry: Inquiry, max_area: i128?, vacancies: Vaca
   }
 
   prove every block: List<SuiteId> {
-    if qualifies(records, deal, max_area, block) { blocks.has(block) }
+    if qualifies(records, inquiry, max_area, block) { blocks.has(block) }
   } by {
-    is_reached(blocks, records, deal, max_area, vacancies, block)
+    is_reached(blocks, records, inquiry, max_area, vacancies, block)
   }
 
   blocks
@@ -84,7 +82,7 @@ fn is_worth_growing(
 ) -> Bool {
   proved require is_vacant_block(block, records, vacancies)
   claim never panics
-  claim result == could_grow(block, records, deal_of(inquiry), max_area, vacancies)
+  claim result == could_grow(block, records, inquiry, max_area, vacancies)
 
   area = area_of(records, block)
   is_at_most(area, max_area) and (area < inquiry.area or has_split_package(vacancies, block))

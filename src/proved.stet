@@ -239,13 +239,12 @@ pub fn a_listed_block_holds_up(
   if suites.keys() != block.suites { return true }
   moved = inquiry.moved_to(suites)
   spec records = building.records
-  spec deal = definitions.deal_of(inquiry)
-  proof same_verdict(records, moved, deal, block.suites)
+  proof same_verdict(records, inquiry, moved, block.suites)
   report = check(building, moved) catch _ { return false }
   proof same_findings(
-    report.consents_needed, block.consents_needed, records, moved, :consent, id, suite,
+    report.consents_needed, block.consents_needed, records, inquiry, moved, :consent, id, suite,
   )
-  proof same_findings(report.offers, block.offers, records, moved, :offer, id, suite)
+  proof same_findings(report.offers, block.offers, records, inquiry, moved, :offer, id, suite)
   report.verdict == block.verdict
     and report.verdict != :blocked
     and names(report.consents_needed, id, suite) == names(block.consents_needed, id, suite)
@@ -263,9 +262,8 @@ pub fn no_space_is_missed(building: Building, inquiry: Inquiry, suites: SuiteIds
   if chosen.size > 6 or not each_adjoins_an_earlier_one(records, chosen) { return true }
   moved = inquiry.moved_to(suites)
   if check(building, moved).verdict == :blocked { return true }
-  spec deal = definitions.deal_of(inquiry)
-  proof same_verdict(records, moved, deal, chosen)
-  proof chain_has_a_qualifying_part(records, deal, chosen)
+  proof same_verdict(records, inquiry, moved, chosen)
+  proof chain_has_a_qualifying_part(records, inquiry, chosen)
   find(building, inquiry).blocks.any(block => block.suites.all(suite => chosen.has(suite)))
 }
 

@@ -1,6 +1,7 @@
 // Tests a proposed lease against a building's records. This is the library's entry point.
 import ./building { Building, Records }
 import ./clause { Clause, Need }
+import ./deal { Deal }
 import ./definitions {
   applies, are_staying, are_the_alternatives, are_the_occupants, are_the_outdated_waivers,
   are_the_waivers_used, frees, has_suites, is_accurate, is_blocked, is_broken, is_by_seniority,
@@ -41,14 +42,17 @@ pub fn check(building: Building, proposal: Proposal) -> Report fails Invalid {
 
   claim if succeeds { are_the_occupants(result.occupied, on_file, proposal) }
   claim if succeeds {
-    lists_exactly(result.waivers_needed, on_file, proposal, :waiver)
+    lists_exactly(result.waivers_needed, on_file, proposal, wanted, :waiver)
   }
 
   claim if succeeds {
-    lists_exactly(result.consents_needed, on_file, proposal, :consent)
+    lists_exactly(result.consents_needed, on_file, proposal, wanted, :consent)
   }
 
-  claim if succeeds { lists_exactly(result.offers, on_file, proposal, :offer) }
+  claim if succeeds {
+    lists_exactly(result.offers, on_file, proposal, wanted, :offer)
+  }
+
   claim if succeeds { is_by_seniority(result.offers) }
   claim if succeeds { are_the_waivers_used(result.waivers_used, on_file, proposal) }
   claim if succeeds {
@@ -107,38 +111,39 @@ pub fn find_staying(records: Records, term: Term) -> Set<Tenant> {
 }
 
 // Says whether the clause applies to this deal in this suite, before any waiver is counted.
-fn reaches(
+fn reaches<S>(
   records: Records,
-  proposal: Proposal,
+  deal: Deal<S>,
   staying: Set<Tenant>,
   clause: Clause,
   suite: SuiteId,
 ) -> Bool {
-  claim if are_staying(staying, records, proposal.term) {
-    result == applies(records, proposal, clause, suite)
+  claim if are_staying(staying, records, deal.term) {
+    result == applies(records, deal, clause, suite)
   }
 
   lease = records.leases[clause.lease]
-  clause.binds(lease, proposal, staying) and clause.covers(lease, records.suites, suite)
+  clause.binds(lease, deal, staying) and clause.covers(lease, records.suites, suite)
 }
 
-pub fn is_in_the_way(
+// Says whether the deal would break the clause if it had just this suite.
+pub fn is_in_the_way<S>(
   records: Records,
-  proposal: Proposal,
+  deal: Deal<S>,
   staying: Set<Tenant>,
   id: ClauseId,
   clause: Clause,
   suite: SuiteId,
 ) -> Bool {
-  claim if are_staying(staying, records, proposal.term) {
-    result == would_break(records, proposal, proposal.suites.keys(), id, clause, suite)
+  claim if are_staying(staying, records, deal.term) {
+    result == would_break(records, deal, [suite], id, clause, suite)
   }
 
-  reaches(records, proposal, staying, clause, suite)
+  reaches(records, deal, staying, clause, suite)
     and not records.waivers.any(
       (_, waiver) => waiver.clause == id
         and waiver.suites.has(suite)
-        and waiver.counts_for(proposal, clause, records.leases[clause.lease])
+        and waiver.counts_for(deal, Set.of([suite]), clause, records.leases[clause.lease])
     )
 }
 
@@ -161,7 +166,8 @@ fn without_waived(
 
   lease = records.leases[clause.lease]
   waivers = records.waivers.filter(
-    (_, waiver) => waiver.clause == id and waiver.counts_for(proposal, clause, lease)
+    (_, waiver) => waiver.clause == id
+      and waiver.counts_for(proposal, proposal.suites, clause, lease)
   )
   prove every suite: SuiteId {
     (any _, waiver in waivers { waiver.suites.has(suite) })
@@ -183,9 +189,9 @@ fn examine(
   proved require is_sound(records), has_suites(records, proposal.suites)
   proved require are_staying(staying, records, proposal.term)
   claim never panics
-  claim (result is not none) == is_broken(records, proposal, id, clause)
+  claim (result is not none) == is_broken(records, proposal, proposal.suites.keys(), id, clause)
   claim if result is some(finding) {
-    finding.clause == id and is_accurate(records, proposal, finding)
+    finding.clause == id and is_accurate(records, proposal, proposal.suites.keys(), finding)
   }
 
   prove is_sound_clause(records, clause)
@@ -224,7 +230,7 @@ pub fn finding_of(records: Records, id: ClauseId, take suites: List<SuiteId>) ->
 fn find_clauses(records: Records, proposal: Proposal, need: Need) -> List<Finding> {
   proved require is_sound(records), has_suites(records, proposal.suites)
   claim never panics
-  claim lists_exactly(result, records, proposal, need)
+  claim lists_exactly(result, records, proposal, proposal.suites.keys(), need)
   claim result.is_empty() == not is_needed(records, proposal, proposal.suites.keys(), need)
 
   staying = find_staying(records, proposal.term)
@@ -243,7 +249,7 @@ fn find_clauses(records: Records, proposal: Proposal, need: Need) -> List<Findin
 fn find_offers(records: Records, proposal: Proposal) -> List<Finding> {
   proved require is_sound(records), has_suites(records, proposal.suites)
   claim never panics
-  claim lists_exactly(result, records, proposal, :offer)
+  claim lists_exactly(result, records, proposal, proposal.suites.keys(), :offer)
   claim result.is_empty() == not is_needed(records, proposal, proposal.suites.keys(), :offer)
   claim is_by_seniority(result)
 
@@ -306,7 +312,7 @@ fn find_use(
   clause = records.clauses[waiver.clause]
   prove is_sound_clause(records, clause)
   lease = records.leases[clause.lease]
-  if not waiver.counts_for(proposal, clause, lease) { return none }
+  if not waiver.counts_for(proposal, proposal.suites, clause, lease) { return none }
   prove every suite in proposal.suites.keys() { records.suites.has(suite) }
   suites = proposal.suites.keys().filter(
     suite => waiver.suites.has(suite) and reaches(records, proposal, staying, clause, suite)
@@ -374,18 +380,9 @@ fn would_pass(records: Records, proposal: Proposal, staying: Set<Tenant>, suite:
     result == is_clear(records, proposal, [suite])
   }
 
-  moved = Proposal { ..proposal, suites: Set.of([suite]) }
-
-  // The definitions can't build a Set, so they take the moved deal's suites as a list.
-  prove moved.suites.keys() == [suite]
-  prove every id, clause in records.clauses {
-    would_break(records, moved, moved.suites.keys(), id, clause, suite)
-      == would_break(records, proposal, [suite], id, clause, suite)
-  }
-
-  records.suites[suite].area >= moved.area
-    and not records.leases.any((_, lease) => lease.occupies(suite, moved.term))
+  records.suites[suite].area >= proposal.area
+    and not records.leases.any((_, lease) => lease.occupies(suite, proposal.term))
     and not records.clauses.any(
-      (id, clause) => is_in_the_way(records, moved, staying, id, clause, suite)
+      (id, clause) => is_in_the_way(records, proposal, staying, id, clause, suite)
     )
 }

@@ -4,7 +4,7 @@ part proofs/room
 
 import ./building { Records }
 import ./definitions {
-  deal_of, is_available, is_block, is_blocked, is_taken_by, is_vacant, is_within, total_area,
+  is_available, is_block, is_blocked, is_taken_by, is_vacant, is_within, total_area,
 }
 import ./growth { area_of, max_suites }
 import ./inquiry { Inquiry }
@@ -13,17 +13,17 @@ import ./names { SuiteId }
 
 // Returns the suites that nobody has during the term. Some right may still bar the deal there.
 pub fn find_unleased(records: Records, inquiry: Inquiry) -> List<SuiteId> {
-  spec deal = deal_of(inquiry)
   claim never panics
   claim every suite: SuiteId {
-    result.has(suite) == (records.suites.has(suite) and is_vacant(records, deal, suite))
+    result.has(suite) == (records.suites.has(suite) and is_vacant(records, inquiry, suite))
   }
 
   var leased = Set<SuiteId>()
   for _, lease in records.leases {
     invariant every suite: SuiteId {
-      leased.has(suite)
-        == any id, other in records.leases { not _rest.has(id) and is_taken_by(other, deal, suite) }
+      leased.has(suite) == any id, other in records.leases {
+        not _rest.has(id) and is_taken_by(other, inquiry, suite)
+      }
     }
 
     if lease.term.overlaps(inquiry.term) { leased.add_all(lease.suites) }
@@ -35,25 +35,24 @@ pub fn find_unleased(records: Records, inquiry: Inquiry) -> List<SuiteId> {
 // Says whether even the six largest of these suites have too little area together. They have to
 // include every suite that the deal could have.
 pub fn is_too_small(records: Records, inquiry: Inquiry, suites: [SuiteId]) -> Bool {
-  spec deal = deal_of(inquiry)
   proved require every suite in suites { records.suites.has(suite) }
   proved require every suite: SuiteId {
-    if is_available(records, deal, suite) { suites.has(suite) }
+    if is_available(records, inquiry, suite) { suites.has(suite) }
   }
 
   claim never panics
   claim every block: List<SuiteId> {
-    if result and is_block(records, block) { is_blocked(records, deal, block) }
+    if result and is_block(records, block) { is_blocked(records, inquiry, block) }
   }
 
   ranked = suites.sorted_by(suite => -records.suites[suite].area)
   largest = ranked.first_items(max_suites)
   prove every block: List<SuiteId> {
-    if is_block(records, block) and not is_blocked(records, deal, block) {
+    if is_block(records, block) and not is_blocked(records, inquiry, block) {
       total_area(records, block) <= total_area(records, largest)
     }
   } by {
-    lemmas.blocked_suite_by_suite(records, deal, block)
+    lemmas.blocked_suite_by_suite(records, inquiry, block)
     the_first_are_largest(records, ranked, max_suites, block)
   }
 

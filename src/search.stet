@@ -4,10 +4,10 @@ part proofs/search
 import ./building { Building, Records }
 import ./clause { Need }
 import ./definitions {
-  are_the_blocks, breaks_at, comes_before, deal_of, end_day, grant_day, is_accurate, is_best_first,
-  is_blocked, is_broken, is_clear, is_in_order, is_judged_truly, is_same_deal, is_sound,
-  is_sound_clause, is_sound_inquiry, is_step, is_within, lists_exactly, need_of, qualifies, rank,
-  shows_padding, start_day, step_count, total_area, would_break, would_do,
+  are_the_blocks, breaks_at, comes_before, end_day, grant_day, is_accurate, is_best_first,
+  is_blocked, is_broken, is_clear, is_in_order, is_judged_truly, is_sound, is_sound_clause,
+  is_sound_inquiry, is_step, is_within, lists_exactly, need_of, qualifies, rank, shows_padding,
+  start_day, step_count, total_area, would_break, would_do,
 }
 import ./growth { area_of, grow, is_at_most, position_of }
 import ./input { Invalid }
@@ -15,7 +15,6 @@ import ./inquiry { Inquiry }
 import ./proofs/lemmas
 import ./listing { Block, Listing, TotalArea }
 import ./names { SuiteId }
-import ./proposal { Proposal }
 import ./report { Finding }
 import ./rights { finding_of }
 import ./room { find_unleased, is_too_small }
@@ -26,19 +25,19 @@ import ./vacancy {
 // Fails for the same mistakes as `rights.check`, or if `max_area` is less than the inquiry's area.
 pub fn find(building: Building, inquiry: Inquiry, max_area: i128? = none) -> Listing fails Invalid {
   spec on_file = building.records
-  spec deal = deal_of(inquiry)
 
   claim never panics
   claim terminates
   claim succeeds == is_sound_inquiry(on_file, inquiry, max_area)
   claim if succeeds {
     every block in result.blocks {
-      would_do(on_file, deal, max_area, block.suites) and is_judged_truly(block, on_file, deal)
+      would_do(on_file, inquiry, max_area, block.suites)
+        and is_judged_truly(block, on_file, inquiry)
     }
   }
 
-  claim if succeeds { are_the_blocks(result.blocks, on_file, deal, max_area) }
-  claim if succeeds { is_best_first(result.blocks, on_file, deal) }
+  claim if succeeds { are_the_blocks(result.blocks, on_file, inquiry, max_area) }
+  claim if succeeds { is_best_first(result.blocks, on_file, inquiry) }
 
   building.verify(inquiry, inquiry.suites)
   if max_area is some(most) and most < inquiry.area {
@@ -59,10 +58,10 @@ pub fn find(building: Building, inquiry: Inquiry, max_area: i128? = none) -> Lis
   for done, entry in ranked {
     invariant blocks.size == done
     invariant every at, block in blocks {
-      block.suites == ranked[at].suites and is_judged_truly(block, records, deal)
+      block.suites == ranked[at].suites and is_judged_truly(block, records, inquiry)
     }
 
-    prove would_do(records, deal, max_area, entry.suites)
+    prove would_do(records, inquiry, max_area, entry.suites)
     blocks.push(judge(records, inquiry, vacancies, entry.suites))
   }
 
@@ -80,27 +79,28 @@ fn find_candidates(
   max_area: i128?,
   vacancies: Vacancies,
 ) -> Candidates {
-  spec deal = deal_of(inquiry)
-  proved require is_survey(vacancies, records, deal)
+  proved require is_survey(vacancies, records, inquiry)
   claim never panics
-  claim are_the_candidates(result, records, deal, max_area)
+  claim are_the_candidates(result, records, inquiry, max_area)
 
   var candidates = Map<List<SuiteId>, Int>()
   blocks = grow(records, inquiry, max_area, vacancies)
   for block in blocks {
     invariant every suites, steps in candidates {
-      would_do(records, deal, max_area, suites) and steps == step_count(records, deal, suites)
+      would_do(records, inquiry, max_area, suites) and steps == step_count(records, inquiry, suites)
     }
 
     invariant every suites in blocks {
-      if would_do(records, deal, max_area, suites) { _rest.has(suites) or candidates.has(suites) }
+      if would_do(records, inquiry, max_area, suites) {
+        _rest.has(suites) or candidates.has(suites)
+      }
     }
 
-    proof lemmas.blocked_suite_by_suite(records, deal, block)
+    proof lemmas.blocked_suite_by_suite(records, inquiry, block)
     area = area_of(records, block)
     if area < inquiry.area or not is_at_most(area, max_area) { continue }
     steps = steps_owed(vacancies, block)
-    proof steps_are_exact(steps, vacancies, records, deal, block)
+    proof steps_are_exact(steps, vacancies, records, inquiry, block)
     candidates[block] = steps.size
   }
 
@@ -190,12 +190,11 @@ fn shortlist(
   max_area: i128?,
   candidates: Candidates,
 ) -> List<Ranked> {
-  spec deal = deal_of(inquiry)
-  proved require are_the_candidates(candidates, records, deal, max_area)
+  proved require are_the_candidates(candidates, records, inquiry, max_area)
   claim never panics
-  claim every entry in result { qualifies(records, deal, max_area, entry.suites) }
+  claim every entry in result { qualifies(records, inquiry, max_area, entry.suites) }
   claim every suites, _ in candidates {
-    if qualifies(records, deal, max_area, suites) {
+    if qualifies(records, inquiry, max_area, suites) {
       any entry in result { entry.suites == suites }
     }
   }
@@ -203,17 +202,17 @@ fn shortlist(
   claim result.all_distinct(entry => entry.suites)
   claim every i in 0..result.size {
     every j in 0..i {
-      comes_before(records, deal, result[j].suites, result[i].suites)
+      comes_before(records, inquiry, result[j].suites, result[i].suites)
     }
   }
 
   var ranked = List<Ranked>()
   for suites, steps in candidates {
     invariant every entry in ranked {
-      not _rest.has(entry.suites) and has_true_key(entry, records, deal)
+      not _rest.has(entry.suites) and has_true_key(entry, records, inquiry)
     }
 
-    proof padding_is_found(candidates, records, deal, max_area, suites)
+    proof padding_is_found(candidates, records, inquiry, max_area, suites)
     if is_padded(records, candidates, inquiry.area, suites, steps) { continue }
     positions = suites.map(suite => position_of(records, suite))
     ranked.push(Ranked { key: (steps, area_of(records, suites), suites.size, positions), suites })
@@ -221,7 +220,7 @@ fn shortlist(
 
   proof keys_can_be_sorted(ranked)
   ranked.sort_with((one, other) => one.key < other.key)
-  prove every entry in ranked { has_true_key(entry, records, deal) }
+  prove every entry in ranked { has_true_key(entry, records, inquiry) }
   prove every i in 0..ranked.size {
     every j in 0..i { ranked[j].suites != ranked[i].suites }
   }
@@ -232,10 +231,10 @@ fn shortlist(
 
   prove every i in 0..ranked.size {
     every j in 0..i {
-      comes_before(records, deal, ranked[j].suites, ranked[i].suites)
+      comes_before(records, inquiry, ranked[j].suites, ranked[i].suites)
     }
   } by {
-    keys_give_the_order(ranked[j], ranked[i], records, deal)
+    keys_give_the_order(ranked[j], ranked[i], records, inquiry)
   }
 
   ranked
@@ -243,46 +242,37 @@ fn shortlist(
 
 // Reports what a check would find in these suites. Only the claims need the inquiry.
 fn judge(records: Records, inquiry: Inquiry, vacancies: Vacancies, suites: [SuiteId]) -> Block {
-  spec deal = deal_of(inquiry)
-  proved require is_sound(records), is_survey(vacancies, records, deal)
+  proved require is_sound(records), is_survey(vacancies, records, inquiry)
   proved require every suite in suites { records.suites.has(suite) }
-  proved require not is_blocked(records, deal, suites)
+  proved require not is_blocked(records, inquiry, suites)
   claim never panics
-  claim result.suites == suites and is_judged_truly(result, records, deal)
+  claim result.suites == suites and is_judged_truly(result, records, inquiry)
 
-  proof lemmas.blocked_suite_by_suite(records, deal, suites)
+  proof lemmas.blocked_suite_by_suite(records, inquiry, suites)
   owed = clauses_owed(vacancies, suites)
   prove every at: Int {
     every suite in suites {
-      is_noted(owed, at, suite) == breaks_at(records, deal, suites, at, suite)
+      is_noted(owed, at, suite) == breaks_at(records, inquiry, suites, at, suite)
     }
   } by {
-    survey_is_exact(vacancies, records, deal, suites, at, suite)
+    survey_is_exact(vacancies, records, inquiry, suites, at, suite)
   }
 
-  prove is_all_owed(owed, records, deal, suites)
+  prove is_all_owed(owed, records, inquiry, suites)
   prove every at, held in owed {
-    breaks_at(records, deal, suites, at, held[0]) and suites.has(held[0])
+    breaks_at(records, inquiry, suites, at, held[0]) and suites.has(held[0])
   }
 
-  proof clear_if_nothing_is_owed(owed, records, deal, suites)
-  proof each_step_has_a_finding(owed, records, deal, suites)
+  proof clear_if_nothing_is_owed(owed, records, inquiry, suites)
+  proof each_step_has_a_finding(owed, records, inquiry, suites)
   var floors = suites.map(suite => records.suites[suite].floor).sorted()
   floors.dedup()
   consents_needed = findings(records, owed, :consent)
   var offers = findings(records, owed, :offer)
   offers.sort_by(offer => offer.granted)
   prove are_findings_of(offers, records, owed, :offer)
-  prove every moved: Proposal {
-    if is_same_deal(moved, deal) and moved.suites.keys() == suites {
-      lists_exactly(consents_needed, records, moved, :consent)
-        and lists_exactly(offers, records, moved, :offer)
-    }
-  } by {
-    findings_are_exact(consents_needed, records, owed, deal, moved, :consent)
-    findings_are_exact(offers, records, owed, deal, moved, :offer)
-  }
-
+  proof findings_are_exact(consents_needed, records, owed, inquiry, suites, :consent)
+  proof findings_are_exact(offers, records, owed, inquiry, suites, :offer)
   Block {
     suites,
     floors,

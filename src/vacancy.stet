@@ -4,13 +4,12 @@ part proofs/vacancy
 
 import ./building { Records }
 import ./definitions {
-  are_adjoining, are_staying, breaks_at, deal_of, is_available, is_same_deal, is_sound, is_within,
-  names_the_deal, names_the_right, need_of, step_count,
+  are_adjoining, are_staying, breaks_at, is_available, is_sound, is_within, names_the_deal,
+  names_the_right, need_of, step_count,
 }
 import ./inquiry { Inquiry }
 import ./proofs/lemmas
 import ./names { ClauseId, SuiteId, SuiteIds, Tenant }
-import ./proposal { Proposal }
 import ./rights { find_staying, is_in_the_way }
 import ./waiver { Waiver }
 
@@ -32,7 +31,7 @@ pub type Vacancies = Map<SuiteId, Vacancy>
 pub fn survey(records: Records, inquiry: Inquiry) -> Vacancies {
   proved require is_sound(records)
   claim never panics
-  claim is_survey(result, records, deal_of(inquiry))
+  claim is_survey(result, records, inquiry)
 
   staying = find_staying(records, inquiry.term)
   var vacancies = Map<SuiteId, Vacancy>()
@@ -53,30 +52,25 @@ fn find_vacancy(
 ) -> Vacancy? {
   proved require is_sound(records), records.suites.has(suite)
   proved require are_staying(staying, records, inquiry.term)
-  spec deal = deal_of(inquiry)
   claim never panics
-  claim (result is not none) == is_available(records, deal, suite)
-  claim if result is some(vacancy) { describes(vacancy, records, deal, suite) }
+  claim (result is not none) == is_available(records, inquiry, suite)
+  claim if result is some(vacancy) { describes(vacancy, records, inquiry, suite) }
 
-  alone = inquiry.moved_to(Set.of([suite]))
-  prove alone.suites.keys() == [suite]
-  prove is_same_deal(alone, deal)
-  proof lemmas.own_suites_are_ignored(records, alone, deal, [suite])
-  if records.leases.any((_, lease) => lease.occupies(suite, alone.term)) { return none }
+  if records.leases.any((_, lease) => lease.occupies(suite, inquiry.term)) { return none }
   var asks = List<Ask>()
   for position in 0..records.clauses.size {
-    invariant every ask in asks { is_true_ask(ask, records, deal, suite) }
+    invariant every ask in asks { is_true_ask(ask, records, inquiry, suite) }
     invariant every at in 0..position {
-      if breaks_at(records, deal, [suite], at, suite) {
+      if breaks_at(records, inquiry, [suite], at, suite) {
         need_of(records.clauses.value_at(at)) != :waiver and any ask in asks { ask.clause == at }
       }
     }
 
     id = records.clauses.key_at(position)
     clause = records.clauses.value_at(position)
-    if not is_in_the_way(records, alone, staying, id, clause, suite) { continue }
+    if not is_in_the_way(records, inquiry, staying, id, clause, suite) { continue }
     if clause.right.need == :waiver { return none }
-    asks.push(Ask { clause: position, packages: find_packages(records, alone, id, suite) })
+    asks.push(Ask { clause: position, packages: find_packages(records, inquiry, id, suite) })
   }
 
   Vacancy { neighbors: find_neighbors(records, suite), asks }
@@ -85,11 +79,11 @@ fn find_vacancy(
 // As the clause is in the way of the suite alone, each of these is an offer of several suites.
 fn find_packages(
   records: Records,
-  alone: Proposal,
+  inquiry: Inquiry,
   id: ClauseId,
   suite: SuiteId,
 ) -> List<SuiteIds> {
-  claim are_the_packages(result, records, alone, id, suite)
+  claim are_the_packages(result, records, inquiry, id, suite)
 
   clause = records.clauses[id]
   lease = records.leases[clause.lease]
@@ -97,7 +91,7 @@ fn find_packages(
     .filter(
       (_, waiver) => waiver.clause == id
         and waiver.suites.has(suite)
-        and waiver.is_for(alone, clause, lease)
+        and waiver.is_for(inquiry, clause, lease)
     )
     .map((_, waiver) => waiver.suites)
 }

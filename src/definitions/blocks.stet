@@ -1,37 +1,17 @@
 // Which blocks a search has to list, and in what order.
 part of definitions
 
-const no_suite_yet: SuiteIds = Set.of(["?"])
-
-// This is for the definitions that are given a list of suites, and so ignore the proposal's own.
-pub spec fn deal_of(inquiry: Inquiry) -> Proposal {
-  Proposal {
-    deal: inquiry.deal,
-    tenant: inquiry.tenant,
-    businesses: inquiry.businesses,
-    area: inquiry.area,
-    suites: no_suite_yet,
-    term: inquiry.term,
-    signing: inquiry.signing,
-  }
-}
-
-// The two differ in nothing but their suites.
-pub spec fn is_same_deal(one: Proposal, other: Proposal) -> Bool {
-  identical(one, Proposal { ..other, suites: one.suites })
-}
-
 // The suite is vacant, and no right would block the deal there.
-pub spec fn is_available(records: Records, deal: Proposal, suite: SuiteId) -> Bool {
+pub spec fn is_available(records: Records, inquiry: Inquiry, suite: SuiteId) -> Bool {
   records.suites.has(suite)
-    and is_vacant(records, deal, suite)
-    and not is_needed(records, deal, [suite], :waiver)
+    and is_vacant(records, inquiry, suite)
+    and not is_needed(records, inquiry, [suite], :waiver)
 }
 
 // Signing the deal for `suites` would break the clause at this position in the records.
 pub spec fn breaks_at(
   records: Records,
-  deal: Proposal,
+  inquiry: Inquiry,
   suites: [SuiteId],
   at: Int,
   suite: SuiteId,
@@ -39,7 +19,7 @@ pub spec fn breaks_at(
   0 <= at < records.clauses.size
     and would_break(
       records,
-      deal,
+      inquiry,
       suites,
       records.clauses.key_at(at),
       records.clauses.value_at(at),
@@ -47,19 +27,15 @@ pub spec fn breaks_at(
     )
 }
 
-// The block says what a check would, of any proposal that's this deal in the block's suites.
-pub spec fn is_judged_truly(block: Block, records: Records, deal: Proposal) -> Bool {
+// The block says what a check would of this deal in the block's suites.
+pub spec fn is_judged_truly(block: Block, records: Records, inquiry: Inquiry) -> Bool {
   block.area.square_feet == total_area(records, block.suites)
     and block.verdict != :blocked
-    and (block.verdict == :clear) == is_clear(records, deal, block.suites)
-    and block.consents_needed.size + block.offers.size == step_count(records, deal, block.suites)
+    and (block.verdict == :clear) == is_clear(records, inquiry, block.suites)
+    and block.consents_needed.size + block.offers.size == step_count(records, inquiry, block.suites)
     and is_by_seniority(block.offers)
-    and every moved: Proposal {
-      if is_same_deal(moved, deal) and moved.suites.keys() == block.suites {
-        lists_exactly(block.consents_needed, records, moved, :consent)
-          and lists_exactly(block.offers, records, moved, :offer)
-      }
-    }
+    and lists_exactly(block.consents_needed, records, inquiry, block.suites, :consent)
+    and lists_exactly(block.offers, records, inquiry, block.suites, :offer)
 }
 
 // However the suites are split in two, a suite on one side adjoins a suite on the other. So each
@@ -98,22 +74,27 @@ pub spec fn is_block(records: Records, suites: [SuiteId]) -> Bool {
 }
 
 // The deal could go in this block, padded or not.
-pub spec fn would_do(records: Records, deal: Proposal, max_area: i128?, suites: [SuiteId]) -> Bool {
+pub spec fn would_do(
+  records: Records,
+  inquiry: Inquiry,
+  max_area: i128?,
+  suites: [SuiteId],
+) -> Bool {
   is_block(records, suites)
-    and not is_blocked(records, deal, suites)
+    and not is_blocked(records, inquiry, suites)
     and (if max_area is some(most) { total_area(records, suites) <= most } else { true })
 }
 
 // The clause at this position would be listed by a check of the deal in these suites.
-pub spec fn is_step(records: Records, deal: Proposal, suites: [SuiteId], at: Int) -> Bool {
-  any suite in suites { breaks_at(records, deal, suites, at, suite) }
+pub spec fn is_step(records: Records, inquiry: Inquiry, suites: [SuiteId], at: Int) -> Bool {
+  any suite in suites { breaks_at(records, inquiry, suites, at, suite) }
 }
 
 // If the deal isn't blocked, each clause that it would break needs a consent or an offer.
-pub spec fn step_count(records: Records, deal: Proposal, suites: [SuiteId]) -> Int {
+pub spec fn step_count(records: Records, inquiry: Inquiry, suites: [SuiteId]) -> Int {
   opaque
 
-  range_list(0, records.clauses.size).count(at => is_step(records, deal, suites, at))
+  range_list(0, records.clauses.size).count(at => is_step(records, inquiry, suites, at))
 }
 
 pub spec fn is_within(part: [SuiteId], whole: [SuiteId]) -> Bool {
@@ -123,39 +104,39 @@ pub spec fn is_within(part: [SuiteId], whole: [SuiteId]) -> Bool {
 // The part is a smaller block that's also large enough, and has no more steps.
 pub spec fn shows_padding(
   records: Records,
-  deal: Proposal,
+  inquiry: Inquiry,
   part: [SuiteId],
   suites: [SuiteId],
 ) -> Bool {
   is_block(records, part)
     and is_within(part, suites)
     and part.size < suites.size
-    and total_area(records, part) >= deal.area
-    and step_count(records, deal, part) <= step_count(records, deal, suites)
+    and total_area(records, part) >= inquiry.area
+    and step_count(records, inquiry, part) <= step_count(records, inquiry, suites)
 }
 
 pub spec fn qualifies(
   records: Records,
-  deal: Proposal,
+  inquiry: Inquiry,
   max_area: i128?,
   suites: [SuiteId],
 ) -> Bool {
   opaque
 
-  would_do(records, deal, max_area, suites)
-    and every part: List<SuiteId> { not shows_padding(records, deal, part, suites) }
+  would_do(records, inquiry, max_area, suites)
+    and every part: List<SuiteId> { not shows_padding(records, inquiry, part, suites) }
 }
 
 // These are all the blocks that qualify, once each, and no others.
 pub spec fn are_the_blocks(
   blocks: [Block],
   records: Records,
-  deal: Proposal,
+  inquiry: Inquiry,
   max_area: i128?,
 ) -> Bool {
-  (every block in blocks { qualifies(records, deal, max_area, block.suites) })
+  (every block in blocks { qualifies(records, inquiry, max_area, block.suites) })
     and (every suites: List<SuiteId> {
-      if qualifies(records, deal, max_area, suites) {
+      if qualifies(records, inquiry, max_area, suites) {
         any block in blocks { block.suites == suites }
       }
     })
@@ -164,14 +145,14 @@ pub spec fn are_the_blocks(
 
 pub spec fn comes_before(
   records: Records,
-  deal: Proposal,
+  inquiry: Inquiry,
   one: [SuiteId],
   other: [SuiteId],
 ) -> Bool {
   opaque
 
-  if step_count(records, deal, one) != step_count(records, deal, other) {
-    step_count(records, deal, one) < step_count(records, deal, other)
+  if step_count(records, inquiry, one) != step_count(records, inquiry, other) {
+    step_count(records, inquiry, one) < step_count(records, inquiry, other)
   } else if total_area(records, one) != total_area(records, other) {
     total_area(records, one) < total_area(records, other)
   } else if one.size != other.size {
@@ -184,10 +165,10 @@ pub spec fn comes_before(
   }
 }
 
-pub spec fn is_best_first(blocks: [Block], records: Records, deal: Proposal) -> Bool {
+pub spec fn is_best_first(blocks: [Block], records: Records, inquiry: Inquiry) -> Bool {
   every i in 0..blocks.size {
     every j in 0..i {
-      comes_before(records, deal, blocks[j].suites, blocks[i].suites)
+      comes_before(records, inquiry, blocks[j].suites, blocks[i].suites)
     }
   }
 }

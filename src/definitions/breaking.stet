@@ -25,23 +25,18 @@ pub spec fn need_of(clause: Clause) -> Need {
 
 // The right is in force on some day from the signing, or the term's first day if that's earlier,
 // through the term's last day.
-pub spec fn is_timely(records: Records, clause: Clause, lease: Lease, proposal: Proposal) -> Bool {
-  not is_spent_option(records, clause, lease, proposal) and any day: Date {
+pub spec fn is_timely<S>(records: Records, clause: Clause, lease: Lease, deal: Deal<S>) -> Bool {
+  not is_spent_option(records, clause, lease, deal) and any day: Date {
     is_in_force(clause, lease, day)
-      and (is_during(proposal.term, day) or proposal.signing <= day < proposal.term.from)
+      and (is_during(deal.term, day) or deal.signing <= day < deal.term.from)
   }
 }
 
 // This is an option that's over before the term, and whose holder isn't staying.
-spec fn is_spent_option(
-  records: Records,
-  clause: Clause,
-  lease: Lease,
-  proposal: Proposal,
-) -> Bool {
+spec fn is_spent_option<S>(records: Records, clause: Clause, lease: Lease, deal: Deal<S>) -> Bool {
   clause.right == :expansion
-    and end_day(clause, lease) < proposal.term.from
-    and not is_staying(records, lease.tenant, proposal.term)
+    and end_day(clause, lease) < deal.term.from
+    and not is_staying(records, lease.tenant, deal.term)
 }
 
 // Some lease in the tenant's name, of any suites, ends on or after the term's first day.
@@ -76,31 +71,31 @@ pub spec fn is_covered(records: Records, clause: Clause, lease: Lease, id: Suite
   }
 }
 
-spec fn is_about_the_business(clause: Clause, proposal: Proposal) -> Bool {
+spec fn is_about_the_business<S>(clause: Clause, deal: Deal<S>) -> Bool {
   if clause.businesses is some(named) {
-    any business in proposal.businesses { named.has(business) }
+    any business in deal.businesses { named.has(business) }
   } else {
     true
   }
 }
 
 // The clause has a say in this deal in this suite, whether or not it has been waived.
-pub spec fn applies(records: Records, proposal: Proposal, clause: Clause, suite: SuiteId) -> Bool {
+pub spec fn applies<S>(records: Records, deal: Deal<S>, clause: Clause, suite: SuiteId) -> Bool {
   opaque
 
   records.leases.get(clause.lease) is some(lease)
-    and lease.tenant != proposal.tenant
-    and is_about_the_business(clause, proposal)
-    and is_timely(records, clause, lease, proposal)
+    and lease.tenant != deal.tenant
+    and is_about_the_business(clause, deal)
+    and is_timely(records, clause, lease, deal)
     and is_covered(records, clause, lease, suite)
 }
 
 // The waiver names this very tenant and deal, with the deal's businesses and dates as they now are.
-pub spec fn names_the_deal(waiver: Waiver, proposal: Proposal) -> Bool {
-  waiver.tenant == proposal.tenant
-    and waiver.deal == proposal.deal
-    and waiver.businesses == proposal.businesses
-    and waiver.term == proposal.term
+pub spec fn names_the_deal<S>(waiver: Waiver, deal: Deal<S>) -> Bool {
+  waiver.tenant == deal.tenant
+    and waiver.deal == deal.deal
+    and waiver.businesses == deal.businesses
+    and waiver.term == deal.term
 }
 
 // The waiver names the clause's holder and its kind of right, as they now are.
@@ -115,9 +110,9 @@ pub spec fn turned_down_more(waiver: Waiver, clause: Clause, suites: [SuiteId]) 
 
 // Some waiver names this very clause, holder, right, tenant, suite and deal, and counts if the deal
 // is in `suites`.
-pub spec fn is_waived(
+pub spec fn is_waived<S>(
   records: Records,
-  proposal: Proposal,
+  deal: Deal<S>,
   suites: [SuiteId],
   id: ClauseId,
   clause: Clause,
@@ -126,7 +121,7 @@ pub spec fn is_waived(
   any _, waiver in records.waivers {
     waiver.clause == id
       and waiver.suites.has(suite)
-      and names_the_deal(waiver, proposal)
+      and names_the_deal(waiver, deal)
       and records.leases.get(clause.lease) is some(lease)
       and names_the_right(waiver, clause, lease)
       and not turned_down_more(waiver, clause, suites)
@@ -134,9 +129,9 @@ pub spec fn is_waived(
 }
 
 // Signing this deal for `suites`, with nothing more done, would break the clause in this suite.
-pub spec fn would_break(
+pub spec fn would_break<S>(
   records: Records,
-  proposal: Proposal,
+  deal: Deal<S>,
   suites: [SuiteId],
   id: ClauseId,
   clause: Clause,
@@ -144,8 +139,7 @@ pub spec fn would_break(
 ) -> Bool {
   opaque
 
-  applies(records, proposal, clause, suite)
-    and not is_waived(records, proposal, suites, id, clause, suite)
+  applies(records, deal, clause, suite) and not is_waived(records, deal, suites, id, clause, suite)
 }
 
 pub spec fn total_area(records: Records, suites: [SuiteId]) -> Int {
@@ -153,43 +147,41 @@ pub spec fn total_area(records: Records, suites: [SuiteId]) -> Int {
 }
 
 // The lease has this suite on some day of the proposed term.
-pub spec fn is_taken_by(lease: Lease, proposal: Proposal, suite: SuiteId) -> Bool {
+pub spec fn is_taken_by<S>(lease: Lease, deal: Deal<S>, suite: SuiteId) -> Bool {
   lease.suites.has(suite)
-    and any day: Date { is_during(lease.term, day) and is_during(proposal.term, day) }
+    and any day: Date { is_during(lease.term, day) and is_during(deal.term, day) }
 }
 
-pub spec fn is_vacant(records: Records, proposal: Proposal, suite: SuiteId) -> Bool {
-  every _, lease in records.leases { not is_taken_by(lease, proposal, suite) }
+pub spec fn is_vacant<S>(records: Records, deal: Deal<S>, suite: SuiteId) -> Bool {
+  every _, lease in records.leases { not is_taken_by(lease, deal, suite) }
 }
 
-pub spec fn breaks_nothing(
+pub spec fn breaks_nothing<S>(
   records: Records,
-  proposal: Proposal,
+  deal: Deal<S>,
   suites: [SuiteId],
   suite: SuiteId,
 ) -> Bool {
-  every id, clause in records.clauses {
-    not would_break(records, proposal, suites, id, clause, suite)
-  }
+  every id, clause in records.clauses { not would_break(records, deal, suites, id, clause, suite) }
 }
 
 // The deal could be signed in these suites as things stand.
-pub spec fn is_clear(records: Records, proposal: Proposal, suites: [SuiteId]) -> Bool {
-  total_area(records, suites) >= proposal.area and every suite in suites {
-    is_vacant(records, proposal, suite) and breaks_nothing(records, proposal, suites, suite)
+pub spec fn is_clear<S>(records: Records, deal: Deal<S>, suites: [SuiteId]) -> Bool {
+  total_area(records, suites) >= deal.area and every suite in suites {
+    is_vacant(records, deal, suite) and breaks_nothing(records, deal, suites, suite)
   }
 }
 
-pub spec fn is_needed(records: Records, proposal: Proposal, suites: [SuiteId], need: Need) -> Bool {
+pub spec fn is_needed<S>(records: Records, deal: Deal<S>, suites: [SuiteId], need: Need) -> Bool {
   any id, clause in records.clauses {
     need_of(clause) == need
-      and any suite in suites { would_break(records, proposal, suites, id, clause, suite) }
+      and any suite in suites { would_break(records, deal, suites, id, clause, suite) }
   }
 }
 
 // No consent or offer would be enough.
-pub spec fn is_blocked(records: Records, proposal: Proposal, suites: [SuiteId]) -> Bool {
-  total_area(records, suites) < proposal.area
-    or (any suite in suites { not is_vacant(records, proposal, suite) })
-    or is_needed(records, proposal, suites, :waiver)
+pub spec fn is_blocked<S>(records: Records, deal: Deal<S>, suites: [SuiteId]) -> Bool {
+  total_area(records, suites) < deal.area
+    or (any suite in suites { not is_vacant(records, deal, suite) })
+    or is_needed(records, deal, suites, :waiver)
 }

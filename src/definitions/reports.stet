@@ -1,8 +1,13 @@
 // What a report has to list.
 part of definitions
 
-// The finding is true of its clause, and names just the proposed suites that would break it.
-pub spec fn is_accurate(records: Records, proposal: Proposal, finding: Finding) -> Bool {
+// The finding is true of its clause, and names just those of the suites that would break it.
+pub spec fn is_accurate<S>(
+  records: Records,
+  deal: Deal<S>,
+  suites: [SuiteId],
+  finding: Finding,
+) -> Bool {
   records.clauses.get(finding.clause) is some(clause)
     and records.leases.get(clause.lease) is some(lease)
     and finding.holder == lease.tenant
@@ -13,31 +18,35 @@ pub spec fn is_accurate(records: Records, proposal: Proposal, finding: Finding) 
     and finding.suites.size > 0
     and every suite: SuiteId {
       finding.suites.has(suite)
-        == (proposal.suites.has(suite)
-          and would_break(records, proposal, proposal.suites.keys(), finding.clause, clause, suite))
+        == (suites.has(suite) and would_break(records, deal, suites, finding.clause, clause, suite))
     }
 }
 
-pub spec fn is_broken(records: Records, proposal: Proposal, id: ClauseId, clause: Clause) -> Bool {
-  any suite in proposal.suites {
-    would_break(records, proposal, proposal.suites.keys(), id, clause, suite)
-  }
+pub spec fn is_broken<S>(
+  records: Records,
+  deal: Deal<S>,
+  suites: [SuiteId],
+  id: ClauseId,
+  clause: Clause,
+) -> Bool {
+  any suite in suites { would_break(records, deal, suites, id, clause, suite) }
 }
 
 // The findings name each clause with this need that the deal would break, once, and no others.
-pub spec fn lists_exactly(
+pub spec fn lists_exactly<S>(
   findings: [Finding],
   records: Records,
-  proposal: Proposal,
+  deal: Deal<S>,
+  suites: [SuiteId],
   need: Need,
 ) -> Bool {
   (every finding in findings {
-    is_accurate(records, proposal, finding)
+    is_accurate(records, deal, suites, finding)
       and records.clauses.get(finding.clause) is some(clause)
       and need_of(clause) == need
   })
     and (every id, clause in records.clauses {
-      if need_of(clause) == need and is_broken(records, proposal, id, clause) {
+      if need_of(clause) == need and is_broken(records, deal, suites, id, clause) {
         any finding in findings { finding.clause == id }
       }
     })

@@ -41,12 +41,12 @@ proof fn child_hangs_together(
 spec fn could_grow(
   block: [SuiteId],
   records: Records,
-  deal: Proposal,
+  inquiry: Inquiry,
   max_area: i128?,
   vacancies: Vacancies,
 ) -> Bool {
   (if max_area is some(most) { total_area(records, block) <= most } else { true })
-    and (total_area(records, block) < deal.area or not has_whole_packages(vacancies, block))
+    and (total_area(records, block) < inquiry.area or not has_whole_packages(vacancies, block))
 }
 
 // No block was lost, and any that's new has this size.
@@ -81,12 +81,12 @@ spec fn is_grown_below(
   size: Int,
   blocks: Blocks,
   records: Records,
-  deal: Proposal,
+  inquiry: Inquiry,
   max_area: i128?,
   vacancies: Vacancies,
 ) -> Bool {
   every block in blocks {
-    if block.size < size and could_grow(block, records, deal, max_area, vacancies) {
+    if block.size < size and could_grow(block, records, inquiry, max_area, vacancies) {
       has_children(blocks, block, records, vacancies)
     }
   }
@@ -104,34 +104,34 @@ proof fn children_stay(before: Blocks, after: Blocks, records: Records, vacancie
 proof fn is_reached(
   blocks: Blocks,
   records: Records,
-  deal: Proposal,
+  inquiry: Inquiry,
   max_area: i128?,
   vacancies: Vacancies,
   target: List<SuiteId>,
 ) {
-  require is_survey(vacancies, records, deal), are_vacant_blocks(blocks, records, vacancies)
+  require is_survey(vacancies, records, inquiry), are_vacant_blocks(blocks, records, vacancies)
   require every suite, _ in vacancies { blocks.has([suite]) }
-  require is_grown_below(max_suites, blocks, records, deal, max_area, vacancies)
-  require qualifies(records, deal, max_area, target)
+  require is_grown_below(max_suites, blocks, records, inquiry, max_area, vacancies)
+  require qualifies(records, inquiry, max_area, target)
   claim blocks.has(target)
 
-  lemmas.blocked_suite_by_suite(records, deal, target)
-  is_reached_from(blocks, records, deal, max_area, vacancies, target, [target[0]])
+  lemmas.blocked_suite_by_suite(records, inquiry, target)
+  is_reached_from(blocks, records, inquiry, max_area, vacancies, target, [target[0]])
 }
 
 // Each smaller part of the target was worth growing, since the target would otherwise be padded.
 proof fn is_reached_from(
   blocks: Blocks,
   records: Records,
-  deal: Proposal,
+  inquiry: Inquiry,
   max_area: i128?,
   vacancies: Vacancies,
   target: List<SuiteId>,
   part: List<SuiteId>,
 ) {
-  require is_survey(vacancies, records, deal), are_vacant_blocks(blocks, records, vacancies)
-  require is_grown_below(max_suites, blocks, records, deal, max_area, vacancies)
-  require qualifies(records, deal, max_area, target), is_vacant_block(target, records, vacancies)
+  require is_survey(vacancies, records, inquiry), are_vacant_blocks(blocks, records, vacancies)
+  require is_grown_below(max_suites, blocks, records, inquiry, max_area, vacancies)
+  require qualifies(records, inquiry, max_area, target), is_vacant_block(target, records, vacancies)
   require blocks.has(part), is_within(part, target)
   claim blocks.has(target)
   decreases max_suites - part.size
@@ -141,13 +141,13 @@ proof fn is_reached_from(
   lemmas.part_is_whole_or_shorter(records, part, target)
   if is_within(target, part) { return }
   if has_whole_packages(vacancies, part) {
-    growing_saves_nothing(vacancies, records, deal, part, target)
+    growing_saves_nothing(vacancies, records, inquiry, part, target)
   }
 
   some_child_is_within(blocks, records, vacancies, target, part)
   if blocks.keys().first_where(child => child.size == part.size + 1 and is_within(child, target))
       is some(child) {
-    is_reached_from(blocks, records, deal, max_area, vacancies, target, child)
+    is_reached_from(blocks, records, inquiry, max_area, vacancies, target, child)
   }
 }
 

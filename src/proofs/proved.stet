@@ -1,31 +1,49 @@
 // Why the harms of a search are ruled out by what `find` claims.
 part of proved
 
-proof fn same_verdict(records: Records, one: Proposal, other: Proposal, suites: [SuiteId]) {
-  require definitions.is_same_deal(one, other)
-  claim definitions.is_blocked(records, one, suites)
-    == definitions.is_blocked(records, other, suites)
-  claim definitions.is_clear(records, one, suites) == definitions.is_clear(records, other, suites)
+// A deal's own suites play no part in what it would break in `suites`.
+proof fn breaks_the_same(records: Records, inquiry: Inquiry, moved: Proposal, suites: [SuiteId]) {
+  require identical(moved, inquiry.moved_to(moved.suites))
+  claim every id, clause in records.clauses {
+    every suite: SuiteId {
+      definitions.would_break(records, moved, suites, id, clause, suite)
+        == definitions.would_break(records, inquiry, suites, id, clause, suite)
+    }
+  }
+}
 
-  lemmas.own_suites_are_ignored(records, one, other, suites)
+proof fn same_verdict(records: Records, inquiry: Inquiry, moved: Proposal, suites: [SuiteId]) {
+  require identical(moved, inquiry.moved_to(moved.suites))
+  claim definitions.is_blocked(records, moved, suites)
+    == definitions.is_blocked(records, inquiry, suites)
+  claim definitions.is_clear(records, moved, suites)
+    == definitions.is_clear(records, inquiry, suites)
+
+  breaks_the_same(records, inquiry, moved, suites)
 }
 
 spec fn is_named_in(findings: [Finding], id: ClauseId, suite: SuiteId) -> Bool {
   any finding in findings { finding.clause == id and finding.suites.has(suite) }
 }
 
+// What's listed for a block is just what a check of the moved deal has to report.
 proof fn same_findings(
-  one: [Finding],
-  other: [Finding],
+  reported: [Finding],
+  listed: [Finding],
   records: Records,
+  inquiry: Inquiry,
   moved: Proposal,
   need: Need,
   id: ClauseId,
   suite: SuiteId,
 ) {
-  require definitions.lists_exactly(one, records, moved, need),
-    definitions.lists_exactly(other, records, moved, need)
-  claim is_named_in(one, id, suite) == is_named_in(other, id, suite)
+  require identical(moved, inquiry.moved_to(moved.suites))
+  require definitions.lists_exactly(reported, records, moved, moved.suites.keys(), need)
+  require definitions.lists_exactly(listed, records, inquiry, moved.suites.keys(), need)
+  claim definitions.lists_exactly(listed, records, moved, moved.suites.keys(), need)
+  claim is_named_in(reported, id, suite) == is_named_in(listed, id, suite)
+
+  breaks_the_same(records, inquiry, moved, moved.suites.keys())
 }
 
 spec fn is_chain(records: Records, suites: [SuiteId]) -> Bool {
@@ -55,12 +73,12 @@ proof fn same_area(records: Records, one: [SuiteId], other: [SuiteId]) {
   claim definitions.total_area(records, one) == definitions.total_area(records, other)
 }
 
-proof fn chain_has_a_qualifying_part(records: Records, deal: Proposal, chain: List<SuiteId>) {
+proof fn chain_has_a_qualifying_part(records: Records, inquiry: Inquiry, chain: List<SuiteId>) {
   require 1 <= chain.size <= 6, is_chain(records, chain), chain.all_distinct(suite => suite)
   require every suite in chain { records.suites.has(suite) }
-  require not definitions.is_blocked(records, deal, chain)
+  require not definitions.is_blocked(records, inquiry, chain)
   claim any part: List<SuiteId> {
-    definitions.qualifies(records, deal, none, part) and definitions.is_within(part, chain)
+    definitions.qualifies(records, inquiry, none, part) and definitions.is_within(part, chain)
   }
 
   spec block = chain.sorted_by(suite => definitions.rank(records, suite))
@@ -69,5 +87,5 @@ proof fn chain_has_a_qualifying_part(records: Records, deal: Proposal, chain: Li
   same_area(records, block, chain)
   chain_hangs_together(records, chain)
   order_is_ignored(records, chain, block)
-  lemmas.some_part_qualifies(records, deal, none, block)
+  lemmas.some_part_qualifies(records, inquiry, none, block)
 }

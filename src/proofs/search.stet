@@ -6,24 +6,29 @@ part of search
 spec fn are_the_candidates(
   candidates: Candidates,
   records: Records,
-  deal: Proposal,
+  inquiry: Inquiry,
   max_area: i128?,
 ) -> Bool {
   (every suites, steps in candidates {
-    would_do(records, deal, max_area, suites) and steps == step_count(records, deal, suites)
+    would_do(records, inquiry, max_area, suites) and steps == step_count(records, inquiry, suites)
   })
     and every suites: List<SuiteId> {
-      if qualifies(records, deal, max_area, suites) { candidates.has(suites) }
+      if qualifies(records, inquiry, max_area, suites) { candidates.has(suites) }
     }
 }
 
-proof fn steps_are_counted(records: Records, deal: Proposal, suites: [SuiteId], steps: List<Int>) {
+proof fn steps_are_counted(
+  records: Records,
+  inquiry: Inquiry,
+  suites: [SuiteId],
+  steps: List<Int>,
+) {
   require steps.all_distinct(at => at)
-  require every at: Int { steps.has(at) == is_step(records, deal, suites, at) }
-  claim steps.size == step_count(records, deal, suites)
+  require every at: Int { steps.has(at) == is_step(records, inquiry, suites, at) }
+  claim steps.size == step_count(records, inquiry, suites)
 
   spec positions = range_list(0, records.clauses.size)
-  spec counted = positions.filter(at => is_step(records, deal, suites, at))
+  spec counted = positions.filter(at => is_step(records, inquiry, suites, at))
   prove every at in steps { 0 <= at < positions.size and positions[at] == at }
   pigeonhole(steps, at => at, counted)
   pigeonhole(counted, at => at, steps)
@@ -33,25 +38,25 @@ proof fn steps_are_exact(
   steps: Set<Int>,
   vacancies: Vacancies,
   records: Records,
-  deal: Proposal,
+  inquiry: Inquiry,
   block: [SuiteId],
 ) {
-  require is_survey(vacancies, records, deal), every suite in block { vacancies.has(suite) }
+  require is_survey(vacancies, records, inquiry), every suite in block { vacancies.has(suite) }
   require every at: Int {
     steps.has(at) == any suite in block { owes(vacancies, block, at, suite) }
   }
 
-  claim steps.size == step_count(records, deal, block)
+  claim steps.size == step_count(records, inquiry, block)
 
   prove every at: Int {
     every suite in block {
-      owes(vacancies, block, at, suite) == breaks_at(records, deal, block, at, suite)
+      owes(vacancies, block, at, suite) == breaks_at(records, inquiry, block, at, suite)
     }
   } by {
-    survey_is_exact(vacancies, records, deal, block, at, suite)
+    survey_is_exact(vacancies, records, inquiry, block, at, suite)
   }
 
-  steps_are_counted(records, deal, block, steps.keys())
+  steps_are_counted(records, inquiry, block, steps.keys())
 }
 
 spec fn is_no_worse(candidates: Candidates, part: List<SuiteId>, steps: Int) -> Bool {
@@ -68,21 +73,21 @@ spec fn has_better_part(candidates: Candidates, block: [SuiteId], steps: Int) ->
 proof fn padding_is_found(
   candidates: Candidates,
   records: Records,
-  deal: Proposal,
+  inquiry: Inquiry,
   max_area: i128?,
   suites: List<SuiteId>,
 ) {
-  require are_the_candidates(candidates, records, deal, max_area), candidates.has(suites)
-  claim qualifies(records, deal, max_area, suites)
+  require are_the_candidates(candidates, records, inquiry, max_area), candidates.has(suites)
+  claim qualifies(records, inquiry, max_area, suites)
     == not has_better_part(candidates, suites, candidates[suites])
 
   prove every part: List<SuiteId> {
-    if shows_padding(records, deal, part, suites) {
+    if shows_padding(records, inquiry, part, suites) {
       has_better_part(candidates, suites, candidates[suites])
     }
   } by {
-    lemmas.part_would_do(records, deal, max_area, part, suites)
-    lemmas.some_part_qualifies(records, deal, max_area, part)
+    lemmas.part_would_do(records, inquiry, max_area, part, suites)
+    lemmas.some_part_qualifies(records, inquiry, max_area, part)
   }
 }
 
@@ -174,9 +179,9 @@ proof fn a_part_still_leads_there(
 
 // Order.
 
-spec fn has_true_key(entry: Ranked, records: Records, deal: Proposal) -> Bool {
+spec fn has_true_key(entry: Ranked, records: Records, inquiry: Inquiry) -> Bool {
   is_in_order(records, entry.suites)
-    and entry.key.0 == step_count(records, deal, entry.suites)
+    and entry.key.0 == step_count(records, inquiry, entry.suites)
     and entry.key.1 == total_area(records, entry.suites)
     and entry.key.2 == entry.suites.size
     and entry.key.3.size == entry.suites.size
@@ -187,10 +192,10 @@ proof fn keys_can_be_sorted(ranked: [Ranked]) {
   claim is_strict_weak_order(ranked, (one, other) => one.key < other.key)
 }
 
-proof fn keys_give_the_order(one: Ranked, other: Ranked, records: Records, deal: Proposal) {
-  require has_true_key(one, records, deal), has_true_key(other, records, deal)
+proof fn keys_give_the_order(one: Ranked, other: Ranked, records: Records, inquiry: Inquiry) {
+  require has_true_key(one, records, inquiry), has_true_key(other, records, inquiry)
   require one.suites != other.suites, not other.key < one.key
-  claim comes_before(records, deal, one.suites, other.suites)
+  claim comes_before(records, inquiry, one.suites, other.suites)
 
   if one.suites.size == other.suites.size {
     prove every at in 0..one.suites.size {
@@ -206,13 +211,13 @@ proof fn keys_give_the_order(one: Ranked, other: Ranked, records: Records, deal:
 spec fn is_all_owed(
   owed: Map<Int, List<SuiteId>>,
   records: Records,
-  deal: Proposal,
+  inquiry: Inquiry,
   suites: [SuiteId],
 ) -> Bool {
   (every _, held in owed { held.size > 0 }) and every at: Int {
     every suite: SuiteId {
       is_noted(owed, at, suite)
-        == (suites.has(suite) and breaks_at(records, deal, suites, at, suite))
+        == (suites.has(suite) and breaks_at(records, inquiry, suites, at, suite))
     }
   }
 }
@@ -254,16 +259,16 @@ spec fn are_findings_of(
 proof fn clear_if_nothing_is_owed(
   owed: Map<Int, List<SuiteId>>,
   records: Records,
-  deal: Proposal,
+  inquiry: Inquiry,
   suites: [SuiteId],
 ) {
-  require is_all_owed(owed, records, deal, suites), not is_blocked(records, deal, suites)
-  claim (owed.size == 0) == is_clear(records, deal, suites)
+  require is_all_owed(owed, records, inquiry, suites), not is_blocked(records, inquiry, suites)
+  claim (owed.size == 0) == is_clear(records, inquiry, suites)
 
   prove every at, held in owed { is_noted(owed, at, held[0]) }
   prove every id, clause in records.clauses {
     every suite in suites {
-      would_break(records, deal, suites, id, clause, suite)
+      would_break(records, inquiry, suites, id, clause, suite)
         == is_noted(owed, records.clauses.position(id) else -1, suite)
     }
   }
@@ -273,42 +278,41 @@ proof fn findings_are_exact(
   listed: [Finding],
   records: Records,
   owed: Map<Int, List<SuiteId>>,
-  deal: Proposal,
-  moved: Proposal,
+  inquiry: Inquiry,
+  suites: [SuiteId],
   need: Need,
 ) {
-  require is_same_deal(moved, deal), is_all_owed(owed, records, deal, moved.suites.keys())
-  require are_findings_of(listed, records, owed, need)
-  claim lists_exactly(listed, records, moved, need)
+  require is_all_owed(owed, records, inquiry, suites), are_findings_of(listed, records, owed, need)
+  claim lists_exactly(listed, records, inquiry, suites, need)
 
-  lemmas.own_suites_are_ignored(records, moved, deal, moved.suites.keys())
   prove every id, clause in records.clauses {
     every suite: SuiteId {
-      (moved.suites.has(suite)
-          and would_break(records, moved, moved.suites.keys(), id, clause, suite))
+      (suites.has(suite) and would_break(records, inquiry, suites, id, clause, suite))
         == is_noted(owed, records.clauses.position(id) else -1, suite)
     }
   }
 
-  prove every finding in listed { is_accurate(records, moved, finding) }
+  prove every finding in listed { is_accurate(records, inquiry, suites, finding) }
   prove every id, clause in records.clauses {
-    if is_broken(records, moved, id, clause) { owed.has(records.clauses.position(id) else -1) }
+    if is_broken(records, inquiry, suites, id, clause) {
+      owed.has(records.clauses.position(id) else -1)
+    }
   }
 }
 
 proof fn each_step_has_a_finding(
   owed: Map<Int, List<SuiteId>>,
   records: Records,
-  deal: Proposal,
+  inquiry: Inquiry,
   suites: [SuiteId],
 ) {
-  require is_all_owed(owed, records, deal, suites), not is_blocked(records, deal, suites)
+  require is_all_owed(owed, records, inquiry, suites), not is_blocked(records, inquiry, suites)
   claim count_owed(owed, records, :consent) + count_owed(owed, records, :offer)
-    == step_count(records, deal, suites)
+    == step_count(records, inquiry, suites)
 
   prove every at, held in owed { is_noted(owed, at, held[0]) }
 
-  steps_are_counted(records, deal, suites, owed.keys())
+  steps_are_counted(records, inquiry, suites, owed.keys())
   prove every at in owed.keys() {
     has_need(records, at, :consent) != has_need(records, at, :offer)
   }
