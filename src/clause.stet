@@ -4,7 +4,7 @@ import time { Date }
 import ./deal { Deal }
 import ./layout { Layout }
 import ./lease { Lease }
-import ./names { Businesses, LeaseId, SuiteId, SuiteIds, Tenant }
+import ./names { Businesses, LeaseId, SuiteId, SuiteIds }
 import ./term { Term }
 
 // What the landlord needs from a right's holder, or owes it, before signing with someone else.
@@ -47,27 +47,17 @@ pub fn Clause.term(self, lease: Lease) -> Term {
   Term { from: @first_day(lease), through: @last_day(lease) }
 }
 
-// Says whether the clause has a say in this deal, wherever in the building the deal may be.
-// `staying` has the tenants with a lease that ends on or after the first day of the deal's term.
-pub fn Clause.binds<S>(self, lease: Lease, deal: Deal<S>, staying: Set<Tenant>) -> Bool {
+// Says whether the clause is another tenant's, is about the deal's business, and is in force in
+// time. Promises has the one exception, which depends on the other leases.
+pub fn Clause.binds<S>(self, lease: Lease, deal: Deal<S>) -> Bool {
   // A promise to a tenant doesn't stand in that tenant's own way.
-  lease.tenant != deal.tenant
-    and @is_about(deal.businesses)
-    and @is_in_force_for(lease, deal, staying)
+  lease.tenant != deal.tenant and @is_about(deal.businesses) and @is_in_force_for(lease, deal)
 }
 
 // The records can't say whether a clause forbids signing or only moving in, so a right counts from
 // whichever of those comes first.
-fn Clause.is_in_force_for<S>(self, lease: Lease, deal: Deal<S>, staying: Set<Tenant>) -> Bool {
-  term = @term(lease)
-  move_in = deal.term.from
-
-  // Space that an option adds before the term is given back if its holder has left by then.
-  if @right == :expansion and term.through < move_in and not staying.has(lease.tenant) {
-    return false
-  }
-
-  term.overlaps(Term { ..deal.term, from: min(deal.signing, move_in) })
+fn Clause.is_in_force_for<S>(self, lease: Lease, deal: Deal<S>) -> Bool {
+  @term(lease).overlaps(Term { ..deal.term, from: min(deal.signing, deal.term.from) })
 }
 
 fn Clause.is_about(self, businesses: Businesses) -> Bool {

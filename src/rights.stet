@@ -1,20 +1,19 @@
 // Tests a proposed lease against a building's records. This is the library's entry point.
 import ./building { Building, Records }
 import ./clause { Clause, Need }
-import ./deal { Deal }
 import ./definitions {
-  applies, are_staying, are_the_alternatives, are_the_occupants, are_the_outdated_waivers,
-  are_the_waivers_used, frees, has_suites, is_accurate, is_blocked, is_broken, is_by_seniority,
-  is_clear, is_needed, is_smallest_first, is_sound, is_sound_clause, is_sound_proposal,
-  is_sound_waiver, is_true_occupancy, is_true_use, is_used, is_vacant, is_waived, lists_exactly,
-  takes_space, total_area, would_break,
+  applies, are_the_alternatives, are_the_occupants, are_the_outdated_waivers, are_the_waivers_used,
+  frees, has_suites, is_accurate, is_blocked, is_broken, is_by_seniority, is_clear, is_needed,
+  is_smallest_first, is_sound, is_sound_clause, is_sound_proposal, is_sound_waiver,
+  is_true_occupancy, is_true_use, is_used, is_vacant, is_waived, lists_exactly, takes_space,
+  total_area, would_break,
 }
 import ./input { Invalid }
 import ./lease { Lease }
-import ./names { ClauseId, LeaseId, SuiteId, Tenant, WaiverId }
+import ./names { ClauseId, LeaseId, SuiteId, SuiteIds, WaiverId }
+import ./promises { Promises, finding_of }
 import ./proposal { Proposal }
 import ./report { Alternative, Finding, Occupancy, Report, Verdict, WaiverUse }
-import ./term { Term }
 import ./waiver { Waiver }
 
 // Fails only if the proposal names a suite or a business that the building doesn't know, or would
@@ -64,11 +63,12 @@ pub fn check(building: Building, proposal: Proposal) -> Report fails Invalid {
 
   building.verify(proposal, proposal.suites)
   records = building.records
+  promises = Promises.new(records, proposal)
   missing_area = find_missing_area(records, proposal)
   occupied = find_occupied(records, proposal)
-  waivers_needed = find_clauses(records, proposal, :waiver)
-  consents_needed = find_clauses(records, proposal, :consent)
-  offers = find_offers(records, proposal)
+  waivers_needed = find_clauses(promises, :waiver)
+  consents_needed = find_clauses(promises, :consent)
+  offers = find_offers(promises)
   is_barred = missing_area > 0 or not occupied.is_empty() or not waivers_needed.is_empty()
   verdict: Verdict = if is_barred {
     :blocked
@@ -85,67 +85,14 @@ pub fn check(building: Building, proposal: Proposal) -> Report fails Invalid {
     waivers_needed,
     consents_needed,
     offers,
-    waivers_used: find_waivers_used(records, proposal),
+    waivers_used: find_waivers_used(promises),
     outdated_waivers: find_outdated_waivers(records, proposal),
-    alternatives: find_alternatives(records, proposal),
+    alternatives: find_alternatives(promises),
   }
 }
 
 // Each step of a check says which names it needs to be known, and proves by itself that it can't
-// panic, which keeps those proofs small. The tests of one suite (`reaches`, `is_in_the_way` and
-// `would_pass`) don't, since a `proved require` hides their claims from the closures that call
-// them.
-
-// Returns the tenants who won't have left by the term's first day. Going through the leases again
-// for each clause and suite would be slow.
-pub fn find_staying(records: Records, term: Term) -> Set<Tenant> {
-  claim never panics
-  claim are_staying(result, records, term)
-
-  var staying = Set<Tenant>()
-  for _, lease in records.leases {
-    if lease.term.through >= term.from { staying.add(lease.tenant) }
-  }
-
-  staying
-}
-
-// Says whether the clause applies to this deal in this suite, before any waiver is counted.
-fn reaches<S>(
-  records: Records,
-  deal: Deal<S>,
-  staying: Set<Tenant>,
-  clause: Clause,
-  suite: SuiteId,
-) -> Bool {
-  claim if are_staying(staying, records, deal.term) {
-    result == applies(records, deal, clause, suite)
-  }
-
-  lease = records.leases[clause.lease]
-  clause.binds(lease, deal, staying) and clause.covers(lease, records.suites, suite)
-}
-
-// Says whether the deal would break the clause if it had just this suite.
-pub fn is_in_the_way<S>(
-  records: Records,
-  deal: Deal<S>,
-  staying: Set<Tenant>,
-  id: ClauseId,
-  clause: Clause,
-  suite: SuiteId,
-) -> Bool {
-  claim if are_staying(staying, records, deal.term) {
-    result == would_break(records, deal, [suite], id, clause, suite)
-  }
-
-  reaches(records, deal, staying, clause, suite)
-    and not records.waivers.any(
-      (_, waiver) => waiver.clause == id
-        and waiver.suites.has(suite)
-        and waiver.counts_for(deal, Set.of([suite]), clause, records.leases[clause.lease])
-    )
-}
+// panic, which keeps those proofs small. `would_pass` leaves that to its caller's proof.
 
 // Returns the suites in which the clause isn't waived. Each waiver is judged once here, and not
 // again for each suite, which would be slow for a large deal.
@@ -178,26 +125,22 @@ fn without_waived(
 }
 
 // Returns none if the clause isn't in the way of any of the proposed suites.
-fn examine(
-  records: Records,
-  proposal: Proposal,
-  staying: Set<Tenant>,
-  id: ClauseId,
-  clause: Clause,
-) -> Finding? {
-  proved require records.clauses.get(id) is some(stored) and identical(stored, clause)
-  proved require is_sound(records), has_suites(records, proposal.suites)
-  proved require are_staying(staying, records, proposal.term)
+fn examine(promises: Promises<SuiteIds>, id: ClauseId, clause: Clause) -> Finding? {
+  proved require promises.records.clauses.get(id) is some(stored) and identical(stored, clause)
+  proved require is_sound(promises.records), has_suites(promises.records, promises.deal.suites)
   claim never panics
-  claim (result is not none) == is_broken(records, proposal, proposal.suites.keys(), id, clause)
+  claim (result is not none)
+    == is_broken(promises.records, promises.deal, promises.deal.suites.keys(), id, clause)
   claim if result is some(finding) {
-    finding.clause == id and is_accurate(records, proposal, proposal.suites.keys(), finding)
+    finding.clause == id
+      and is_accurate(promises.records, promises.deal, promises.deal.suites.keys(), finding)
   }
 
+  records = promises.records
+  proposal = promises.deal
   prove is_sound_clause(records, clause)
   prove every suite in proposal.suites.keys() { records.suites.has(suite) }
-  reached =
-    proposal.suites.keys().filter(suite => reaches(records, proposal, staying, clause, suite))
+  reached = proposal.suites.keys().filter(suite => promises.reaches(clause, suite))
   prove every suite: SuiteId {
     reached.has(suite) == (proposal.suites.has(suite) and applies(records, proposal, clause, suite))
   }
@@ -214,46 +157,35 @@ fn examine(
   finding_of(records, id, suites)
 }
 
-pub fn finding_of(records: Records, id: ClauseId, take suites: List<SuiteId>) -> Finding {
-  clause = records.clauses[id]
-  lease = records.leases[clause.lease]
-  Finding {
-    clause: id,
-    holder: lease.tenant,
-    right: clause.right,
-    suites,
-    granted: clause.granted_on(lease),
-    term: clause.term(lease),
-  }
-}
-
-fn find_clauses(records: Records, proposal: Proposal, need: Need) -> List<Finding> {
-  proved require is_sound(records), has_suites(records, proposal.suites)
+fn find_clauses(promises: Promises<SuiteIds>, need: Need) -> List<Finding> {
+  proved require is_sound(promises.records), has_suites(promises.records, promises.deal.suites)
   claim never panics
-  claim lists_exactly(result, records, proposal, proposal.suites.keys(), need)
-  claim result.is_empty() == not is_needed(records, proposal, proposal.suites.keys(), need)
+  claim lists_exactly(result, promises.records, promises.deal, promises.deal.suites.keys(), need)
+  claim result.is_empty()
+    == not is_needed(promises.records, promises.deal, promises.deal.suites.keys(), need)
 
-  staying = find_staying(records, proposal.term)
+  records = promises.records
   var findings = List<Finding>()
   for id, clause in records.clauses {
     invariant every finding in findings { not _rest.has(finding.clause) }
 
     if clause.right.need != need { continue }
-    if examine(records, proposal, staying, id, clause) is some(finding) { findings.push(finding) }
+    if examine(promises, id, clause) is some(finding) { findings.push(finding) }
   }
 
   findings
 }
 
 // The sort is stable, so rights that were granted on the same day stay in the records' order.
-fn find_offers(records: Records, proposal: Proposal) -> List<Finding> {
-  proved require is_sound(records), has_suites(records, proposal.suites)
+fn find_offers(promises: Promises<SuiteIds>) -> List<Finding> {
+  proved require is_sound(promises.records), has_suites(promises.records, promises.deal.suites)
   claim never panics
-  claim lists_exactly(result, records, proposal, proposal.suites.keys(), :offer)
-  claim result.is_empty() == not is_needed(records, proposal, proposal.suites.keys(), :offer)
+  claim lists_exactly(result, promises.records, promises.deal, promises.deal.suites.keys(), :offer)
+  claim result.is_empty()
+    == not is_needed(promises.records, promises.deal, promises.deal.suites.keys(), :offer)
   claim is_by_seniority(result)
 
-  find_clauses(records, proposal, :offer).sorted_by(offer => offer.granted)
+  find_clauses(promises, :offer).sorted_by(offer => offer.granted)
 }
 
 fn find_missing_area(records: Records, proposal: Proposal) -> Int {
@@ -294,29 +226,24 @@ fn find_occupied(records: Records, proposal: Proposal) -> List<Occupancy> {
 }
 
 // Returns none if the waiver does nothing for this proposal.
-fn find_use(
-  records: Records,
-  proposal: Proposal,
-  staying: Set<Tenant>,
-  id: WaiverId,
-  waiver: Waiver,
-) -> WaiverUse? {
-  proved require is_sound(records), has_suites(records, proposal.suites)
-  proved require is_sound_waiver(records, waiver), are_staying(staying, records, proposal.term)
+fn find_use(promises: Promises<SuiteIds>, id: WaiverId, waiver: Waiver) -> WaiverUse? {
+  proved require is_sound(promises.records), has_suites(promises.records, promises.deal.suites)
+  proved require is_sound_waiver(promises.records, waiver)
   claim never panics
-  claim (result is not none) == is_used(records, proposal, waiver)
+  claim (result is not none) == is_used(promises.records, promises.deal, waiver)
   claim if result is some(used) {
-    used.waiver == id and is_true_use(records, proposal, waiver, used)
+    used.waiver == id and is_true_use(promises.records, promises.deal, waiver, used)
   }
 
+  records = promises.records
+  proposal = promises.deal
   clause = records.clauses[waiver.clause]
   prove is_sound_clause(records, clause)
   lease = records.leases[clause.lease]
   if not waiver.counts_for(proposal, proposal.suites, clause, lease) { return none }
   prove every suite in proposal.suites.keys() { records.suites.has(suite) }
-  suites = proposal.suites.keys().filter(
-    suite => waiver.suites.has(suite) and reaches(records, proposal, staying, clause, suite)
-  )
+  suites = proposal.suites.keys()
+    .filter(suite => waiver.suites.has(suite) and promises.reaches(clause, suite))
 
   // The proof can be found without this step, but only by a long search.
   prove every suite: SuiteId {
@@ -327,17 +254,17 @@ fn find_use(
   WaiverUse { waiver: id, clause: waiver.clause, holder: lease.tenant, suites }
 }
 
-fn find_waivers_used(records: Records, proposal: Proposal) -> List<WaiverUse> {
-  proved require is_sound(records), has_suites(records, proposal.suites)
+fn find_waivers_used(promises: Promises<SuiteIds>) -> List<WaiverUse> {
+  proved require is_sound(promises.records), has_suites(promises.records, promises.deal.suites)
   claim never panics
-  claim are_the_waivers_used(result, records, proposal)
+  claim are_the_waivers_used(result, promises.records, promises.deal)
 
-  staying = find_staying(records, proposal.term)
+  records = promises.records
   var entries = List<WaiverUse>()
   for id, waiver in records.waivers {
     invariant every used in entries { not _rest.has(used.waiver) }
 
-    if find_use(records, proposal, staying, id, waiver) is some(used) { entries.push(used) }
+    if find_use(promises, id, waiver) is some(used) { entries.push(used) }
   }
 
   entries
@@ -356,18 +283,19 @@ fn find_outdated_waivers(records: Records, proposal: Proposal) -> List<WaiverId>
     .keys()
 }
 
-fn find_alternatives(records: Records, proposal: Proposal) -> List<Alternative> {
-  proved require is_sound(records)
+fn find_alternatives(promises: Promises<SuiteIds>) -> List<Alternative> {
+  proved require is_sound(promises.records)
   claim never panics
-  claim are_the_alternatives(result, records, proposal)
+  claim are_the_alternatives(result, promises.records, promises.deal)
   claim is_smallest_first(result)
 
-  staying = find_staying(records, proposal.term)
+  records = promises.records
+  proposal = promises.deal
   var passing = List<Alternative>()
   for id, suite in records.suites {
     invariant every other in passing { not _rest.has(other.suite) }
 
-    if proposal.suites.has(id) or not would_pass(records, proposal, staying, id) { continue }
+    if proposal.suites.has(id) or not would_pass(promises, id) { continue }
     passing.push(Alternative { suite: id, floor: suite.floor, area: suite.area })
   }
 
@@ -375,14 +303,12 @@ fn find_alternatives(records: Records, proposal: Proposal) -> List<Alternative> 
 }
 
 // The deal is judged as if it were moved to the suite, since that changes which waivers count.
-fn would_pass(records: Records, proposal: Proposal, staying: Set<Tenant>, suite: SuiteId) -> Bool {
-  claim if are_staying(staying, records, proposal.term) {
-    result == is_clear(records, proposal, [suite])
-  }
+fn would_pass(promises: Promises<SuiteIds>, suite: SuiteId) -> Bool {
+  claim result == is_clear(promises.records, promises.deal, [suite])
 
+  records = promises.records
+  proposal = promises.deal
   records.suites[suite].area >= proposal.area
     and not records.leases.any((_, lease) => lease.occupies(suite, proposal.term))
-    and not records.clauses.any(
-      (id, clause) => is_in_the_way(records, proposal, staying, id, clause, suite)
-    )
+    and not records.clauses.any((id, clause) => promises.is_in_the_way(id, clause, suite))
 }

@@ -12,11 +12,11 @@ import ./definitions {
 import ./growth { area_of, grow, is_at_most, position_of }
 import ./input { Invalid }
 import ./inquiry { Inquiry }
+import ./promises { finding_of }
 import ./proofs/lemmas
 import ./listing { Block, Listing, TotalArea }
 import ./names { SuiteId }
 import ./report { Finding }
-import ./rights { finding_of }
 import ./room { find_unleased, is_too_small }
 import ./vacancy {
   Vacancies, clauses_owed, is_noted, is_survey, owes, steps_owed, survey, survey_is_exact,

@@ -4,13 +4,13 @@ part proofs/vacancy
 
 import ./building { Records }
 import ./definitions {
-  are_adjoining, are_staying, breaks_at, is_available, is_sound, is_within, names_the_deal,
-  names_the_right, need_of, step_count,
+  are_adjoining, breaks_at, is_available, is_sound, is_within, names_the_deal, names_the_right,
+  need_of, step_count,
 }
 import ./inquiry { Inquiry }
 import ./proofs/lemmas
-import ./names { ClauseId, SuiteId, SuiteIds, Tenant }
-import ./rights { find_staying, is_in_the_way }
+import ./names { ClauseId, SuiteId, SuiteIds }
+import ./promises { Promises }
 import ./waiver { Waiver }
 
 // A suite that isn't leased during the term, and where no right would block the deal. Neither
@@ -33,29 +33,23 @@ pub fn survey(records: Records, inquiry: Inquiry) -> Vacancies {
   claim never panics
   claim is_survey(result, records, inquiry)
 
-  staying = find_staying(records, inquiry.term)
+  promises = Promises.new(records, inquiry)
   var vacancies = Map<SuiteId, Vacancy>()
   for suite, _ in records.suites {
-    if find_vacancy(records, inquiry, staying, suite) is some(vacancy) {
-      vacancies[suite] = vacancy
-    }
+    if find_vacancy(promises, suite) is some(vacancy) { vacancies[suite] = vacancy }
   }
 
   vacancies
 }
 
-fn find_vacancy(
-  records: Records,
-  inquiry: Inquiry,
-  staying: Set<Tenant>,
-  suite: SuiteId,
-) -> Vacancy? {
-  proved require is_sound(records), records.suites.has(suite)
-  proved require are_staying(staying, records, inquiry.term)
+fn find_vacancy(promises: Promises<SuiteIds?>, suite: SuiteId) -> Vacancy? {
+  proved require is_sound(promises.records), promises.records.suites.has(suite)
   claim never panics
-  claim (result is not none) == is_available(records, inquiry, suite)
-  claim if result is some(vacancy) { describes(vacancy, records, inquiry, suite) }
+  claim (result is not none) == is_available(promises.records, promises.deal, suite)
+  claim if result is some(vacancy) { describes(vacancy, promises.records, promises.deal, suite) }
 
+  records = promises.records
+  inquiry = promises.deal
   if records.leases.any((_, lease) => lease.occupies(suite, inquiry.term)) { return none }
   var asks = List<Ask>()
   for position in 0..records.clauses.size {
@@ -68,7 +62,7 @@ fn find_vacancy(
 
     id = records.clauses.key_at(position)
     clause = records.clauses.value_at(position)
-    if not is_in_the_way(records, inquiry, staying, id, clause, suite) { continue }
+    if not promises.is_in_the_way(id, clause, suite) { continue }
     if clause.right.need == :waiver { return none }
     asks.push(Ask { clause: position, packages: find_packages(records, inquiry, id, suite) })
   }
