@@ -8,12 +8,12 @@ part definitions/sound_input  // Which input has to be accepted.
 
 import time { Date }
 import ./building { Records }
-import ./clause { Clause, Need }
+import ./clause { Clause, Need, Right }
 import ./deal { Deal }
 import ./inquiry { Inquiry }
 import ./lease { Lease }
 import ./listing { Block }
-import ./names { Business, ClauseId, SuiteId, SuiteIds, Tenant, WaiverId }
+import ./names { Business, ClauseId, SuiteId, Tenant, WaiverId }
 import ./proposal { Proposal }
 import ./report { Alternative, Finding, Occupancy, WaiverUse }
 import ./term { Term }

@@ -67,7 +67,8 @@ internal fn Promises.is_in_the_way(self, id: ClauseId, clause: Clause, suite: Su
     and not @records.waivers.any(
       (_, waiver) => waiver.clause == id
         and waiver.suites.has(suite)
-        and waiver.counts_for(@deal, Set.of([suite]), clause, @records.leases[clause.lease])
+        and waiver.is_for(@records, @deal)
+        and waiver.counts_in(Set.of([suite]))
     )
 }
 

@@ -100,25 +100,23 @@ fn without_waived(
   records: Records,
   proposal: Proposal,
   id: ClauseId,
-  clause: Clause,
   suites: [SuiteId],
 ) -> List<SuiteId> {
-  proved require records.leases.has(clause.lease)
+  proved require is_sound(records)
   claim never panics
   claim every suite: SuiteId {
     result.has(suite)
-      == (suites.has(suite)
-        and not is_waived(records, proposal, proposal.suites.keys(), id, clause, suite))
+      == (suites.has(suite) and not is_waived(records, proposal, proposal.suites.keys(), id, suite))
   }
 
-  lease = records.leases[clause.lease]
   waivers = records.waivers.filter(
     (_, waiver) => waiver.clause == id
-      and waiver.counts_for(proposal, proposal.suites, clause, lease)
+      and waiver.is_for(records, proposal)
+      and waiver.counts_in(proposal.suites)
   )
   prove every suite: SuiteId {
     (any _, waiver in waivers { waiver.suites.has(suite) })
-      == is_waived(records, proposal, proposal.suites.keys(), id, clause, suite)
+      == is_waived(records, proposal, proposal.suites.keys(), id, suite)
   }
 
   suites.filter(suite => not waivers.any((_, waiver) => waiver.suites.has(suite)))
@@ -145,7 +143,7 @@ fn examine(promises: Promises<SuiteIds>, id: ClauseId, clause: Clause) -> Findin
     reached.has(suite) == (proposal.suites.has(suite) and applies(records, proposal, clause, suite))
   }
 
-  suites = without_waived(records, proposal, id, clause, reached)
+  suites = without_waived(records, proposal, id, reached)
   prove every suite: SuiteId {
     suites.has(suite)
       == (proposal.suites.has(suite)
@@ -237,10 +235,10 @@ fn find_use(promises: Promises<SuiteIds>, id: WaiverId, waiver: Waiver) -> Waive
 
   records = promises.records
   proposal = promises.deal
+  if not (waiver.is_for(records, proposal) and waiver.counts_in(proposal.suites)) { return none }
   clause = records.clauses[waiver.clause]
   prove is_sound_clause(records, clause)
   lease = records.leases[clause.lease]
-  if not waiver.counts_for(proposal, proposal.suites, clause, lease) { return none }
   prove every suite in proposal.suites.keys() { records.suites.has(suite) }
   suites = proposal.suites.keys()
     .filter(suite => waiver.suites.has(suite) and promises.reaches(clause, suite))
@@ -275,12 +273,7 @@ fn find_outdated_waivers(records: Records, proposal: Proposal) -> List<WaiverId>
   claim never panics
   claim are_the_outdated_waivers(result, records, proposal)
 
-  records.waivers
-    .filter((_, waiver) => {
-      clause = records.clauses[waiver.clause]
-      waiver.is_outdated(proposal, clause, records.leases[clause.lease])
-    })
-    .keys()
+  records.waivers.filter((_, waiver) => waiver.is_outdated(records, proposal)).keys()
 }
 
 fn find_alternatives(promises: Promises<SuiteIds>) -> List<Alternative> {

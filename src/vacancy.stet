@@ -4,8 +4,7 @@ part proofs/vacancy
 
 import ./building { Records }
 import ./definitions {
-  are_adjoining, breaks_at, is_available, is_sound, is_within, names_the_deal, names_the_right,
-  need_of, step_count,
+  are_adjoining, breaks_at, is_available, is_given_for, is_sound, is_within, need_of, step_count,
 }
 import ./inquiry { Inquiry }
 import ./proofs/lemmas
@@ -56,7 +55,8 @@ fn find_vacancy(promises: Promises<SuiteIds?>, suite: SuiteId) -> Vacancy? {
     invariant every ask in asks { is_true_ask(ask, records, inquiry, suite) }
     invariant every at in 0..position {
       if breaks_at(records, inquiry, [suite], at, suite) {
-        need_of(records.clauses.value_at(at)) != :waiver and any ask in asks { ask.clause == at }
+        need_of(records.clauses.value_at(at).right) != :waiver
+          and any ask in asks { ask.clause == at }
       }
     }
 
@@ -79,13 +79,11 @@ fn find_packages(
 ) -> List<SuiteIds> {
   claim are_the_packages(result, records, inquiry, id, suite)
 
-  clause = records.clauses[id]
-  lease = records.leases[clause.lease]
   records.waivers
     .filter(
       (_, waiver) => waiver.clause == id
         and waiver.suites.has(suite)
-        and waiver.is_for(inquiry, clause, lease)
+        and waiver.is_for(records, inquiry)
     )
     .map((_, waiver) => waiver.suites)
 }

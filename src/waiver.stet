@@ -1,10 +1,10 @@
 // A holder's written release from one clause, for one deal. It's also how a consent that was given,
 // or an offer that was turned down, goes on file.
 import json { Json }
-import ./clause { Clause, Right }
+import ./building { Records }
+import ./clause { Right }
 import ./deal { Deal }
-import ./definitions { names_the_deal, names_the_right, turned_down_more }
-import ./lease { Lease }
+import ./definitions { is_given_for, turned_down_more }
 import ./names { Businesses, ClauseId, DealId, SuiteIds, Tenant }
 import ./proposal { Proposal }
 import ./term { Term }
@@ -22,35 +22,30 @@ pub data Waiver is Json {
 }
 
 // The holder gave up the right that it had then, for the deal that it was shown, so reusing the
-// clause's id or the deal's isn't enough. The lease is the clause's.
-pub fn Waiver.is_for<S>(self, deal: Deal<S>, clause: Clause, lease: Lease) -> Bool {
-  @deal == deal.deal
+// clause's id or the deal's isn't enough. Any new condition on a waiver belongs here.
+pub fn Waiver.is_for<S>(self, records: Records, deal: Deal<S>) -> Bool {
+  claim result == is_given_for(records, deal, self)
+
+  is_same_deal = @deal == deal.deal
     and @tenant == deal.tenant
     and @businesses == deal.businesses
     and @term == deal.term
-    and @holder == lease.tenant
-    and @right == clause.right
+  if not is_same_deal { return false }
+  clause = records.clauses[@clause]
+  @holder == records.leases[clause.lease].tenant and @right == clause.right
 }
 
-// A holder who turned down several suites together may still want some of them, so a waiver of an
-// offer counts only while the deal has them all.
-pub fn Waiver.counts_for<S>(
-  self,
-  deal: Deal<S>,
-  suites: SuiteIds,
-  clause: Clause,
-  lease: Lease,
-) -> Bool {
-  claim result
-    == (names_the_deal(self, deal)
-      and names_the_right(self, clause, lease)
-      and not turned_down_more(self, clause, suites.keys()))
+// Says whether a waiver that's for a deal counts while the deal has these suites. A holder who
+// turned down several suites together may still want some of them, so a waiver of an offer counts
+// only while the deal has them all.
+pub fn Waiver.counts_in(self, suites: SuiteIds) -> Bool {
+  claim result == not turned_down_more(self, suites.keys())
 
-  @is_for(deal, clause, lease) and (clause.right.need != :offer or suites.has_all(@suites))
+  @right.need != :offer or suites.has_all(@suites)
 }
 
 // A waiver that's only for other suites isn't outdated, as the deal could still be moved there.
-pub fn Waiver.is_outdated(self, proposal: Proposal, clause: Clause, lease: Lease) -> Bool {
-  if not @is_for(proposal, clause, lease) { return @deal == proposal.deal }
-  @suites.has_any(proposal.suites) and not @counts_for(proposal, proposal.suites, clause, lease)
+pub fn Waiver.is_outdated(self, records: Records, proposal: Proposal) -> Bool {
+  if not @is_for(records, proposal) { return @deal == proposal.deal }
+  @suites.has_any(proposal.suites) and not @counts_in(proposal.suites)
 }

@@ -15,8 +15,8 @@ spec fn is_in_force(clause: Clause, lease: Lease, day: Date) -> Bool {
   start_day(clause, lease) <= day <= end_day(clause, lease)
 }
 
-pub spec fn need_of(clause: Clause) -> Need {
-  match clause.right {
+pub spec fn need_of(right: Right) -> Need {
+  match right {
     :exclusive | :expansion => :waiver
     :consent => :consent
     :first_offer | :first_refusal => :offer
@@ -90,41 +90,39 @@ pub spec fn applies<S>(records: Records, deal: Deal<S>, clause: Clause, suite: S
     and is_covered(records, clause, lease, suite)
 }
 
-// The waiver names this very tenant and deal, with the deal's businesses and dates as they now are.
-pub spec fn names_the_deal<S>(waiver: Waiver, deal: Deal<S>) -> Bool {
+// The waiver names this very tenant and deal, with the deal's businesses and dates as they now are,
+// and its clause's holder and kind of right as they now are. Every other definition goes by this.
+pub spec fn is_given_for<S>(records: Records, deal: Deal<S>, waiver: Waiver) -> Bool {
   waiver.tenant == deal.tenant
     and waiver.deal == deal.deal
     and waiver.businesses == deal.businesses
     and waiver.term == deal.term
-}
-
-// The waiver names the clause's holder and its kind of right, as they now are.
-pub spec fn names_the_right(waiver: Waiver, clause: Clause, lease: Lease) -> Bool {
-  waiver.holder == lease.tenant and waiver.right == clause.right
+    and records.clauses.get(waiver.clause) is some(clause)
+    and records.leases.get(clause.lease) is some(lease)
+    and waiver.holder == lease.tenant
+    and waiver.right == clause.right
 }
 
 // The waiver turned down an offer that had some suite besides these.
-pub spec fn turned_down_more(waiver: Waiver, clause: Clause, suites: [SuiteId]) -> Bool {
-  need_of(clause) == :offer and any suite in waiver.suites { not suites.has(suite) }
+pub spec fn turned_down_more(waiver: Waiver, suites: [SuiteId]) -> Bool {
+  need_of(waiver.right) == :offer and any suite in waiver.suites { not suites.has(suite) }
 }
 
-// Some waiver names this very clause, holder, right, tenant, suite and deal, and counts if the deal
-// is in `suites`.
+// The waiver counts if the deal is in these suites.
+spec fn counts<S>(records: Records, deal: Deal<S>, suites: [SuiteId], waiver: Waiver) -> Bool {
+  is_given_for(records, deal, waiver) and not turned_down_more(waiver, suites)
+}
+
+// Some waiver names this clause and this suite, and counts if the deal is in `suites`.
 pub spec fn is_waived<S>(
   records: Records,
   deal: Deal<S>,
   suites: [SuiteId],
   id: ClauseId,
-  clause: Clause,
   suite: SuiteId,
 ) -> Bool {
   any _, waiver in records.waivers {
-    waiver.clause == id
-      and waiver.suites.has(suite)
-      and names_the_deal(waiver, deal)
-      and records.leases.get(clause.lease) is some(lease)
-      and names_the_right(waiver, clause, lease)
-      and not turned_down_more(waiver, clause, suites)
+    waiver.clause == id and waiver.suites.has(suite) and counts(records, deal, suites, waiver)
   }
 }
 
@@ -139,7 +137,7 @@ pub spec fn would_break<S>(
 ) -> Bool {
   opaque
 
-  applies(records, deal, clause, suite) and not is_waived(records, deal, suites, id, clause, suite)
+  applies(records, deal, clause, suite) and not is_waived(records, deal, suites, id, suite)
 }
 
 pub spec fn total_area(records: Records, suites: [SuiteId]) -> Int {
@@ -174,7 +172,7 @@ pub spec fn is_clear<S>(records: Records, deal: Deal<S>, suites: [SuiteId]) -> B
 
 pub spec fn is_needed<S>(records: Records, deal: Deal<S>, suites: [SuiteId], need: Need) -> Bool {
   any id, clause in records.clauses {
-    need_of(clause) == need
+    need_of(clause.right) == need
       and any suite in suites { would_break(records, deal, suites, id, clause, suite) }
   }
 }

@@ -43,10 +43,10 @@ pub spec fn lists_exactly<S>(
   (every finding in findings {
     is_accurate(records, deal, suites, finding)
       and records.clauses.get(finding.clause) is some(clause)
-      and need_of(clause) == need
+      and need_of(clause.right) == need
   })
     and (every id, clause in records.clauses {
-      if need_of(clause) == need and is_broken(records, deal, suites, id, clause) {
+      if need_of(clause.right) == need and is_broken(records, deal, suites, id, clause) {
         any finding in findings { finding.clause == id }
       }
     })
@@ -90,12 +90,9 @@ pub spec fn are_the_occupants(occupied: [Occupancy], records: Records, proposal:
 pub spec fn frees(records: Records, proposal: Proposal, waiver: Waiver, suite: SuiteId) -> Bool {
   opaque
 
-  names_the_deal(waiver, proposal)
+  counts(records, proposal, proposal.suites.keys(), waiver)
     and waiver.suites.has(suite)
     and records.clauses.get(waiver.clause) is some(clause)
-    and records.leases.get(clause.lease) is some(lease)
-    and names_the_right(waiver, clause, lease)
-    and not turned_down_more(waiver, clause, proposal.suites.keys())
     and applies(records, proposal, clause, suite)
 }
 
@@ -143,11 +140,8 @@ pub spec fn are_the_waivers_used(
 // offer that the deal has only part of.
 spec fn is_outdated(records: Records, proposal: Proposal, waiver: Waiver) -> Bool {
   waiver.deal == proposal.deal
-    and records.clauses.get(waiver.clause) is some(clause)
-    and records.leases.get(clause.lease) is some(lease)
-    and (not names_the_deal(waiver, proposal)
-      or not names_the_right(waiver, clause, lease)
-      or (turned_down_more(waiver, clause, proposal.suites.keys())
+    and (not is_given_for(records, proposal, waiver)
+      or (turned_down_more(waiver, proposal.suites.keys())
         and any suite in waiver.suites { proposal.suites.has(suite) }))
 }
 

@@ -17,7 +17,7 @@ pub proof fn blocked_suite_by_suite(records: Records, inquiry: Inquiry, suites: 
 
   prove every id, clause in records.clauses {
     every suite in suites {
-      if need_of(clause) == :waiver {
+      if need_of(clause.right) == :waiver {
         would_break(records, inquiry, suites, id, clause, suite)
           == would_break(records, inquiry, [suite], id, clause, suite)
       }

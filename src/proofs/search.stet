@@ -232,7 +232,7 @@ spec fn is_finding_of(
     and owed.get(at) is some(suites)
     and finding.suites == suites
     and records.clauses.get(finding.clause) is some(clause)
-    and need_of(clause) == need
+    and need_of(clause.right) == need
     and records.leases.get(clause.lease) is some(lease)
     and finding.holder == lease.tenant
     and finding.right == clause.right
@@ -249,7 +249,7 @@ spec fn are_findings_of(
 ) -> Bool {
   (every finding in listed { is_finding_of(finding, records, owed, need) })
     and (every at in 0..records.clauses.size {
-      if owed.has(at) and need_of(records.clauses.value_at(at)) == need {
+      if owed.has(at) and need_of(records.clauses.value_at(at).right) == need {
         any finding in listed { finding.clause == records.clauses.key_at(at) }
       }
     })
@@ -319,7 +319,7 @@ proof fn each_step_has_a_finding(
 }
 
 spec fn has_need(records: Records, at: Int, need: Need) -> Bool {
-  0 <= at < records.clauses.size and need_of(records.clauses.value_at(at)) == need
+  0 <= at < records.clauses.size and need_of(records.clauses.value_at(at).right) == need
 }
 
 spec fn count_owed(owed: Map<Int, List<SuiteId>>, records: Records, need: Need) -> Int {

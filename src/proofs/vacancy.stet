@@ -59,12 +59,7 @@ spec fn is_package(
   id: ClauseId,
   suite: SuiteId,
 ) -> Bool {
-  waiver.clause == id
-    and waiver.suites.has(suite)
-    and names_the_deal(waiver, inquiry)
-    and records.clauses.get(id) is some(clause)
-    and records.leases.get(clause.lease) is some(lease)
-    and names_the_right(waiver, clause, lease)
+  waiver.clause == id and waiver.suites.has(suite) and is_given_for(records, inquiry, waiver)
 }
 
 pub spec fn owes(vacancies: Vacancies, block: [SuiteId], at: Int, suite: SuiteId) -> Bool {
