@@ -5,8 +5,8 @@ import ./definitions {
   applies, are_the_alternatives, are_the_occupants, are_the_outdated_waivers, are_the_waivers_used,
   frees, has_suites, is_accurate, is_blocked, is_broken, is_by_seniority, is_clear, is_needed,
   is_smallest_first, is_sound, is_sound_clause, is_sound_proposal, is_sound_waiver,
-  is_true_occupancy, is_true_use, is_used, is_vacant, is_waived, lists_exactly, takes_space,
-  total_area, would_break,
+  is_true_occupancy, is_true_use, is_used, is_vacant, lists_exactly, takes_space, total_area,
+  would_break,
 }
 import ./input { Invalid }
 import ./lease { Lease }
@@ -94,44 +94,15 @@ pub fn check(building: Building, proposal: Proposal) -> Report fails Invalid {
 // Each step of a check says which names it needs to be known, and proves by itself that it can't
 // panic, which keeps those proofs small. `would_pass` leaves that to its caller's proof.
 
-// Returns the suites in which the clause isn't waived. Each waiver is judged once here, and not
-// again for each suite, which would be slow for a large deal.
-fn without_waived(
-  records: Records,
-  proposal: Proposal,
-  id: ClauseId,
-  suites: [SuiteId],
-) -> List<SuiteId> {
-  proved require is_sound(records)
-  claim never panics
-  claim every suite: SuiteId {
-    result.has(suite)
-      == (suites.has(suite) and not is_waived(records, proposal, proposal.suites.keys(), id, suite))
-  }
-
-  waivers = records.waivers.filter(
-    (_, waiver) => waiver.clause == id
-      and waiver.is_for(records, proposal)
-      and waiver.counts_in(proposal.suites)
-  )
-  prove every suite: SuiteId {
-    (any _, waiver in waivers { waiver.suites.has(suite) })
-      == is_waived(records, proposal, proposal.suites.keys(), id, suite)
-  }
-
-  suites.filter(suite => not waivers.any((_, waiver) => waiver.suites.has(suite)))
-}
-
 // Returns none if the clause isn't in the way of any of the proposed suites.
 fn examine(promises: Promises<SuiteIds>, id: ClauseId, clause: Clause) -> Finding? {
+  spec wanted = promises.deal.suites.keys()
   proved require promises.records.clauses.get(id) is some(stored) and identical(stored, clause)
   proved require is_sound(promises.records), has_suites(promises.records, promises.deal.suites)
   claim never panics
-  claim (result is not none)
-    == is_broken(promises.records, promises.deal, promises.deal.suites.keys(), id, clause)
+  claim (result is not none) == is_broken(promises.records, promises.deal, wanted, id, clause)
   claim if result is some(finding) {
-    finding.clause == id
-      and is_accurate(promises.records, promises.deal, promises.deal.suites.keys(), finding)
+    finding.clause == id and is_accurate(promises.records, promises.deal, wanted, finding)
   }
 
   records = promises.records
@@ -143,11 +114,10 @@ fn examine(promises: Promises<SuiteIds>, id: ClauseId, clause: Clause) -> Findin
     reached.has(suite) == (proposal.suites.has(suite) and applies(records, proposal, clause, suite))
   }
 
-  suites = without_waived(records, proposal, id, reached)
+  suites = promises.without_waived(proposal.suites, id, reached)
   prove every suite: SuiteId {
     suites.has(suite)
-      == (proposal.suites.has(suite)
-        and would_break(records, proposal, proposal.suites.keys(), id, clause, suite))
+      == (proposal.suites.has(suite) and would_break(records, proposal, wanted, id, clause, suite))
   }
 
   if suites.is_empty() { return none }
@@ -156,15 +126,14 @@ fn examine(promises: Promises<SuiteIds>, id: ClauseId, clause: Clause) -> Findin
 }
 
 fn find_clauses(promises: Promises<SuiteIds>, need: Need) -> List<Finding> {
+  spec wanted = promises.deal.suites.keys()
   proved require is_sound(promises.records), has_suites(promises.records, promises.deal.suites)
   claim never panics
-  claim lists_exactly(result, promises.records, promises.deal, promises.deal.suites.keys(), need)
-  claim result.is_empty()
-    == not is_needed(promises.records, promises.deal, promises.deal.suites.keys(), need)
+  claim lists_exactly(result, promises.records, promises.deal, wanted, need)
+  claim result.is_empty() == not is_needed(promises.records, promises.deal, wanted, need)
 
-  records = promises.records
   var findings = List<Finding>()
-  for id, clause in records.clauses {
+  for id, clause in promises.records.clauses {
     invariant every finding in findings { not _rest.has(finding.clause) }
 
     if clause.right.need != need { continue }
@@ -176,11 +145,11 @@ fn find_clauses(promises: Promises<SuiteIds>, need: Need) -> List<Finding> {
 
 // The sort is stable, so rights that were granted on the same day stay in the records' order.
 fn find_offers(promises: Promises<SuiteIds>) -> List<Finding> {
+  spec wanted = promises.deal.suites.keys()
   proved require is_sound(promises.records), has_suites(promises.records, promises.deal.suites)
   claim never panics
-  claim lists_exactly(result, promises.records, promises.deal, promises.deal.suites.keys(), :offer)
-  claim result.is_empty()
-    == not is_needed(promises.records, promises.deal, promises.deal.suites.keys(), :offer)
+  claim lists_exactly(result, promises.records, promises.deal, wanted, :offer)
+  claim result.is_empty() == not is_needed(promises.records, promises.deal, wanted, :offer)
   claim is_by_seniority(result)
 
   find_clauses(promises, :offer).sorted_by(offer => offer.granted)

@@ -64,28 +64,17 @@ fn find_vacancy(promises: Promises<SuiteIds?>, suite: SuiteId) -> Vacancy? {
     clause = records.clauses.value_at(position)
     if not promises.is_in_the_way(id, clause, suite) { continue }
     if clause.right.need == :waiver { return none }
-    asks.push(Ask { clause: position, packages: find_packages(records, inquiry, id, suite) })
+    asks.push(Ask { clause: position, packages: find_packages(promises, id, suite) })
   }
 
   Vacancy { neighbors: find_neighbors(records, suite), asks }
 }
 
 // As the clause is in the way of the suite alone, each of these is an offer of several suites.
-fn find_packages(
-  records: Records,
-  inquiry: Inquiry,
-  id: ClauseId,
-  suite: SuiteId,
-) -> List<SuiteIds> {
-  claim are_the_packages(result, records, inquiry, id, suite)
+fn find_packages(promises: Promises<SuiteIds?>, id: ClauseId, suite: SuiteId) -> List<SuiteIds> {
+  claim are_the_packages(result, promises.records, promises.deal, id, suite)
 
-  records.waivers
-    .filter(
-      (_, waiver) => waiver.clause == id
-        and waiver.suites.has(suite)
-        and waiver.is_for(records, inquiry)
-    )
-    .map((_, waiver) => waiver.suites)
+  promises.waivers_of(id).filter(waiver => waiver.suites.has(suite)).map(waiver => waiver.suites)
 }
 
 fn find_neighbors(records: Records, id: SuiteId) -> List<SuiteId> {

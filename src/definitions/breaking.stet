@@ -40,12 +40,8 @@ spec fn is_spent_option<S>(records: Records, clause: Clause, lease: Lease, deal:
 }
 
 // Some lease in the tenant's name, of any suites, ends on or after the term's first day.
-spec fn is_staying(records: Records, tenant: Tenant, term: Term) -> Bool {
+pub spec fn is_staying(records: Records, tenant: Tenant, term: Term) -> Bool {
   any _, lease in records.leases { lease.tenant == tenant and lease.term.through >= term.from }
-}
-
-pub spec fn are_staying(tenants: Set<Tenant>, records: Records, term: Term) -> Bool {
-  every tenant: Tenant { tenants.has(tenant) == is_staying(records, tenant, term) }
 }
 
 spec fn is_on_floor(records: Records, id: SuiteId, floor: Int) -> Bool {
