@@ -54,6 +54,13 @@ fn find_waivers<S>(records: Records, deal: Deal<S>) -> WaiversByClause {
 
   var waivers = Map<ClauseId, List<read Waiver>>()
   for _, waiver in records.waivers {
+    invariant every id, listed in waivers { are_some_waivers_of(listed, records, deal, id) }
+    invariant every key, filed in records.waivers {
+      if not _rest.has(key) and is_given_for(records, deal, filed) {
+        waivers.get(filed.clause) is some(listed) and is_among(filed, listed)
+      }
+    }
+
     if waiver.is_for(records, deal) { waivers.get_or_insert(waiver.clause, []).push(waiver) }
   }
 

@@ -110,6 +110,14 @@ pub fn a_smaller_deal_is_offered_again(
   if not is_at_stake_on(day, records, proposal, clause, lease) { return true }
   if not is_against(records, proposal, clause, lease, suite) { return true }
   if not was_only_offered_with_more(records, proposal, id, suite) { return true }
+
+  // The proof can be found without this step, but only by a long search.
+  prove every _, waiver in records.waivers {
+    if waiver.clause == id and waiver.right == clause.right and waiver.suites.has(suite) {
+      definitions.turned_down_more(waiver, proposal.suites.keys())
+    }
+  }
+
   prove definitions.is_timely(records, clause, lease, proposal)
   prove definitions.would_break(records, proposal, proposal.suites.keys(), id, clause, suite)
   is_honored(check(building, proposal), id, clause, suite)
@@ -265,6 +273,14 @@ pub fn no_space_is_missed(building: Building, inquiry: Inquiry, suites: SuiteIds
   proof same_verdict(records, inquiry, moved, chosen)
   proof chain_has_a_qualifying_part(records, inquiry, chosen)
   find(building, inquiry).blocks.any(block => block.suites.all(suite => chosen.has(suite)))
+}
+
+// No file crashes the reader of either kind of deal, however damaged it is.
+pub fn no_deal_crashes_its_reader(source: [u8]) {
+  claim never panics
+
+  _ = Proposal.from_json(source) catch _ {}
+  _ = Inquiry.from_json(source) catch _ {}
 }
 
 fn each_adjoins_an_earlier_one(records: Records, chosen: [SuiteId]) -> Bool {
