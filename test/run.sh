@@ -22,6 +22,8 @@ expect_text out '"verdict": "blocked"'
 examples=$(dirname "$0")/../examples
 expect_exit 3 "$examples/building.json" "$examples/deal.json"
 diff "$examples/report.txt" out
+expect_exit 0 "$examples/turned_down.json" "$examples/deal.json"
+diff "$examples/cleared.txt" out
 expect_exit 0 "$examples/building.json" "$examples/deal.json" --find
 diff "$examples/space.txt" out
 

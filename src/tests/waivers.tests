@@ -14,6 +14,8 @@ import ./samples {
   no_law_firms, records_with, sample_in, waiver_of,
 }
 
+const turned_down_file: [u8] = embed "../../examples/turned_down.json"
+
 // The first of these clauses is waived for Dunn's deal in suite 302.
 fn with_waiver(clauses: [Clause]) -> Records {
   var on_file = records_with(clauses)
@@ -113,6 +115,12 @@ test "a waiver of one clause doesn't clear its holder's other clauses" {
 test "when the senior holder declines, the next one is still owed its offer" {
   on_file = with_waiver([first_refusal("acme", "2021-01-01"), first_refusal("birch", "2023-01-01")])
   expect report_for(on_file, sample_in(["302"])).offers.map(offer => offer.holder) == ["Birch"]
+}
+
+test "README.md's deal is cleared by two more waivers, and no other change" {
+  on_file = Building.from_json(turned_down_file).records
+  expect on_file == example_turned_down()
+  expect report_for(on_file, example_in(["302"])).verdict == :clear
 }
 
 test "a waiver doesn't free a suite that's leased" {
