@@ -1,5 +1,5 @@
 // Harms that must never happen. These are claims about real calls of `check` and `find`, and only
-// their proof steps use definitions.stet, so a mistake in a definition can't hide one of them.
+// their proof steps use the definitions, so a mistake in a definition can't hide one of them.
 part proofs/proved
 
 import time { Date }

@@ -18,7 +18,7 @@ write_deal 2001 301
 expect_exit 4 building.json deal.json --json
 expect_text out '"verdict": "blocked"'
 
-# These are the examples in README.md.
+# These are the commands in README.md.
 examples=$(dirname "$0")/../examples
 expect_exit 3 "$examples/building.json" "$examples/deal.json"
 diff "$examples/report.txt" out
