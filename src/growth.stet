@@ -7,8 +7,8 @@ import ./definitions {
   splits, total_area,
 }
 import ./inquiry { Inquiry }
-import ./proofs/lemmas
 import ./names { SuiteId }
+import ./proofs/lemmas
 import ./vacancy {
   Vacancies, are_the_neighbors, growing_saves_nothing, has_split_package, has_whole_packages,
   is_survey,

@@ -8,9 +8,9 @@ import ./clause { Clause, Need }
 import ./definitions
 import ./inquiry { Inquiry }
 import ./lease { Lease }
-import ./proofs/lemmas
 import ./letters
 import ./names { ClauseId, LeaseId, SuiteId, SuiteIds }
+import ./proofs/lemmas
 import ./proposal { Proposal }
 import ./report { Finding, Report }
 import ./rights { check }

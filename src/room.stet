@@ -8,8 +8,8 @@ import ./definitions {
 }
 import ./growth { area_of, max_suites }
 import ./inquiry { Inquiry }
-import ./proofs/lemmas
 import ./names { SuiteId }
+import ./proofs/lemmas
 
 // Returns the suites that nobody has during the term. Some right may still bar the deal there.
 pub fn find_unleased(records: Records, inquiry: Inquiry) -> List<SuiteId> {

@@ -12,10 +12,10 @@ import ./definitions {
 import ./growth { area_of, grow, is_at_most, position_of }
 import ./input { Invalid }
 import ./inquiry { Inquiry }
-import ./promises { finding_of }
-import ./proofs/lemmas
 import ./listing { Block, Listing, TotalArea }
 import ./names { SuiteId }
+import ./promises { finding_of }
+import ./proofs/lemmas
 import ./report { Finding }
 import ./room { find_unleased, is_too_small }
 import ./vacancy {

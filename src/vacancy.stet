@@ -7,9 +7,9 @@ import ./definitions {
   are_adjoining, breaks_at, is_available, is_given_for, is_sound, is_within, need_of, step_count,
 }
 import ./inquiry { Inquiry }
-import ./proofs/lemmas
 import ./names { ClauseId, SuiteId, SuiteIds }
 import ./promises { Promises }
+import ./proofs/lemmas
 import ./waiver { Waiver }
 
 // A suite that isn't leased during the term, and where no right would block the deal. Neither
