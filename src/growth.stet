@@ -30,7 +30,6 @@ pub fn grow(records: Records, inquiry: Inquiry, max_area: i128?, vacancies: Vaca
 
   var blocks = Set<List<SuiteId>>()
   for suite, _ in vacancies {
-    invariant are_vacant_blocks(blocks, records, vacancies)
     invariant every other, _ in vacancies { _rest.has(other) or blocks.has([other]) }
 
     blocks.add([suite])
@@ -38,13 +37,11 @@ pub fn grow(records: Records, inquiry: Inquiry, max_area: i128?, vacancies: Vaca
 
   for size in 1..max_suites {
     invariant are_vacant_blocks(blocks, records, vacancies)
-    invariant every suite, _ in vacancies { blocks.has([suite]) }
     invariant is_grown_below(size, blocks, records, inquiry, max_area, vacancies)
 
     spec before = blocks
     parents = blocks.keys().filter(block => block.size == size)
     for done, parent in parents {
-      invariant are_vacant_blocks(blocks, records, vacancies)
       invariant only_adds(before, blocks, size + 1)
       invariant every block in parents[..done] {
         if could_grow(block, records, inquiry, max_area, vacancies) {

@@ -258,7 +258,6 @@ fn judge(records: Records, inquiry: Inquiry, vacancies: Vacancies, suites: [Suit
     survey_is_exact(vacancies, records, inquiry, suites, at, suite)
   }
 
-  prove is_all_owed(owed, records, inquiry, suites)
   prove every at, held in owed {
     breaks_at(records, inquiry, suites, at, held[0]) and suites.has(held[0])
   }

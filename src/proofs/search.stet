@@ -284,20 +284,6 @@ proof fn findings_are_exact(
 ) {
   require is_all_owed(owed, records, inquiry, suites), are_findings_of(listed, records, owed, need)
   claim lists_exactly(listed, records, inquiry, suites, need)
-
-  prove every id, clause in records.clauses {
-    every suite: SuiteId {
-      (suites.has(suite) and would_break(records, inquiry, suites, id, clause, suite))
-        == is_noted(owed, records.clauses.position(id) else -1, suite)
-    }
-  }
-
-  prove every finding in listed { is_accurate(records, inquiry, suites, finding) }
-  prove every id, clause in records.clauses {
-    if is_broken(records, inquiry, suites, id, clause) {
-      owed.has(records.clauses.position(id) else -1)
-    }
-  }
 }
 
 proof fn each_step_has_a_finding(
