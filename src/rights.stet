@@ -3,8 +3,8 @@ import ./building { Building, Records }
 import ./clause { Clause, Need }
 import ./definitions {
   applies, are_the_alternatives, are_the_occupants, are_the_outdated_waivers, are_the_waivers_used,
-  frees, has_suites, is_accurate, is_blocked, is_broken, is_by_seniority, is_clear, is_needed,
-  is_smallest_first, is_sound, is_sound_clause, is_sound_proposal, is_sound_waiver,
+  counts, frees, has_suites, is_accurate, is_blocked, is_broken, is_by_seniority, is_clear,
+  is_needed, is_smallest_first, is_sound, is_sound_clause, is_sound_proposal, is_sound_waiver,
   is_true_occupancy, is_true_use, is_used, is_vacant, lists_exactly, takes_space, total_area,
   would_break,
 }
@@ -212,7 +212,15 @@ fn find_use(promises: Promises<SuiteIds>, id: WaiverId, waiver: Waiver) -> Waive
   suites = proposal.suites.keys()
     .filter(suite => waiver.suites.has(suite) and promises.reaches(clause, suite))
 
-  // The proof can be found without this step, but only by a long search.
+  // The proof can be found without these steps, but only by a long search.
+  prove every suite: SuiteId {
+    frees(records, proposal, waiver, suite)
+      == (waiver.suites.has(suite) and applies(records, proposal, clause, suite))
+  } by {
+    prove counts(records, proposal, proposal.suites.keys(), waiver)
+  }
+
+  // This follows from the step above.
   prove every suite: SuiteId {
     suites.has(suite) == (proposal.suites.has(suite) and frees(records, proposal, waiver, suite))
   }

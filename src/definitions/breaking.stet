@@ -105,7 +105,7 @@ pub spec fn turned_down_more(waiver: Waiver, suites: [SuiteId]) -> Bool {
 }
 
 // The waiver counts if the deal is in these suites.
-spec fn counts<S>(records: Records, deal: Deal<S>, suites: [SuiteId], waiver: Waiver) -> Bool {
+pub spec fn counts<S>(records: Records, deal: Deal<S>, suites: [SuiteId], waiver: Waiver) -> Bool {
   is_given_for(records, deal, waiver) and not turned_down_more(waiver, suites)
 }
 
